@@ -1,0 +1,55 @@
+// Reads a date and a time of day, in the forms that collars and spreadsheets write.
+import time
+import zone
+
+// How to read a date such as 03/04/2026. One that begins with its year needs no such choice.
+pub table DateOrder | label: Str {
+  day_first         | "Day, month, year"
+  month_first       | "Month, day, year"
+}
+
+// A time with no offset is taken as UTC. A date alone is refused, since calling it midnight would
+// invent speeds and repeated times.
+pub fn read_time(text: Str, order: DateOrder) -> Moment? {
+  spaced = text.upper_ascii().replace("UTC", "").replace("GMT", "").replace("T", " ")
+  (date_text, some(clock_text)) = spaced.trim().cut(' ') else return none
+  stamp = "{try read_date(date_text, order)}T{try iso_clock(clock_text.trim())}"
+  parsed = try zone.parse_iso8601(stamp)
+  if parsed.offset is none { zone.parse_iso8601("{stamp}Z")?.moment() } else { parsed.moment() }
+}
+
+fn read_date(text: Str, order: DateOrder) -> time.Date? {
+  dashed = text.replace("/", "-").replace(".", "-")
+  parts = dashed.split('-').list()
+  [first, second, third] = parts else return none
+  (a, b, c) = (try whole_number(first), try whole_number(second), try whole_number(third))
+  if first.size == 4 { return time.Date.of(a, b, c) }
+
+  year = match third.size {
+    4 => c
+    2 => if c < 70 { 2000 + c } else { 1900 + c }
+    else => return none
+  }
+
+  match order {
+    :day_first => time.Date.of(year, b, a)
+    :month_first => time.Date.of(year, a, b)
+  }
+}
+
+// Respells a time such as "1:30 PM" as "13:30", and leaves any seconds or offset as they are.
+fn iso_clock(text: Str) -> Text? {
+  (hour_text, some(rest)) = text.cut(':') else return none
+  hour = try whole_number(hour_text)
+  for (suffix, start) in [("AM", 0), ("PM", 12)] {
+    minutes = rest.strip_suffix(suffix) else continue
+    if hour < 1 or hour > 12 { return none }
+    return "{(start + hour % 12).zero_pad(2)}:{minutes.trim()}"
+  }
+
+  "{hour.zero_pad(2)}:{rest}"
+}
+
+fn whole_number(text: Str) -> Int? {
+  if text.bytes.all(byte => byte.is_digit()) { text.to_int() } else { none }
+}
