@@ -1,0 +1,39 @@
+// Splits a line into cells. Each line is split by itself, so a stray quote spoils only its own row.
+import csv
+
+pub type Separator = comma | semicolon | tab | bar | spaces
+
+// Returns none if the line's quotes don't pair up.
+pub fn split_cells(line: Str, separator: Separator) -> List<Text>? {
+  mark: csv.Separator = match separator {
+    :comma => ','
+    :semicolon => ';'
+    :tab => '\t'
+    :bar => '|'
+    :spaces => return split_at_spaces(line)
+  }
+
+  rows = csv.rows(line, mark) catch _ { return none }
+  copy try rows.first()
+}
+
+// A date and its time of day stay in one cell, and so do the words "date time" in a heading.
+fn split_at_spaces(line: Str) -> List<Text> {
+  var cells = List<Text>()
+  for word in line.words() {
+    if not cells.is_empty() and continues(cells[cells.size - 1], word) {
+      cells[cells.size - 1].add(" {word}")
+    } else {
+      cells.push(word)
+    }
+  }
+
+  cells
+}
+
+fn continues(cell: Str, word: Str) -> Bool {
+  lower = word.lower_ascii()
+  is_clock = word.find(':') is some(1 | 2)
+  is_suffix = lower is "am" | "pm" | "utc" | "gmt" | "n" | "s" | "e" | "w"
+  is_clock or is_suffix or (lower == "time" and cell.equals_no_case_ascii("date"))
+}

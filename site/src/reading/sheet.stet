@@ -1,0 +1,118 @@
+// Turns pasted text into rows, each of which is a fix or says why it isn't one.
+import json { Json }
+import ../rules/fixes { Fix, Place }
+import ./cells { Separator, split_cells }
+import ./degrees { read_degrees }
+import ./times { DateOrder, read_time }
+
+// Where things are in the text. Lines count from 1, and columns from 0.
+pub data Layout {
+  separator: Separator = :comma,
+  heading_line: Int? = none,
+  time: Size = 0,
+  clock: Size? = none,  // The time of day, if it isn't in the same column as the date.
+  latitude: Size = 1,
+  longitude: Size = 2,
+  date_order: DateOrder = :day_first,
+}
+
+pub Layout is Json
+
+pub table Problem | label: Str {
+  stray_quote     | "A quotation mark is out of place"
+  too_few_cells   | "Too few columns"
+  too_many_cells  | "More columns than the heading has"
+  bad_time        | "No readable date and time"
+  no_position     | "No position was recorded"
+  bad_latitude    | "Latitude isn’t a number from −90 to 90"
+  bad_longitude   | "Longitude isn’t a number from −180 to 180"
+}
+
+pub type Reading = fix(Fix) | unreadable(Problem)
+pub data Row { key line: Int, text: Text, reading: Reading }
+pub data Sheet { heading: List<Text>, rows: List<Row> }
+
+pub fn read_sheet(text: Str, layout: Layout) -> Sheet {
+  // Every line that isn't blank or the heading becomes a row.
+  claim every index, line in text.lines() {
+    line.is_blank()
+      or layout.heading_line == index + 1
+      or any row in result.rows { row.line == index + 1 }
+  }
+
+  // A row holds its line exactly as it was pasted, and no line is there twice.
+  claim every row in result.rows {
+    1 <= row.line <= text.lines().size and row.text == text.lines()[row.line - 1]
+  }
+
+  claim every i in 1..result.rows.size { result.rows[i - 1].line < result.rows[i].line }
+
+  lines = text.lines()
+  heading = heading_of(lines, layout) else []
+  var rows = List<Row>()
+  for index, line in lines {
+    if line.is_blank() or layout.heading_line == index + 1 { continue }
+    rows.push(Row {
+      line: index + 1,
+      text: line,
+      reading: read_row(index + 1, line, layout, heading.size),
+    })
+  }
+
+  Sheet { heading, rows }
+}
+
+fn heading_of(lines: [Str], layout: Layout) -> List<Text>? {
+  line = try layout.heading_line
+  split_cells(try lines.get(line - 1), layout.separator)
+}
+
+fn read_row(line: Int, text: Str, layout: Layout, heading_size: Int) -> Reading {
+  cells = split_cells(text, layout.separator) else return :unreadable(:stray_quote)
+
+  // A decimal comma between commas would otherwise turn 61,5 into latitude 61 and longitude 5.
+  if 0 < heading_size < cells.size and cells[heading_size..].any(cell => not cell.is_blank()) {
+    return :unreadable(:too_many_cells)
+  }
+
+  fix = read_fix(line, cells, layout) catch problem { return :unreadable(problem) }
+  :fix(fix)
+}
+
+fn read_fix(line: Int, cells: [Text], layout: Layout) -> Fix {
+  var stamp: Text = cell_at(cells, layout.time)
+  if layout.clock is some(column) { stamp.add(" {cell_at(cells, column)}") }
+  time = read_time(stamp, layout.date_order) else fail Problem.bad_time
+  Fix {
+    line,
+    time,
+    place: read_place(cell_at(cells, layout.latitude), cell_at(cells, layout.longitude)),
+  }
+}
+
+fn cell_at(cells: [Text], column: Size) -> Str { cells.get(column) else fail Problem.too_few_cells }
+
+fn read_place(north: Str, east: Str) -> Place {
+  if is_missing(north) and is_missing(east) { fail Problem.no_position }
+  latitude = read_degrees(north, :latitude) else fail Problem.bad_latitude
+  longitude = read_degrees(east, :longitude) else fail Problem.bad_longitude
+
+  // Many collars write zeros when they find no satellites.
+  if latitude == 0.0 and longitude == 0.0 { fail Problem.no_position }
+  Place { latitude, longitude }
+}
+
+fn is_missing(cell: Str) -> Bool {
+  cell.trim().lower_ascii() is "" | "na" | "n/a" | "nan" | "null"
+}
+
+// The readable fixes in order of time. Those that share a time stay in the order of their lines.
+pub fn Sheet.track(self) -> List<Fix> {
+  claim every i in 1..result.size { result[i - 1].time <= result[i].time }
+
+  @rows.filter_map(row => row.fix()).sorted_by(fix => fix.time)
+}
+
+pub fn Row.fix(self) -> Fix? {
+  if @reading is :fix(fix) { fix } else { none }
+}

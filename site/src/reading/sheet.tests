@@ -1,0 +1,43 @@
+fn reading_of(line: Str) -> Reading {
+  read_sheet("time,lat,lon\n{line}", Layout { heading_line: 1 }).rows[0].reading
+}
+
+test "each kind of bad row says what's wrong with it" {
+  expect reading_of(`2026-03-04 08:00,"61,10`) == :unreadable(:stray_quote)
+  expect reading_of("2026-03-04 08:00,61") == :unreadable(:too_few_cells)
+  expect reading_of("2026-03-04 08:00,61,5,10,3") == :unreadable(:too_many_cells)
+  expect reading_of("battery low") == :unreadable(:bad_time)
+  expect reading_of("2026-03-04 08:00,{each(",", "0,0.0", "NA,NA")}") == :unreadable(:no_position)
+  expect reading_of("2026-03-04 08:00,91,10") == :unreadable(:bad_latitude)
+  expect reading_of("2026-03-04 08:00,61,") == :unreadable(:bad_longitude)
+}
+
+test "the equator and a trailing comma are fine" {
+  expect reading_of("2026-03-04 08:00,0,10,") is :fix(_)
+}
+
+test "a stray quote doesn't swallow the rows after it" {
+  sheet = read_sheet("\"oops\n2026-03-04 08:00,61,10\nend\"", Layout {})
+  expect sheet.rows.size == 3
+  expect sheet.track().map(fix => fix.line) == [2]
+}
+
+test "rows keep their lines and their text, and the track is in order of time" {
+  sheet = read_sheet("2026-03-04 09:00, 61.5 ,10\r\n\r\n2026-03-04 08:00,62,-11\r\n", Layout {})
+  expect sheet.rows[0].text == "2026-03-04 09:00, 61.5 ,10"
+  expect sheet.track().map(fix => (fix.line, fix.place.latitude, fix.place.longitude))
+    == [(3, 62.0, -11.0), (1, 61.5, 10.0)]
+}
+
+test "spaces separate cells, apart from those inside a time or a coordinate" {
+  expect split_cells("4/3/2026  8:00 PM 61.5 N\t10 W", :spaces)
+    == some(["4/3/2026 8:00 PM", "61.5 N", "10 W"])
+}
+
+test "any text at all gives a row for each line that isn't blank" (
+  text: Text,
+  separator: Separator,
+) {
+  rows = read_sheet(text, Layout { separator }).rows
+  expect rows.size == text.lines().count(line => not line.is_blank())
+}
