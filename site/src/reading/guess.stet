@@ -1,0 +1,114 @@
+// Guesses how pasted text is laid out. The guess is shown, and can be corrected, before it's used.
+import ./cells { Separator, split_cells }
+import ./degrees { Axis, read_degrees }
+import ./sheet { Layout, read_sheet }
+import ./times { DateOrder, read_time }
+
+const lines_to_try = 100
+const latitude_names: List<Text> = ["lat", "latitude", "y"]
+const longitude_names: List<Text> = ["lon", "long", "lng", "longitude", "x"]
+
+pub fn guess_layout(text: Str) -> Layout {
+  lines = text.lines()
+  top = lines[..min(lines.size, lines_to_try)].join("\n")
+  candidates = Separator.all.map(separator => layout_with(top, separator))
+  var best = copy candidates.min_by(layout => badness(top, layout)) else Layout {}
+  if date_order_matters(top, best) { best.date_order = likelier_order(text, best) }
+  best
+}
+
+fn badness(text: Str, layout: Layout) -> (Int, Bool) {
+  readable = DateOrder.all.sum(order => times_in(text, layout, order).size)
+  (-readable, layout.heading_line is none)
+}
+
+fn layout_with(text: Str, separator: Separator) -> Layout {
+  rows = text.lines().map(line => split_cells(line, separator) else [])
+  (time, clock) = rows.filter_map(cells => time_columns(cells)).first() else (0, none)
+  for index, cells in rows {
+    latitude = named_column(cells, latitude_names) else continue
+    longitude = named_column(cells, longitude_names) else continue
+    if latitude == longitude or time_columns(cells) is not none { continue }
+    return Layout { separator, heading_line: index + 1, time, clock, latitude, longitude }
+  }
+
+  timed = rows.filter(cells => time_columns(cells) is not none)
+  (latitude, longitude) = timed.filter_map(cells => degree_columns(cells)).first() else (1, 2)
+  Layout { separator, time, clock, latitude, longitude }
+}
+
+// A name counts as a word of a heading, as in "location-lat". A single letter has to be the whole
+// heading, since "ECEF_X" isn't a longitude.
+fn named_column(cells: [Text], names: [Text]) -> Size? {
+  for name in names {
+    found = cells.find_where(cell => if name.size == 1 {
+      words_of(cell) == [name]
+    } else {
+      words_of(cell).has(name)
+    })
+
+    if found is not none { return found }
+  }
+
+  none
+}
+
+pub fn words_of(heading: Str) -> List<Text> {
+  var spaced = ""
+  for char in heading.lower_ascii().chars {
+    spaced.push_char(if char is 'a'..='z' { char } else { ' ' })
+  }
+
+  var words = List<Text>()
+  for word in spaced.words() { words.push(word) }
+  words
+}
+
+// The first cell that holds a date and a time, or a date with its time in the next cell.
+fn time_columns(cells: [Text]) -> (Size, Size?)? {
+  for column, cell in cells {
+    if is_time(cell) { return (column, none) }
+    if cells.get(column + 1) is some(next) and is_time("{cell} {next}") and not is_time(next) {
+      return (column, column + 1)
+    }
+  }
+
+  none
+}
+
+fn is_time(text: Str) -> Bool {
+  DateOrder.all.any(order => read_time(text, order) is not none)
+}
+
+// With no heading, latitude is taken to come first, unless it's too large to be one.
+fn degree_columns(cells: [Text]) -> (Size, Size)? {
+  var found = List<Size>()
+  for column, cell in cells {
+    has_fraction = cell.has('.') or cell.has(',')
+    if has_fraction and Axis.all.any(axis => read_degrees(cell, axis) is not none) {
+      found.push(column)
+    }
+  }
+
+  [first, second, ..] = found else return none
+  if read_degrees(cells[first], :latitude) is none { (second, first) } else { (first, second) }
+}
+
+// Whether the order of day and month makes any difference to this text.
+pub fn date_order_matters(text: Str, layout: Layout) -> Bool {
+  times_in(text, layout, :day_first) != times_in(text, layout, :month_first)
+}
+
+// The wrong order either fails on the 13th, or spreads a few days over as many months.
+fn likelier_order(text: Str, layout: Layout) -> DateOrder {
+  best = DateOrder.all.min_by(order => {
+    times = times_in(text, layout, order)
+    (-times.size, if times.is_empty() { 0 } else { (times[times.size - 1] - times[0]).ms() })
+  })
+
+  best else :day_first
+}
+
+fn times_in(text: Str, layout: Layout, date_order: DateOrder) -> List<Moment> {
+  read_sheet(text, Layout { ..layout, date_order }).track().map(fix => fix.time)
+}

@@ -1,0 +1,37 @@
+fn fixes_in(text: Str) -> List<Text> {
+  read_sheet(text, guess_layout(text))
+    .track()
+    .map(fix => "{fix.time} {fix.place.latitude} {fix.place.longitude}")
+}
+
+test "the same fix is found in many layouts" {
+  text = each(
+    "time,lat,lon\n2026-03-24 08:00,61.5,10.25",
+    "event-id,visible,timestamp,location-long,location-lat\n7,true,2026-03-24 08:00:00.000,10.25,61.5",
+    "No;UTC_Date;UTC_Time;ECEF_X [m];ECEF_Y [m];Latitude [°];Longitude [°]\n1;24.03.2026;08:00:00;3;4;61,5;10,25",
+    "Collar 7, fetched by hand\n\nGMT Time\tDOP\tLatitude\tLongitude\n3/24/2026 8:00 AM\t1.2\t61.5\t10.25",
+    "\"\",\"x\",\"y\",\"t\"\n\"1\",10.25,61.5,\"2026-03-24T08:00:00Z\"",
+    "date time lat lon\n2026-03-24 08:00 61.5 10.25",
+    "2026-03-24 08:00 61.5 10.25",
+    "17|2026-03-24|08:00|61.5|10.25",
+    "\u{feff}2026-03-24T08:00:00Z, 10.25E, 61.5N",
+  )
+  expect fixes_in(text) == ["2026-03-24T08:00:00.000Z 61.5 10.25"]
+}
+
+test "with no heading, a number over 90 has to be the longitude" {
+  expect fixes_in("2026-03-24 08:00,-120.5,48.5") == ["2026-03-24T08:00:00.000Z 48.5 -120.5"]
+}
+
+test "dates that fit either order are read as consecutive days" {
+  expect guess_layout("3/4/2026 8:00,1.5,2.5\n3/5/2026 8:00,1.5,2.5").date_order == :month_first
+  expect guess_layout("4/3/2026 8:00,1.5,2.5\n5/3/2026 8:00,1.5,2.5").date_order == :day_first
+}
+
+test "a row of data is never taken for the heading" {
+  expect guess_layout("2026-03-24 08:00,61.5,10.25,Y,long walk").heading_line is none
+}
+
+test "any text gets a guess" (text: Text) {
+  expect read_sheet(text, guess_layout(text)).rows.size <= text.lines().size
+}
