@@ -1,0 +1,150 @@
+// Decides which fixes take the blame for steps that are too fast. Every step has two ends, so a
+// plain speed filter would mark a wild fix's neighbors along with it.
+import ./fixes { Fix, Speed, is_too_fast, meters_between }
+
+// More fixes than this in a row are taken for a place where the collar really was.
+const longest_stray_run = 3
+
+// Says of each fix whether it's a leap. The track is in order of time, with no time repeated.
+pub fn find_leaps(track: [Fix], top_speed: Speed) -> List<Bool> {
+  claim result.size == track.size
+
+  // A lone wild fix takes the blame by itself.
+  claim every i in 1..track.size - 1 {
+    if is_lone_wild(track, i, top_speed) { result[i] and not result[i - 1] and not result[i + 1] }
+  }
+
+  lone = List.filled_by(track.size, i => is_lone_wild(track, i, top_speed))
+  trusted = trusted_lines(track, lone, top_speed)
+  List.filled_by(track.size, i => {
+    is_beside_lone = (i > 0 and lone[i - 1]) or (i + 1 < lone.size and lone[i + 1])
+    lone[i] or not (is_beside_lone or trusted.has(track[i].line))
+  })
+}
+
+// The same rule from the biologist's side. Take a believable track, and throw one fix out of reach
+// of its neighbors. That fix is marked, and they aren't.
+pub proof fn one_thrown_fix_is_blamed_alone(track: [Fix], wild: Int, top_speed: Speed) {
+  require 0 < wild < track.size - 1
+  require every a in 0..track.size {
+    every b in a + 1..track.size {
+      a == wild or b == wild or not is_too_fast(track[a], track[b], top_speed)
+    }
+  }
+
+  require is_too_fast(track[wild - 1], track[wild], top_speed)
+  require is_too_fast(track[wild], track[wild + 1], top_speed)
+
+  spec leaps = find_leaps(track, top_speed)
+  claim leaps[wild] and not leaps[wild - 1] and not leaps[wild + 1]
+}
+
+// The steps to and from this fix are too fast, and the track around it is believable without it.
+fn is_lone_wild(track: [Fix], i: Int, top_speed: Speed) -> Bool {
+  0 < i < track.size - 1
+    and is_too_fast(track[i - 1], track[i], top_speed)
+    and is_too_fast(track[i], track[i + 1], top_speed)
+    and not is_too_fast(track[i - 1], track[i + 1], top_speed)
+    and (i < 2 or not is_too_fast(track[i - 2], track[i - 1], top_speed))
+    and (i + 2 >= track.size or not is_too_fast(track[i + 1], track[i + 2], top_speed))
+}
+
+// What has to speak against a run of fixes, from the strongest case to the weakest.
+type Evidence =
+  | both_steps_and_witness  // As below, and the track carries on believably afterward.
+  | both_steps              // The steps out and back are both too fast.
+  | one_step                // Only one is, as happens beside a silence.
+
+// Clears away the tangles that aren't lone wild fixes. The strongest cases go first, since each
+// may account for a step that would otherwise be held against a sound fix.
+fn trusted_lines(track: [Fix], lone: [Bool], top_speed: Speed) -> Set<Int> {
+  var rest = List<Fix>()
+  for i, fix in track {
+    if not lone[i] { rest.push(fix) }
+  }
+
+  for evidence in Evidence.all {
+    if is_believable(rest, top_speed) { break }
+    for length in 1..=longest_stray_run {
+      rest = without_excursions(rest, length, evidence, top_speed)
+    }
+  }
+
+  start = stray_start(rest, top_speed)
+  end = rest.size - stray_start(rest[start..].reversed(), top_speed)
+  Set.of(rest[start..end].map(fix => fix.line))
+}
+
+fn without_excursions(
+  track: [Fix],
+  length: Int,
+  evidence: Evidence,
+  top_speed: Speed,
+) -> List<Fix> {
+  var kept = List<Fix>(), at = 0
+  while at < track.size {
+    if kept.last() is some(before)
+        and is_excursion(before, track[at..], length, evidence, top_speed) {
+      at += length
+    }
+
+    kept.push(track[at])
+    at += 1
+  }
+
+  kept
+}
+
+// Whether the first `length` fixes that are ahead go out from `before` and come back.
+fn is_excursion(
+  before: Fix,
+  ahead: [Fix],
+  length: Int,
+  evidence: Evidence,
+  top_speed: Speed,
+) -> Bool {
+  after = ahead.get(length) else return false
+  run = ahead[..length]
+  if not run.all(fix => is_astray(before, fix, after, top_speed)) { return false }
+  if is_too_fast(before, after, top_speed) { return false }
+
+  are_both_fast =
+    is_too_fast(before, run[0], top_speed) and is_too_fast(run[length - 1], after, top_speed)
+  has_witness = ahead.get(length + 1) is some(next) and not is_too_fast(after, next, top_speed)
+  match evidence {
+    :both_steps_and_witness => are_both_fast and has_witness
+    :both_steps => are_both_fast
+    :one_step => true
+  }
+}
+
+// A fix that's out of reach on one side only must also stick out, or it's just a hurried step along
+// the way.
+fn is_astray(before: Fix, fix: Fix, after: Fix, top_speed: Speed) -> Bool {
+  match (is_too_fast(before, fix, top_speed), is_too_fast(fix, after, top_speed)) {
+    (true, true) => true
+    (false, false) => false
+    else =>
+      min(meters_between(before, fix), meters_between(fix, after)) > meters_between(before, after)
+  }
+}
+
+// Counts the fixes at the start that can't reach the rest, such as tests at the factory. They have
+// no way back to show, so they're blamed only if more believable fixes than that follow them.
+fn stray_start(track: [Fix], top_speed: Speed) -> Int {
+  for count in reverse 1..=longest_stray_run {
+    if track.size <= 2 * count { continue }
+    is_cut_off = track[..count].all(fix => is_too_fast(fix, track[count], top_speed))
+    if is_cut_off and is_believable(track[count..=2 * count], top_speed) { return count }
+  }
+
+  0
+}
+
+fn is_believable(track: [Fix], top_speed: Speed) -> Bool {
+  for i in 1..track.size {
+    if is_too_fast(track[i - 1], track[i], top_speed) { return false }
+  }
+
+  true
+}

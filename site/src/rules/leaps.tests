@@ -1,0 +1,61 @@
+import ./walks { hourly, timed }
+
+// Draws an X for each leap at 4 km/h.
+fn blame(track: [Fix]) -> Text {
+  find_leaps(track, 4.0).map(is_leap => if is_leap { "X" } else { "." }).join("")
+}
+
+test "a lone wild fix is blamed alone, even next to an end" {
+  expect blame(hourly([0, 1, 30, 2, 3])) == "..X.."
+  expect blame(hourly([0, 30, 1])) == ".X."
+}
+
+test "a sound fix between two wild ones is spared" {
+  expect blame(hourly([0, 1, 30, 2, 31, 3, 4])) == "..X.X.."
+  expect blame(hourly([0, 30, 1, 31, 2, 30, 3, 4])) == ".X.X.X.."
+  expect blame(hourly([0, 0, 20, -2, 18, 0, 20, 0, 0])) == "..X.X.X.."
+  expect blame(hourly([30, 1, 31, 2, 3, 4])) == "X.X..."
+  expect blame(hourly([4, 3, 2, 31, 1, 30])) == "...X.X"
+}
+
+test "up to three wild fixes in a row are a leap, and four are a visit" {
+  expect blame(hourly([0, 1, 30, 31, 2, 3])) == "..XX.."
+  expect blame(hourly([0, 1, 30, -30, 60, 2, 3])) == "..XXX.."
+  expect blame(hourly([0, 0, 0, 1, 30, 31, 30, 31, 2, 3, 3, 3])) == "............"
+}
+
+test "a wild fix beside a silence is caught by its one fast step" {
+  expect blame(timed([(0, 0.0), (1, 1.0), (50, 30.0), (51, 2.0), (52, 3.0)])) == "..X.."
+  expect blame(timed([(0, 0.0), (1, 1.0), (2, 30.0), (51, 2.0), (52, 3.0)])) == "..X.."
+}
+
+test "a wild first or last fix is blamed, and not the one beside it" {
+  expect blame(hourly([900, 0, 1, 2, 30])) == "X...X"
+  expect blame(hourly([900, 900, 0, 1, 2])) == "XX..."
+}
+
+test "nobody is blamed when nothing says which end is wrong" {
+  expect blame(hourly([0, 30])) == ".."
+  expect blame(hourly([0, 1, 0, 1, 30, 31, 30, 31])) == "........"
+  expect blame(hourly([0, 1, 2, 3, 8, 9, 10, 11])) == "........"
+  expect blame([]) == ""
+}
+
+type Stride = Int where -3 <= it <= 3
+type Throw = Int where 20 <= it <= 5000
+
+test "just the thrown fixes of any walk are marked" (steps: List<(Stride, Throw?)>) {
+  var kilometers: List<Int> = [0, 0], here = 0, expected = ".."
+  for (stride, throw) in steps {
+    if throw is some(distance) {
+      kilometers.push(here + distance)
+      expected.add("X")
+    }
+
+    here += stride
+    kilometers.push(here)
+    expected.add(".")
+  }
+
+  expect blame(hourly(kilometers)) == expected
+}

@@ -1,0 +1,24 @@
+// Builds tracks on the equator, where distances can be worked out by hand.
+import ./fixes { Fix, Place }
+
+pub const km_per_degree = 111.19508
+
+pub fn fix_at(line: Int, hour: F64, east_km: F64, north_km: F64 = 0.0) -> Fix {
+  time =
+    Moment.checked_from_ms((hour * 3_600_000.0).round().to_int_clamped()) else panic("too late")
+  Fix {
+    line,
+    time,
+    place: Place { latitude: north_km / km_per_degree, longitude: east_km / km_per_degree },
+  }
+}
+
+// One fix an hour, at each of these kilometers along the equator.
+pub fn hourly(kilometers: [Int]) -> List<Fix> {
+  List.filled_by(kilometers.size, i => fix_at(i + 1, F64(i), F64(kilometers[i])))
+}
+
+// A fix for each pair of an hour and a kilometer.
+pub fn timed(stops: [(Int, F64)]) -> List<Fix> {
+  List.filled_by(stops.size, i => fix_at(i + 1, F64(stops[i].0), stops[i].1))
+}
