@@ -16,10 +16,28 @@ pub fn find_leaps(track: [Fix], top_speed: Speed) -> List<Bool> {
 
   lone = List.filled_by(track.size, i => is_lone_wild(track, i, top_speed))
   trusted = trusted_lines(track, lone, top_speed)
-  List.filled_by(track.size, i => {
+  suspects = List.filled_by(track.size, i => {
     is_beside_lone = (i > 0 and lone[i - 1]) or (i + 1 < lone.size and lone[i + 1])
     lone[i] or not (is_beside_lone or trusted.has(track[i].line))
   })
+
+  // A fix may have been suspected only because of others that turned out to be wrong themselves.
+  List.filled_by(
+    track.size,
+    i => lone[i] or (suspects[i] and is_out_of_reach(track, suspects, i, top_speed)),
+  )
+}
+
+fn is_out_of_reach(track: [Fix], suspects: [Bool], i: Int, top_speed: Speed) -> Bool {
+  sound_neighbors(suspects, i).any(at => is_too_fast(track[at], track[i], top_speed))
+}
+
+// The nearest position on each side that isn't blamed, where there is one.
+pub fn sound_neighbors(blamed: [Bool], i: Int) -> List<Int> {
+  var found = List<Int>()
+  if blamed[..i].find_last_where(it => not it) is some(before) { found.push(before) }
+  if blamed[i..].find(false) is some(ahead) { found.push(i + ahead) }
+  found
 }
 
 // The same rule from the biologist's side. Take a believable track, and throw one fix out of reach

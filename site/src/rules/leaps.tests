@@ -41,6 +41,10 @@ test "nobody is blamed when nothing says which end is wrong" {
   expect blame([]) == ""
 }
 
+test "a fix that fits the sound track isn't blamed along with a tangle around it" {
+  expect blame(hourly([0, -4, 0, -7, -4, 1]))[2] == '.'
+}
+
 type Stride = Int where -3 <= it <= 3
 type Throw = Int where 20 <= it <= 5000
 

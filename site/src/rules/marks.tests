@@ -1,0 +1,93 @@
+import ./walks { hourly, timed }
+
+// Draws a word for each fix: X for a leap, R for a repeat, Q for a silence, S for stillness and J
+// for a jump.
+fn letters(track: [Fix], limits: Limits = Limits {}) -> Text {
+  mark(track, limits).map(marked => letters_of(marked)).join(" ")
+}
+
+fn letters_of(marked: Marked) -> Text {
+  var word = ""
+  if marked.doubt is some(doubt) {
+    word.add(if doubt is :leap(_) { "X" } else { "R" })
+  }
+
+  for notice in marked.notices {
+    word.add(match notice {
+      :silence(_) => "Q"
+      :stillness(_, _) => "S"
+      :jump(_) => "J"
+    })
+  }
+
+  if word.is_empty() { "." } else { word }
+}
+
+test "a wild fix's neighbors get no mark of any kind" {
+  track = timed([(0, 0.0), (20, 1.0), (40, 500.0), (60, 2.0), (80, 3.0)])
+  expect letters(track) == ". . X . ."
+}
+
+test "a leap reports its faster step" {
+  marked = mark(timed([(0, 0.0), (2, 30.0), (3, 2.0)]), Limits {})
+  some(:leap(step)) = marked[1].doubt else panic("it's a leap")
+  expect step.meters.is_near(28_000.0, 1.0) and step.speed.is_near(28.0, 0.01)
+}
+
+test "of exact copies, all but the first are repeats" {
+  expect letters(timed([(0, 0.0), (1, 1.0), (1, 1.0), (1, 1.0), (2, 2.0)])) == ". . R R ."
+  expect letters(timed([(1, 1.0), (1, 1.0)])) == ". R"
+}
+
+test "of two places at one time, the one off the track is blamed, whichever comes first" {
+  expect letters(timed([(0, 0.0), (1, 30.0), (1, 1.0), (2, 2.0)])) == ". R . ."
+  expect letters(timed([(0, 0.0), (1, 1.0), (1, 30.0), (2, 2.0)])) == ". . R ."
+}
+
+test "a wild fix can't vouch for itself by being sent twice" {
+  expect letters(timed([(0, 0.0), (1, 30.0), (1, 30.0), (2, 2.0)])) == ". X R ."
+}
+
+test "a silence is a gap that's longer than the limit" {
+  expect letters(timed([(0, 0.0), (36, 1.0), (73, 2.0)])) == ". . Q"
+}
+
+test "stillness has to last long enough and stay close enough" {
+  expect letters(timed([(0, 5.0), (8, 0.0), (20, 0.09), (32, 0.0), (40, 5.0)])) == ". S S S ."
+  expect letters(timed([(0, 5.0), (8, 0.0), (20, 0.09), (31, 0.0), (40, 5.0)])) == ". . . . ."
+  expect letters(timed([(0, 5.0), (8, 0.0), (20, 0.11), (32, 0.0), (40, 5.0)])) == ". . . . ."
+}
+
+test "two visits to one place aren't stillness, and nor is a silence" {
+  expect letters(timed([(0, 0.0), (30, 0.0)])) == ". ."
+  expect letters(timed([(0, 0.0), (1, 0.0), (50, 0.0), (51, 0.0)])) == ". . Q ."
+}
+
+test "a wild fix doesn't hide the stillness around it" {
+  expect letters(timed([(0, 0.0), (12, 0.0), (13, 30.0), (14, 0.0), (24, 0.0)])) == "S S X S S"
+}
+
+test "a fast step that never comes back is noticed, and nobody is doubted" {
+  expect letters(hourly([0, 1, 0, 1, 30, 31, 30, 31])) == ". . . . J . . ."
+}
+
+type Gap = Int where 0 <= it <= 3
+type Kilometer = Int where -12 <= it <= 12
+
+test "a leap is always faster than the top speed, and sound fixes never share a time" (
+  steps: List<(Gap, Kilometer)>,
+) {
+  var hour = 0, stops = List<(Int, F64)>()
+  for (gap, kilometer) in steps {
+    hour += gap
+    stops.push((hour, F64(kilometer)))
+  }
+
+  all = mark(timed(stops), Limits {})
+  for marked in all {
+    if marked.doubt is some(:leap(step)) { expect step.speed > 4.0 and step.speed.is_finite() }
+  }
+
+  times = all.filter(it => it.doubt is none).map(it => it.fix.time.ms())
+  expect Set.of(times).size == times.size
+}
