@@ -1,0 +1,41 @@
+// Says in one sentence what the doubtful fixes do to the range.
+import ../formats
+import ../rules/outline { area_of }
+import ../session
+
+pub view Headline() {
+  <hgroup class="headline">
+    <h1>
+      {sentence(
+        session.open.size,
+        area_of(session.outlines.settled),
+        area_of(session.outlines.current),
+        area_of(session.pasted_outline),
+      )}
+    </h1>
+    if session.fixes.first() is some(first) and session.fixes.last() is some(last) {
+      <p>
+        "{session.fixes.size.with_noun("fix", "fixes")} from {formats.day_and_year(first.time)} "
+        "to {formats.day_and_year(last.time)}. Times are UTC."
+      </p>
+    }
+  </hgroup>
+}
+
+fn sentence(open: Int, settled: F64, current: F64, pasted: F64) -> Text {
+  now = formats.area(current)
+  if open == 0 {
+    change = if formats.area(pasted) == now {
+      ""
+    } else {
+      ", down from {formats.area_number(pasted)} as pasted"
+    }
+
+    return "This range covers {now}{change}"
+  }
+
+  fixes = open.with_noun("doubtful fix", "doubtful fixes")
+  if formats.area(settled) == now { return "This range covers {now}, with or without {fixes}" }
+  verb = if open == 1 { "stretches" } else { "stretch" }
+  "{fixes} {verb} this range from {formats.area_number(settled)} to {now}"
+}
