@@ -24,6 +24,16 @@
 .headline h1 { font: 700 clamp(1.6rem, 3.1vw, 2.5rem) / 1.12 var(--font-heading); letter-spacing: -0.015em }
 .headline p { margin-top: 0.45rem; max-width: none; color: var(--soft-ink) }
 
+.findings > section { padding-block: 0.6rem 1.5rem; border-top: 1px solid var(--foreground) }
+.findings header { display: flex; flex-wrap: wrap; align-items: center; justify-content: space-between; gap: 0.5rem; min-height: 2rem }
+h2 { font: 700 1.2rem var(--font-heading) }
+.hint { margin-block: 0.2rem 0.6rem; max-width: none; color: var(--soft-ink); font-size: 0.82rem }
+
+.entries { margin: 0; padding: 0; list-style: none }
+.entries > li { display: grid; align-items: center; gap: 0.4rem 0.7rem; padding: 0.5rem 0.3rem; border-top: 1px solid var(--border) }
+.subject { display: grid; gap: 0; justify-content: start; text-align: start }
+.subject small { color: var(--soft-ink) }
+
 /* On a wide screen, the map stays in view while the rows scroll past it. */
 @media screen and (min-width: 62rem) {
   main { display: grid; grid-template-columns: minmax(0, 5fr) minmax(0, 6fr); column-gap: 2.5rem; align-items: start }

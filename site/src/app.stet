@@ -1,5 +1,7 @@
+import widgets/toasts
 import ./views/headline { Headline }
 import ./views/map { TrackMap }
+import ./views/ranking { Ranking }
 
 view Page() {
   <div class="page">
@@ -7,6 +9,10 @@ view Page() {
     <main>
       <Headline/>
       <div class="graphic"><TrackMap/></div>
+      <div class="findings">
+        <Ranking/>
+      </div>
     </main>
+    <toasts.ToastList/>
   </div>
 }

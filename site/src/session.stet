@@ -1,12 +1,13 @@
 // What the page knows: the pasted text, the limits and the decisions. All else follows from those.
 import ./reading/guess { guess_layout }
 import ./reading/sheet { read_sheet }
-import ./rules/decisions { Decisions, open_doubts }
+import ./rules/decisions { Decisions, Verdict, open_doubts }
 import ./rules/marks { Limits, mark }
 import ./rules/outline { outline_of }
 import ./rules/projection { flatten }
-import ./rules/survey { outlines_of }
+import ./rules/survey { outlines_of, rank }
 import ./sample
+import ./wording { finding }
 
 pub var limits = Limits {}
 pub var decided = Decisions {}
@@ -18,3 +19,21 @@ pub live pasted_outline = outline_of(@points)
 pub live track = mark(@fixes, @limits)
 pub live outlines = outlines_of(@track, @points, @decided)
 pub live open = open_doubts(@track, @decided)
+pub live ranking = rank(@track, @points, @outlines.sound)
+
+// Where each line's fix is in the track.
+pub live positions = Map.of(List.filled_by(@fixes.size, i => i), i => (@fixes[i].line, i))
+
+// Lines that are unreadable are passed over.
+pub fn decide(lines: [Int], verdict: Verdict) {
+  for line in lines {
+    position = @positions.get(line) else continue
+    @decided.decide(line, verdict, finding(@track[position]))
+  }
+}
+
+pub fn reopen(lines: [Int]) {
+  for line in lines { @decided.reopen(line) }
+}
+
+pub fn explain(line: Int, reason: Str) { @decided.explain(line, reason) }

@@ -1,0 +1,72 @@
+// The doubtful fixes, with the worst first.
+import widgets/toasts
+import ../formats
+import ../rules/survey { Ranked }
+import ../session
+import ../wording { doubt_detail, doubt_name }
+import ./verdict { ReasonField, VerdictButtons }
+
+const batch_size = 10
+
+action exclude_open_doubts() {
+  restart if running
+
+  lines = session.open.map(marked => marked.fix.line)
+  session.decide(lines, :exclude)
+  if await toasts.show_with_button("Excluded {lines.size.with_noun("fix", "fixes")}.", "Undo") {
+    session.reopen(lines.filter(line => session.decided.excludes(line)))
+  }
+}
+
+pub view Ranking() {
+  var shown = batch_size
+
+  <section class="ranking">
+    <header>
+      <h2>"Doubtful fixes"</h2>
+      if not session.open.is_empty() {
+        <button class="small" on.click={exclude_open_doubts()}>
+          "Exclude {session.open.size} undecided"
+        </button>
+      }
+    </header>
+    if session.ranking.first() is some(worst) {
+      <p class="hint">
+        "Ranked by the area that each one, by itself, adds to the outline of the sound fixes."
+      </p>
+      <ol class="entries">
+        for i, entry in session.ranking[..min(@shown, session.ranking.size)] {
+          <Entry entry={entry} place={i + 1} most_added={worst.added}/>
+        }
+      </ol>
+    } else {
+      <p class="hint">
+        "None. No time is repeated, and no fix leaps off the track at this top speed."
+      </p>
+    }
+    if session.ranking.size > @shown {
+      <button class="link" on.click={@shown *= 2}>
+        "Show more of the {session.ranking.size} doubtful fixes"
+      </button>
+    }
+  </section>
+}
+
+view Entry(entry: Ranked, place: Int, most_added: F64) {
+  verdict = session.decided.verdict(entry.line)
+  percent = if most_added > 0.0 { 100.0 * entry.added / most_added } else { 0.0 }
+
+  <li class.decided={verdict is not none} class.excluded={verdict == :exclude}>
+    <span class="place">{place}</span>
+    <div class="subject">
+      <span><strong>{doubt_name(entry.doubt)}</strong>" on line {entry.line}"</span>
+      <small>{doubt_detail(entry.doubt)}</small>
+    </div>
+    <div class="added">
+      if entry.added > 0.0 { "+{formats.area(entry.added)}" } else { "adds nothing" }
+      <div class="bar" style.width="{percent}%"></div>
+    </div>
+    <VerdictButtons line={entry.line}/>
+    <ReasonField line={entry.line}/>
+  </li>
+}

@@ -1,0 +1,44 @@
+// What each mark is called, and the sentence that explains it.
+import ./formats { distance, span, speed }
+import ./rules/marks { Doubt, Marked, Notice }
+
+pub table doubt_name(doubt: Doubt) -> Str {
+  :leap(_)      => "Impossible leap"
+  :repeat(_, _) => "Repeated time"
+}
+
+pub table notice_name(notice: Notice) -> Str {
+  :silence(_)      => "Long silence"
+  :stillness(_, _) => "Stillness"
+  :jump(_)         => "Fast step"
+}
+
+pub fn doubt_detail(doubt: Doubt) -> Text {
+  match doubt {
+    :leap(step) => "{distance(step.meters)} off the track, at {speed(step.speed)}"
+    :repeat(line, meters) if meters == 0.0 => "same time and place as line {line}"
+    :repeat(line, meters) => "same time as line {line}, but {distance(meters)} away"
+  }
+}
+
+pub fn notice_detail(notice: Notice) -> Text {
+  match notice {
+    :silence(hours) => "first fix in {span(hours)}"
+    :stillness(_, hours) => "hardly moved for {span(hours)}"
+    :jump(step) => "came {distance(step.meters)} at {speed(step.speed)}"
+  }
+}
+
+// All of a fix's marks, as sentences. It's empty if there are none.
+pub fn finding(marked: Marked) -> Text {
+  var sentences = List<Text>()
+  if marked.doubt is some(doubt) {
+    sentences.push("{doubt_name(doubt)}: {doubt_detail(doubt)}.")
+  }
+
+  for notice in marked.notices {
+    sentences.push("{notice_name(notice)}: {notice_detail(notice)}.")
+  }
+
+  sentences.join(" ")
+}
