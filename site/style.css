@@ -29,6 +29,10 @@
 h2 { font: 700 1.2rem var(--font-heading) }
 .hint { margin-block: 0.2rem 0.6rem; max-width: none; color: var(--soft-ink); font-size: 0.82rem }
 
+.limit { display: inline-flex; align-items: baseline; gap: 0.35rem; font-weight: 400 }
+.limit input { width: 3.8rem; text-align: end }
+.limit input:invalid { border-color: var(--accent-ink) }
+
 .entries { margin: 0; padding: 0; list-style: none }
 .entries > li { display: grid; align-items: center; gap: 0.4rem 0.7rem; padding: 0.5rem 0.3rem; border-top: 1px solid var(--border) }
 .subject { display: grid; gap: 0; justify-content: start; text-align: start }

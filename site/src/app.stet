@@ -2,6 +2,7 @@ import widgets/toasts
 import ./views/headline { Headline }
 import ./views/map { TrackMap }
 import ./views/ranking { Ranking }
+import ./views/top_speed { TopSpeed }
 
 view Page() {
   <div class="page">
@@ -10,6 +11,7 @@ view Page() {
       <Headline/>
       <div class="graphic"><TrackMap/></div>
       <div class="findings">
+        <TopSpeed/>
         <Ranking/>
       </div>
     </main>

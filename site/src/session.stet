@@ -37,3 +37,5 @@ pub fn reopen(lines: [Int]) {
 }
 
 pub fn explain(line: Int, reason: Str) { @decided.explain(line, reason) }
+
+pub fn set_limits(chosen: Limits) { @limits = chosen }

@@ -1,0 +1,9 @@
+input[type="range"] { flex: 1; width: 6rem; min-width: 0; margin-inline: 0.5rem; accent-color: var(--foreground) }
+
+.speeds { display: block; width: 100%; height: auto; margin-top: 0.4rem; overflow: visible }
+text { fill: var(--soft-ink); font-size: 10px }
+line { stroke: var(--faint-ink); stroke-width: 0.8px }
+.grid { stroke: var(--border) }
+.over { stroke: var(--accent-ink); stroke-width: 1.2px }
+.top { stroke: var(--foreground); stroke-dasharray: 4 3 }
+.hint { margin-block: 0.4rem 0 }

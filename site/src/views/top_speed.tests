@@ -1,0 +1,35 @@
+import test_tabs { css, open_tab }
+
+with test_tabs
+
+test "a higher top speed clears the leaps, but not the repeated times" {
+  tab = open_tab("/")
+  expect tab.count(css(".speeds .over")) == 6
+  tab.type("Top speed slider", "13")
+  expect tab.value("Top speed in km/h") == "8"
+  expect tab.texts(css(".ranking strong")) == ["Repeated time", "Repeated time"]
+  expect tab.count(css(".speeds .over")) == 0
+}
+
+test "a limit between a leap's two speeds still blames just the wild fix" {
+  tab = open_tab("/")
+  tab.type("Top speed in km/h", "6")
+  tab.press("enter")
+  expect tab.count(css(".speeds .over")) == 1
+  expect tab.texts(css(".ranking .subject > span"))
+    == ["Impossible leap on line 74", "Repeated time on line 16", "Repeated time on line 116"]
+}
+
+test "a fix stays excluded when a new top speed clears its mark" {
+  tab = open_tab("/")
+  tab.click("Exclude 5 undecided")
+  tab.type("Top speed slider", "21")
+  expect tab.texts(css("h1")) == ["This range covers 73.7 km², down from 246.4 as pasted"]
+}
+
+test "a speed that makes no sense changes nothing" {
+  tab = open_tab("/")
+  tab.type("Top speed in km/h", each("0", "-3", "fast", "", "9000"))
+  tab.press("enter")
+  expect tab.count(css(".ranking li")) == 5
+}
