@@ -1,4 +1,5 @@
 import widgets/toasts
+import ./views/attention { Attention }
 import ./views/headline { Headline }
 import ./views/map { TrackMap }
 import ./views/ranking { Ranking }
@@ -13,6 +14,7 @@ view Page() {
       <div class="findings">
         <TopSpeed/>
         <Ranking/>
+        <Attention/>
       </div>
     </main>
     <toasts.ToastList/>

@@ -2,6 +2,7 @@
 import ./reading/guess { guess_layout }
 import ./reading/sheet { read_sheet }
 import ./rules/decisions { Decisions, Verdict, open_doubts }
+import ./rules/events { events_of }
 import ./rules/marks { Limits, mark }
 import ./rules/outline { outline_of }
 import ./rules/projection { flatten }
@@ -20,6 +21,7 @@ pub live track = mark(@fixes, @limits)
 pub live outlines = outlines_of(@track, @points, @decided)
 pub live open = open_doubts(@track, @decided)
 pub live ranking = rank(@track, @points, @outlines.sound)
+pub live noticed = events_of(@track)
 
 // Where each line's fix is in the track.
 pub live positions = Map.of(List.filled_by(@fixes.size, i => i), i => (@fixes[i].line, i))

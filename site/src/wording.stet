@@ -42,3 +42,9 @@ pub fn finding(marked: Marked) -> Text {
 
   sentences.join(" ")
 }
+
+pub table notice_advice(notice: Notice) -> Str {
+  :silence(_)      => "The animal may have gone farther than the outline shows."
+  :stillness(_, _) => "It could be a den, a death or a dropped collar."
+  :jump(_)         => "That’s over your top speed, but no fix is clearly to blame."
+}
