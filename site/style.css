@@ -38,6 +38,9 @@ h2 { font: 700 1.2rem var(--font-heading) }
 .subject { display: grid; gap: 0; justify-content: start; text-align: start }
 .subject small { color: var(--soft-ink) }
 
+dialog.roomy { width: min(50rem, 100vw - 1.5rem); max-width: none }
+textarea.data { field-sizing: fixed; width: 100%; height: min(16rem, 35dvh); font: 0.8rem / 1.5 ui-monospace, "Liberation Mono", monospace; white-space: pre }
+
 /* On a wide screen, the map stays in view while the rows scroll past it. */
 @media screen and (min-width: 62rem) {
   main { display: grid; grid-template-columns: minmax(0, 5fr) minmax(0, 6fr); column-gap: 2.5rem; align-items: start }

@@ -1,13 +1,16 @@
+import widgets/dialog
 import widgets/toasts
+import ./session
 import ./views/attention { Attention }
 import ./views/headline { Headline }
 import ./views/map { TrackMap }
+import ./views/paste { PasteDialog }
 import ./views/ranking { Ranking }
 import ./views/top_speed { TopSpeed }
 
 view Page() {
   <div class="page">
-    <header class="masthead"><span class="name">"Collar Track Checker"</span></header>
+    <Masthead/>
     <main>
       <Headline/>
       <div class="graphic"><TrackMap/></div>
@@ -17,6 +20,19 @@ view Page() {
         <Attention/>
       </div>
     </main>
+    <dialog.ConfirmDialog/>
     <toasts.ToastList/>
   </div>
+}
+
+view Masthead() {
+  var is_pasting = false
+
+  <header class="masthead">
+    <span class="name">"Collar Track Checker"</span>
+    <button class.primary={session.is_sample} on.click={@is_pasting = true}>
+      if session.is_sample { "Paste your data" } else { "Change data" }
+    </button>
+  </header>
+  if @is_pasting { <PasteDialog on.close={@is_pasting = false}/> }
 }

@@ -1,5 +1,6 @@
 // How quantities and times are written. Times are always in UTC.
 import time
+import ./rules/fixes { Place }
 
 pub fn area(square_km: F64) -> Text { "{area_number(square_km)} km²" }
 
@@ -31,6 +32,11 @@ pub fn instant(moment: Moment) -> Text {
   clock = time.time_of_day(moment)
   seconds = if clock.second == 0 { "" } else { ":{clock.second.zero_pad(2)}" }
   "{day_and_year(moment)}, {clock.hour.zero_pad(2)}:{clock.minute.zero_pad(2)}{seconds}"
+}
+
+pub fn place(at: Place) -> Text {
+  north = "{at.latitude.abs().to_fixed(5)}° {if at.latitude < 0.0 { "S" } else { "N" }}"
+  "{north}, {at.longitude.abs().to_fixed(5)}° {if at.longitude < 0.0 { "W" } else { "E" }}"
 }
 
 fn whole(number: F64) -> Text { number.round().to_int_clamped().with_commas() }

@@ -1,6 +1,6 @@
 // What the page knows: the pasted text, the limits and the decisions. All else follows from those.
 import ./reading/guess { guess_layout }
-import ./reading/sheet { read_sheet }
+import ./reading/sheet { Layout, read_sheet }
 import ./rules/decisions { Decisions, Verdict, open_doubts }
 import ./rules/events { events_of }
 import ./rules/marks { Limits, mark }
@@ -10,10 +10,16 @@ import ./rules/survey { outlines_of, rank }
 import ./sample
 import ./wording { finding }
 
+pub data Source { text: Text, layout: Layout }
+
+pub const sample_source = Source { text: sample.text, layout: guess_layout(sample.text) }
+
+pub var source = sample_source
 pub var limits = Limits {}
 pub var decided = Decisions {}
 
-pub live sheet = read_sheet(sample.text, guess_layout(sample.text))
+pub live is_sample = @source.text == sample.text
+pub live sheet = read_sheet(@source.text, @source.layout)
 pub live fixes = @sheet.track()
 pub live points = flatten(@fixes.map(fix => fix.place))
 pub live pasted_outline = outline_of(@points)
@@ -41,3 +47,9 @@ pub fn reopen(lines: [Int]) {
 pub fn explain(line: Int, reason: Str) { @decided.explain(line, reason) }
 
 pub fn set_limits(chosen: Limits) { @limits = chosen }
+
+// `carried` has the decisions that still apply, by their lines in the new text.
+pub fn load(next: Source, carried: Decisions) {
+  @source = next
+  @decided = carried
+}

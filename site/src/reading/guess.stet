@@ -9,12 +9,16 @@ const latitude_names: List<Text> = ["lat", "latitude", "y"]
 const longitude_names: List<Text> = ["lon", "long", "lng", "longitude", "x"]
 
 pub fn guess_layout(text: Str) -> Layout {
-  lines = text.lines()
-  top = lines[..min(lines.size, lines_to_try)].join("\n")
+  top = top_of(text)
   candidates = Separator.all.map(separator => layout_with(top, separator))
   var best = copy candidates.min_by(layout => badness(top, layout)) else Layout {}
   if date_order_matters(top, best) { best.date_order = likelier_order(text, best) }
   best
+}
+
+fn top_of(text: Str) -> Text {
+  lines = text.lines()
+  lines[..min(lines.size, lines_to_try)].join("\n")
 }
 
 fn badness(text: Str, layout: Layout) -> (Int, Bool) {
@@ -96,7 +100,8 @@ fn degree_columns(cells: [Text]) -> (Size, Size)? {
 
 // Whether the order of day and month makes any difference to this text.
 pub fn date_order_matters(text: Str, layout: Layout) -> Bool {
-  times_in(text, layout, :day_first) != times_in(text, layout, :month_first)
+  top = top_of(text)
+  times_in(top, layout, :day_first) != times_in(top, layout, :month_first)
 }
 
 // The wrong order either fails on the 13th, or spreads a few days over as many months.

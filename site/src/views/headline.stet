@@ -15,6 +15,7 @@ pub view Headline() {
     </h1>
     if session.fixes.first() is some(first) and session.fixes.last() is some(last) {
       <p>
+        if session.is_sample { <strong>"An invented lynx, to try things on. "</strong> }
         "{session.fixes.size.with_noun("fix", "fixes")} from {formats.day_and_year(first.time)} "
         "to {formats.day_and_year(last.time)}. Times are UTC."
       </p>

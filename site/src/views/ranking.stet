@@ -18,6 +18,13 @@ action exclude_open_doubts() {
   }
 }
 
+// In other text, the lines that Undo remembers would be other fixes.
+task withdraw_undo {
+  restart on session.source
+
+  exclude_open_doubts.stop()
+}
+
 pub view Ranking() {
   var shown = batch_size
 

@@ -1,0 +1,131 @@
+// Takes pasted text or a file, and shows how it will be read before anything is replaced.
+import uploads
+import widgets/dialog
+import ../formats
+import ../reading/animals { has_several_animals }
+import ../reading/guess { guess_layout }
+import ../reading/sheet { Layout, Sheet, read_sheet }
+import ../sample
+import ../session { Source }
+import ./columns { ColumnChoices }
+
+const example =
+  "timestamp,latitude,longitude\n2026-05-04 00:00,61.4213,11.0562\n2026-05-04 02:00,61.4250,11.0498"
+
+pub view PasteDialog(on.close) {
+  var draft = if session.is_sample {
+    Source { text: "", layout: Layout {} }
+  } else {
+    session.source
+  }
+
+  var has_bad_file = false
+  live sheet = read_sheet(@draft.text, @draft.layout)
+
+  // Her corrections to the layout last until the text is laid out differently.
+  fn set_text(text: Str) {
+    guess = guess_layout(text)
+    if guess != guess_layout(@draft.text) or text.is_blank() { @draft.layout = guess }
+    @draft.text = text
+    @has_bad_file = false
+  }
+
+  action open(files: List<File>) {
+    restart if running
+
+    file = files.first() else return
+
+    // Some collar software writes a degree sign in an older encoding, which shouldn't cost the
+    // file.
+    if await Files.read_bytes(file) is some(bytes) and not bytes.has(0) {
+      set_text(bytes.utf8_lossy())
+    } else {
+      @has_bad_file = true
+    }
+  }
+
+  action check() {
+    skip if running
+
+    carried = session.decided.carried(session.sheet.rows, @sheet.rows)
+    lost = session.decided.by_line.size - carried.by_line.size
+    if lost > 0 and not session.is_sample and not await may_lose(lost) { return }
+    session.load(@draft, carried)
+    on.close()
+  }
+
+  <dialog.AlertDialog class="roomy" aria-label="Collar data" on.close={on.close()}>
+    <div class="stack">
+      <h2>"Paste one collar’s fixes"</h2>
+      <p class="hint">
+        "Each row needs a date and time, a latitude and a longitude in decimal degrees. Other "
+        "columns are carried along. Nothing leaves this browser."
+      </p>
+      <uploads.DropZone on.files={open(value)}>
+        <textarea
+          class="data"
+          aria-label="Pasted text"
+          placeholder={example}
+          spellcheck="false"
+          autofocus
+          value={@draft.text}
+          on.input={set_text(value)}
+        ></textarea>
+      </uploads.DropZone>
+      if @has_bad_file {
+        <p role="alert">"That file isn’t plain text. Save it as CSV, or paste its cells."</p>
+      }
+      if not @draft.text.is_blank() {
+        <ColumnChoices text={@draft.text} sheet={@sheet} layout={edit @draft.layout}/>
+        <Preview sheet={@sheet} layout={@draft.layout}/>
+      }
+      <div class="row">
+        <uploads.FileButton multiple={false} on.files={open(value)}>
+          "Open a file"
+        </uploads.FileButton>
+        <button class="ghost" on.click={set_text(sample.text)}>"Use the sample"</button>
+        <button class="ghost" on.click={set_text("")}>"Clear"</button>
+        <button class="end" on.click={on.close()}>"Cancel"</button>
+        <button
+          class="primary"
+          disabled={@sheet.rows.all(row => row.fix() is none)}
+          on.click={check()}
+        >
+          "Check this track"
+        </button>
+      </div>
+    </div>
+  </dialog.AlertDialog>
+}
+
+fn may_lose(count: Int) -> Bool {
+  await dialog.confirm(
+    "Drop {count.with_noun("decision", "decisions")}?",
+    detail: "You decided about rows that aren’t in the new text. To save that work, go back and copy it out first.",
+    accept: "Drop and continue",
+    decline: "Go back",
+  )
+}
+
+view Preview(sheet: Sheet, layout: Layout) {
+  live fixes = sheet.track()
+
+  <p class="preview" role="status">
+    if @fixes.first() is some(first) {
+      <strong>
+        "{@fixes.size.with_commas()} of {sheet.rows.size.with_noun("row", "rows")} can be read. "
+      </strong>
+      "The earliest is {formats.instant(first.time)} UTC, at {formats.place(first.place)}."
+    } else {
+      <strong>"No row can be read yet. "</strong>
+      if sheet.rows.first() is some(row) and row.reading is :unreadable(problem) {
+        "Line {row.line}: {problem.label}."
+      }
+    }
+  </p>
+  if has_several_animals(sheet, layout.separator) {
+    <p class="alert" role="alert">
+      "These rows name more than one animal or collar, but will be read as a single track."
+    </p>
+  }
+}

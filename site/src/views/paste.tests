@@ -1,0 +1,71 @@
+import test_tabs { css, open_tab, role }
+import ./steps { change_to, open_with, square }
+
+with test_tabs
+
+test "pasted text is checked, and is still exactly as it was after a decision" {
+  tab = open_with(square)
+  expect tab.texts(css("h1")) == ["1 doubtful fix stretches this range from 4.9 to 29.7 km²"]
+  tab.click("Exclude 1 undecided")
+  tab.click("Change data")
+  expect tab.value("Pasted text") == square
+  expect tab.texts(css(".preview")) == [
+    "5 of 6 rows can be read. The earliest is 4 Mar 2026, 01:00 UTC, at 0.00000° N, 30.00000° E.",
+  ]
+}
+
+test "text with no fixes is explained, and canceling changes nothing" {
+  tab = open_with(square)
+  tab.click("Change data")
+  tab.type("Pasted text", "time,x,y\n2026-03-04 01:00,611000,6812000")
+  expect tab.has_text(css(".preview"), "Line 2: Latitude isn’t a number from −90 to 90.")
+  expect tab.is_disabled("Check this track")
+  tab.click("Cancel")
+  expect tab.has_text(css("h1"), "from 4.9 to 29.7 km²")
+}
+
+test "she can correct the columns and the order of dates, and go on editing" {
+  tab = open_tab("/")
+  tab.click("Paste your data")
+  tab.type("Pasted text", "3/4/2026 8:00,-10.5,61.5")
+  tab.type(role(:field, "Latitude"), "61.5")
+  tab.type(role(:field, "Longitude"), "-10.5")
+  tab.type("Date order", "Month, day, year")
+  expect tab.has_text(css(".preview"), "4 Mar 2026, 08:00 UTC, at 61.50000° N, 10.50000° W.")
+  tab.type("Pasted text", "3/4/2026 9:00,-10.5,61.5")
+  expect tab.has_text(css(".preview"), "4 Mar 2026, 09:00 UTC, at 61.50000° N, 10.50000° W.")
+}
+
+test "decisions follow their rows into a longer download, and an old Undo can't touch them" {
+  tab = open_with(square)
+  tab.click("Exclude 1 undecided")
+  tab.type("Reason for line 4", "In the lake")
+  expect tab.is_visible("Undo")
+  change_to(tab, square.replace("note\n", "note\n2026-03-04 00:00,0.01,30.01,\n"))
+  expect tab.value("Reason for line 5") == "In the lake"
+  expect not tab.is_visible("Undo")
+}
+
+test "she's asked before other text drops her decisions" {
+  tab = open_with(square)
+  tab.click("Exclude 1 undecided")
+  change_to(tab, "2026-03-04 01:00,1.5,2.5")
+  tab.click("Go back")
+  expect tab.has_text(css("h1"), "covers 4.9 km²")
+  tab.click("Check this track")
+  tab.click("Drop and continue")
+  expect tab.texts(css("h1")) == ["This range covers 0 km²"]
+}
+
+test "a dropped file is read, with a warning if it mixes animals or isn't text" {
+  tab = open_tab("/")
+  tab.click("Paste your data")
+  tab.add_file("a.xlsx", "application/zip", [80, 75, 0, 3])
+  tab.drop_files(css(".drop-zone"), ["a.xlsx"])
+  expect tab.has_text(css("dialog"), "That file isn’t plain text.")
+  mixed = "Animal ID,time,lat,lon\nF1,2026-03-04 01:00,1,2\nM2,2026-03-04 01:00,3,4"
+  tab.add_file("a.csv", "text/csv", mixed.bytes)
+  tab.drop_files(css(".drop-zone"), ["a.csv"])
+  expect tab.value("Pasted text") == mixed
+  expect tab.has_text(css("dialog"), "more than one animal")
+}
