@@ -1,4 +1,7 @@
 // What the page knows: the pasted text, the limits and the decisions. All else follows from those.
+import json { Json }
+import page
+import storage
 import ./reading/guess { guess_layout }
 import ./reading/sheet { Layout, read_sheet }
 import ./rules/decisions { Decisions, Verdict, open_doubts }
@@ -11,12 +14,35 @@ import ./sample
 import ./wording { finding }
 
 pub data Source { text: Text, layout: Layout }
+pub Source is Json
+
+// The text is saved apart from the decisions, so that typing a reason doesn't rewrite megabytes.
+// Either save can fail alone, so an id stops decisions from ever being applied to other text.
+data SavedSource { id: Text, source: Source }
+SavedSource is Json
+
+data SavedDecisions { source_id: Text = "", decisions: Decisions = Decisions {} }
+SavedDecisions is Json
 
 pub const sample_source = Source { text: sample.text, layout: guess_layout(sample.text) }
 
-pub var source = sample_source
-pub var limits = Limits {}
-pub var decided = Decisions {}
+live saved_source =
+  storage.slot("source", SavedSource { id: "sample", source: sample_source }, shows_notice: false)
+
+live saved_decisions = storage.slot("decisions", SavedDecisions {}, shows_notice: false)
+live saved_limits = storage.slot("limits", Limits {}, shows_notice: false)
+
+pub live is_unsaved =
+  @saved_source.has_failed or @saved_decisions.has_failed or @saved_limits.has_failed
+
+pub live source = @saved_source.value.source
+pub live limits = @saved_limits.value
+
+pub live decided = if @saved_decisions.value.source_id == @saved_source.value.id {
+  @saved_decisions.value.decisions
+} else {
+  Decisions {}
+}
 
 pub live is_sample = @source.text == sample.text
 pub live sheet = read_sheet(@source.text, @source.layout)
@@ -34,22 +60,35 @@ pub live positions = Map.of(List.filled_by(@fixes.size, i => i), i => (@fixes[i]
 
 // Lines that are unreadable are passed over.
 pub fn decide(lines: [Int], verdict: Verdict) {
+  var next = @decided
   for line in lines {
     position = @positions.get(line) else continue
-    @decided.decide(line, verdict, finding(@track[position]))
+    next.decide(line, verdict, finding(@track[position]))
   }
+
+  save(next)
 }
 
 pub fn reopen(lines: [Int]) {
-  for line in lines { @decided.reopen(line) }
+  var next = @decided
+  for line in lines { next.reopen(line) }
+  save(next)
 }
 
-pub fn explain(line: Int, reason: Str) { @decided.explain(line, reason) }
+pub fn explain(lines: [Int], reason: Str) {
+  var next = @decided
+  for line in lines { next.explain(line, reason) }
+  save(next)
+}
 
-pub fn set_limits(chosen: Limits) { @limits = chosen }
+pub fn set_limits(chosen: Limits) { @saved_limits.set(chosen) }
 
 // `carried` has the decisions that still apply, by their lines in the new text.
 pub fn load(next: Source, carried: Decisions) {
-  @source = next
-  @decided = carried
+  @saved_source.set(SavedSource { id: page.uuid(), source: next })
+  save(carried)
+}
+
+fn save(take decisions: Decisions) {
+  @saved_decisions.set(SavedDecisions { source_id: @saved_source.value.id, decisions })
 }

@@ -20,6 +20,11 @@ pub view Headline() {
         "to {formats.day_and_year(last.time)}. Times are UTC."
       </p>
     }
+    if session.is_unsaved {
+      <p role="alert">
+        <strong>"This browser couldn’t save your work, so copy it out before you leave."</strong>
+      </p>
+    }
   </hgroup>
 }
 

@@ -38,6 +38,6 @@ pub view ReasonField(line: Int) {
     aria-label="Reason for line {line}"
     placeholder="Your reason to {decision.verdict.name} it (optional)"
     value={decision.reason}
-    on.input={session.explain(line, value)}
+    on.input={session.explain([line], value)}
   />
 }
