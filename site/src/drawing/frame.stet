@@ -45,6 +45,10 @@ pub fn Canvas.shows(self, pixel: Pixel) -> Bool {
 
 pub fn Pixel.distance_to(self, other: Pixel) -> F64 { (@x - other.x).hypot(@y - other.y) }
 
+pub fn Pixel.toward(self, other: Pixel, share: F64) -> Pixel {
+  Pixel { x: @x + (other.x - @x) * share, y: @y + (other.y - @y) * share }
+}
+
 // As it's written in an SVG path.
 pub fn Pixel.written(self) -> Text { "{@x.to_fixed(2)} {@y.to_fixed(2)}" }
 

@@ -12,9 +12,6 @@ path { fill: none; stroke-linecap: round; stroke-linejoin: round; stroke-width: 
 .excluded-dots { stroke: var(--soft-ink); stroke-width: calc(7 * var(--hair)) }
 .excluded-dots.hollow { stroke: var(--background); stroke-width: calc(5 * var(--hair)) }
 
-.scale path { stroke: var(--soft-ink); stroke-width: 1px }
-.scale text { fill: var(--soft-ink); font-size: 11px }
-
 figcaption { display: flex; flex-wrap: wrap; gap: 0.25rem 1.1rem; padding-block: 0.5rem; font-size: 0.78rem; color: var(--soft-ink) }
 .key { display: inline-flex; align-items: center; gap: 0.4rem }
 .key::before { content: ""; width: 1rem; height: 0.65rem; border: 1px solid }

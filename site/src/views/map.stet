@@ -1,8 +1,8 @@
 // The track, drawn as a newspaper would.
-import ../drawing/frame { Canvas, Frame, frame_for, round_length }
+import ../drawing/frame { Canvas, Frame, frame_for }
 import ../drawing/paths { outline_path, paths_of }
-import ../formats
 import ../session
+import ./annotations { Annotations }
 
 const wide_canvas = Canvas { width: 720.0, height: 480.0 }
 
@@ -17,7 +17,7 @@ pub view TrackMap() {
     >
       <Range frame={@frame}/>
       <Track frame={@frame}/>
-      <ScaleBar canvas={@frame.canvas} meters_a_pixel={@frame.meters_a_pixel}/>
+      <Annotations frame={@frame}/>
     </svg>
     <Legend/>
   </figure>
@@ -38,17 +38,6 @@ view Track(frame: Frame) {
   <path class="excluded-dots" d={@paths.excluded_dots}/>
   <path class="excluded-dots hollow" d={@paths.excluded_dots}/>
   <path class="dots" d={@paths.dots}/>
-}
-
-view ScaleBar(canvas: Canvas, meters_a_pixel: F64) {
-  meters = round_length(100.0 * meters_a_pixel)
-
-  <g class="scale" transform="translate({canvas.width - 12.0} 24)">
-    <path d="M-26 -4v4h{-meters / meters_a_pixel}v-4"/>
-    <text x="-26" y="14" text-anchor="end">{formats.distance(meters)}</text>
-    <path d="M-6 1v-15m-3 5l3 -5l3 5"/>
-    <text x="-6" y="14" text-anchor="middle">"N"</text>
-  </g>
 }
 
 view Legend() {
