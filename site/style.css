@@ -26,7 +26,7 @@
 
 .findings > section { padding-block: 0.6rem 1.5rem; border-top: 1px solid var(--foreground) }
 .findings header { display: flex; flex-wrap: wrap; align-items: center; justify-content: space-between; gap: 0.5rem; min-height: 2rem }
-h2 { font: 700 1.2rem var(--font-heading) }
+h2 { margin: 0; font: 700 1.2rem var(--font-heading) }
 .hint { margin-block: 0.2rem 0.6rem; max-width: none; color: var(--soft-ink); font-size: 0.82rem }
 
 .limit { display: inline-flex; align-items: baseline; gap: 0.35rem; font-weight: 400 }

@@ -2,8 +2,7 @@
 import ../rules/fixes { Fix, speed_between }
 
 const most_strokes = 280
-const slowest = 0.02
-const fastest = 500.0
+const slowest = 0.05
 
 // The speed of each step in turn. In a long track, one stroke stands for the fastest of several.
 pub fn stroke_speeds(track: [Fix]) -> List<F64> {
@@ -22,6 +21,6 @@ pub fn stroke_speeds(track: [Fix]) -> List<F64> {
 
 // How far up the chart a speed is, from 0 to 1. The scale is logarithmic, since a wild fix can be
 // a thousand times as fast as a walk.
-pub fn rise_of(speed: F64) -> F64 {
+pub fn rise_of(speed: F64, fastest: F64) -> F64 {
   (speed.clamp(slowest, fastest) / slowest).ln() / (fastest / slowest).ln()
 }

@@ -1,4 +1,4 @@
-input[type="range"] { flex: 1; width: 6rem; min-width: 0; margin-inline: 0.5rem; accent-color: var(--foreground) }
+input[type="range"] { flex: 1; width: 6rem; min-width: 0; margin-inline: 0.5rem; --primary: var(--foreground); --primary-text: var(--foreground) }
 
 .speeds { display: block; width: 100%; height: auto; margin-top: 0.4rem; overflow: visible }
 text { fill: var(--soft-ink); font-size: 10px }

@@ -11,6 +11,8 @@ const stops: List<Speed> = [
   50.0, 80.0, 120.0, 200.0,
 ]
 
+const grid_speeds: List<F64> = [0.1, 1.0, 10.0, 100.0]
+const fastest_charted = 250.0
 const chart_left = 48.0
 const chart_width = 560.0
 const chart_height = 76.0
@@ -47,10 +49,13 @@ pub view TopSpeed() {
   </section>
 }
 
-fn level_of(speed: F64) -> F64 { (chart_height * (1.0 - rise_of(speed))).round_to(1) }
+fn level_of(speed: F64, ceiling: F64) -> F64 {
+  ((chart_height - 1.0) * (1.0 - rise_of(speed, ceiling))).round_to(1)
+}
 
 view SpeedChart(top_speed: F64) {
   live speeds = stroke_speeds(session.fixes)
+  live ceiling = 2.0 * max(top_speed, min(@speeds.max() else 0.0, fastest_charted))
 
   <svg
     class="speeds"
@@ -58,36 +63,18 @@ view SpeedChart(top_speed: F64) {
     role="img"
     aria-label="The speed of each step"
   >
-    for power in 0..3 {
-      speed = F64(10).powi(power)
-      <line
-        class="grid"
-        x1={chart_left}
-        x2={chart_width}
-        y1={level_of(speed)}
-        y2={level_of(speed)}
-      />
-      <text x={chart_left - 4.0} y={level_of(speed) + 3.0} text-anchor="end">
-        {formats.speed(speed)}
-      </text>
+    for i, speed in grid_speeds.filter(it => it <= @ceiling) key i {
+      y = level_of(speed, @ceiling)
+      <line class="grid" x1={chart_left} x2={chart_width} y1={y} y2={y}/>
+      <text x={chart_left - 4.0} y={y + 3.0} text-anchor="end">{formats.speed(speed)}</text>
     }
     for i, speed in @speeds key i {
       x = chart_left + (chart_width - chart_left) * (F64(i) + 0.5) / F64(@speeds.size)
-      <line
-        class.over={speed > top_speed}
-        x1={x}
-        x2={x}
-        y1={chart_height}
-        y2={min(level_of(speed), chart_height - 1.0)}
-      />
+      y = level_of(speed, @ceiling)
+      <line class.over={speed > top_speed} x1={x} x2={x} y1={chart_height} y2={y}/>
     }
-    <line
-      class="top"
-      x1={chart_left}
-      x2={chart_width}
-      y1={level_of(top_speed)}
-      y2={level_of(top_speed)}
-    />
+    limit = level_of(top_speed, @ceiling)
+    <line class="top" x1={chart_left} x2={chart_width} y1={limit} y2={limit}/>
   </svg>
   <p class="hint">
     "Straight-line speed from each fix to the next, as pasted. The dashed line is your limit."
