@@ -11,7 +11,7 @@ import ./views/top_speed { TopSpeed }
 view Page() {
   <div class="page">
     <Masthead/>
-    <main>
+    <main key={session.source_id}>
       <Headline/>
       <div class="graphic"><TrackMap/></div>
       <div class="findings">

@@ -35,10 +35,11 @@ live saved_limits = storage.slot("limits", Limits {}, shows_notice: false)
 pub live is_unsaved =
   @saved_source.has_failed or @saved_decisions.has_failed or @saved_limits.has_failed
 
+pub live source_id = @saved_source.value.id
 pub live source = @saved_source.value.source
 pub live limits = @saved_limits.value
 
-pub live decided = if @saved_decisions.value.source_id == @saved_source.value.id {
+pub live decided = if @saved_decisions.value.source_id == @source_id {
   @saved_decisions.value.decisions
 } else {
   Decisions {}
@@ -90,5 +91,5 @@ pub fn load(next: Source, carried: Decisions) {
 }
 
 fn save(take decisions: Decisions) {
-  @saved_decisions.set(SavedDecisions { source_id: @saved_source.value.id, decisions })
+  @saved_decisions.set(SavedDecisions { source_id: @source_id, decisions })
 }

@@ -10,7 +10,9 @@ const most_shrinking = 3.0
 
 pub data Pixel { x: F64, y: F64 }
 pub data Canvas { width: F64, height: F64 }
-pub data Frame { canvas: Canvas, middle: Point, meters_a_pixel: F64 }
+
+// `east` and `north` are the meters at the middle of the picture.
+pub data Frame { canvas: Canvas, east: F64, north: F64, meters_a_pixel: F64 }
 
 // Holding the frame still lets her watch the outline tighten. But once a fix on another continent
 // is excluded, she wants to see the range.
@@ -21,21 +23,31 @@ pub fn frame_for(all: [Point], kept: [Point], canvas: Canvas) -> Frame {
 }
 
 fn fitted(points: [Point], canvas: Canvas) -> Frame {
-  (x, width) = middle_and_span(points.map(point => point.x))
-  (y, height) = middle_and_span(points.map(point => point.y))
+  (east, width) = middle_and_span(points.map(point => point.x))
+  (north, height) = middle_and_span(points.map(point => point.y))
   meters_a_pixel = max(width / canvas.width, height / canvas.height) / (1.0 - 2.0 * margin)
-  Frame { canvas, middle: Point { x, y }, meters_a_pixel }
+  Frame { canvas, east, north, meters_a_pixel }
 }
 
-fn middle_and_span(meters: [Int]) -> (Int, F64) {
+fn middle_and_span(meters: [Int]) -> (F64, F64) {
   (low, high) = (meters.min() else 0, meters.max() else 0)
-  ((low + high) / 2, max(F64(high - low), smallest_span_meters))
+  (F64(low + high) / 2.0, max(F64(high - low), smallest_span_meters))
 }
 
 pub fn Frame.pixel(self, point: Point) -> Pixel {
   Pixel {
-    x: @canvas.width / 2.0 + F64(point.x - @middle.x) / @meters_a_pixel,
-    y: @canvas.height / 2.0 - F64(point.y - @middle.y) / @meters_a_pixel,
+    x: @canvas.width / 2.0 + (F64(point.x) - @east) / @meters_a_pixel,
+    y: @canvas.height / 2.0 - (F64(point.y) - @north) / @meters_a_pixel,
+  }
+}
+
+// The frame that enlarges this one, and has this pixel at its middle.
+pub fn Frame.zoomed(self, middle: Pixel, scale: F64) -> Frame {
+  Frame {
+    canvas: @canvas,
+    east: @east + (middle.x - @canvas.width / 2.0) * @meters_a_pixel,
+    north: @north - (middle.y - @canvas.height / 2.0) * @meters_a_pixel,
+    meters_a_pixel: @meters_a_pixel / scale,
   }
 }
 

@@ -7,7 +7,8 @@ fn drawn(decisions: Decisions) -> Paths {
   track = mark(timed([(0, 0.0), (1, 1.0), (2, 30.0), (3, 2.0), (50, 3.0)]), Limits {})
   frame = Frame {
     canvas: Canvas { width: 0.0, height: 0.0 },
-    middle: Point { x: 0, y: 0 },
+    east: 0.0,
+    north: 0.0,
     meters_a_pixel: 1.0,
   }
 

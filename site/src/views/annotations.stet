@@ -13,7 +13,7 @@ const most_numbered_pins = 10
 const most_doubt_captions = 4
 const most_steps_to_avoid = 1000
 const pin_radius = 8.0
-const scale_box = Rect { left: 0.0, top: 0.0, width: 136.0, height: 44.0 }
+const corner_box = Rect { left: 0.0, top: 0.0, width: 140.0, height: 52.0 }
 
 pub view Annotations(frame: Frame) {
   live pixels = session.points.map(point => frame.pixel(point))
@@ -74,7 +74,14 @@ fn drawn_paper(frame: Frame, pixels: [Pixel]) -> Paper {
     paper.reserve(Rect.around(pixels[entry.position], pin_radius))
   }
 
-  paper.reserve(scale_box)
+  // The scale and the zoom buttons are in opposite corners.
+  paper.reserve(corner_box)
+  paper.reserve(Rect {
+    ..corner_box,
+    left: frame.canvas.width - corner_box.width,
+    top: frame.canvas.height - corner_box.height,
+  })
+
   paper
 }
 

@@ -1,5 +1,7 @@
-.map { margin: 0 }
-svg { display: block; width: 100%; height: auto; --hair: 1px }
+.map { margin: 0; border-top: 1px solid var(--foreground) }
+svg { display: block; width: 100%; height: auto }
+
+/* --hair is one pixel on the screen, however far the map is zoomed. */
 path { fill: none; stroke-linecap: round; stroke-linejoin: round; stroke-width: var(--hair) }
 
 .pasted-outline { stroke: var(--faint-ink); stroke-dasharray: 0 calc(4 * var(--hair)); stroke-width: calc(1.3 * var(--hair)) }

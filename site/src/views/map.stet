@@ -1,31 +1,83 @@
 // The track, drawn as a newspaper would.
-import ../drawing/frame { Canvas, Frame, frame_for }
+import extra/zoomable { Zoom, Zoomable }
+import ../drawing/frame { Canvas, Frame, Pixel, frame_for }
 import ../drawing/paths { outline_path, paths_of }
+import ../drawing/tightening { partway }
+import ../formats { area }
+import ../rules/outline { area_of }
 import ../session
 import ./annotations { Annotations }
 
+// A phone gets fewer pixels, so that captions stay large enough to read.
 const wide_canvas = Canvas { width: 720.0, height: 480.0 }
+const narrow_canvas = Canvas { width: 400.0, height: 400.0 }
+const narrow_window = 600
+const tightening_ms = 700.0
+
+var canvas = wide_canvas
+
+task fit_window {
+  loop {
+    @canvas = if Window.size().0 < narrow_window { narrow_canvas } else { wide_canvas }
+    await Window.wait_for(["resize"])
+  }
+}
 
 pub view TrackMap() {
-  live frame = frame_for(session.pasted_outline, session.outlines.current, wide_canvas)
+  var zoom = Zoom.new()
+  live frame = frame_for(session.pasted_outline, session.outlines.current, @canvas)
+  live middle = Pixel { x: @zoom.x * @canvas.width, y: @zoom.y * @canvas.height }
+  live visible = @frame.zoomed(@middle, @zoom.scale)
+
+  task show_all {
+    restart on @frame
+
+    @zoom = Zoom.new()
+  }
 
   <figure class="map">
-    <svg
-      viewBox="0 0 {@frame.canvas.width} {@frame.canvas.height}"
-      role="img"
-      aria-label="The track, and the outline around it"
-    >
-      <Range frame={@frame}/>
-      <Track frame={@frame}/>
-      <Annotations frame={@frame}/>
-    </svg>
-    <Legend/>
+    <Zoomable label="Map" zoom={edit @zoom} most={32.0}>
+      <svg
+        viewBox="0 0 {@canvas.width} {@canvas.height}"
+        role="img"
+        aria-label="The track, and the outline around it"
+        style.--hair="{1.0 / @zoom.scale}px"
+      >
+        <Range frame={@frame}/>
+        <Track frame={@frame}/>
+        // This undoes the zoom, so that captions keep their size and are laid out for what's in
+        // view.
+        <g transform="translate({@middle.x} {@middle.y}) scale({1.0 / @zoom.scale}) translate({-@canvas.width / 2.0} {-@canvas.height / 2.0})">
+          <Annotations frame={@visible}/>
+        </g>
+      </svg>
+    </Zoomable>
+    <Legend frame={@frame}/>
   </figure>
 }
 
 view Range(frame: Frame) {
+  var drawn = session.outlines.current
+
+  task tighten {
+    restart on session.outlines.current
+
+    from = copy @drawn
+    if from != session.outlines.current
+        and not Window.matches_media("(prefers-reduced-motion: reduce)") {
+      start = await Window.next_frame()
+      loop {
+        left = 1.0 - (await Window.next_frame() - start) / tightening_ms
+        if left <= 0.0 { break }
+        @drawn = partway(from, session.outlines.current, 1.0 - left.powi(3))
+      }
+    }
+
+    @drawn = session.outlines.current
+  }
+
   <path class="pasted-outline" d={outline_path(session.pasted_outline, frame)}/>
-  <path class="current-outline" d={outline_path(session.outlines.current, frame)}/>
+  <path class="current-outline" d={outline_path(@drawn, frame)}/>
   <path class="settled-outline" d={outline_path(session.outlines.settled, frame)}/>
 }
 
@@ -40,11 +92,20 @@ view Track(frame: Frame) {
   <path class="dots" d={@paths.dots}/>
 }
 
-view Legend() {
+view Legend(frame: Frame) {
   <figcaption>
-    <span class="key range">"Range"</span>
-    <span class="key doubtful">"Added by doubtful fixes"</span>
-    <span class="key pasted">"Outline as pasted"</span>
-    <span class="key excluded">"Excluded fix"</span>
+    <span class="key range">"Range " <b>{area(area_of(session.outlines.settled))}</b></span>
+    if not session.open.is_empty() {
+      <span class="key doubtful">
+        "With undecided fixes " <b>{area(area_of(session.outlines.current))}</b>
+      </span>
+    }
+    if session.decided.by_line.any((_, decision) => decision.verdict == :exclude) {
+      <span class="key pasted">"As pasted " <b>{area(area_of(session.pasted_outline))}</b></span>
+      <span class="key excluded">"Excluded fix"</span>
+    }
+    if not session.pasted_outline.all(corner => frame.canvas.shows(frame.pixel(corner))) {
+      <span>"Some of what you excluded is off the map."</span>
+    }
   </figcaption>
 }

@@ -20,7 +20,7 @@ action exclude_open_doubts() {
 
 // In other text, the lines that Undo remembers would be other fixes.
 task withdraw_undo {
-  restart on session.source
+  restart on session.source_id
 
   exclude_open_doubts.stop()
 }

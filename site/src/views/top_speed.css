@@ -1,4 +1,4 @@
-input[type="range"] { flex: 1; width: 6rem; min-width: 0; margin-inline: 0.5rem; --primary: var(--foreground); --primary-text: var(--foreground) }
+input[type="range"] { flex: 1; width: 6rem; min-width: 0; margin-inline: 0.5rem; filter: grayscale(1) }
 
 .speeds { display: block; width: 100%; height: auto; margin-top: 0.4rem; overflow: visible }
 text { fill: var(--soft-ink); font-size: 10px }
