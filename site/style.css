@@ -35,6 +35,8 @@ h2 { margin: 0; font: 700 1.2rem var(--font-heading) }
 
 .entries { margin: 0; padding: 0; list-style: none }
 .entries > li { display: grid; align-items: center; gap: 0.4rem 0.7rem; padding: 0.5rem 0.3rem; border-top: 1px solid var(--border) }
+.entries > .chosen { background: var(--range-wash) }
+.subject:hover strong { text-decoration: underline }
 .subject { display: grid; gap: 0; justify-content: start; text-align: start }
 .subject small { color: var(--soft-ink) }
 

@@ -3,6 +3,7 @@ import widgets/toasts
 import ./session
 import ./views/attention { Attention }
 import ./views/headline { Headline }
+import ./views/inspector { Inspector }
 import ./views/map { TrackMap }
 import ./views/paste { PasteDialog }
 import ./views/ranking { Ranking }
@@ -13,7 +14,7 @@ view Page() {
     <Masthead/>
     <main key={session.source_id}>
       <Headline/>
-      <div class="graphic"><TrackMap/></div>
+      <div class="graphic"><TrackMap/><Inspector/></div>
       <div class="findings">
         <TopSpeed/>
         <Ranking/>

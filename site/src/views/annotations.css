@@ -8,6 +8,8 @@
 
 .still { fill: none; stroke: var(--foreground) }
 
+.spotlight { fill: none; stroke: var(--foreground); stroke-width: 1.5px }
+
 .pin { --tone: var(--accent-ink) }
 .pin.decided { --tone: var(--soft-ink) }
 .pin circle { fill: var(--tone); stroke: var(--background) }

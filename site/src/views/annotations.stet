@@ -7,12 +7,13 @@ import ../drawing/placing { Paper, Rect, Spot }
 import ../formats
 import ../rules/survey { Ranked }
 import ../session
+import ../spotlight
 
 const most_pins = 200
 const most_numbered_pins = 10
 const most_doubt_captions = 4
 const most_steps_to_avoid = 1000
-const pin_radius = 8.0
+pub const pin_radius = 8.0
 const corner_box = Rect { left: 0.0, top: 0.0, width: 140.0, height: 52.0 }
 
 pub view Annotations(frame: Frame) {
@@ -36,6 +37,9 @@ pub view Annotations(frame: Frame) {
   // The worst is drawn last, so that it's on top.
   for i in reverse 0..min(most_pins, session.ranking.size) {
     <Pin entry={session.ranking[i]} place={i + 1} at={@pixels[session.ranking[i].position]}/>
+  }
+  if spotlight.position is some(position) {
+    <circle class="spotlight" cx={@pixels[position].x} cy={@pixels[position].y} r="12"/>
   }
   <ScaleBar meters_a_pixel={frame.meters_a_pixel}/>
 }

@@ -3,6 +3,7 @@ import ../formats
 import ../rules/events { Event }
 import ../rules/marks { Limits }
 import ../session { set_limits }
+import ../spotlight
 import ../wording { notice_advice, notice_detail, notice_name }
 
 const batch_size = 6
@@ -39,13 +40,13 @@ view Entry(noticed: Event) {
     "lines {noticed.first_line} to {noticed.last_line}"
   }
 
-  <li>
-    <div class="subject">
+  <li class.chosen={spotlight.line == fix.line}>
+    <button class="plain subject" on.click={spotlight.show(fix.line)}>
       <span><strong>{notice_name(noticed.notice)}</strong>" at {lines}"</span>
       <small>
         "{formats.day(fix.time)}: {notice_detail(noticed.notice)}. {notice_advice(noticed.notice)}"
       </small>
-    </div>
+    </button>
   </li>
 }
 

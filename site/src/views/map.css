@@ -6,6 +6,7 @@ path { fill: none; stroke-linecap: round; stroke-linejoin: round; stroke-width: 
 
 .pasted-outline { stroke: var(--faint-ink); stroke-dasharray: 0 calc(4 * var(--hair)); stroke-width: calc(1.3 * var(--hair)) }
 .current-outline { fill: var(--accent-wash); stroke: var(--accent-ink); stroke-width: calc(0.8 * var(--hair)) }
+.wedge { fill: var(--accent-ink); opacity: 0.25 }
 .settled-outline { fill: var(--range-wash); stroke: var(--foreground) }
 .steps { stroke: var(--faint-ink); stroke-width: calc(0.6 * var(--hair)) }
 .silent-steps { stroke: var(--soft-ink); stroke-dasharray: calc(2 * var(--hair)) calc(3 * var(--hair)) }

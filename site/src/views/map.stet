@@ -4,14 +4,16 @@ import ../drawing/frame { Canvas, Frame, Pixel, frame_for }
 import ../drawing/paths { outline_path, paths_of }
 import ../drawing/tightening { partway }
 import ../formats { area }
-import ../rules/outline { area_of }
+import ../rules/outline { area_of, stretched_to }
 import ../session
-import ./annotations { Annotations }
+import ../spotlight
+import ./annotations { Annotations, pin_radius }
 
 // A phone gets fewer pixels, so that captions stay large enough to read.
 const wide_canvas = Canvas { width: 720.0, height: 480.0 }
 const narrow_canvas = Canvas { width: 400.0, height: 400.0 }
 const narrow_window = 600
+const click_reach = 20.0
 const tightening_ms = 700.0
 
 var canvas = wide_canvas
@@ -35,11 +37,28 @@ pub view TrackMap() {
     @zoom = Zoom.new()
   }
 
+  task show_spotlight {
+    restart on spotlight.position
+
+    position = spotlight.position else return
+    if not @canvas.shows(@visible.pixel(session.points[position])) { @zoom = Zoom.new() }
+  }
+
+  // The click is given as shares of the picture. A pin takes it before the fixes that it covers.
+  fn choose_near(across: F64, down: F64) {
+    click = Pixel { x: across * @canvas.width, y: down * @canvas.height }
+    gaps = session.points.map(point => @frame.pixel(point).distance_to(click) * @zoom.scale)
+    near = List.filled_by(gaps.size, i => i).filter(i => gaps[i] <= click_reach)
+    nearest = near.min_by(i => (session.track[i].doubt is none or gaps[i] > pin_radius, gaps[i]))
+    spotlight.show(nearest.map(i => session.fixes[i].line))
+  }
+
   <figure class="map">
     <Zoomable label="Map" zoom={edit @zoom} most={32.0}>
       <svg
         viewBox="0 0 {@canvas.width} {@canvas.height}"
         role="img"
+        on.click={choose_near(event.x / event.width, event.y / event.height)}
         aria-label="The track, and the outline around it"
         style.--hair="{1.0 / @zoom.scale}px"
       >
@@ -78,6 +97,12 @@ view Range(frame: Frame) {
 
   <path class="pasted-outline" d={outline_path(session.pasted_outline, frame)}/>
   <path class="current-outline" d={outline_path(@drawn, frame)}/>
+  if spotlight.position is some(position) and session.track[position].doubt is not none {
+    <path
+      class="wedge"
+      d={outline_path(stretched_to(session.outlines.sound, session.points[position]), frame)}
+    />
+  }
   <path class="settled-outline" d={outline_path(session.outlines.settled, frame)}/>
 }
 

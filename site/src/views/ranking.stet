@@ -3,6 +3,7 @@ import widgets/toasts
 import ../formats
 import ../rules/survey { Ranked }
 import ../session
+import ../spotlight
 import ../wording { doubt_detail, doubt_name }
 import ./verdict { ReasonField, VerdictButtons }
 
@@ -63,12 +64,16 @@ view Entry(entry: Ranked, place: Int, most_added: F64) {
   verdict = session.decided.verdict(entry.line)
   percent = if most_added > 0.0 { 100.0 * entry.added / most_added } else { 0.0 }
 
-  <li class.decided={verdict is not none} class.excluded={verdict == :exclude}>
+  <li
+    class.chosen={spotlight.line == entry.line}
+    class.decided={verdict is not none}
+    class.excluded={verdict == :exclude}
+  >
     <span class="place">{place}</span>
-    <div class="subject">
+    <button class="plain subject" on.click={spotlight.show(entry.line)}>
       <span><strong>{doubt_name(entry.doubt)}</strong>" on line {entry.line}"</span>
       <small>{doubt_detail(entry.doubt)}</small>
-    </div>
+    </button>
     <div class="added">
       if entry.added > 0.0 { "+{formats.area(entry.added)}" } else { "adds nothing" }
       <div class="bar" style.width="{percent}%"></div>
