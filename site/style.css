@@ -2,7 +2,7 @@
 
 @palette { color: #c8401e; gray: warm; buttons: ink }
 
-/* The page is ink on newsprint. The one accent color always means a doubt. */
+/* The page is ink on newsprint. Its one accent color is for doubts. */
 :root {
   --radius: 3px;
   --font-heading: "Iowan Old Style", Charter, Georgia, "Liberation Serif", serif;

@@ -2,11 +2,13 @@ import widgets/dialog
 import widgets/toasts
 import ./session
 import ./views/attention { Attention }
+import ./views/copy_out { CopyDialog }
 import ./views/headline { Headline }
 import ./views/inspector { Inspector }
 import ./views/map { TrackMap }
 import ./views/paste { PasteDialog }
 import ./views/ranking { Ranking }
+import ./views/rows { Rows }
 import ./views/top_speed { TopSpeed }
 
 view Page() {
@@ -19,6 +21,7 @@ view Page() {
         <TopSpeed/>
         <Ranking/>
         <Attention/>
+        <Rows/>
       </div>
     </main>
     <dialog.ConfirmDialog/>
@@ -28,12 +31,15 @@ view Page() {
 
 view Masthead() {
   var is_pasting = false
+  var is_copying = false
 
   <header class="masthead">
     <span class="name">"Collar Track Checker"</span>
     <button class.primary={session.is_sample} on.click={@is_pasting = true}>
       if session.is_sample { "Paste your data" } else { "Change data" }
     </button>
+    <button class.primary={not session.is_sample} on.click={@is_copying = true}>"Copy out"</button>
   </header>
+  if @is_copying { <CopyDialog on.close={@is_copying = false}/> }
   if @is_pasting { <PasteDialog on.close={@is_pasting = false}/> }
 }

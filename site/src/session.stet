@@ -2,9 +2,10 @@
 import json { Json }
 import page
 import storage
+import ./ledger { ledger_of }
 import ./reading/guess { guess_layout }
 import ./reading/sheet { Layout, read_sheet }
-import ./rules/decisions { Decisions, Verdict, open_doubts }
+import ./rules/decisions { Decisions, Verdict, open_doubts, tally_of }
 import ./rules/events { events_of }
 import ./rules/marks { Limits, mark }
 import ./rules/outline { outline_of }
@@ -54,6 +55,8 @@ pub live track = mark(@fixes, @limits)
 pub live outlines = outlines_of(@track, @points, @decided)
 pub live open = open_doubts(@track, @decided)
 pub live ranking = rank(@track, @points, @outlines.sound)
+pub live tally = tally_of(@sheet.rows, @decided)
+pub live entries = ledger_of(@sheet.rows, @track, @decided)
 pub live noticed = events_of(@track)
 
 // Where each line's fix is in the track.

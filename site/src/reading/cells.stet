@@ -3,16 +3,19 @@ import csv
 
 pub type Separator = comma | semicolon | tab | bar | spaces
 
-// Returns none if the line's quotes don't pair up.
-pub fn split_cells(line: Str, separator: Separator) -> List<Text>? {
-  mark: csv.Separator = match separator {
+pub fn Separator.mark(self) -> csv.Separator? {
+  match self {
     :comma => ','
     :semicolon => ';'
     :tab => '\t'
     :bar => '|'
-    :spaces => return split_at_spaces(line)
+    :spaces => none
   }
+}
 
+// Returns none if the line's quotes don't pair up.
+pub fn split_cells(line: Str, separator: Separator) -> List<Text>? {
+  mark = separator.mark() else return split_at_spaces(line)
   rows = csv.rows(line, mark) catch _ { return none }
   copy try rows.first()
 }

@@ -18,6 +18,9 @@ pub view Headline() {
         if session.is_sample { <strong>"An invented lynx, to try things on. "</strong> }
         "{session.fixes.size.with_noun("fix", "fixes")} from {formats.day_and_year(first.time)} "
         "to {formats.day_and_year(last.time)}. Times are UTC."
+        if session.tally.unreadable > 0 {
+          " {session.tally.unreadable.with_noun("row", "rows")} couldn’t be read."
+        }
       </p>
     }
     if session.is_unsaved {

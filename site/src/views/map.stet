@@ -54,12 +54,12 @@ pub view TrackMap() {
   }
 
   <figure class="map">
-    <Zoomable label="Map" zoom={edit @zoom} most={32.0}>
+    <Zoomable label="The track, and the outline around it" zoom={edit @zoom} most={32.0}>
+      // From the keyboard, fixes are chosen in the lists.
       <svg
         viewBox="0 0 {@canvas.width} {@canvas.height}"
-        role="img"
+        role="presentation"
         on.click={choose_near(event.x / event.width, event.y / event.height)}
-        aria-label="The track, and the outline around it"
         style.--hair="{1.0 / @zoom.scale}px"
       >
         <Range frame={@frame}/>

@@ -40,6 +40,9 @@ test "Undo leaves alone what she decided before and since" {
 
 test "a doubtful fix inside the outline isn't said to stretch it" {
   tab = open_tab("/")
-  for line in [74, 28, 153, 16] { tab.click("Exclude line {line}") }
+  for line in [74, 28, 153, 16] {
+    tab.click(css(".ranking [aria-label='Exclude line {line}']"))
+  }
+
   expect tab.texts(css("h1")) == ["This range covers 73.7 km², with or without 1 doubtful fix"]
 }

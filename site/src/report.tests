@@ -1,0 +1,35 @@
+import ./ledger { ledger_of }
+import ./reading/guess { guess_layout }
+import ./reading/sheet { read_sheet }
+import ./rules/decisions { Decisions }
+
+fn written(text: Str, layout: Layout) -> Text {
+  sheet = read_sheet(text, layout)
+  report(ledger_of(sheet.rows, [], Decisions {}), :everything, sheet.heading, layout)
+}
+
+test "her separator and her spelling are kept, and missing headings are made up" {
+  text = "7;4.3.26;8:00;61,500 ;10,25"
+  expect written(text, guess_layout(text)).lines()
+    == ["column_1;date;time;latitude;longitude;source_line;status;marks;reason", "{text};1;kept;;"]
+}
+
+table Scrap | text: Str {
+  fix       | "2026-03-04 08:00,61.5,10.25"
+  comma     | ","
+  quote     | "\""
+  word      | "lynx"
+  newline   | "\n"
+}
+
+test "however ragged the text, the copy is a true table with a status for each row" (
+  scraps: List<Scrap>,
+) {
+  text = scraps.map(scrap => scrap.text).join("")
+  rows = csv.rows(written(text, Layout {}), ',')
+  expect rows.size == 1 + text.lines().count(line => not line.is_blank())
+  for cells in rows[1..] {
+    expect cells.size == rows[0].size
+    expect cells[cells.size - 3] is "kept" | "unreadable"
+  }
+}

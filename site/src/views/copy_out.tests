@@ -1,0 +1,49 @@
+import csv
+import test_tabs { css }
+import ./steps { open_with, square }
+
+with test_tabs
+
+test "the copy has every row, with its fate and her reason" {
+  tab = open_with(square)
+  tab.click("Exclude 1 undecided")
+  tab.type("Reason for line 4", `In the "lake", again`)
+  tab.click("Keep line 5")
+  tab.click("Copy out")
+  tab.click("Copy")
+  expect tab.copied() == """
+    time,lat,lon,note,source_line,status,marks,reason
+    2026-03-04 01:00,0.00,30.00,collared,2,kept,,
+    2026-03-04 02:00,0.00,30.02,,3,kept,,
+    2026-03-04 03:00,0.01,30.22,"weak, 2D",4,excluded,"Impossible leap: 22.3 km off the track, at 22.3 km/h.","In the ""lake"", again"
+    2026-03-04 04:00,0.02,30.02,,5,kept,,Checked and kept.
+    battery low,,,,6,unreadable,,No readable date and time.
+    2026-03-04 05:00,0.02,30.00,,7,kept,,
+
+    """
+}
+
+test "the smaller copies divide the rows between them" {
+  tab = open_with(square)
+  tab.click("Exclude 1 undecided")
+  tab.click("Copy out")
+  for label in ["Kept only (4)", "Left out (2)"] {
+    tab.click(label)
+    tab.click("Download")
+  }
+
+  expect tab.downloads().map(file => file.name) == ["collar-kept.csv", "collar-left-out.csv"]
+  lines =
+    tab.downloads().map(file => csv.rows(file.text(), ',')[1..].map(cells => cells[4]).join(" "))
+  expect lines == ["2 3 5 7", "4 6"]
+}
+
+test "she's warned while doubtful fixes are undecided" {
+  tab = open_with(square)
+  tab.click("Copy out")
+  expect tab.has_text(css("dialog .alert"), "include 1 doubtful fix")
+  tab.click("Close")
+  tab.click("Exclude 1 undecided")
+  tab.click("Copy out")
+  expect tab.count(css("dialog .alert")) == 0
+}
