@@ -17,8 +17,9 @@
 
 .page { max-width: 88rem; margin-inline: auto; padding: 0 clamp(1rem, 3vw, 2.5rem) 3rem }
 
-.masthead { display: flex; flex-wrap: wrap; align-items: center; gap: 0.5rem; padding-block: 0.75rem; border-bottom: 3px double var(--foreground) }
-.masthead .name { margin-inline-end: auto; font: 700 1.2rem var(--font-heading) }
+.masthead { display: flex; align-items: center; gap: 0.5rem; padding-block: 0.75rem; border-bottom: 3px double var(--foreground) }
+.masthead .name { margin-inline-end: auto; font: 700 clamp(1rem, 4vw, 1.2rem) / 1.1 var(--font-heading) }
+.masthead button { flex: none }
 
 .headline { padding-block: 1.4rem 1.1rem }
 .headline h1 { font: 700 clamp(1.6rem, 3.1vw, 2.5rem) / 1.12 var(--font-heading); letter-spacing: -0.015em }
@@ -41,7 +42,8 @@ h2 { margin: 0; font: 700 1.2rem var(--font-heading) }
 .subject small { color: var(--soft-ink) }
 
 dialog.roomy { width: min(50rem, 100vw - 1.5rem); max-width: none }
-textarea.data { field-sizing: fixed; width: 100%; height: min(16rem, 35dvh); font: 0.8rem / 1.5 ui-monospace, "Liberation Mono", monospace; white-space: pre }
+textarea.data { field-sizing: fixed; width: 100%; height: min(16rem, 35dvh); font: 0.8rem / 1.5 ui-monospace, "Liberation Mono", monospace; white-space: pre; text-overflow: clip }
+dialog .stack > .hint { margin-block: -0.5rem 0 }
 
 /* On a wide screen, the map stays in view while the rows scroll past it. */
 @media screen and (min-width: 62rem) {

@@ -8,3 +8,11 @@ test "the page opens on the sample, and says what its doubtful fixes do" {
   expect tab.texts(css("h1")) == ["5 doubtful fixes stretch this range from 73.7 to 246.4 km²"]
   expect tab.has_text(css(".headline"), "262 fixes from 4 May 2026 to 28 May 2026")
 }
+
+test "the page fits a phone" {
+  tab = open_tab("/")
+  tab.resize(360, 740)
+  expect not tab.overflows_horizontally(css("html"))
+  added = tab.bounding_box(css(".ranking li:first-child .added"))
+  expect added.width > 80.0 and not added.overlaps(tab.bounding_box("Keep line 74"))
+}

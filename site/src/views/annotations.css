@@ -1,6 +1,6 @@
 .caption line { stroke: var(--foreground); stroke-width: 0.7px }
 .caption circle { fill: var(--foreground) }
-.caption text { fill: var(--soft-ink); font-size: 12.5px }
+.caption text { fill: var(--soft-ink); font-size: 12.5px; paint-order: stroke; stroke: var(--background); stroke-width: 3px; stroke-linejoin: round }
 .caption .title { fill: var(--foreground); font-weight: 700 }
 .accented .title { fill: var(--accent-ink) }
 .centered { text-anchor: middle }

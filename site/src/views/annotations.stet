@@ -11,7 +11,7 @@ import ../spotlight
 
 const most_pins = 200
 const most_numbered_pins = 10
-const most_doubt_captions = 4
+const width_per_doubt_caption = 180.0
 const most_steps_to_avoid = 1000
 pub const pin_radius = 8.0
 const corner_box = Rect { left: 0.0, top: 0.0, width: 140.0, height: 52.0 }
@@ -56,7 +56,7 @@ fn placed_captions(frame: Frame, pixels: [Pixel]) -> List<(Caption, Spot)> {
 
 fn captions_in(frame: Frame, pixels: [Pixel]) -> List<Caption> {
   var doubts = session.ranking.filter(it => frame.canvas.shows(pixels[it.position]))
-  doubts.truncate(most_doubt_captions)
+  doubts.truncate((frame.canvas.width / width_per_doubt_caption).to_int_clamped(0))
   events = most_notable(session.noticed.filter(it => frame.canvas.shows(pixels[it.position])))
   doubts.map(
     it => doubt_caption(it, session.fixes[it.position].time, session.decided.verdict(it.line))

@@ -10,4 +10,5 @@ li.decided { --tone: var(--soft-ink) }
 @media (max-width: 32rem) {
   li { grid-template-columns: 1.35rem minmax(0, 1fr) auto }
   .subject { grid-column: 2 / -1 }
+  .added { grid-column: 2 }
 }

@@ -7,3 +7,8 @@ line { stroke: var(--faint-ink); stroke-width: 0.8px }
 .over { stroke: var(--accent-ink); stroke-width: 1.2px }
 .top { stroke: var(--foreground); stroke-dasharray: 4 3 }
 .hint { margin-block: 0.4rem 0 }
+
+@media (max-width: 32rem) {
+  input[type="range"] { flex-basis: 100%; order: 1; margin-inline: 0 }
+  text { font-size: 14px }
+}
