@@ -4,21 +4,28 @@ import ./degrees { Axis, read_degrees }
 import ./sheet { Layout, read_sheet }
 import ./times { DateOrder, read_time }
 
-const lines_to_try = 100
+const top_lines = 50
 const latitude_names: List<Text> = ["lat", "latitude", "y"]
 const longitude_names: List<Text> = ["lon", "long", "lng", "longitude", "x"]
 
 pub fn guess_layout(text: Str) -> Layout {
-  top = top_of(text)
-  candidates = Separator.all.map(separator => layout_with(top, separator))
-  var best = copy candidates.min_by(layout => badness(top, layout)) else Layout {}
-  if date_order_matters(top, best) { best.date_order = likelier_order(text, best) }
+  excerpt = excerpt_of(text)
+  candidates = Separator.all.map(separator => layout_with(excerpt, separator))
+  var best = copy candidates.min_by(layout => badness(excerpt, layout)) else Layout {}
+  if date_order_matters(excerpt, best) { best.date_order = likelier_order(text, best) }
   best
 }
 
-fn top_of(text: Str) -> Text {
+// The top, and some lines from further on, since a collar may begin with days of failed fixes.
+fn excerpt_of(text: Str) -> Text {
   lines = text.lines()
-  lines[..min(lines.size, lines_to_try)].join("\n")
+  stride = 1 + lines.size / top_lines
+  var excerpt = ""
+  for index, line in lines {
+    if index < top_lines or index % stride == 0 { excerpt.add("{line}\n") }
+  }
+
+  excerpt
 }
 
 fn badness(text: Str, layout: Layout) -> (Int, Bool) {
@@ -29,7 +36,7 @@ fn badness(text: Str, layout: Layout) -> (Int, Bool) {
 fn layout_with(text: Str, separator: Separator) -> Layout {
   rows = text.lines().map(line => split_cells(line, separator) else [])
   (time, clock) = rows.filter_map(cells => time_columns(cells)).first() else (0, none)
-  for index, cells in rows {
+  for index, cells in rows[..min(rows.size, top_lines)] {
     latitude = named_column(cells, latitude_names) else continue
     longitude = named_column(cells, longitude_names) else continue
     if latitude == longitude or time_columns(cells) is not none { continue }
@@ -38,7 +45,16 @@ fn layout_with(text: Str, separator: Separator) -> Layout {
 
   timed = rows.filter(cells => time_columns(cells) is not none)
   (latitude, longitude) = timed.filter_map(cells => degree_columns(cells)).first() else (1, 2)
-  Layout { separator, time, clock, latitude, longitude }
+  heading_line = if begins_with_heading(rows) { 1 } else { none }
+  Layout { separator, heading_line, time, clock, latitude, longitude }
+}
+
+// A heading in another language has a word for each column, and no numbers.
+fn begins_with_heading(rows: [List<Text>]) -> Bool {
+  [first, second, ..] = rows else return false
+  first.size >= 3
+    and first.size == second.size
+    and not first.join("").bytes.any(byte => byte.is_digit())
 }
 
 // A name counts as a word of a heading, as in "location-lat". A single letter has to be the whole
@@ -100,8 +116,8 @@ fn degree_columns(cells: [Text]) -> (Size, Size)? {
 
 // Whether the order of day and month makes any difference to this text.
 pub fn date_order_matters(text: Str, layout: Layout) -> Bool {
-  top = top_of(text)
-  times_in(top, layout, :day_first) != times_in(top, layout, :month_first)
+  excerpt = excerpt_of(text)
+  times_in(excerpt, layout, :day_first) != times_in(excerpt, layout, :month_first)
 }
 
 // The wrong order either fails on the 13th, or spreads a few days over as many months.

@@ -32,6 +32,16 @@ test "a row of data is never taken for the heading" {
   expect guess_layout("2026-03-24 08:00,61.5,10.25,Y,long walk").heading_line is none
 }
 
+test "a heading in another language is still a heading" {
+  expect guess_layout("Zeit;Breite;Länge\n24.03.2026 08:00;61,5;10,25").heading_line == 1
+}
+
+test "the guess sees past a long run of failed fixes" {
+  text =
+    "time,lat,lon\n" + "3/1/2026 8:00,,\n".repeat(200) + "3/24/2026 8:00,61.5,10.25\n".repeat(20)
+  expect fixes_in(text).size == 20
+}
+
 test "any text gets a guess" (text: Text) {
   expect read_sheet(text, guess_layout(text)).rows.size <= text.lines().size
 }

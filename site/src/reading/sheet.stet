@@ -24,8 +24,8 @@ pub table Problem | label: Str {
   too_many_cells  | "More columns than the heading has"
   bad_time        | "No readable date and time"
   no_position     | "No position was recorded"
-  bad_latitude    | "Latitude isn’t a number from −90 to 90"
-  bad_longitude   | "Longitude isn’t a number from −180 to 180"
+  bad_latitude    | "Latitude is not a number from -90 to 90"
+  bad_longitude   | "Longitude is not a number from -180 to 180"
 }
 
 pub type Reading = fix(Fix) | unreadable(Problem)

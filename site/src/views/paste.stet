@@ -34,11 +34,8 @@ pub view PasteDialog(on.close) {
     restart if running
 
     file = files.first() else return
-
-    // Some collar software writes a degree sign in an older encoding, which shouldn't cost the
-    // file.
     if await Files.read_bytes(file) is some(bytes) and not bytes.has(0) {
-      set_text(bytes.utf8_lossy())
+      set_text(decoded(bytes))
     } else {
       @has_bad_file = true
     }
@@ -96,6 +93,14 @@ pub view PasteDialog(on.close) {
       </div>
     </div>
   </dialog.AlertDialog>
+}
+
+// Older collar software writes its degree signs and accents in Latin-1.
+fn decoded(bytes: [u8]) -> Text {
+  if bytes.utf8() is some(text) { return text }
+  var latin = ""
+  for byte in bytes { latin.push_char(Char(byte)) }
+  latin
 }
 
 fn may_lose(count: Int) -> Bool {

@@ -18,7 +18,7 @@ test "text with no fixes is explained, and canceling changes nothing" {
   tab = open_with(square)
   tab.click("Change data")
   tab.type("Pasted text", "time,x,y\n2026-03-04 01:00,611000,6812000")
-  expect tab.has_text(css(".preview"), "Line 2: Latitude isn’t a number from −90 to 90.")
+  expect tab.has_text(css(".preview"), "Line 2: Latitude is not a number from -90 to 90.")
   expect tab.is_disabled("Check this track")
   tab.click("Cancel")
   expect tab.has_text(css("h1"), "from 4.9 to 29.7 km²")
@@ -68,4 +68,8 @@ test "a dropped file is read, with a warning if it mixes animals or isn't text" 
   tab.drop_files(css(".drop-zone"), ["a.csv"])
   expect tab.value("Pasted text") == mixed
   expect tab.has_text(css("dialog"), "more than one animal")
+}
+
+test "a file in an older encoding keeps its letters" {
+  expect decoded([0xc5, 's', 'a', 0xb0]) == "Åsa°" and decoded("Åsa°".bytes) == "Åsa°"
 }
