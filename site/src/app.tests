@@ -1,4 +1,5 @@
 import test_tabs { css, open_tab }
+import ./views/steps { open_with, square }
 
 with test_tabs
 
@@ -15,4 +16,44 @@ test "the page fits a phone" {
   expect not tab.overflows_horizontally(css("html"))
   added = tab.bounding_box(css(".ranking li:first-child .added"))
   expect added.width > 80.0 and not added.overlaps(tab.bounding_box("Keep line 74"))
+}
+
+test "clicking and typing at random breaks nothing" {
+  set_time_limit(120s)
+  open_with(square).run_random_steps(80)
+}
+
+// The animal circles at a radius of 0.1°, which encloses π × 11.12², or 388.4 km². It also wanders
+// in toward the middle.
+fn hourly_download(count: Int) -> Text {
+  var text = "time,lat,lon\n"
+  for i in 0..count {
+    time = Moment.checked_from_ms(1_700_000_000_000 + i * 3_600_000) else panic("it's in range")
+    radius = if i % 500 == 250 {
+      0.9
+    } else if i < 800 {
+      0.1
+    } else {
+      0.1 * F64(count + 800 - i) / F64(count)
+    }
+
+    angle = F64(i).to_radians()
+    text.add(
+      "{time},{(radius * angle.sin()).to_fixed(6)},{(30.0 + radius * angle.cos()).to_fixed(6)}\n"
+    )
+  }
+
+  text
+}
+
+test "two years of hourly fixes can be checked and cleaned" {
+  set_time_limit(180s)
+  tab = open_with(hourly_download(17_500))
+  tab.click("Exclude 35 undecided")
+  tab.type("Top speed slider", "11")
+  expect tab.has_text(css("h1"), "This range covers 388.4 km²")
+  tab.click("Copy out")
+  tab.click("Kept only (17,465)")
+  tab.click("Copy")
+  expect tab.copied()?.lines().size == 17_466
 }

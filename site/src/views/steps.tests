@@ -26,6 +26,7 @@ pub fn change_to(tab: BrowserTab, text: Str) {
 }
 
 fn check(tab: BrowserTab, text: Str) {
-  tab.type("Pasted text", text)
+  tab.click("Clear")
+  tab.paste("Pasted text", text)
   tab.click("Check this track")
 }
