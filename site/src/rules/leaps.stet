@@ -5,6 +5,8 @@ import ./fixes { Fix, Speed, is_too_fast, meters_between }
 // More fixes than this in a row are taken for a place where the collar really was.
 const longest_stray_run = 3
 
+const glaring_ratio = 3.0
+
 // Says of each fix whether it's a leap. The track is in order of time, with no time repeated.
 pub fn find_leaps(track: [Fix], top_speed: Speed) -> List<Bool> {
   claim result.size == track.size
@@ -70,8 +72,9 @@ fn is_lone_wild(track: [Fix], i: Int, top_speed: Speed) -> Bool {
 // What has to speak against a run of fixes, from the strongest case to the weakest.
 type Evidence =
   | both_steps_and_witness  // As below, and the track carries on believably afterward.
-  | both_steps              // The steps out and back are both too fast.
-  | one_step                // Only one is, as happens beside a silence.
+  | both_steps  // The steps out and back are both too fast.
+  | one_step  // Only one is, as happens beside a silence.
+  | sheer_distance  // The track is too fast even without the run, but that goes much farther.
 
 // Clears away the tangles that aren't lone wild fixes. The strongest cases go first, since each
 // may account for a step that would otherwise be held against a sound fix.
@@ -124,15 +127,17 @@ fn is_excursion(
   after = ahead.get(length) else return false
   run = ahead[..length]
   if not run.all(fix => is_astray(before, fix, after, top_speed)) { return false }
-  if is_too_fast(before, after, top_speed) { return false }
 
+  can_skip = not is_too_fast(before, after, top_speed)
   are_both_fast =
     is_too_fast(before, run[0], top_speed) and is_too_fast(run[length - 1], after, top_speed)
   has_witness = ahead.get(length + 1) is some(next) and not is_too_fast(after, next, top_speed)
   match evidence {
-    :both_steps_and_witness => are_both_fast and has_witness
-    :both_steps => are_both_fast
-    :one_step => true
+    :both_steps_and_witness => can_skip and are_both_fast and has_witness
+    :both_steps => can_skip and are_both_fast
+    :one_step => can_skip
+    :sheer_distance =>
+      are_both_fast and run.all(fix => sticks_out(before, fix, after, glaring_ratio))
   }
 }
 
@@ -142,9 +147,14 @@ fn is_astray(before: Fix, fix: Fix, after: Fix, top_speed: Speed) -> Bool {
   match (is_too_fast(before, fix, top_speed), is_too_fast(fix, after, top_speed)) {
     (true, true) => true
     (false, false) => false
-    else =>
-      min(meters_between(before, fix), meters_between(fix, after)) > meters_between(before, after)
+    else => sticks_out(before, fix, after, 1.0)
   }
+}
+
+// Whether a fix is more than `ratio` times as far from its neighbors as they are from each other.
+fn sticks_out(before: Fix, fix: Fix, after: Fix, ratio: F64) -> Bool {
+  min(meters_between(before, fix), meters_between(fix, after))
+    > ratio * meters_between(before, after)
 }
 
 // Counts the fixes at the start that can't reach the rest, such as tests at the factory. They have

@@ -29,6 +29,10 @@ test "a wild fix beside a silence is caught by its one fast step" {
   expect blame(timed([(0, 0.0), (1, 1.0), (2, 30.0), (51, 2.0), (52, 3.0)])) == "..X.."
 }
 
+test "a wild fix is still blamed when its neighbors were a little over the top speed" {
+  expect blame(hourly([0, 1, 500, 10, 11])) == "..X.."
+}
+
 test "a wild first or last fix is blamed, and not the one beside it" {
   expect blame(hourly([900, 0, 1, 2, 30])) == "X...X"
   expect blame(hourly([900, 900, 0, 1, 2])) == "XX..."

@@ -20,6 +20,14 @@ test "a limit between a leap's two speeds still blames just the wild fix" {
     == ["Impossible leap on line 74", "Repeated time on line 16", "Repeated time on line 116"]
 }
 
+test "the worst leaps don't drop out of the ranking at a top speed that's far too low" {
+  tab = open_tab("/")
+  tab.type("Top speed slider", each("0", "1", "2"))
+  expect tab.texts(css(".ranking .subject > span"))[..3]
+      .map(it => it.replace("Impossible leap on line ", ""))
+    == ["74", "28", "153"]
+}
+
 test "a fix stays excluded when a new top speed clears its mark" {
   tab = open_tab("/")
   tab.click("Exclude 5 undecided")
