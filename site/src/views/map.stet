@@ -125,7 +125,7 @@ view Legend(frame: Frame) {
         "With undecided fixes " <b>{area(area_of(session.outlines.current))}</b>
       </span>
     }
-    if session.decided.by_line.any((_, decision) => decision.verdict == :exclude) {
+    if session.tally.excluded > 0 {
       <span class="key pasted">"As pasted " <b>{area(area_of(session.pasted_outline))}</b></span>
       <span class="key excluded">"Excluded fix"</span>
     }

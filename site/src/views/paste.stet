@@ -5,7 +5,6 @@ import ../formats
 import ../reading/animals { has_several_animals }
 import ../reading/guess { guess_layout }
 import ../reading/sheet { Layout, Sheet, read_sheet }
-import ../sample
 import ../session { Source }
 import ./columns { ColumnChoices }
 
@@ -80,7 +79,7 @@ pub view PasteDialog(on.close) {
         <uploads.FileButton multiple={false} on.files={open(value)}>
           "Open a file"
         </uploads.FileButton>
-        <button class="ghost" on.click={set_text(sample.text)}>"Use the sample"</button>
+        <button class="ghost" on.click={@draft = session.sample_source}>"Use the sample"</button>
         <button class="ghost" on.click={set_text("")}>"Clear"</button>
         <button class="end" on.click={on.close()}>"Cancel"</button>
         <button

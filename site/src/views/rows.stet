@@ -13,7 +13,7 @@ pub view Rows() {
       "finding", "reason",
     ]),
     data_table.column("marks", "Mark", filter: true, hidden: true),
-    data_table.column("fate", "Status", filter: true),
+    data_table.column("fate", "Status", filter: true, cell_class: "card-top"),
   ]
   live table =
     data_table.table(session.entries, entry => "{entry.line}", @columns, selectable: true)

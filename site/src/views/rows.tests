@@ -26,7 +26,7 @@ test "the rows can be narrowed to one mark" {
   tab = open_tab("/")
   tab.click("Filter by Mark")
   tab.click(css("label", showing: "Repeated time"))
-  expect tab.texts(css("td.card-top")) == ["16", "116"]
+  expect tab.texts(css("tbody td:nth-child(2)")) == ["16", "116"]
 }
 
 test "a fix that a new top speed has cleared still says why it was excluded" {
