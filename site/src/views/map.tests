@@ -35,3 +35,25 @@ test "zooming in changes the scale, and captions only what's in view" {
   expect tab.texts(css(".scale text")) == ["N", "1 km"]
   expect tab.texts(css(".caption .title")) == ["Silent for 60 hours", "Still for 62 hours"]
 }
+
+test "a pin stays on its fix when the map is zoomed and moved" {
+  tab = open_tab("/")
+  tab.click("Exclude line 116")
+  tab.click("Zoom in")
+  wait(1s)
+  before = tab.bounding_box(css(".pin.excluded circle"))
+  for key in ["down", "left"] { tab.press_in(css(".zoomable-frame"), key) }
+  wait(1s)
+  (pin, fix) = (tab.bounding_box(css(".pin.excluded circle")), tab.bounding_box(css(".hollow")))
+  expect pin.x > before.x and pin.y < before.y
+  expect (pin.x + pin.width / 2.0).is_near(fix.x + fix.width / 2.0, 1.0)
+  expect (pin.y + pin.height / 2.0).is_near(fix.y + fix.height / 2.0, 1.0)
+}
+
+test "the shaded wedge is the range that keeping just the chosen fix would give" {
+  tab = open_tab("/")
+  tab.click(css(".ranking li:first-child .subject"))
+  wedge = tab.attribute(css(".wedge"), "d")
+  tab.click(css(".inspector [aria-label='Keep line 74']"))
+  expect wedge == outline(tab, "settled")
+}

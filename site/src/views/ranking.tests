@@ -46,3 +46,10 @@ test "a doubtful fix inside the outline isn't said to stretch it" {
 
   expect tab.texts(css("h1")) == ["This range covers 73.7 km², with or without 1 doubtful fix"]
 }
+
+test "each bar is its fix's share of the worst one's area" {
+  tab = open_tab("/")
+  full = tab.bounding_box(css(".ranking li:first-child .added")).width
+  bars = tab.bounding_boxes(css(".ranking .bar"))[..4]
+  expect bars.map(bar => (bar.width / full).to_fixed(2)) == ["1.00", "0.76", "0.37", "0.18"]
+}

@@ -41,3 +41,10 @@ test "a speed that makes no sense changes nothing" {
   tab.press("enter")
   expect tab.count(css(".ranking li")) == 5
 }
+
+// The chart then runs from 0.05 to 16 km/h in 75 pixels, so 8 km/h is 75 × ln 2 / ln 320 down.
+test "the dashed line is drawn at her limit" {
+  tab = open_tab("/")
+  tab.type("Top speed slider", "13")
+  expect tab.attribute(css(".speeds .top"), "y1") == "9"
+}
