@@ -1,0 +1,104 @@
+// Draws collar downloads with empty cells, and follows each from the pasted text to its copy.
+// What's right comes from the cells that were drawn, and never from another reading of the text.
+import csv
+import ./ledger { ledger_of }
+import ./reading/guess { guess_layout }
+import ./reading/sheet { Reading, read_sheet }
+import ./report { report }
+import ./rules/decisions { Decisions }
+import ./rules/fixes { Fix, Place }
+
+table Column | heading: Str {
+  animal     | "Animal ID"
+  stamp      | "GMT Time"
+  date       | "UTC_Date"
+  clock      | "UTC_Time"
+  latitude   | "lat"
+  longitude  | "lon"
+  satellites | "sats"
+  warmth     | "temp"
+  dilution   | "DOP"
+  volts      | "Main V"
+  note       | "note"
+}
+
+const shapes: List<List<Column>> = [
+  [:stamp, :latitude, :longitude, :satellites, :warmth],
+  [:date, :clock, :latitude, :longitude, :dilution, :volts, :warmth],
+  [:animal, :stamp, :satellites, :latitude, :longitude, :note, :dilution, :volts],
+  [:animal, :latitude, :longitude, :satellites, :warmth, :stamp],
+]
+
+// Each row is given as the columns that it leaves empty.
+type Gaps = List<List<Column>> where 1 <= it.size <= 8
+
+// Every reading could pass for a coordinate, and no two rows have the same position.
+fn value_of(column: Column, row: Int) -> Text {
+  match column {
+    :animal => "F1"
+    :stamp => "2026-05-04 0{row}:00"
+    :date => "2026-05-04"
+    :clock => "0{row}:00:00"
+    :latitude => "61.42{row}"
+    :longitude => "-11.05{row}"
+    :satellites => "7"
+    :warmth => "3"
+    :dilution => "1.2"
+    :volts => "3.6"
+    :note => "weak; 2 D, at the \"old\" den"
+  }
+}
+
+fn right_reading(columns: [Column], gaps: [Column], row: Int, line: Int) -> Reading {
+  if columns.any(column => column is :stamp | :date | :clock and gaps.has(column)) {
+    return :unreadable(:bad_time)
+  }
+
+  if gaps.has(:latitude) and gaps.has(:longitude) { return :unreadable(:no_position) }
+  if gaps.has(:latitude) { return :unreadable(:bad_latitude) }
+  if gaps.has(:longitude) { return :unreadable(:bad_longitude) }
+  time = Moment.checked_from_ms(1_777_852_800_000 + row * 3_600_000) else panic("it's 4 May 2026")
+  latitude = value_of(:latitude, row).to_float() else panic("it's a number")
+  longitude = value_of(:longitude, row).to_float() else panic("it's a number")
+  :fix(Fix { line, time, place: Place { latitude, longitude } })
+}
+
+fn expect_own_columns(columns: [Column], rows: [List<Column>], has_heading: Bool, padding: Str) {
+  heading = columns.map(column => "{padding}{column.heading}{padding}")
+  cells = List.filled_by(rows.size, row => columns.map(column => {
+    if rows[row].has(column) { "{padding}" } else { "{padding}{value_of(column, row)}{padding}" }
+  }))
+
+  marks: List<csv.Separator> = [',', '\t', ';', '|']
+  for mark in marks {
+    var text = ""
+    if has_heading { csv.add_exact_row(edit text, heading, mark) }
+    for line in cells { csv.add_exact_row(edit text, line, mark) }
+
+    layout = guess_layout(text)
+    sheet = read_sheet(text, layout)
+    entries = ledger_of(sheet.rows, [], Decisions {})
+    expect sheet.rows.map(row => row.reading) == List.filled_by(rows.size, row => {
+      right_reading(columns, rows[row], row, if has_heading { row + 2 } else { row + 1 })
+    })
+
+    copied = csv.rows(report(entries, :everything, sheet.heading, layout), mark)
+    expect copied.all(line => line.size == columns.size + 4)
+    if has_heading { expect copied[0][..columns.size] == heading }
+    for row, line in cells { expect copied[row + 1][..columns.size] == line }
+  }
+}
+
+test "whatever separates the cells, each is read and copied as its own column's" (
+  gaps: Gaps,
+  has_heading: Bool,
+  is_padded: Bool,
+) {
+  for columns in shapes {
+    var rows = gaps.filter(empty => not columns.all(column => empty.has(column)))
+
+    // It takes a sound fix to show which column is which.
+    rows.insert(0, [])
+    expect_own_columns(columns, rows, has_heading, if is_padded { " " } else { "" })
+  }
+}
