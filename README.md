@@ -32,6 +32,8 @@ The outline is the minimum convex polygon, on an equal-area projection of a sphe
 
 It reads one animal at a time, one row to a line, in decimal degrees (not UTM). Dates have to be in numbers, a time with no offset is taken as UTC, and 0, 0 is taken as a failed fix.
 
+Cells can be separated by tabs, commas, semicolons or bars, and the copies use the same. Spaces separate them only if at least half of the rows use none of those. Where text mixes tabs and spaces, **a line with a tab between its values is split only at its tabs.**
+
 ## The rules, and how they're checked
 
 **A lone wild fix takes the blame by itself.**

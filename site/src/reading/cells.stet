@@ -15,7 +15,12 @@ pub fn Separator.mark(self) -> csv.Separator? {
 
 // Returns none if the line's quotes don't pair up.
 pub fn split_cells(line: Str, separator: Separator) -> List<Text>? {
-  mark = separator.mark() else return split_at_spaces(line)
+  // A run of spaces is one gap, but a run of tabs has empty cells in it.
+  if separator == :spaces and line.trim().has('\t') { return split_at(line, '\t') }
+  if separator.mark() is some(mark) { split_at(line, mark) } else { split_at_spaces(line) }
+}
+
+fn split_at(line: Str, mark: csv.Separator) -> List<Text>? {
   rows = csv.rows(line, mark) catch _ { return none }
   copy try rows.first()
 }

@@ -10,7 +10,7 @@ const longitude_names: List<Text> = ["lon", "long", "lng", "longitude", "x"]
 
 pub fn guess_layout(text: Str) -> Layout {
   excerpt = excerpt_of(text)
-  candidates = Separator.all.map(separator => layout_with(excerpt, separator))
+  candidates = separators_of(excerpt).map(separator => layout_with(excerpt, separator))
   var best = copy candidates.min_by(layout => badness(excerpt, layout)) else Layout {}
   if date_order_matters(excerpt, best) { best.date_order = likelier_order(text, best) }
   best
@@ -28,9 +28,38 @@ fn excerpt_of(text: Str) -> Text {
   excerpt
 }
 
-fn badness(text: Str, layout: Layout) -> (Int, Bool) {
+// Spaces are ruled out if most rows have a mark between their cells. They would move those cells to
+// other columns, and could then read more rows than the mark does, by giving failed fixes
+// positions.
+fn separators_of(text: Str) -> List<Separator> {
+  marks = Separator.all.filter(separator => separator != :spaces)
+  var marked = 0, spaced = 0
+  for line in text.lines() {
+    if marks.any(mark => looks_like_row(line, mark)) {
+      marked += 1
+    } else if looks_like_row(line, :spaces) {
+      spaced += 1
+    }
+  }
+
+  if marked > spaced { marks } else { Separator.all }
+}
+
+// A row has a time and room for a position, even if it's a failed fix. Cutting at decimal commas
+// leaves no such room, but cells with parts of two numbers, such as "420 11".
+fn looks_like_row(line: Str, separator: Separator) -> Bool {
+  cells = split_cells(line, separator) else return false
+  time_columns(cells) is not none
+    and cells.count(cell => cell.words().list().count(has_digit) <= 1) >= 2
+}
+
+fn has_digit(text: Str) -> Bool { text.bytes.any(byte => byte.is_digit()) }
+
+// If no row can be read and there's no heading, the commonest mark is the best.
+fn badness(text: Str, layout: Layout) -> (Int, Bool, Int) {
   readable = DateOrder.all.sum(order => times_in(text, layout, order).size)
-  (-readable, layout.heading_line is none)
+  marks = text.bytes.count(byte => layout.separator.mark() is some(mark) and byte == mark)
+  (-readable, layout.heading_line is none, -marks)
 }
 
 fn layout_with(text: Str, separator: Separator) -> Layout {
@@ -52,9 +81,7 @@ fn layout_with(text: Str, separator: Separator) -> Layout {
 // A heading in another language has a word for each column, and no numbers.
 fn begins_with_heading(rows: [List<Text>]) -> Bool {
   [first, second, ..] = rows else return false
-  first.size >= 3
-    and first.size == second.size
-    and not first.join("").bytes.any(byte => byte.is_digit())
+  first.size >= 3 and first.size == second.size and not has_digit(first.join(""))
 }
 
 // A name counts as a word of a heading, as in "location-lat". A single letter has to be the whole

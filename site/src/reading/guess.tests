@@ -13,6 +13,8 @@ test "the same fix is found in many layouts" {
     "\"\",\"x\",\"y\",\"t\"\n\"1\",10.25,61.5,\"2026-03-24T08:00:00Z\"",
     "date time lat lon\n2026-03-24 08:00 61.5 10.25",
     "2026-03-24 08:00 61.5 10.25",
+    "\t2026-03-24 08:00 61.5 10.25\t\t",
+    "2026-03-24 08:00 61.5 10.25 weak, wet; cold|dark",
     "17|2026-03-24|08:00|61.5|10.25",
     "\u{feff}2026-03-24T08:00:00Z, 10.25E, 61.5N",
   )
@@ -40,6 +42,31 @@ test "the guess sees past a long run of failed fixes" {
   text =
     "time,lat,lon\n" + "3/1/2026 8:00,,\n".repeat(200) + "3/24/2026 8:00,61.5,10.25\n".repeat(20)
   expect fixes_in(text).size == 20
+}
+
+test "decimal commas between spaces aren't separators, though -11 could be the time's offset" {
+  expect fixes_in("2026-03-24 08:00 -11,5 -51,25") == ["2026-03-24T08:00:00.000Z -11.5 -51.25"]
+}
+
+test "a failed fix with tabs gets no position among rows with spaces" {
+  text = "2026-03-24 08:00 61.5 10.25 7 4\n".repeat(2) + "2026-03-24 09:00\t\t\t0\t3"
+  expect fixes_in(text) == List.filled(2, "2026-03-24T08:00:00.000Z 61.5 10.25")
+}
+
+test "a row with spaces is unreadable among rows with tabs" {
+  text = "2026-03-24 08:00\t61.5\t10.25\n".repeat(2) + "2026-03-24 09:00 61.5 10.25"
+  expect guess_layout(text).separator == :tab and fixes_in(text).size == 2
+}
+
+test "the separator is found even if every fix failed" {
+  (separator, mark) = each(
+    (Separator.comma, ", "),
+    (Separator.tab, "\t"),
+    (Separator.semicolon, ";"),
+    (Separator.bar, " | "),
+  )
+  text = "{each("", "time,lat,lon,sats,temp\n")}2026-03-24 08:00,,,0,3".replace(",", mark)
+  expect guess_layout(text).separator == separator and fixes_in(text).is_empty()
 }
 
 test "any text gets a guess" (text: Text) {

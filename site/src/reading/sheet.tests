@@ -30,8 +30,14 @@ test "rows keep their lines and their text, and the track is in order of time" {
 }
 
 test "spaces separate cells, apart from those inside a time or a coordinate" {
-  expect split_cells("4/3/2026  8:00 PM 61.5 N\t10 W", :spaces)
+  expect split_cells("4/3/2026  8:00 PM 61.5 N 10 W", :spaces)
     == some(["4/3/2026 8:00 PM", "61.5 N", "10 W"])
+}
+
+test "a line with a tab between its values is split only at its tabs" {
+  expect split_cells("4/3/2026  8:00 PM 61.5 N\t10 W", :spaces)
+    == some(["4/3/2026  8:00 PM 61.5 N", "10 W"])
+  expect split_cells("\ta b\t\tc\t", :spaces) == some(["", "a b", "", "c", ""])
 }
 
 test "any text at all gives a row for each line that isn't blank" (
