@@ -34,6 +34,10 @@ test "a row of data is never taken for the heading" {
   expect guess_layout("2026-03-24 08:00,61.5,10.25,Y,long walk").heading_line is none
 }
 
+test "a first row with no time or position isn't the heading" {
+  expect guess_layout(",,,{each("", "no fix")}\n2026-03-24 08:00,61.5,10.25,").heading_line is none
+}
+
 test "a heading in another language is still a heading" {
   expect guess_layout("Zeit;Breite;Länge\n24.03.2026 08:00;61,5;10,25").heading_line == 1
 }

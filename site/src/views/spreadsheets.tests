@@ -91,6 +91,12 @@ test "a wild fix beside a failed one is still blamed alone" {
   expect lines[3].contains("→4→unreadable→") and lines[4].contains("→5→kept→Impossible leap")
 }
 
+test "a row of nothing but empty cells is reported, as it is with commas" {
+  tab = open_with(corners("→→→→"))
+  expect tab.texts(css(".rows .tally")) == ["4 kept, 0 excluded, 1 unreadable"]
+  expect copied_lines(tab)[3] == "→→→→→4→unreadable→→No readable date and time."
+}
+
 test "text with only spaces is still read, and is copied out with commas" {
   tab = open_with(corners("").replace("\n\n", "\n").replace("\t", " "))
   expect tab.texts(css("h1")) == ["This range covers 1.2 km²"]
