@@ -29,8 +29,14 @@ const shapes: List<List<Column>> = [
   [:animal, :latitude, :longitude, :satellites, :warmth, :stamp],
 ]
 
-// Each row is given as the columns that it leaves empty.
-type Gaps = List<List<Column>> where 1 <= it.size <= 8
+// Which of a row's cells have values.
+type Filling = all_but(List<Column>) | only(List<Column>)
+type Fillings = List<Filling> where 1 <= it.size <= 8
+
+table is_gap(filling: Filling, column: Column) -> Bool {
+  :all_but(columns) | _ => columns.has(column)
+  :only(columns)    | _ => not columns.has(column)
+}
 
 // Every reading could pass for a coordinate, and no two rows have the same position.
 fn value_of(column: Column, row: Int) -> Text {
@@ -90,12 +96,12 @@ fn expect_own_columns(columns: [Column], rows: [List<Column>], has_heading: Bool
 }
 
 test "whatever separates the cells, each is read and copied as its own column's" (
-  gaps: Gaps,
+  fillings: Fillings,
   has_heading: Bool,
   is_padded: Bool,
 ) {
   for columns in shapes {
-    var rows = gaps.filter(empty => not columns.all(column => empty.has(column)))
+    var rows = fillings.map(filling => columns.filter(column => is_gap(filling, column)))
 
     // It takes a sound fix to show which column is which.
     rows.insert(0, [])

@@ -33,9 +33,9 @@ pub data Row { key line: Int, text: Text, reading: Reading }
 pub data Sheet { heading: List<Text>, rows: List<Row> }
 
 pub fn read_sheet(text: Str, layout: Layout) -> Sheet {
-  // Every line that isn't blank or the heading becomes a row.
+  // Every line that isn't blank or the heading becomes a row. A line of empty cells isn't blank.
   claim every index, line in text.lines() {
-    line.is_blank()
+    (line.is_blank() and not (layout.separator.mark() is some(mark) and line.has(mark)))
       or layout.heading_line == index + 1
       or any row in result.rows { row.line == index + 1 }
   }
