@@ -49,7 +49,7 @@ Cells can be separated by tabs, commas, semicolons or bars, and the copies use t
 - Only tested: that the text comes back unchanged in the paste box, and the writing of the copies. They keep each cell's value, but may quote it differently, pad a short row, or put commas where spaces separated the cells.
 
 **Every row ends up kept, excluded or reported unreadable.**
-- Proved: every line but the heading and the blank ones becomes one row, in order. Each has one of the three fates, the three counts add up, and each belongs to exactly one of "Kept only" and "Left out".
+- Proved: every line but the heading and the blank ones becomes one row, in order. A line of empty cells doesn't count as blank. Each row has one of the three fates, the three counts add up, and each belongs to exactly one of "Kept only" and "Left out".
 - Only tested: finding the heading and the columns, and reading times and coordinates.
 
 It's also proved that the ranking has the largest added area first. The areas themselves are only tested, against answers that were worked out separately. So are saving and all that the page draws. The largest track that's tested has 17,500 fixes.

@@ -13,6 +13,11 @@ pub fn Separator.mark(self) -> csv.Separator? {
   }
 }
 
+// A line of tabs looks blank, but it's as much a row of empty cells as a line of commas is.
+pub fn has_no_cells(line: Str, separator: Separator) -> Bool {
+  line.is_blank() and not (separator == :tab and line.has('\t'))
+}
+
 // Returns none if the line's quotes don't pair up.
 pub fn split_cells(line: Str, separator: Separator) -> List<Text>? {
   // A run of spaces is one gap, but a run of tabs has empty cells in it.

@@ -1,7 +1,7 @@
 // Guesses how pasted text is laid out. The guess is shown, and can be corrected, before it's used.
 import ./cells { Separator, split_cells }
 import ./degrees { Axis, read_degrees }
-import ./sheet { Layout, read_sheet }
+import ./sheet { Layout, is_missing, read_sheet }
 import ./times { DateOrder, read_time }
 
 const top_lines = 50
@@ -74,14 +74,18 @@ fn layout_with(text: Str, separator: Separator) -> Layout {
 
   timed = rows.filter(cells => time_columns(cells) is not none)
   (latitude, longitude) = timed.filter_map(cells => degree_columns(cells)).first() else (1, 2)
-  heading_line = if begins_with_heading(rows) { 1 } else { none }
+  heading_line = if begins_with_heading(rows, [time, latitude, longitude]) { 1 } else { none }
   Layout { separator, heading_line, time, clock, latitude, longitude }
 }
 
-// A heading in another language has a word for each column, and no numbers.
-fn begins_with_heading(rows: [List<Text>]) -> Bool {
+// A heading in another language has a cell for each column, and no numbers. So may a failed fix,
+// but that has nothing in the columns that are `needed`.
+fn begins_with_heading(rows: [List<Text>], needed: [Size]) -> Bool {
   [first, second, ..] = rows else return false
-  first.size >= 3 and first.size == second.size and not has_digit(first.join(""))
+  first.size >= 3
+    and first.size == second.size
+    and not has_digit(first.join(""))
+    and needed.any(column => first.get(column) is some(name) and not is_missing(name))
 }
 
 // A name counts as a word of a heading, as in "location-lat". A single letter has to be the whole

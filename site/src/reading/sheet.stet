@@ -1,7 +1,7 @@
 // Turns pasted text into rows, each of which is a fix or says why it isn't one.
 import json { Json }
 import ../rules/fixes { Fix, Place }
-import ./cells { Separator, split_cells }
+import ./cells { Separator, has_no_cells, split_cells }
 import ./degrees { read_degrees }
 import ./times { DateOrder, read_time }
 
@@ -51,7 +51,7 @@ pub fn read_sheet(text: Str, layout: Layout) -> Sheet {
   heading = heading_of(lines, layout) else []
   var rows = List<Row>()
   for index, line in lines {
-    if line.is_blank() or layout.heading_line == index + 1 { continue }
+    if has_no_cells(line, layout.separator) or layout.heading_line == index + 1 { continue }
     rows.push(Row {
       line: index + 1,
       text: line,
@@ -102,7 +102,7 @@ fn read_place(north: Str, east: Str) -> Place {
   Place { latitude, longitude }
 }
 
-fn is_missing(cell: Str) -> Bool {
+pub fn is_missing(cell: Str) -> Bool {
   cell.trim().lower_ascii() is "" | "na" | "n/a" | "nan" | "null"
 }
 

@@ -40,10 +40,11 @@ test "a line with a tab between its values is split only at its tabs" {
   expect split_cells("\ta b\t\tc\t", :spaces) == some(["", "a b", "", "c", ""])
 }
 
-test "any text at all gives a row for each line that isn't blank" (
+test "any text at all gives a row for each line that isn't blank, or has empty cells" (
   text: Text,
   separator: Separator,
 ) {
   rows = read_sheet(text, Layout { separator }).rows
-  expect rows.size == text.lines().count(line => not line.is_blank())
+  expect rows.size
+    == text.lines().count(line => not line.is_blank() or (separator == :tab and line.has('\t')))
 }
