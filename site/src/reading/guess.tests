@@ -48,6 +48,26 @@ test "the guess sees past a long run of failed fixes" {
   expect fixes_in(text).size == 20
 }
 
+test "with no heading, a failed first fix doesn't make its readings everyone's position" {
+  failed = "2026-03-24 07:00,{each(",", "61.5,", ",10.25", "0,0", "NA,NA")},25.0,3.6\n"
+  text = failed.repeat(each(1, 201)) + "2026-03-24 08:00,61.512,10.257,1.2,3.6"
+  expect fixes_in(text) == ["2026-03-24T08:00:00.000Z 61.512 10.257"]
+}
+
+test "with no heading, a reading that the first fix lacks doesn't become its latitude" {
+  text = "2026-03-24 08:00,,61.512,10.257\n2026-03-24 08:00,1.2,61.512,10.257"
+  expect fixes_in(text) == List.filled(2, "2026-03-24T08:00:00.000Z 61.512 10.257")
+}
+
+test "a first row with no time doesn't make another column everyone's time" {
+  text = """
+    time,lat,lon,sent
+    ,61.5,10.25,2026-03-30 12:00
+    2026-03-24 08:00,61.5,10.25,2026-03-30 12:00
+    """
+  expect fixes_in(text) == ["2026-03-24T08:00:00.000Z 61.5 10.25"]
+}
+
 test "decimal commas between spaces aren't separators, though -11 could be the time's offset" {
   expect fixes_in("2026-03-24 08:00 -11,5 -51,25") == ["2026-03-24T08:00:00.000Z -11.5 -51.25"]
 }
