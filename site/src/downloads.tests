@@ -20,11 +20,12 @@ table Column | heading: Str {
   dilution   | "DOP"
   volts      | "Main V"
   note       | "note"
+  sent       | "Sent"
 }
 
 const shapes: List<List<Column>> = [
   [:stamp, :latitude, :longitude, :satellites, :warmth],
-  [:date, :clock, :latitude, :longitude, :dilution, :volts, :warmth],
+  [:date, :clock, :latitude, :longitude, :dilution, :volts, :warmth, :sent],
   [:animal, :stamp, :satellites, :latitude, :longitude, :note, :dilution, :volts],
   [:animal, :latitude, :longitude, :satellites, :warmth, :stamp],
 ]
@@ -51,6 +52,7 @@ fn value_of(column: Column, row: Int) -> Text {
     :warmth => "3"
     :dilution => "1.2"
     :volts => "3.6"
+    :sent => "2026-05-09 12:00"
     :note => "weak; 2 D, at the \"old\" den"
   }
 }
@@ -97,14 +99,15 @@ fn expect_own_columns(columns: [Column], rows: [List<Column>], has_heading: Bool
 
 test "whatever separates the cells, each is read and copied as its own column's" (
   fillings: Fillings,
+  sound_at: u8,
   has_heading: Bool,
   is_padded: Bool,
 ) {
   for columns in shapes {
     var rows = fillings.map(filling => columns.filter(column => is_gap(filling, column)))
 
-    // It takes a sound fix to show which column is which.
-    rows.insert(0, [])
+    // It takes a sound fix to show which column is which, but it can be anywhere.
+    rows.insert(Int(sound_at) % (rows.size + 1), [])
     expect_own_columns(columns, rows, has_heading, if is_padded { " " } else { "" })
   }
 }
