@@ -34,6 +34,8 @@ It reads one animal at a time, one row to a line, in decimal degrees (not UTM). 
 
 Cells can be separated by tabs, commas, semicolons or bars, and the copies use the same. Spaces separate them only if at least half of the rows use none of those. Where text mixes tabs and spaces, **a line with a tab between its values is split only at its tabs.**
 
+If no heading names the latitude and longitude, they're guessed, usually as the first two columns that hold decimal degrees in any row. The paste box shows the earliest position, so that you can correct a wrong guess, as when DOP comes first or every fix failed.
+
 ## The rules, and how they're checked
 
 **A lone wild fix takes the blame by itself.**

@@ -17,20 +17,22 @@ pub fn guess_layout(text: Str) -> Layout {
 }
 
 // The top, and some lines from further on, since a collar may begin with days of failed fixes.
+// In case those failed too, it has the line with the most digits, which is likely a sound fix.
 fn excerpt_of(text: Str) -> Text {
   lines = text.lines()
   stride = 1 + lines.size / top_lines
+  digits = lines.map(count_digits)
+  fullest = digits.find(digits.max() else 0)
   var excerpt = ""
   for index, line in lines {
-    if index < top_lines or index % stride == 0 { excerpt.add("{line}\n") }
+    if index < top_lines or index % stride == 0 or fullest == index { excerpt.add("{line}\n") }
   }
 
   excerpt
 }
 
 // Spaces are ruled out if most rows have a mark between their cells. They would move those cells to
-// other columns, and could then read more rows than the mark does, by giving failed fixes
-// positions.
+// other columns, and could then beat the mark by giving a position to each failed fix.
 fn separators_of(text: Str) -> List<Separator> {
   marks = Separator.all.filter(separator => separator != :spaces)
   var marked = 0, spaced = 0
@@ -53,7 +55,9 @@ fn looks_like_row(line: Str, separator: Separator) -> Bool {
     and cells.count(cell => cell.words().list().count(has_digit) <= 1) >= 2
 }
 
-fn has_digit(text: Str) -> Bool { text.bytes.any(byte => byte.is_digit()) }
+fn count_digits(text: Str) -> Int { text.bytes.count(byte => byte.is_digit()) }
+
+fn has_digit(text: Str) -> Bool { count_digits(text) > 0 }
 
 // If no row can be read and there's no heading, the commonest mark is the best.
 fn badness(text: Str, layout: Layout) -> (Int, Bool, Int) {
@@ -64,7 +68,8 @@ fn badness(text: Str, layout: Layout) -> (Int, Bool, Int) {
 
 fn layout_with(text: Str, separator: Separator) -> Layout {
   rows = text.lines().map(line => split_cells(line, separator) else [])
-  (time, clock) = rows.filter_map(cells => time_columns(cells)).first() else (0, none)
+  timed = rows.filter(cells => time_columns(cells) is not none)
+  (time, clock) = time_columns(first_values(timed, cell => not is_missing(cell))) else (0, none)
   for index, cells in rows[..min(rows.size, top_lines)] {
     latitude = named_column(cells, latitude_names) else continue
     longitude = named_column(cells, longitude_names) else continue
@@ -72,10 +77,21 @@ fn layout_with(text: Str, separator: Separator) -> Layout {
     return Layout { separator, heading_line: index + 1, time, clock, latitude, longitude }
   }
 
-  timed = rows.filter(cells => time_columns(cells) is not none)
-  (latitude, longitude) = timed.filter_map(cells => degree_columns(cells)).first() else (1, 2)
+  (latitude, longitude) = position_columns(timed) else (1, 2)
   heading_line = if begins_with_heading(rows, [time, latitude, longitude]) { 1 } else { none }
   Layout { separator, heading_line, time, clock, latitude, longitude }
+}
+
+// Each column's first value. Any one row may have gaps, which would hide what a column is for.
+fn first_values(rows: [List<Text>], is_value: fn(Str) -> Bool) -> List<Text> {
+  var values: List<Text> = List.filled(rows.map(cells => cells.size).max() else 0, "")
+  for cells in rows {
+    for column, cell in cells {
+      if values[column].is_empty() and is_value(cell) { values[column] = cell }
+    }
+  }
+
+  values
 }
 
 // A heading in another language has a cell for each column, and no numbers. So may a failed fix,
@@ -131,14 +147,33 @@ fn is_time(text: Str) -> Bool {
   DateOrder.all.any(order => read_time(text, order) is not none)
 }
 
+// With no heading, the position is in the first two columns that ever hold degrees. But if only the
+// first row's pair is as precise as a position, what that row lacks is some other reading.
+fn position_columns(rows: [List<Text>]) -> (Size, Size)? {
+  values = first_values(rows, is_degrees)
+  leftmost = try degree_columns(values)
+  first = rows.filter_map(cells => degree_columns(cells)).first() else leftmost
+  if is_precise(values, first) and not is_precise(values, leftmost) { first } else { leftmost }
+}
+
+// Three decimals of a degree are about 100 m.
+fn is_precise(cells: [Text], pair: (Size, Size)) -> Bool {
+  [pair.0, pair.1].all(column => {
+    number = cells[column].replace(",", ".")
+    number.cut('.').1 is some(fraction) and count_digits(fraction) >= 3
+  })
+}
+
+fn is_degrees(cell: Str) -> Bool {
+  has_fraction = cell.has('.') or cell.has(',')
+  has_fraction and Axis.all.any(axis => read_degrees(cell, axis) is not none)
+}
+
 // With no heading, latitude is taken to come first, unless it's too large to be one.
 fn degree_columns(cells: [Text]) -> (Size, Size)? {
   var found = List<Size>()
   for column, cell in cells {
-    has_fraction = cell.has('.') or cell.has(',')
-    if has_fraction and Axis.all.any(axis => read_degrees(cell, axis) is not none) {
-      found.push(column)
-    }
+    if is_degrees(cell) { found.push(column) }
   }
 
   [first, second, ..] = found else return none
