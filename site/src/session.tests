@@ -1,4 +1,4 @@
-import test_tabs { css, open_tab }
+import test_tabs { BrowserTab, css, open_blank_tab, open_tab }
 import ./views/steps { open_with, square }
 
 with test_tabs
@@ -39,4 +39,49 @@ test "decisions about text that wasn't saved aren't applied to the text that was
   tab.store(:local, "source", none)
   tab.reload()
   expect tab.attribute(css(".excluded-dots.hollow"), "d") == ""
+}
+
+// Layouts that are in people's browsers may split text at spaces though it has tabs.
+fn open_saved(text: Str, layout: Layout) -> BrowserTab {
+  tab = open_blank_tab()
+  spaced = Source { text: text.replace(",", "\t"), layout: Layout { ..layout, separator: :spaces } }
+  tab.store(:local, "source", json.encode(SavedSource { id: "saved", source: spaced }))
+  var decisions = Decisions {}
+  for line in [2, 3] { decisions.decide(line, :exclude, "") }
+  tab.store(:local, "decisions", json.encode(SavedDecisions { source_id: "saved", decisions }))
+  tab.visit("/")
+  tab
+}
+
+test "saved text with tabs is read by its tabs, and keeps her decisions" {
+  (heading, gap) = each(("time", " "), ("GMT Time", " "), ("UTC_Date,UTC_Time", ","))
+  text = """
+    {heading},lat,lon,sats,temp
+    2026-05-04{gap}00:00,61.420,11.050,7,4
+    2026-05-04{gap}02:00,,,0,3
+    2026-05-04{gap}04:00,61.430,11.070,6,5
+    """
+  tab = open_saved(
+    text,
+    if heading == "GMT Time" {
+      Layout { heading_line: 1, latitude: 2, longitude: 3 }
+    } else {
+      Layout { heading_line: 1 }
+    },
+  )
+  expect tab.texts(css(".rows .tally")) == ["1 kept, 1 excluded, 1 unreadable"]
+  tab.click("Copy out")
+  expect tab.value("Text to copy").contains("02:00\t\t\t0\t3\t3\tunreadable")
+  tab.click("Close")
+  tab.click("Change data")
+  expect tab.has_text(css(".preview"), "at 61.42000° N, 11.05000° E.")
+}
+
+test "saved text with tabs keeps the columns and the order of dates that she chose" {
+  text = "3/4/2026 7:00,,,0,3\n3/4/2026 8:00,-10.5,61.5,7,4"
+  tab = open_saved(text, Layout { latitude: 2, longitude: 1, date_order: :month_first })
+  tab.click("Change data")
+  expect tab.texts(css(".preview")) == [
+    "1 of 2 rows can be read. The earliest is 4 Mar 2026, 08:00 UTC, at 61.50000° N, 10.50000° W.",
+  ]
 }
