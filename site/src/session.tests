@@ -42,39 +42,61 @@ test "decisions about text that wasn't saved aren't applied to the text that was
 }
 
 // Layouts that are in people's browsers may split text at spaces though it has tabs.
-fn open_saved(text: Str, layout: Layout) -> BrowserTab {
+fn open_saved(text: Str, layout: Layout, excluded: [Int] = [2, 3]) -> BrowserTab {
   tab = open_blank_tab()
   spaced = Source { text: text.replace(",", "\t"), layout: Layout { ..layout, separator: :spaces } }
   tab.store(:local, "source", json.encode(SavedSource { id: "saved", source: spaced }))
   var decisions = Decisions {}
-  for line in [2, 3] { decisions.decide(line, :exclude, "") }
+  for line in excluded { decisions.decide(line, :exclude, "") }
   tab.store(:local, "decisions", json.encode(SavedDecisions { source_id: "saved", decisions }))
   tab.visit("/")
   tab
 }
 
 test "saved text with tabs is read by its tabs, and keeps her decisions" {
-  (heading, gap) = each(("time", " "), ("GMT Time", " "), ("UTC_Date,UTC_Time", ","))
   text = """
-    {heading},lat,lon,sats,temp
-    2026-05-04{gap}00:00,61.420,11.050,7,4
-    2026-05-04{gap}02:00,,,0,3
-    2026-05-04{gap}04:00,61.430,11.070,6,5
+    time,lat,lon,sats,temp
+    2026-05-04 00:00,61.420,11.050,7,4
+    2026-05-04 02:00,,,0,3
+    2026-05-04 04:00,61.430,11.070,6,5
     """
-  tab = open_saved(
-    text,
-    if heading == "GMT Time" {
-      Layout { heading_line: 1, latitude: 2, longitude: 3 }
-    } else {
-      Layout { heading_line: 1 }
-    },
-  )
+  tab = open_saved(text, Layout { heading_line: 1 })
   expect tab.texts(css(".rows .tally")) == ["1 kept, 1 excluded, 1 unreadable"]
   tab.click("Copy out")
   expect tab.value("Text to copy").contains("02:00\t\t\t0\t3\t3\tunreadable")
   tab.click("Close")
   tab.click("Change data")
   expect tab.has_text(css(".preview"), "at 61.42000° N, 11.05000° E.")
+}
+
+// Splitting at spaces counted a column for each word of a heading, and only one for a date and its
+// time of day. So the saved columns can be off either way.
+test "however spaces had miscounted the saved columns, the page is as if the text were pasted anew" {
+  (heading, latitude) = each(
+    ("", 1),
+    ("UTC_Date,UTC_Time,lat,lon,DOP,volts\n", 2),
+    ("UTC Date,UTC_Time,lat,lon,DOP,volts\n", 3),
+    ("UTC Date,UTC Time,lat,lon,DOP,volts\n", 4),
+    ("date,time,lat,lon,DOP,volts\n", 1),
+  )
+  var rows: List<Text> = [
+    "2026-05-04,00:00,61.420,11.050,1.2,3.612", "2026-05-04,02:00,61.430,11.070,1.4,3.611",
+  ]
+  rows.insert(each(0, 2), "2026-05-04,01:00,{each(",", ",11.060")},25.0,3.612")
+  text = heading + rows.join("\n")
+  heading_line = if heading.is_empty() { none } else { 1 }
+  saved = open_saved(text, Layout { heading_line, latitude, longitude: latitude + 1 }, excluded: [])
+  shown = preview_and_copy(saved)
+  saved.store(:local, "source", none)
+  expect shown == preview_and_copy(open_with(text.replace(",", "\t")))
+}
+
+fn preview_and_copy(tab: BrowserTab) -> (List<Text>, Text) {
+  tab.click("Change data")
+  preview = tab.texts(css(".preview"))
+  tab.click("Cancel")
+  tab.click("Copy out")
+  (preview, tab.value("Text to copy"))
 }
 
 test "saved text with tabs keeps the columns and the order of dates that she chose" {
