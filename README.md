@@ -18,7 +18,7 @@ The page opens on an invented lynx.
 3. **Keep or exclude** each doubtful fix, with a reason if you like, and watch the outline tighten. Press the button again to take a decision back. Any other fix can be chosen on the map or in the table.
 4. **Copy out** every row, just the kept ones, or just those left out. Your cells come back with `source_line`, `status`, `marks` and `reason` after them.
 
-Your work is saved in the browser. If you paste a longer download later, your decisions follow their rows.
+Your work is saved in the browser. If you paste a longer download later, your decisions follow their rows. If saved text was split at spaces but has another separator, its columns are guessed again when the page opens, and your decisions stay.
 
 | Mark | What it means | Starts at |
 |-|-|-|

@@ -3,7 +3,7 @@ import json { Json }
 import page
 import storage
 import ./ledger { ledger_of }
-import ./reading/guess { guess_layout }
+import ./reading/guess { guess_layout, mended_layout }
 import ./reading/sheet { Layout, read_sheet }
 import ./rules/decisions { Decisions, Verdict, open_doubts, tally_of }
 import ./rules/events { events_of }
@@ -16,6 +16,10 @@ import ./wording { finding }
 
 pub data Source { text: Text, layout: Layout }
 pub Source is Json
+
+fn Source.mended(self) -> Source {
+  Source { text: @text, layout: mended_layout(@text, @layout) }
+}
 
 // The text is saved apart from the decisions, so that typing a reason doesn't rewrite megabytes.
 // Either save can fail alone, so an id stops decisions from ever being applied to other text.
@@ -37,7 +41,7 @@ pub live is_unsaved =
   @saved_source.has_failed or @saved_decisions.has_failed or @saved_limits.has_failed
 
 pub live source_id = @saved_source.value.id
-pub live source = @saved_source.value.source
+pub live source = @saved_source.value.source.mended()
 pub live limits = @saved_limits.value
 
 pub live decided = if @saved_decisions.value.source_id == @source_id {

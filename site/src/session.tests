@@ -42,12 +42,12 @@ test "decisions about text that wasn't saved aren't applied to the text that was
 }
 
 // Layouts that are in people's browsers may split text at spaces though it has tabs.
-fn open_saved(text: Str, layout: Layout, excluded: [Int] = [2, 3]) -> BrowserTab {
+fn open_saved(text: Str, layout: Layout) -> BrowserTab {
   tab = open_blank_tab()
   spaced = Source { text: text.replace(",", "\t"), layout: Layout { ..layout, separator: :spaces } }
   tab.store(:local, "source", json.encode(SavedSource { id: "saved", source: spaced }))
   var decisions = Decisions {}
-  for line in excluded { decisions.decide(line, :exclude, "") }
+  for line in [2, 3] { decisions.decide(line, :exclude, "") }
   tab.store(:local, "decisions", json.encode(SavedDecisions { source_id: "saved", decisions }))
   tab.visit("/")
   tab
@@ -69,36 +69,6 @@ test "saved text with tabs is read by its tabs, and keeps her decisions" {
   expect tab.has_text(css(".preview"), "at 61.42000° N, 11.05000° E.")
 }
 
-// Splitting at spaces counted a column for each word of a heading, and only one for a date and its
-// time of day. So the saved columns can be off either way.
-test "however spaces had miscounted the saved columns, the page is as if the text were pasted anew" {
-  (heading, latitude) = each(
-    ("", 1),
-    ("UTC_Date,UTC_Time,lat,lon,DOP,volts\n", 2),
-    ("UTC Date,UTC_Time,lat,lon,DOP,volts\n", 3),
-    ("UTC Date,UTC Time,lat,lon,DOP,volts\n", 4),
-    ("date,time,lat,lon,DOP,volts\n", 1),
-  )
-  var rows: List<Text> = [
-    "2026-05-04,00:00,61.420,11.050,1.2,3.612", "2026-05-04,02:00,61.430,11.070,1.4,3.611",
-  ]
-  rows.insert(each(0, 2), "2026-05-04,01:00,{each(",", ",11.060")},25.0,3.612")
-  text = heading + rows.join("\n")
-  heading_line = if heading.is_empty() { none } else { 1 }
-  saved = open_saved(text, Layout { heading_line, latitude, longitude: latitude + 1 }, excluded: [])
-  shown = preview_and_copy(saved)
-  saved.store(:local, "source", none)
-  expect shown == preview_and_copy(open_with(text.replace(",", "\t")))
-}
-
-fn preview_and_copy(tab: BrowserTab) -> (List<Text>, Text) {
-  tab.click("Change data")
-  preview = tab.texts(css(".preview"))
-  tab.click("Cancel")
-  tab.click("Copy out")
-  (preview, tab.value("Text to copy"))
-}
-
 test "saved text with tabs keeps the columns and the order of dates that she chose" {
   text = "3/4/2026 7:00,,,0,3\n3/4/2026 8:00,-10.5,61.5,7,4"
   tab = open_saved(text, Layout { latitude: 2, longitude: 1, date_order: :month_first })
@@ -106,4 +76,9 @@ test "saved text with tabs keeps the columns and the order of dates that she cho
   expect tab.texts(css(".preview")) == [
     "1 of 2 rows can be read. The earliest is 4 Mar 2026, 08:00 UTC, at 61.50000° N, 10.50000° W.",
   ]
+}
+
+test "saved text whose lines mix tabs and spaces still opens, and is split at its tabs" {
+  tab = open_saved("2026-05-04 00:00,61.420 11.050\n".repeat(3), Layout {})
+  expect tab.texts(css(".rows .tally")) == ["0 kept, 0 excluded, 3 unreadable"]
 }

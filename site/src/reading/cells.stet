@@ -31,7 +31,7 @@ fn split_at(line: Str, mark: csv.Separator) -> List<Text>? {
 }
 
 // A date and its time of day stay in one cell, and so do the words "date time" in a heading.
-fn split_at_spaces(line: Str) -> List<Text> {
+pub fn split_at_spaces(line: Str) -> List<Text> {
   var cells = List<Text>()
   for word in line.words() {
     if not cells.is_empty() and continues(cells[cells.size - 1], word) {

@@ -1,5 +1,5 @@
 // Guesses how pasted text is laid out. The guess is shown, and can be corrected, before it's used.
-import ./cells { Separator, split_cells }
+import ./cells { Separator, split_at_spaces, split_cells }
 import ./degrees { Axis, read_degrees }
 import ./sheet { Layout, is_missing, read_sheet }
 import ./times { DateOrder, read_time }
@@ -14,6 +14,37 @@ pub fn guess_layout(text: Str) -> Layout {
   var best = copy candidates.min_by(layout => badness(excerpt, layout)) else Layout {}
   if date_order_matters(excerpt, best) { best.date_order = likelier_order(text, best) }
   best
+}
+
+// A saved layout may split at spaces where a mark separates the cells, and she can't correct that.
+// So it's guessed again, keeping those of her choices that still make sense.
+pub fn mended_layout(text: Str, saved: Layout) -> Layout {
+  if saved.separator != :spaces { return saved }
+  guess = Layout { ..guess_layout(text), date_order: saved.date_order }
+  if guess.separator == :spaces { return saved }
+
+  excerpt = excerpt_of(text)
+  hers = if has_same_columns(excerpt, saved, guess) {
+    Layout { ..guess, latitude: saved.latitude, longitude: saved.longitude }
+  } else if (saved.latitude < saved.longitude) != (guess.latitude < guess.longitude) {
+    Layout { ..guess, latitude: guess.longitude, longitude: guess.latitude }
+  } else {
+    guess
+  }
+
+  if badness(excerpt, hers) <= badness(excerpt, guess) { hers } else { guess }
+}
+
+// Whether the saved position's columns have the same headings and degrees under either separator.
+fn has_same_columns(text: Str, saved: Layout, guess: Layout) -> Bool {
+  sheet = read_sheet(text, guess)
+  row = sheet.rows.first_where(it => it.fix() is not none) else return false
+  cells = split_cells(row.text, guess.separator) else return false
+  words = split_at_spaces(row.text)
+  sheet.heading == split_at_spaces(sheet.heading.join(" "))
+    and [saved.latitude, saved.longitude].all(column => {
+      cells.get(column) is some(cell) and is_degrees(cell) and words.get(column) == cell
+    })
 }
 
 // The top, and some lines from further on, since a collar may begin with days of failed fixes.
