@@ -32,7 +32,7 @@ The outline is the minimum convex polygon, on an equal-area projection of a sphe
 
 It reads one animal at a time, one row to a line, in decimal degrees (not UTM). Dates have to be in numbers, a time with no offset is taken as UTC, and 0, 0 is taken as a failed fix.
 
-Cells can be separated by tabs, commas, semicolons or bars, and the copies use the same. Spaces separate them only if at least half of the rows use none of those. Where text mixes tabs and spaces, **a line with a tab between its values is split only at its tabs.**
+Cells can be separated by tabs, commas, semicolons or bars, and the copies use the same. Spaces separate them only if at least half of the rows use none of those, going by a sample in long text. Where text mixes tabs and spaces, **a line with a tab between its values is split only at its tabs.**
 
 If no heading names the latitude and longitude, they're guessed, usually as the first two columns that hold decimal degrees in any row. The paste box shows the earliest position, so that you can correct a wrong guess, as when DOP comes first or every fix failed.
 
@@ -53,6 +53,9 @@ If no heading names the latitude and longitude, they're guessed, usually as the 
 **Every row ends up kept, excluded or reported unreadable.**
 - Proved: every line but the heading and the blank ones becomes one row, in order. A line of empty cells doesn't count as blank. Each row has one of the three fates, the three counts add up, and each belongs to exactly one of "Kept only" and "Left out".
 - Only tested: finding the heading and the columns, and reading times and coordinates.
+
+**The same cells get the same answer, whether tabs, commas, semicolons or bars separate them.** An empty cell never moves a value to another column, so a row with an empty latitude or longitude is unreadable.
+- Only tested, on generated downloads with empty cells anywhere, with and without a heading. A line with a stray quotation mark can't be split, so it's unreadable, and is copied out whole in one cell.
 
 It's also proved that the ranking has the largest added area first. The areas themselves are only tested, against answers that were worked out separately. So are saving and all that the page draws. The largest track that's tested has 17,500 fixes.
 
