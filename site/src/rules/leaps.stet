@@ -24,10 +24,21 @@ pub fn find_leaps(track: [Fix], top_speed: Speed) -> List<Bool> {
   })
 
   // A fix may have been suspected only because of others that turned out to be wrong themselves.
-  List.filled_by(
+  blamed = List.filled_by(
     track.size,
     i => lone[i] or (suspects[i] and is_out_of_reach(track, suspects, i, top_speed)),
   )
+
+  // A fix isn't blamed if that would only pass a fast step on to a lone wild fix's neighbor.
+  List.filled_by(track.size, i => {
+    blamed[i] and not (lone.get(i + 2) == true and is_stranded(track, blamed, i + 1, top_speed))
+  })
+}
+
+// Whether the step to this fix, from the last one that isn't blamed, is too fast.
+fn is_stranded(track: [Fix], blamed: [Bool], i: Int, top_speed: Speed) -> Bool {
+  before = blamed[..i].find_last_where(it => not it) else return false
+  is_too_fast(track[before], track[i], top_speed)
 }
 
 fn is_out_of_reach(track: [Fix], suspects: [Bool], i: Int, top_speed: Speed) -> Bool {

@@ -28,6 +28,18 @@ test "a wild fix's neighbors get no mark of any kind" {
   expect letters(track) == ". . X . ."
 }
 
+// The third fix is as far out of the first's reach as the second is, so blaming the second would
+// only pass its fast step on.
+test "a wild fix's neighbor isn't handed the fast step of the fix before it" {
+  expect letters(timed([(0, 0.0), (1, 12.0), (2, 14.0), (3, 35.0), (10, 1.0)])) == ". J . X ."
+  expect letters(hourly([13, 28, 26, 36, 19])) == ". J . X ."
+}
+
+test "the fix before that neighbor is still blamed if the track is believable without it" {
+  track = timed([(0, 0.0), (1, 1.0), (2, 30.0), (20, 2.0), (21, 40.0), (22, 3.0)])
+  expect letters(track) == ". . X . X ."
+}
+
 test "a leap reports its faster step" {
   marked = mark(timed([(0, 0.0), (2, 30.0), (3, 2.0)]), Limits {})
   some(:leap(step)) = marked[1].doubt else panic("it's a leap")
