@@ -7,13 +7,44 @@ const longest_stray_run = 3
 
 const glaring_ratio = 3.0
 
+// What the claims mean by a lone wild fix. It's kept apart from the code's `is_lone_wild`, so that
+// a slip there can't change the rule too.
+pub spec fn is_wild_alone(track: [Fix], i: Int, top_speed: Speed) -> Bool {
+  if i < 1 or i + 1 >= track.size { return false }
+  if i >= 2 and is_too_fast(track[i - 2], track[i - 1], top_speed) { return false }
+  if i + 2 < track.size and is_too_fast(track[i + 1], track[i + 2], top_speed) { return false }
+  is_too_fast(track[i - 1], track[i], top_speed)
+    and is_too_fast(track[i], track[i + 1], top_speed)
+    and not is_too_fast(track[i - 1], track[i + 1], top_speed)
+}
+
 // Says of each fix whether it's a leap. The track is in order of time, with no time repeated.
 pub fn find_leaps(track: [Fix], top_speed: Speed) -> List<Bool> {
   claim result.size == track.size
 
   // A lone wild fix takes the blame by itself.
   claim every i in 1..track.size - 1 {
-    if is_lone_wild(track, i, top_speed) { result[i] and not result[i - 1] and not result[i + 1] }
+    if is_wild_alone(track, i, top_speed) { result[i] and not result[i - 1] and not result[i + 1] }
+  }
+
+  // Nor is the neighbor before it left at the end of a fast step, once the leaps are skipped.
+  claim every i in 1..track.size - 1 {
+    every before in 0..i - 1 {
+      if is_wild_alone(track, i, top_speed)
+          and not result[before]
+          and every skipped in before + 1..i - 1 { result[skipped] } {
+        not is_too_fast(track[before], track[i - 1], top_speed)
+      }
+    }
+  }
+
+  // No fix is blamed unless it's out of reach of one that isn't.
+  claim every i in 0..track.size {
+    if result[i] {
+      any sound in 0..track.size {
+        not result[sound] and is_too_fast(track[sound], track[i], top_speed)
+      }
+    }
   }
 
   lone = List.filled_by(track.size, i => is_lone_wild(track, i, top_speed))
