@@ -7,6 +7,12 @@ pub data Place { latitude: F64, longitude: F64 }
 // A fix is known everywhere by its line in the pasted text, counting from 1.
 pub data Fix { key line: Int, time: Moment, place: Place }
 
+pub spec fn is_in_order(track: [Fix]) -> Bool {
+  every later in 0..track.size {
+    every earlier in 0..later { track[earlier].time <= track[later].time }
+  }
+}
+
 // In kilometers an hour.
 pub type Speed = F64 where 0.1 <= it <= 500.0, "Enter a speed from 0.1 to 500."
 

@@ -1,5 +1,5 @@
 // Finds fixes that share a time, and chooses which of them the track goes through.
-import ./fixes { Fix, meters_between }
+import ./fixes { Fix, is_in_order, meters_between }
 
 const neighbors_each_side = 3
 
@@ -7,17 +7,53 @@ const neighbors_each_side = 3
 // That's whichever is nearest to the fixes around it, so that a wild fix can't push the blame onto
 // a sound one by coming first. Of exact copies, it's the first.
 pub fn find_originals(track: [Fix]) -> List<Int> {
+  claim result.size == track.size
+  claim every original in result { 0 <= original < track.size and result[original] == original }
+
+  // Each time has just one fix to stand for it.
+  claim if is_in_order(track) { has_one_for_each_time(track, result) }
+
   var originals = List<Int>()
   while originals.size < track.size {
+    invariant originals.size <= track.size
+    invariant every original in originals {
+      0 <= original < originals.size and originals[original] == original
+    }
+
+    invariant if is_in_order(track) { has_one_for_each_time(track, originals) }
+    invariant if is_in_order(track) {
+      every done in 0..originals.size {
+        every ahead in originals.size..track.size { track[done].time < track[ahead].time }
+      }
+    }
+
     start = originals.size
     end = start + track[start..].partition_point(fix => fix.time <= track[start].time)
+    prove end > start and track[end - 1].time <= track[start].time
+    prove end == track.size or track[end].time > track[start].time
+    prove if is_in_order(track) {
+      every i in start..end { track[i].time == track[start].time }
+    }
+
     originals.grow_by(end - start, best_fit(track, start, end))
   }
 
   originals
 }
 
+spec fn has_one_for_each_time(track: [Fix], originals: [Int]) -> Bool {
+  require originals.size <= track.size
+
+  every i in 0..originals.size {
+    every j in 0..originals.size {
+      (originals[i] == originals[j]) == (track[i].time == track[j].time)
+    }
+  }
+}
+
 fn best_fit(track: [Fix], start: Int, end: Int) -> Int {
+  claim if start < end { start <= result < end }
+
   if end == start + 1 { return start }
   around = track[max(0, start - neighbors_each_side)..start]
     + track[end..min(track.size, end + neighbors_each_side)]
