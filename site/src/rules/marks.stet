@@ -41,11 +41,11 @@ pub fn mark(track: [Fix], limits: Limits) -> List<Marked> {
   }
 
   doubts = find_doubts(track, limits.top_speed)
-  notices = find_notices(track, doubts, limits)
+  still = find_stillness(track, doubts, limits)
   List.filled_by(track.size, i => Marked {
     fix: track[i],
     doubt: doubts[i],
-    notices: notices.get(track[i].line) else [],
+    notices: notices_at(track, doubts, still, i, limits),
   })
 }
 
@@ -84,37 +84,61 @@ fn step_between(a: Fix, b: Fix) -> Step {
   Step { meters: meters_between(a, b), speed: speed_between(a, b) }
 }
 
-// Gives each line's notices.
-fn find_notices(track: [Fix], doubts: [Doubt?], limits: Limits) -> Map<Int, List<Notice>> {
-  var notices = Map<Int, List<Notice>>(), sound = List<Fix>(), stretch_start = 0
-  for i, fix in track {
-    // Even a doubtful fix shows that the collar wasn't silent.
-    gap = if i == 0 { 0.0 } else { hours_between(track[i - 1], fix) }
-    if gap > F64(limits.silence_hours) {
-      notices.get_or_insert(fix.line, []).push(:silence(gap))
+// The spell of stillness that a fix is in.
+data Still { first_line: Int, hours: F64 }
 
-      // The animal could have gone anywhere meanwhile, so no stillness lasts through a silence.
-      add_stillness(edit notices, sound[stretch_start..], limits)
-      stretch_start = sound.size
-    }
+fn notices_at(
+  track: [Fix],
+  doubts: [Doubt?],
+  still: Map<Int, Still>,
+  i: Int,
+  limits: Limits,
+) -> List<Notice> {
+  var notices = List<Notice>()
+  if silence_before(track, i, limits) is some(hours) { notices.push(:silence(hours)) }
+  if doubts[i] is not none { return notices }
 
-    if doubts[i] is not none { continue }
-    if sound.last() is some(before) and is_too_fast(before, fix, limits.top_speed) {
-      notices.get_or_insert(fix.line, []).push(:jump(step_between(before, fix)))
-    }
-
-    sound.push(fix)
+  if doubts[..i].find_last_where(doubt => doubt is none) is some(before)
+      and is_too_fast(track[before], track[i], limits.top_speed) {
+    notices.push(:jump(step_between(track[before], track[i])))
   }
 
-  add_stillness(edit notices, sound[stretch_start..], limits)
+  if still.get(track[i].line) is some(spell) {
+    notices.push(:stillness(spell.first_line, spell.hours))
+  }
+
   notices
 }
 
-fn add_stillness(edit notices: Map<Int, List<Notice>>, stretch: [Fix], limits: Limits) {
+// Even a doubtful fix shows that the collar wasn't silent.
+fn silence_before(track: [Fix], i: Int, limits: Limits) -> F64? {
+  if i == 0 { return none }
+  gap = hours_between(track[i - 1], track[i])
+  if gap > F64(limits.silence_hours) { gap } else { none }
+}
+
+// Gives the spell of each line that's in one.
+fn find_stillness(track: [Fix], doubts: [Doubt?], limits: Limits) -> Map<Int, Still> {
+  var still = Map<Int, Still>(), stretch = List<Fix>()
+  for i, fix in track {
+    // The animal could have gone anywhere meanwhile, so no stillness lasts through a silence.
+    if silence_before(track, i, limits) is not none {
+      add_stillness(edit still, stretch, limits)
+      stretch.clear()
+    }
+
+    if doubts[i] is none { stretch.push(fix) }
+  }
+
+  add_stillness(edit still, stretch, limits)
+  still
+}
+
+fn add_stillness(edit still: Map<Int, Still>, stretch: [Fix], limits: Limits) {
   for spell in find_spells(stretch, F64(limits.still_meters), F64(limits.still_hours)) {
     (first, last) = (stretch[spell.first], stretch[spell.last])
     for fix in stretch[spell.first..=spell.last] {
-      notices.get_or_insert(fix.line, []).push(:stillness(first.line, hours_between(first, last)))
+      still[fix.line] = Still { first_line: first.line, hours: hours_between(first, last) }
     }
   }
 }
