@@ -1,10 +1,14 @@
 // Marks each fix of a track. A doubt says that the position may be wrong. A notice only asks for
 // attention, and is a separate type so that nothing which ranks or excludes can be given one.
 import json { Json }
-import ./fixes { Fix, Speed, hours_between, is_too_fast, meters_between, speed_between }
-import ./leaps { find_leaps, sound_neighbors }
-import ./repeats { find_originals }
+import ./fixes {
+  Fix, Speed, hours_between, is_in_order, is_too_fast, meters_between, speed_between,
+}
+import ./leaps { find_leaps, is_wild_alone, sound_neighbors }
+import ./repeats { find_originals, route_of }
 import ./stillness { find_spells }
+
+part proofs/marks
 
 pub type Hours = Int where 1 <= it <= 9999, "Enter whole hours, from 1 to 9999."
 pub type Meters = Int where 1 <= it <= 9999, "Enter whole meters, from 1 to 9999."
@@ -30,10 +34,40 @@ pub type Notice =
 
 pub data Marked { fix: Fix, doubt: Doubt?, notices: List<Notice> }
 
+spec fn is_leap(marked: Marked) -> Bool { marked.doubt is some(:leap(_)) }
+
+spec fn has_fast_step(marked: Marked) -> Bool {
+  any notice in marked.notices { notice is :jump(_) }
+}
+
+// A silence or a spell of stillness says nothing against a fix.
+spec fn is_blameless(marked: Marked) -> Bool { marked.doubt is none and not has_fast_step(marked) }
+
+// This fix isn't doubted, and the step to it from the last such fix is too fast.
+spec fn ends_fast_step(track: [Fix], doubts: [Doubt?], i: Int, top_speed: Speed) -> Bool {
+  opaque
+
+  0 <= i < min(track.size, doubts.size) and doubts[i] is none and any before in 0..i {
+    doubts[before] is none
+      and (every skipped in before + 1..i { doubts[skipped] is not none })
+      and is_too_fast(track[before], track[i], top_speed)
+  }
+}
+
 // The track is in order of time.
 pub fn mark(track: [Fix], limits: Limits) -> List<Marked> {
   claim result.size == track.size
   claim every i in 0..track.size { identical(result[i].fix, track[i]) }
+
+  // A lone wild fix takes the blame by itself. Its neighbors are the nearest that aren't repeats.
+  spec route = route_of(find_originals(track))
+  claim every i in 1..route.size - 1 {
+    if is_wild_alone(fixes_at(track, route), i, limits.top_speed) {
+      is_leap(result[route[i]])
+        and is_blameless(result[route[i - 1]])
+        and is_blameless(result[route[i + 1]])
+    }
+  }
 
   // What counts as still or silent has no say in which fixes are doubted.
   claim every i in 0..track.size {
@@ -50,34 +84,65 @@ pub fn mark(track: [Fix], limits: Limits) -> List<Marked> {
 }
 
 fn find_doubts(track: [Fix], top_speed: Speed) -> List<Doubt?> {
-  var doubts = List<Doubt?>(), originals = List<Int>()
-  for i, original in find_originals(track) {
-    if original == i {
-      originals.push(i)
-      doubts.push(none)
-    } else {
-      doubts.push(Doubt.repeat(track[original].line, meters_between(track[original], track[i])))
+  spec stops = route_of(find_originals(track))
+  claim result.size == track.size
+  claim every i in 1..stops.size - 1 {
+    if is_wild_alone(fixes_at(track, stops), i, top_speed) {
+      result[stops[i]] is some(:leap(_))
+        and result[stops[i - 1]] is none
+        and result[stops[i + 1]] is none
+        and not ends_fast_step(track, result, stops[i - 1], top_speed)
+        and not ends_fast_step(track, result, stops[i + 1], top_speed)
     }
   }
 
-  for i, step in leap_steps(originals.map(at => track[at]), top_speed) {
-    doubts[originals[i]] = Doubt.leap(step)
+  claim every at, original in find_originals(track) {
+    original == at or (result[at] is some(:repeat(line, _)) and line == track[original].line)
+  }
+
+  originals = find_originals(track)
+  var doubts = List.filled_by(track.size, at => repeat_doubt(track, at, originals[at]))
+  route = route_of(originals)
+  fixes = fixes_at(track, route)
+  leaps = find_leaps(fixes, top_speed)
+  for i, at in route {
+    invariant doubts.size == track.size
+    invariant every k, stop in route {
+      if k < i and leaps[k] { doubts[stop] is some(:leap(_)) } else { doubts[stop] is none }
+    }
+
+    invariant every k, original in originals {
+      original == k or (doubts[k] is some(:repeat(line, _)) and line == track[original].line)
+    }
+
+    if leaps[i] { doubts[at] = Doubt.leap(leap_step(fixes, leaps, i)) }
+  }
+
+  prove is_route(track, doubts, route, fixes, leaps)
+  prove every i in 1..route.size - 1 {
+    if is_wild_alone(fixes, i, top_speed) {
+      not ends_fast_step(track, doubts, route[i - 1], top_speed)
+        and not ends_fast_step(track, doubts, route[i + 1], top_speed)
+    }
+  } by {
+    no_fast_step(track, doubts, route, fixes, leaps, i - 1, top_speed)
+    no_fast_step(track, doubts, route, fixes, leaps, i + 1, top_speed)
   }
 
   doubts
 }
 
-// For the position of each leap, gives the faster of its steps to the sound fixes on either side.
-fn leap_steps(track: [Fix], top_speed: Speed) -> Map<Int, Step> {
-  leaps = find_leaps(track, top_speed)
-  var steps = Map<Int, Step>()
-  for i, is_leap in leaps {
-    if not is_leap { continue }
-    sides = sound_neighbors(leaps, i).map(at => step_between(track[at], track[i]))
-    steps[i] = sides.max_by(step => step.speed) else panic("a leap is from a sound fix")
-  }
+fn repeat_doubt(track: [Fix], at: Int, original: Int) -> Doubt? {
+  if original == at { return none }
+  Doubt.repeat(track[original].line, meters_between(track[original], track[at]))
+}
 
-  steps
+fn fixes_at(track: [Fix], positions: [Int]) -> List<Fix> { positions.map(at => track[at]) }
+
+// The faster of a leap's steps to the sound fixes on either side.
+fn leap_step(track: [Fix], leaps: [Bool], i: Int) -> Step {
+  sides = sound_neighbors(leaps, i).map(at => step_between(track[at], track[i]))
+  sides.max_by(step => step.speed) else panic("a leap is from a sound fix")
 }
 
 fn step_between(a: Fix, b: Fix) -> Step {
@@ -94,6 +159,9 @@ fn notices_at(
   i: Int,
   limits: Limits,
 ) -> List<Notice> {
+  claim (any notice in result { notice is :jump(_) })
+    == ends_fast_step(track, doubts, i, limits.top_speed)
+
   var notices = List<Notice>()
   if silence_before(track, i, limits) is some(hours) { notices.push(:silence(hours)) }
   if doubts[i] is not none { return notices }

@@ -51,6 +51,22 @@ spec fn has_one_for_each_time(track: [Fix], originals: [Int]) -> Bool {
   }
 }
 
+// The positions that the track goes through, which are those of all but the repeats.
+pub fn route_of(originals: [Int]) -> List<Int> {
+  claim every at in result { 0 <= at < originals.size and originals[at] == at }
+  claim every at, original in originals { original != at or result.has(at) }
+  claim every later in 0..result.size {
+    every earlier in 0..later { result[earlier] < result[later] }
+  }
+
+  var route = List<Int>()
+  for at, original in originals {
+    if original == at { route.push(at) }
+  }
+
+  route
+}
+
 fn best_fit(track: [Fix], start: Int, end: Int) -> Int {
   claim if start < end { start <= result < end }
 
