@@ -36,6 +36,8 @@ pub data Marked { fix: Fix, doubt: Doubt?, notices: List<Notice> }
 
 spec fn is_leap(marked: Marked) -> Bool { marked.doubt is some(:leap(_)) }
 
+spec fn is_repeat(marked: Marked) -> Bool { marked.doubt is some(:repeat(_, _)) }
+
 spec fn has_fast_step(marked: Marked) -> Bool {
   any notice in marked.notices { notice is :jump(_) }
 }
@@ -61,11 +63,48 @@ pub fn mark(track: [Fix], limits: Limits) -> List<Marked> {
 
   // A lone wild fix takes the blame by itself. Its neighbors are the nearest that aren't repeats.
   spec route = route_of(find_originals(track))
+  claim every i, marked in result { is_repeat(marked) == not route.has(i) }
   claim every i in 1..route.size - 1 {
-    if is_wild_alone(fixes_at(track, route), i, limits.top_speed) {
+    if is_wild_alone(route.map(at => track[at]), i, limits.top_speed) {
       is_leap(result[route[i]])
         and is_blameless(result[route[i - 1]])
         and is_blameless(result[route[i + 1]])
+    }
+  }
+
+  // A leap is out of reach of a fix that isn't doubted.
+  claim every marked in result {
+    if is_leap(marked) {
+      any sound in result {
+        sound.doubt is none and is_too_fast(sound.fix, marked.fix, limits.top_speed)
+      }
+    }
+  }
+
+  // Of the fixes at any one time, all but one are repeats.
+  claim if is_in_order(track) {
+    every i, marked in result {
+      is_repeat(marked) == any j, other in result {
+        j != i and other.fix.time == marked.fix.time and not is_repeat(other)
+      }
+    }
+  }
+
+  // Once the doubtful fixes are skipped, a step is flagged just if it's too fast.
+  claim every i, marked in result {
+    has_fast_step(marked)
+      == ends_fast_step(track, find_doubts(track, limits.top_speed), i, limits.top_speed)
+  }
+
+  claim every i, marked in result {
+    (any notice in marked.notices { notice is :silence(_) })
+      == (i > 0 and hours_between(track[i - 1], track[i]) > F64(limits.silence_hours))
+  }
+
+  // A fix that's flagged as still is never doubted, for any cause.
+  claim every marked in result {
+    every notice in marked.notices {
+      if notice is :stillness(_, _) { marked.doubt is none }
     }
   }
 
@@ -83,11 +122,41 @@ pub fn mark(track: [Fix], limits: Limits) -> List<Marked> {
   })
 }
 
+// The first rule from the biologist's side. Take a believable track, and throw one fix out of reach
+// of its neighbors. That fix is a leap, and nothing is held against any other, near or far.
+pub proof fn only_the_thrown_fix_is_marked(track: [Fix], wild: Int, limits: Limits) {
+  require 0 < wild < track.size - 1
+  require every later in 0..track.size {
+    every earlier in 0..later { track[earlier].time < track[later].time }
+  }
+
+  require every a in 0..track.size {
+    every b in 0..track.size {
+      a == b or a == wild or b == wild or not is_too_fast(track[a], track[b], limits.top_speed)
+    }
+  }
+
+  require is_too_fast(track[wild - 1], track[wild], limits.top_speed)
+  require is_too_fast(track[wild], track[wild + 1], limits.top_speed)
+
+  claim every i, marked in mark(track, limits) {
+    if i == wild { is_leap(marked) } else { is_blameless(marked) }
+  }
+
+  spec all = mark(track, limits)
+  spec route = route_of(find_originals(track))
+  prove is_in_order(track)
+  prove every at, original in find_originals(track) { original == at }
+  prove route.size == track.size and every i, at in route { at == i }
+  prove is_wild_alone(route.map(at => track[at]), wild, limits.top_speed)
+  prove is_leap(all[wild])
+}
+
 fn find_doubts(track: [Fix], top_speed: Speed) -> List<Doubt?> {
   spec stops = route_of(find_originals(track))
   claim result.size == track.size
   claim every i in 1..stops.size - 1 {
-    if is_wild_alone(fixes_at(track, stops), i, top_speed) {
+    if is_wild_alone(stops.map(at => track[at]), i, top_speed) {
       result[stops[i]] is some(:leap(_))
         and result[stops[i - 1]] is none
         and result[stops[i + 1]] is none
@@ -97,13 +166,21 @@ fn find_doubts(track: [Fix], top_speed: Speed) -> List<Doubt?> {
   }
 
   claim every at, original in find_originals(track) {
-    original == at or (result[at] is some(:repeat(line, _)) and line == track[original].line)
+    (result[at] is some(:repeat(_, _))) == (original != at)
+  }
+
+  claim every at, doubt in result {
+    if doubt is some(:leap(_)) {
+      any sound in 0..track.size {
+        result[sound] is none and is_too_fast(track[sound], track[at], top_speed)
+      }
+    }
   }
 
   originals = find_originals(track)
   var doubts = List.filled_by(track.size, at => repeat_doubt(track, at, originals[at]))
   route = route_of(originals)
-  fixes = fixes_at(track, route)
+  fixes = route.map(at => track[at])
   leaps = find_leaps(fixes, top_speed)
   for i, at in route {
     invariant doubts.size == track.size
@@ -111,9 +188,7 @@ fn find_doubts(track: [Fix], top_speed: Speed) -> List<Doubt?> {
       if k < i and leaps[k] { doubts[stop] is some(:leap(_)) } else { doubts[stop] is none }
     }
 
-    invariant every k, original in originals {
-      original == k or (doubts[k] is some(:repeat(line, _)) and line == track[original].line)
-    }
+    invariant every k, original in originals { original == k or doubts[k] is some(:repeat(_, _)) }
 
     if leaps[i] { doubts[at] = Doubt.leap(leap_step(fixes, leaps, i)) }
   }
@@ -137,8 +212,6 @@ fn repeat_doubt(track: [Fix], at: Int, original: Int) -> Doubt? {
   Doubt.repeat(track[original].line, meters_between(track[original], track[at]))
 }
 
-fn fixes_at(track: [Fix], positions: [Int]) -> List<Fix> { positions.map(at => track[at]) }
-
 // The faster of a leap's steps to the sound fixes on either side.
 fn leap_step(track: [Fix], leaps: [Bool], i: Int) -> Step {
   sides = sound_neighbors(leaps, i).map(at => step_between(track[at], track[i]))
@@ -161,6 +234,10 @@ fn notices_at(
 ) -> List<Notice> {
   claim (any notice in result { notice is :jump(_) })
     == ends_fast_step(track, doubts, i, limits.top_speed)
+
+  claim (any notice in result { notice is :silence(_) })
+    == (silence_before(track, i, limits) is not none)
+  claim doubts[i] is none or every notice in result { notice is :silence(_) }
 
   var notices = List<Notice>()
   if silence_before(track, i, limits) is some(hours) { notices.push(:silence(hours)) }

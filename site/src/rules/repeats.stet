@@ -59,6 +59,8 @@ pub fn route_of(originals: [Int]) -> List<Int> {
     every earlier in 0..later { result[earlier] < result[later] }
   }
 
+  claim if every at, original in originals { original == at } { result == originals }
+
   var route = List<Int>()
   for at, original in originals {
     if original == at { route.push(at) }
