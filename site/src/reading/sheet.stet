@@ -1,6 +1,6 @@
 // Turns pasted text into rows, each of which is a fix or says why it isn't one.
 import json { Json }
-import ../rules/fixes { Fix, Place }
+import ../rules/fixes { Fix, Place, is_in_order }
 import ./cells { Separator, has_no_cells, split_cells }
 import ./degrees { read_degrees }
 import ./times { DateOrder, read_time }
@@ -32,6 +32,13 @@ pub type Reading = fix(Fix) | unreadable(Problem)
 pub data Row { key line: Int, text: Text, reading: Reading }
 pub data Sheet { heading: List<Text>, rows: List<Row> }
 
+// No two rows have the same line, and each fix has its row's.
+pub spec fn has_own_lines(rows: [Row]) -> Bool {
+  rows.all_distinct(row => row.line) and every row in rows {
+    if row.reading is :fix(fix) { fix.line == row.line }
+  }
+}
+
 pub fn read_sheet(text: Str, layout: Layout) -> Sheet {
   // Every line that isn't blank or the heading becomes a row. A line of empty cells isn't blank.
   claim every index, line in text.lines() {
@@ -46,6 +53,9 @@ pub fn read_sheet(text: Str, layout: Layout) -> Sheet {
   }
 
   claim every i in 1..result.rows.size { result.rows[i - 1].line < result.rows[i].line }
+
+  // A fix is known by its own row's line, so a mark or a decision can't land on another row.
+  claim has_own_lines(result.rows)
 
   lines = text.lines()
   heading = heading_of(lines, layout) else []
@@ -68,6 +78,8 @@ fn heading_of(lines: [Str], layout: Layout) -> List<Text>? {
 }
 
 fn read_row(line: Int, text: Str, layout: Layout, heading_size: Int) -> Reading {
+  claim if result is :fix(fix) { fix.line == line }
+
   cells = split_cells(text, layout.separator) else return :unreadable(:stray_quote)
 
   // A decimal comma between commas would otherwise turn 61,5 into latitude 61 and longitude 5.
@@ -108,7 +120,20 @@ pub fn is_missing(cell: Str) -> Bool {
 
 // The readable fixes in order of time. Those that share a time stay in the order of their lines.
 pub fn Sheet.track(self) -> List<Fix> {
-  claim every i in 1..result.size { result[i - 1].time <= result[i].time }
+  claim is_in_order(result)
+
+  // It has each readable row once, and nothing else.
+  claim every row in @rows {
+    if row.reading is :fix(fix) {
+      any it in result { identical(it, fix) }
+    }
+  }
+
+  claim every fix in result {
+    any row in @rows { identical(row.reading, Reading.fix(fix)) }
+  }
+
+  claim if has_own_lines(@rows) { result.all_distinct(fix => fix.line) }
 
   @rows.filter_map(row => row.fix()).sorted_by(fix => fix.time)
 }

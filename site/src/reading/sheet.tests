@@ -29,6 +29,11 @@ test "rows keep their lines and their text, and the track is in order of time" {
     == [(3, 62.0, -11.0), (1, 61.5, 10.0)]
 }
 
+test "rows that share a time are all in the track, in the order of their lines" {
+  text = [9, 8, 9, 8, 8].map(hour => "2026-03-04 {hour}:00,61,10").join("\n")
+  expect read_sheet(text, Layout {}).track().map(fix => fix.line) == [2, 4, 5, 1, 3]
+}
+
 test "spaces separate cells, apart from those inside a time or a coordinate" {
   expect split_cells("4/3/2026  8:00 PM 61.5 N 10 W", :spaces)
     == some(["4/3/2026 8:00 PM", "61.5 N", "10 W"])

@@ -43,8 +43,13 @@ pub fn open_doubts(track: [Marked], decisions: Decisions) -> List<Marked> {
     marked.doubt is not none and not decisions.by_line.has(marked.fix.line)
   }
 
-  claim result.size
-    == track.count(it => it.doubt is not none and not decisions.by_line.has(it.fix.line))
+  // None is missed, and none is there twice.
+  claim identical(
+    result,
+    track.filter(it => it.doubt is not none and not decisions.by_line.has(it.fix.line)),
+  )
+
+  claim if track.all_distinct(it => it.fix.line) { result.all_distinct(it => it.fix.line) }
 
   track.filter(it => it.doubt is not none and decisions.verdict(it.fix.line) is none)
 }

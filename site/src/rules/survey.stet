@@ -38,6 +38,24 @@ pub fn rank(track: [Marked], points: [Point], sound: [Point]) -> List<Ranked> {
     0 <= entry.position < track.size and track[entry.position].doubt is not none
   }
 
+  // None is missed, none is there twice, and each has its own line and its own doubt.
+  claim every position, marked in track {
+    marked.doubt is none or any entry in result { entry.position == position }
+  }
+
+  claim result.all_distinct(entry => entry.position)
+  claim if track.all_distinct(it => it.fix.line) { result.all_distinct(entry => entry.line) }
+  claim every entry in result {
+    entry.line == track[entry.position].fix.line
+      and identical(some(entry.doubt), track[entry.position].doubt)
+  }
+
+  // Each is weighed by its own place, and the heaviest comes first.
+  claim every entry in result {
+    points.get(entry.position) is some(point)
+      and identical(entry.added, area_of(stretched_to(sound, point)) - area_of(sound))
+  }
+
   claim every i in 1..result.size { not (result[i - 1].added < result[i].added) }
 
   sound_area = area_of(sound)
