@@ -8,6 +8,7 @@ pub table Axis | limit: F64 | positive: Str | negative: Str {
 // Accepts a decimal comma, a degree sign, and a compass letter in place of a sign.
 pub fn read_degrees(text: Str, axis: Axis) -> F64? {
   claim if result is some(found) { -axis.limit <= found <= axis.limit }
+  claim if text.trim().is_empty() { result is none }
 
   plain = text.upper_ascii().replace(",", ".").replace("°", " ").replace("−", "-")
   degrees = try signed(plain.trim(), axis)

@@ -2,7 +2,7 @@
 import json { Json }
 import ../rules/fixes { Fix, Place, is_in_order }
 import ./cells { Separator, has_no_cells, split_cells }
-import ./degrees { read_degrees }
+import ./degrees { Axis, read_degrees }
 import ./times { DateOrder, read_time }
 
 // Where things are in the text. Lines count from 1, and columns from 0.
@@ -39,12 +39,35 @@ pub spec fn has_own_lines(rows: [Row]) -> Bool {
   }
 }
 
+// The line has no such cell, or nothing but white space in it.
+spec fn is_empty_at(text: Str, layout: Layout, column: Int) -> Bool {
+  cells = split_cells(text, layout.separator) else return true
+  cell = cells.get(column) else return true
+  cell.trim().is_empty()
+}
+
+// Each coordinate is read from its own column, and they aren't a failed fix's zeros.
+spec fn is_place_in(text: Str, layout: Layout, place: Place) -> Bool {
+  cells = split_cells(text, layout.separator) else return false
+  north = cells.get(layout.latitude) else return false
+  east = cells.get(layout.longitude) else return false
+  identical(read_degrees(north, :latitude), some(place.latitude))
+    and identical(read_degrees(east, :longitude), some(place.longitude))
+    and not (place.latitude == 0.0 and place.longitude == 0.0)
+}
+
 pub fn read_sheet(text: Str, layout: Layout) -> Sheet {
   // Every line that isn't blank or the heading becomes a row. A line of empty cells isn't blank.
   claim every index, line in text.lines() {
     (line.is_blank() and not (layout.separator.mark() is some(mark) and line.has(mark)))
       or layout.heading_line == index + 1
       or any row in result.rows { row.line == index + 1 }
+  }
+
+  // Those are the only rows.
+  claim every row in result.rows {
+    layout.heading_line != row.line
+      and (not row.text.is_blank() or (layout.separator == :tab and row.text.has('\t')))
   }
 
   // A row holds its line exactly as it was pasted, and no line is there twice.
@@ -56,6 +79,18 @@ pub fn read_sheet(text: Str, layout: Layout) -> Sheet {
 
   // A fix is known by its own row's line, so a mark or a decision can't land on another row.
   claim has_own_lines(result.rows)
+
+  // A row with an empty latitude or longitude is unreadable.
+  claim every row in result.rows {
+    if is_empty_at(row.text, layout, layout.latitude)
+        or is_empty_at(row.text, layout, layout.longitude) {
+      row.reading is :unreadable(_)
+    }
+  }
+
+  claim every row in result.rows {
+    if row.reading is :fix(fix) { is_place_in(row.text, layout, fix.place) }
+  }
 
   lines = text.lines()
   heading = heading_of(lines, layout) else []
@@ -78,7 +113,11 @@ fn heading_of(lines: [Str], layout: Layout) -> List<Text>? {
 }
 
 fn read_row(line: Int, text: Str, layout: Layout, heading_size: Int) -> Reading {
-  claim if result is :fix(fix) { fix.line == line }
+  claim if result is :fix(fix) { fix.line == line and is_place_in(text, layout, fix.place) }
+  claim if is_empty_at(text, layout, layout.latitude)
+      or is_empty_at(text, layout, layout.longitude) {
+    result is :unreadable(_)
+  }
 
   cells = split_cells(text, layout.separator) else return :unreadable(:stray_quote)
 
