@@ -88,19 +88,139 @@ pub fn tally_of(rows: [Row], decisions: Decisions) -> Tally {
   tally
 }
 
+// How many rows above this one have the very same text.
+spec fn copies_above(rows: [Row], at: Int) -> Int {
+  require 0 <= at < rows.size
+
+  rows[..at].count(row => row.text == rows[at].text)
+}
+
+// Two texts have the same row if it's spelled the same, and is the same copy of that in each.
+spec fn is_same_row(from: [Row], was: Int, to: [Row], now: Int) -> Bool {
+  0 <= was < from.size
+    and 0 <= now < to.size
+    and from[was].text == to[now].text
+    and copies_above(from, was) == copies_above(to, now)
+}
+
 // When she pastes a corrected or a longer download, each decision follows its row to its new line.
 // Copies of a row are matched in order, so that excluding the second never excludes the first.
 pub fn Decisions.carried(self, from: [Row], to: [Row]) -> Decisions {
-  var old_lines = Map<Text, List<Int>>()
-  for _, row in reverse from { old_lines.get_or_insert(row.text, []).push(row.line) }
-
-  var moved = Decisions {}
-  for row in to {
-    if edit old_lines.get(row.text) is some(lines) {
-      line = lines.pop() else continue
-      if @by_line.get(line) is some(decision) { moved.by_line[row.line] = decision }
+  // A decision lands only on its own row, with its verdict and its reason unchanged.
+  claim every line, decision in result.by_line {
+    any now in 0..to.size {
+      any was in 0..from.size {
+        to[now].line == line
+          and is_same_row(from, was, to, now)
+          and @by_line.get(from[was].line) == decision
+      }
     }
   }
 
+  // None is lost while its row is still there.
+  claim if to.all_distinct(row => row.line) {
+    every now in 0..to.size {
+      every was in 0..from.size {
+        if is_same_row(from, was, to, now) {
+          result.by_line.get(to[now].line) == @by_line.get(from[was].line)
+        }
+      }
+    }
+  }
+
+  (old_keys, new_keys) = (keys_of(from), keys_of(to))
+  var old_places = Map<RowKey, Int>()
+  for was, key in old_keys {
+    invariant every k in 0..was { old_places.get(old_keys[k]) == k }
+    invariant every other, k in old_places { 0 <= k < was and old_keys[k] == other }
+
+    old_places[key] = was
+  }
+
+  prove every now in 0..to.size {
+    every was in 0..from.size {
+      is_same_row(from, was, to, now) == (old_places.get(new_keys[now]) == was)
+    }
+  }
+
+  var moved = Decisions {}
+  for done, key in new_keys {
+    invariant every line, decision in moved.by_line {
+      any now in 0..done {
+        to[now].line == line
+          and old_places.get(new_keys[now]) is some(k)
+          and @by_line.get(from[k].line) == decision
+      }
+    }
+
+    invariant if to.all_distinct(row => row.line) {
+      every now in 0..done {
+        if old_places.get(new_keys[now]) is some(k) {
+          moved.by_line.get(to[now].line) == @by_line.get(from[k].line)
+        }
+      }
+    }
+
+    was = old_places.get(key) else continue
+    if @by_line.get(from[was].line) is some(decision) { moved.by_line[to[done].line] = decision }
+  }
+
   moved
+}
+
+// A download that only adds rows at the end keeps every decision, and gives none to the new rows.
+pub proof fn longer_download_changes_nothing(decisions: Decisions, from: [Row], to: [Row]) {
+  require from.size <= to.size, to.all_distinct(row => row.line)
+  require every at, row in from { to[at].text == row.text }
+
+  claim every at, row in to {
+    decisions.carried(from, to).by_line.get(row.line)
+      == if at < from.size { decisions.by_line.get(from[at].line) } else { none }
+  }
+
+  prove every at in 0..from.size { is_same_row(from, at, to, at) }
+  prove every now in from.size..to.size {
+    every was in 0..from.size { not is_same_row(from, was, to, now) }
+  } by {
+    later_copy_has_more_above(to, was, now)
+  }
+}
+
+proof fn later_copy_has_more_above(rows: [Row], earlier: Int, later: Int) {
+  require 0 <= earlier < later < rows.size
+  claim if rows[earlier].text == rows[later].text {
+    copies_above(rows, earlier) < copies_above(rows, later)
+  }
+}
+
+// What sets a row apart, whichever line it's on.
+data RowKey { text: Text, copies_above: Int }
+
+fn keys_of(rows: [Row]) -> List<RowKey> {
+  claim result.size == rows.size
+  claim every at, key in result {
+    key.text == rows[at].text and key.copies_above == copies_above(rows, at)
+  }
+
+  claim result.all_distinct(key => key)
+
+  var seen = Map<Text, Int>(), keys = List<RowKey>()
+  for at, row in rows {
+    invariant every text: Text {
+      (seen.get(text) else 0) == rows[..at].count(it => it.text == text)
+    }
+
+    invariant keys.size == at
+    invariant every i, key in keys {
+      key.text == rows[i].text and key.copies_above == copies_above(rows, i)
+    }
+
+    invariant every key in keys { key.copies_above < (seen.get(key.text) else 0) }
+
+    edit count = seen.get_or_insert(row.text, 0)
+    keys.push(RowKey { text: row.text, copies_above: count })
+    count += 1
+  }
+
+  keys
 }

@@ -32,3 +32,13 @@ test "decisions follow their rows into new text, and go when their rows do" {
   expect moved.by_line.keys() == [4]
   expect moved.excludes(4)
 }
+
+test "each copy of a row keeps its own verdict and reason when the rows are reordered" {
+  var decisions = Decisions {}
+  decisions.decide(1, :keep, "")
+  decisions.decide(3, :exclude, "Repeated time")
+  decisions.explain(3, "Sent twice")
+  moved = decisions.carried(rows_at([5, 6, 5]), rows_at([6, 7, 8, 5, 5, 5]))
+  expect moved.by_line.keys() == [4, 5]
+  expect moved.by_line.values() == decisions.by_line.values()
+}
