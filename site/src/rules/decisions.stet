@@ -19,19 +19,37 @@ pub fn Decisions.verdict(self, line: Int) -> Verdict? { @by_line.get(line)?.verd
 
 pub fn Decisions.excludes(self, line: Int) -> Bool { @verdict(line) == :exclude }
 
+spec fn Decisions.differs_only_at(self, line: Int, before: Decisions) -> Bool {
+  every other: Int {
+    other == line or @by_line.get(other) == before.by_line.get(other)
+  }
+}
+
 // A reason that she gave for the opposite verdict would be misleading, so it doesn't carry over.
 pub fn Decisions.decide(edit self, line: Int, verdict: Verdict, finding: Str) {
   claim @verdict(line) == verdict
-  claim every other: Int {
-    other == line or @by_line.get(other) == (old @by_line).get(other)
+  claim @differs_only_at(line, old self)
+  claim if old @verdict(line) == verdict {
+    identical(self, old self)
+  } else {
+    @by_line.get(line)?.reason == ""
   }
 
   if @verdict(line) != verdict { @by_line[line] = Decision { verdict, finding } }
 }
 
-pub fn Decisions.reopen(edit self, line: Int) { _ = @by_line.swap_remove(line) }
+pub fn Decisions.reopen(edit self, line: Int) {
+  claim not @by_line.has(line)
+  claim @differs_only_at(line, old self)
+
+  _ = @by_line.swap_remove(line)
+}
 
 pub fn Decisions.explain(edit self, line: Int, reason: Str) {
+  claim @verdict(line) == old @verdict(line)
+  claim if @by_line.get(line) is some(explained) { explained.reason == reason }
+  claim @differs_only_at(line, old self)
+
   if edit @by_line.get(line) is some(decision) { decision.reason = reason }
 }
 
