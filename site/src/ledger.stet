@@ -17,6 +17,29 @@ pub data Entry {
 
 pub Entry is fields.Fields
 
+// Her own words come back exactly. Failing those, an excluded fix says how it was marked then.
+spec fn is_reason_of(reason: Str, row: Row, decisions: Decisions) -> Bool {
+  match (row.reading, decisions.by_line.get(row.line)) {
+    (:unreadable(problem), _) => reason == "{problem.label}."
+    (_, none) => reason == ""
+    (_, some(it)) if not it.reason.is_blank() => reason == it.reason
+    (_, some(it)) if it.verdict == :keep => reason == "Checked and kept."
+    (_, some(it)) if it.finding == "" => reason == "Excluded by hand."
+    (_, some(it)) => reason == it.finding
+  }
+}
+
+spec fn is_unmarked(entry: Entry) -> Bool {
+  not entry.is_doubtful and entry.marks.is_empty() and entry.finding.is_empty()
+}
+
+spec fn shows(entry: Entry, marked: Marked) -> Bool {
+  if marked.doubt is none and marked.notices.is_empty() { return is_unmarked(entry) }
+  entry.is_doubtful == (marked.doubt is not none)
+    and entry.marks == mark_names(marked)
+    and entry.finding == finding(marked)
+}
+
 pub fn ledger_of(rows: [Row], track: [Marked], decisions: Decisions) -> List<Entry> {
   // Each row is there once, in its place, with its own text and its own fate.
   claim result.size == rows.size
@@ -24,6 +47,24 @@ pub fn ledger_of(rows: [Row], track: [Marked], decisions: Decisions) -> List<Ent
     result[i].line == row.line
       and result[i].text == row.text
       and result[i].fate == fate_of(row, decisions)
+  }
+
+  claim every i, row in rows { is_reason_of(result[i].reason, row, decisions) }
+
+  // A row that's left out always has a reason, whether or not she wrote one.
+  claim every entry in result { entry.fate == :kept or not entry.reason.is_empty() }
+
+  // A row shows its own fix's marks, and no other's.
+  claim if track.all_distinct(it => it.fix.line) {
+    every entry in result {
+      every marked in track {
+        if marked.fix.line == entry.line { shows(entry, marked) }
+      }
+    }
+  }
+
+  claim every entry in result {
+    is_unmarked(entry) or any marked in track { marked.fix.line == entry.line }
   }
 
   by_line = Map.of(
@@ -52,7 +93,6 @@ fn mark_names(marked: Marked) -> List<Text> {
   names
 }
 
-// A row that's left out always has a reason, whether or not she wrote one.
 fn reason_for(row: Row, decisions: Decisions) -> Text {
   if row.reading is :unreadable(problem) { return "{problem.label}." }
   decision = decisions.by_line.get(row.line) else return ""
