@@ -1,4 +1,5 @@
 import ./ledger { ledger_of }
+import ./reading/cells { Separator }
 import ./reading/guess { guess_layout }
 import ./reading/sheet { read_sheet }
 import ./rules/decisions { Decisions }
@@ -32,4 +33,22 @@ test "however ragged the text, the copy is a true table with a status for each r
     expect cells.size == rows[0].size
     expect cells[cells.size - 3] is "kept" | "unreadable"
   }
+}
+
+test "no reason of hers can spill into another cell or row" {
+  separator = each(Separator.comma, :semicolon, :tab, :bar, :spaces)
+  layout = Layout { separator }
+  gap = "{Char(separator.mark() else ' ')}"
+  sheet = read_sheet("2026-03-04 08:00,61,10\n2026-03-04 09:00,62,11".replace(",", gap), layout)
+  reason = "\"wet\", cold;\tdark|\r\nlost "
+  var decisions = Decisions {}
+  decisions.decide(1, :exclude, "")
+  decisions.explain(1, reason)
+  decisions.decide(2, :exclude, "")
+
+  text = report(ledger_of(sheet.rows, [], decisions), :left_out, [], layout)
+  rows = csv.rows(text, separator.mark() else ',')
+  expect rows.size == 3
+  expect rows[1] == ["2026-03-04 08:00", "61", "10", "1", "excluded", "", reason]
+  expect rows[2] == ["2026-03-04 09:00", "62", "11", "2", "excluded", "", "Excluded by hand."]
 }
