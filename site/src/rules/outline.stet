@@ -1,29 +1,77 @@
 // The outline around a range, which biologists call the minimum convex polygon. It's worked out in
 // whole meters, so that which side of a line a point is on is never a matter of rounding.
+part proofs/outline
 
 // Meters east and north of the middle of the track.
 pub data Point { x: Int, y: Int }
 
-// The corners of the smallest convex shape that holds every point, going counterclockwise.
-pub fn outline_of(points: [Point]) -> List<Point> {
-  sorted = points.sorted_by(point => (point.x, point.y))
-  if sorted.size < 2 { return sorted }
-  half_outline(sorted) + half_outline(sorted.reversed())
+// This is positive if the point is to the left of the line from a to b, and 0 if it's on it. It's
+// kept apart from the code's `turn`, so that a slip there can't change the claims too.
+spec fn side(a: Point, b: Point, point: Point) -> Int {
+  opaque
+
+  (b.x - a.x) * (point.y - a.y) - (b.y - a.y) * (point.x - a.x)
 }
 
-// This is Andrew's monotone chain. The last corner is left for the other half to begin with.
-fn half_outline(sorted: [Point]) -> List<Point> {
+spec fn are_left_of(points: [Point], a: Point, b: Point) -> Bool {
+  every point in points { side(a, b, point) >= 0 }
+}
+
+// No straight line has the point on one side and all of the corners on the other.
+spec fn is_among(corners: [Point], point: Point) -> Bool {
+  every a: Point {
+    every b: Point {
+      if are_left_of(corners, a, b) { side(a, b, point) >= 0 }
+    }
+  }
+}
+
+// The corners of the smallest convex shape that holds every point, going counterclockwise.
+pub fn outline_of(points: [Point]) -> List<Point> {
+  claim every corner in result { points.has(corner) }
+  claim every point in points { is_among(result, point) }
+
+  sorted = points.sorted_by(point => (point.x, point.y))
+  if sorted.size < 2 { return sorted }
+  south = half_outline(sorted, proof_only(true))
+  north = half_outline(sorted.reversed(), proof_only(false))
+  proof halves_join(sorted, south, north)
+
+  // Each half ends where the other begins.
+  south[..south.size - 1] + north[..north.size - 1]
+}
+
+// This is Andrew's monotone chain.
+fn half_outline(sorted: [Point], is_eastward: ProofOnly<Bool>) -> List<Point> {
+  proved require is_sorted(sorted, is_eastward), sorted.size >= 2
+  claim is_half_of(result, sorted, is_eastward)
+
   var corners = List<Point>()
-  for point in sorted {
+  for at, point in sorted {
+    invariant corners.size >= min(at, 2)
+    invariant at == 0 or (corners[0] == sorted[0] and corners[corners.size - 1] == sorted[at - 1])
+    invariant is_chain(corners, sorted[..at], is_eastward)
+    invariant shields(corners, sorted[..at], is_eastward)
+
+    proof adding_a_point(corners, sorted, at, is_eastward)
     while corners.size >= 2
         and turn(corners[corners.size - 2], corners[corners.size - 1], point) <= 0 {
+      invariant if at == 0 {
+        corners.is_empty()
+      } else {
+        corners.size >= 1 and corners[0] == sorted[0]
+      }
+
+      invariant is_chain(corners, sorted[..at], is_eastward)
+      invariant shields(corners + [point], sorted[..at + 1], is_eastward)
+
+      proof dropping_a_dent(corners, point, sorted[..at + 1], is_eastward)
       _ = corners.pop()
     }
 
     corners.push(point)
   }
 
-  _ = corners.pop()
   corners
 }
 
