@@ -26,10 +26,25 @@ spec fn is_among(corners: [Point], point: Point) -> Bool {
   }
 }
 
+// The point is inside the outline as it's drawn, or on it. Edges alone wouldn't say that of an
+// outline that has shrunk to a line or a dot.
+pub spec fn holds(outline: [Point], point: Point) -> Bool {
+  opaque
+
+  is_among(outline, point)
+    and every i, corner in outline { side(corner, corner_after(outline, i), point) >= 0 }
+}
+
+spec fn corner_after(outline: [Point], i: Int) -> Point {
+  require 0 <= i < outline.size
+
+  if i + 1 < outline.size { outline[i + 1] } else { outline[0] }
+}
+
 // The corners of the smallest convex shape that holds every point, going counterclockwise.
 pub fn outline_of(points: [Point]) -> List<Point> {
   claim every corner in result { points.has(corner) }
-  claim every point in points { is_among(result, point) }
+  claim every point in points { holds(result, point) }
 
   sorted = points.sorted_by(point => (point.x, point.y))
   if sorted.size < 2 { return sorted }

@@ -79,8 +79,86 @@ proof fn adding_a_point(corners: [Point], sorted: [Point], at: Int, is_eastward:
   claim shields(corners + [sorted[at]], sorted[..at + 1], is_eastward)
 }
 
+spec fn turns_left(corners: [Point]) -> Bool {
+  every i in 2..corners.size { side(corners[i - 2], corners[i - 1], corners[i]) > 0 }
+}
+
+// This is positive if the way from c to d points to the left of the way from a to b.
+spec fn veer(a: Point, b: Point, c: Point, d: Point) -> Int {
+  opaque
+
+  (b.x - a.x) * (d.y - c.y) - (b.y - a.y) * (d.x - c.x)
+}
+
+// Steps that all run one way can't go full circle, so two left turns add up to a left turn.
+proof fn left_turns_add_up(a: Point, b: Point, c: Point, d: Point, e: Point, is_eastward: Bool) {
+  require precedes(a, b, is_eastward), precedes(c, d, is_eastward), precedes(d, e, is_eastward)
+  require veer(a, b, c, d) > 0, side(c, d, e) > 0
+  claim veer(a, b, d, e) > 0
+
+  prove c.x != d.x and a.x != b.x
+  prove veer(a, b, d, e) * (d.x - c.x)
+    == veer(a, b, c, d) * (e.x - d.x) + side(c, d, e) * (b.x - a.x)
+}
+
+proof fn later_edge_veers_left(corners: [Point], edge: Int, later: Int, is_eastward: Bool) {
+  require is_sorted(corners, is_eastward), turns_left(corners), 0 <= edge < later < corners.size - 1
+  decreases later
+  claim veer(corners[edge], corners[edge + 1], corners[later], corners[later + 1]) > 0
+
+  prove side(corners[later - 1], corners[later], corners[later + 1]) > 0
+
+  if later > edge + 1 {
+    later_edge_veers_left(corners, edge, later - 1, is_eastward)
+    left_turns_add_up(
+      corners[edge],
+      corners[edge + 1],
+      corners[later - 1],
+      corners[later],
+      corners[later + 1],
+      is_eastward,
+    )
+  }
+}
+
+// Each step away from an edge, in either direction, leads farther to its left.
+proof fn corner_is_left_of_edge(corners: [Point], edge: Int, at: Int, is_eastward: Bool) {
+  require is_sorted(corners, is_eastward), turns_left(corners)
+  require 0 <= edge < corners.size - 1, 0 <= at < corners.size
+  decreases (at - edge).abs()
+
+  spec a = corners[edge]
+  spec b = corners[edge + 1]
+  claim side(a, b, corners[at]) >= 0
+
+  if at > edge + 1 {
+    corner_is_left_of_edge(corners, edge, at - 1, is_eastward)
+    later_edge_veers_left(corners, edge, at - 1, is_eastward)
+    prove side(a, b, corners[at])
+      == side(a, b, corners[at - 1]) + veer(a, b, corners[at - 1], corners[at])
+  } else if at < edge {
+    corner_is_left_of_edge(corners, edge, at + 1, is_eastward)
+    later_edge_veers_left(corners, at, edge, is_eastward)
+    prove side(a, b, corners[at])
+      == side(a, b, corners[at + 1]) + veer(corners[at], corners[at + 1], a, b)
+  }
+}
+
+proof fn edges_spare_all(corners: [Point], sorted: [Point], is_eastward: Bool) {
+  require is_half_of(corners, sorted, is_eastward)
+  claim every edge in 0..corners.size - 1 { are_left_of(sorted, corners[edge], corners[edge + 1]) }
+
+  prove every edge in 0..corners.size - 1 {
+    every at in 0..corners.size { side(corners[edge], corners[edge + 1], corners[at]) >= 0 }
+  } by {
+    corner_is_left_of_edge(corners, edge, at, is_eastward)
+  }
+}
+
 spec fn is_chain(corners: [Point], points: [Point], is_eastward: Bool) -> Bool {
-  is_sorted(corners, is_eastward) and every corner in corners { points.has(corner) }
+  is_sorted(corners, is_eastward)
+    and turns_left(corners)
+    and every corner in corners { points.has(corner) }
 }
 
 spec fn is_half_of(corners: [Point], sorted: [Point], is_eastward: Bool) -> Bool {
@@ -97,11 +175,22 @@ proof fn halves_join(sorted: [Point], south: [Point], north: [Point]) {
 
   spec outline = south[..south.size - 1] + north[..north.size - 1]
   claim every corner in outline { sorted.has(corner) }
-  claim every point in sorted { is_among(outline, point) }
+  claim every point in sorted { holds(outline, point) }
 
+  edges_spare_all(south, sorted, true)
+  edges_spare_all(north, sorted.reversed(), false)
   prove outline[south.size - 1] == south[south.size - 1] and outline[0] == north[north.size - 1]
   prove every i, corner in south { outline[i] == corner }
   prove every i in 0..north.size - 1 { outline[south.size - 1 + i] == north[i] }
+  prove every i, corner in outline { are_left_of(sorted, corner, corner_after(outline, i)) } by {
+    spec k = i - (south.size - 1)
+    prove if k < 0 {
+      corner == south[i] and corner_after(outline, i) == south[i + 1]
+    } else {
+      corner == north[k] and corner_after(outline, i) == north[k + 1]
+    }
+  }
+
   prove every a: Point {
     every b: Point {
       if are_left_of(outline, a, b) { are_left_of(sorted, a, b) }
