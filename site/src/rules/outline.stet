@@ -35,6 +35,12 @@ pub spec fn holds(outline: [Point], point: Point) -> Bool {
     and every i, corner in outline { side(corner, corner_after(outline, i), point) >= 0 }
 }
 
+pub spec fn is_within(inner: [Point], outer: [Point]) -> Bool {
+  every point: Point {
+    if holds(inner, point) { holds(outer, point) }
+  }
+}
+
 spec fn corner_after(outline: [Point], i: Int) -> Point {
   require 0 <= i < outline.size
 
@@ -54,6 +60,19 @@ pub fn outline_of(points: [Point]) -> List<Point> {
 
   // Each half ends where the other begins.
   south[..south.size - 1] + north[..north.size - 1]
+}
+
+// An outline that holds another's corners holds all of the ground inside that one.
+pub proof fn holds_all_within(outer: [Point], inner: [Point]) {
+  require every corner in inner { holds(outer, corner) }
+  claim is_within(inner, outer)
+
+  prove every i, corner in outer { are_left_of(inner, corner, corner_after(outer, i)) }
+  prove every a: Point {
+    every b: Point {
+      if are_left_of(outer, a, b) { are_left_of(inner, a, b) }
+    }
+  }
 }
 
 // This is Andrew's monotone chain.

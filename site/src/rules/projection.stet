@@ -3,6 +3,8 @@ import ./fixes { Place, earth_radius_meters }
 import ./outline { Point }
 
 pub fn flatten(places: [Place]) -> List<Point> {
+  claim result.size == places.size
+
   if places.is_empty() { return [] }
   middle = middle_of(places)
   places.map(place => project(place, middle))

@@ -1,7 +1,7 @@
 // Puts a marked track on the map, and weighs what each doubtful fix does to its outline.
 import ./decisions { Decisions }
 import ./marks { Doubt, Marked }
-import ./outline { Point, area_of, outline_of, stretched_to }
+import ./outline { Point, area_of, holds, holds_all_within, is_within, outline_of, stretched_to }
 
 // `added` is in square kilometers.
 pub data Ranked { key line: Int, position: Int, doubt: Doubt, added: F64 }
@@ -12,10 +12,65 @@ pub data Outlines {
   current: List<Point>,  // Around every fix that isn't excluded.
 }
 
+spec fn is_kept(marked: Marked, decisions: Decisions) -> Bool {
+  decisions.by_line.get(marked.fix.line)?.verdict != :exclude
+}
+
+spec fn is_sound(marked: Marked, decisions: Decisions) -> Bool {
+  is_kept(marked, decisions) and marked.doubt is none
+}
+
+spec fn is_settled(marked: Marked, decisions: Decisions) -> Bool {
+  is_kept(marked, decisions) and (marked.doubt is none or decisions.by_line.has(marked.fix.line))
+}
+
+// The outline holds every fix that counts, and has no corner that isn't at one of them.
+spec fn wraps(
+  outline: [Point],
+  track: [Marked],
+  points: [Point],
+  counts: fn(Marked) -> Bool,
+) -> Bool {
+  track.size == points.size
+    and (every i, marked in track {
+      if counts(marked) { holds(outline, points[i]) }
+    })
+    and every corner in outline {
+      any i, marked in track { counts(marked) and points[i] == corner }
+    }
+}
+
 // `points` has the place on the map of each fix in the track.
 pub fn outlines_of(track: [Marked], points: [Point], decisions: Decisions) -> Outlines {
+  require track.size == points.size
+  claim wraps(result.sound, track, points, it => is_sound(it, decisions))
+  claim wraps(result.settled, track, points, it => is_settled(it, decisions))
+  claim wraps(result.current, track, points, it => is_kept(it, decisions))
+
   var undoubted = List<Point>(), vouched = List<Point>(), open = List<Point>()
   for i, marked in track {
+    invariant every k in 0..i {
+      if is_sound(track[k], decisions) {
+        undoubted.has(points[k])
+      } else if is_settled(track[k], decisions) {
+        vouched.has(points[k])
+      } else if is_kept(track[k], decisions) {
+        open.has(points[k])
+      }
+    }
+
+    invariant every point in undoubted {
+      any k in 0..i { is_sound(track[k], decisions) and points[k] == point }
+    }
+
+    invariant every point in vouched {
+      any k in 0..i { is_settled(track[k], decisions) and points[k] == point }
+    }
+
+    invariant every point in open {
+      any k in 0..i { is_kept(track[k], decisions) and points[k] == point }
+    }
+
     match decisions.verdict(marked.fix.line) {
       some(:exclude) => continue
       _ if marked.doubt is none => undoubted.push(points[i])
@@ -26,7 +81,29 @@ pub fn outlines_of(track: [Marked], points: [Point], decisions: Decisions) -> Ou
 
   sound = outline_of(undoubted)
   settled = outline_of(sound + vouched)
-  Outlines { sound, settled, current: outline_of(settled + open) }
+  current = outline_of(settled + open)
+  proof holds_all_within(settled, sound)
+  proof holds_all_within(current, settled)
+  Outlines { sound, settled, current }
+}
+
+// Excluding more fixes never adds any ground to the outline.
+pub proof fn excluding_never_enlarges(
+  track: [Marked],
+  points: [Point],
+  before: Decisions,
+  after: Decisions,
+) {
+  require track.size == points.size
+  require every line: Int {
+    if before.excludes(line) { after.excludes(line) }
+  }
+
+  spec wider = outlines_of(track, points, before).current
+  spec tighter = outlines_of(track, points, after).current
+  claim is_within(tighter, wider)
+
+  holds_all_within(wider, tighter)
 }
 
 // Each doubtful fix is weighed alone against the sound outline. Leaving out one fix at a time would
