@@ -1,6 +1,7 @@
 import ../reading/guess { guess_layout }
 import ../reading/sheet { read_sheet }
 import ../sample
+import ./decisions { Verdict }
 import ./marks { Limits, mark }
 import ./projection { flatten }
 import ./walks { fix_at }
@@ -43,4 +44,68 @@ test "each outline follows the decisions" {
 test "the sample's planted faults are found and ranked" {
   track = mark(read_sheet(sample.text, guess_layout(sample.text)).track(), Limits {})
   expect ranking_of(track) == ["74: 45.7", "28: 34.6", "153: 16.9", "16: 8.4", "116: 0.0"]
+}
+
+type Kilometer = Int where 0 <= it <= 6
+data Stop { east: Kilometer, north: Kilometer, is_doubtful: Bool, verdict: Verdict? }
+type Stops = List<Stop> where it.size <= 12
+
+// Finds no corners, but adds up strips that are 1 km wide. On each side of a strip, the range
+// reaches as far north and south as any line between two stops does.
+fn area_by_strips(stops: [Stop]) -> F64 {
+  var spans = List<F64>()
+  for east in 0..=6 {
+    var crossings = stops.filter(it => it.east == east).map(it => F64(it.north))
+    for a in stops.filter(it => it.east < east) {
+      for b in stops.filter(it => it.east > east) {
+        crossings.push(
+          F64(a.north * (b.east - east) + b.north * (east - a.east)) / F64(b.east - a.east)
+        )
+      }
+    }
+
+    if crossings.max() is some(top) and crossings.min() is some(bottom) { spans.push(top - bottom) }
+  }
+
+  var area = 0.0
+  for i in 1..spans.size { area += (spans[i - 1] + spans[i]) / 2.0 }
+  area
+}
+
+fn laid_out(stops: [Stop]) -> (List<Marked>, List<Point>, Decisions) {
+  var track = List<Marked>(), decisions = Decisions {}
+  for i, stop in stops {
+    // The lines run backward, so that one can't be mistaken for a position unnoticed.
+    line = 100 - i
+    doubt = if stop.is_doubtful { some(Doubt.repeat(1, 0.0)) } else { none }
+    track.push(Marked { fix: fix_at(line, F64(i), 0.0), doubt, notices: [] })
+    if stop.verdict is some(verdict) { decisions.decide(line, verdict, "") }
+  }
+
+  (track, stops.map(it => Point { x: it.east * 1000, y: it.north * 1000 }), decisions)
+}
+
+test "every area agrees with one that's measured in strips" (stops: Stops) {
+  (track, points, decisions) = laid_out(stops)
+  found = outlines_of(track, points, decisions)
+  kept = stops.filter(it => it.verdict != :exclude)
+  settled = kept.filter(it => not it.is_doubtful or it.verdict == :keep)
+  sound = kept.filter(it => not it.is_doubtful)
+  expect area_of(found.current).is_near(area_by_strips(kept), 1e-9)
+  expect area_of(found.settled).is_near(area_by_strips(settled), 1e-9)
+  expect area_of(found.sound).is_near(area_by_strips(sound), 1e-9)
+  for entry in rank(track, points, found.sound) {
+    added = area_by_strips(sound + [stops[entry.position]]) - area_by_strips(sound)
+    expect entry.added.is_near(added, 1e-9)
+  }
+}
+
+test "the area never rises as the fixes are excluded one by one" (stops: Stops) {
+  (track, points, first) = laid_out(stops)
+  var decisions = first
+  for marked in track {
+    before = area_of(outlines_of(track, points, decisions).current)
+    decisions.decide(marked.fix.line, :exclude, "")
+    expect area_of(outlines_of(track, points, decisions).current) <= before
+  }
 }
