@@ -43,10 +43,20 @@ pub view PasteDialog(on.close) {
   action check() {
     skip if running
 
-    carried = session.decided.carried(session.sheet.rows, @sheet.rows)
-    lost = session.decided.by_line.size - carried.by_line.size
-    if lost > 0 and not session.is_sample and not await may_lose(lost) { return }
-    session.load(@draft, carried)
+    // Another tab may decide more while she's being asked, so this looks again after each answer.
+    var agreed_loss = 0
+    loop {
+      carried = session.decided.carried(session.sheet.rows, @sheet.rows)
+      lost = session.decided.by_line.size - carried.by_line.size
+      if lost <= agreed_loss or session.is_sample {
+        session.load(@draft, carried)
+        break
+      }
+
+      if not await may_lose(lost) { return }
+      agreed_loss = lost
+    }
+
     on.close()
   }
 

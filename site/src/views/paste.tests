@@ -57,6 +57,27 @@ test "she's asked before other text drops her decisions" {
   expect tab.texts(css("h1")) == ["This range covers 0 km²"]
 }
 
+test "what she decides in another tab, while she's being asked, is carried too" {
+  tab = open_with(square)
+  tab.click("Exclude 1 undecided")
+  change_to(tab, square.replace("30.22", "30.02"))
+  open_tab("/").click("Exclude line 7")
+  tab.click("Drop and continue")
+  expect tab.texts(css(".tally")) == ["4 kept, 1 excluded, 1 unreadable"]
+}
+
+test "she's asked again if another tab has meanwhile given her more to lose" {
+  tab = open_with(square)
+  tab.click("Exclude 1 undecided")
+  change_to(tab, "2026-03-04 01:00,1.5,2.5")
+  open_tab("/").click("Exclude line 7")
+  tab.click("Drop and continue")
+  expect tab.is_visible("Drop 2 decisions?")
+  tab.click("Go back")
+  tab.click("Cancel")
+  expect tab.texts(css(".tally")) == ["3 kept, 2 excluded, 1 unreadable"]
+}
+
 test "a dropped file is read, with a warning if it mixes animals or isn't text" {
   tab = open_tab("/")
   tab.click("Paste your data")
