@@ -10,6 +10,17 @@ import ./views/paste { PasteDialog }
 import ./views/ranking { Ranking }
 import ./views/rows { Rows }
 import ./views/top_speed { TopSpeed }
+import ./views/verdict
+
+// Only the paste box replaces her text.
+claim never uses session.load except [PasteDialog]
+
+// A verdict is given only by a fix's own buttons, those for ticked rows, or "Exclude undecided".
+claim never uses session.decide except [
+  verdict.VerdictButtons,
+  rows.Together,
+  ranking.exclude_open_doubts,
+]
 
 view Page() {
   <div class="page">

@@ -9,6 +9,8 @@ import ../wording { notice_advice, notice_detail, notice_name }
 const batch_size = 6
 
 pub view Attention() {
+  claim never uses session.decide
+
   var shown = batch_size
 
   <section class="attention">
