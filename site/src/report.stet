@@ -99,9 +99,6 @@ fn csv_of(rows: [List<Text>], separator: csv.Separator) -> Text {
 
   var writer = csv.Writer.for_programs(separator, line_ending: :lf)
   for i, row in rows {
-    invariant not writer.escapes_formulas() and writer.separator_byte() == separator
-    invariant csv.is_written_table(writer.pending_text(), rows[..i], separator, false)
-
     spec before = writer.pending_text()
     writer.write_row(row)
     proof csv.written_table_grows(writer.pending_text(), before, rows, i, writer)

@@ -196,7 +196,6 @@ pub proof fn longer_download_changes_nothing(decisions: Decisions, from: [Row], 
       == if at < from.size { decisions.by_line.get(from[at].line) } else { none }
   }
 
-  prove every at in 0..from.size { is_same_row(from, at, to, at) }
   prove every now in from.size..to.size {
     every was in 0..from.size { not is_same_row(from, was, to, now) }
   } by {

@@ -183,7 +183,6 @@ fn find_doubts(track: [Fix], top_speed: Speed) -> List<Doubt?> {
   fixes = route.map(at => track[at])
   leaps = find_leaps(fixes, top_speed)
   for i, at in route {
-    invariant doubts.size == track.size
     invariant every k, stop in route {
       if k < i and leaps[k] { doubts[stop] is some(:leap(_)) } else { doubts[stop] is none }
     }

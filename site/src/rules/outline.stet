@@ -85,19 +85,13 @@ fn half_outline(sorted: [Point], is_eastward: ProofOnly<Bool>) -> List<Point> {
     invariant corners.size >= min(at, 2)
     invariant at == 0 or (corners[0] == sorted[0] and corners[corners.size - 1] == sorted[at - 1])
     invariant is_chain(corners, sorted[..at], is_eastward)
+
+    // Dropping a corner never leaves an earlier point outside the chain.
     invariant shields(corners, sorted[..at], is_eastward)
 
-    proof adding_a_point(corners, sorted, at, is_eastward)
     while corners.size >= 2
         and turn(corners[corners.size - 2], corners[corners.size - 1], point) <= 0 {
-      invariant if at == 0 {
-        corners.is_empty()
-      } else {
-        corners.size >= 1 and corners[0] == sorted[0]
-      }
-
       invariant is_chain(corners, sorted[..at], is_eastward)
-      invariant shields(corners + [point], sorted[..at + 1], is_eastward)
 
       proof dropping_a_dent(corners, point, sorted[..at + 1], is_eastward)
       _ = corners.pop()

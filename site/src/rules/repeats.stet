@@ -15,12 +15,10 @@ pub fn find_originals(track: [Fix]) -> List<Int> {
 
   var originals = List<Int>()
   while originals.size < track.size {
-    invariant originals.size <= track.size
     invariant every original in originals {
       0 <= original < originals.size and originals[original] == original
     }
 
-    invariant if is_in_order(track) { has_one_for_each_time(track, originals) }
     invariant if is_in_order(track) {
       every done in 0..originals.size {
         every ahead in originals.size..track.size { track[done].time < track[ahead].time }
@@ -29,12 +27,6 @@ pub fn find_originals(track: [Fix]) -> List<Int> {
 
     start = originals.size
     end = start + track[start..].partition_point(fix => fix.time <= track[start].time)
-    prove end > start and track[end - 1].time <= track[start].time
-    prove end == track.size or track[end].time > track[start].time
-    prove if is_in_order(track) {
-      every i in start..end { track[i].time == track[start].time }
-    }
-
     originals.grow_by(end - start, best_fit(track, start, end))
   }
 

@@ -45,9 +45,8 @@ proof fn dent_is_shielded(
   require side(a, b, first) >= 0, side(a, b, last) >= 0
   claim side(a, b, middle) >= 0
 
-  if first.x == last.x {
-    prove side(a, b, middle) == side(a, b, first) + (b.x - a.x) * (middle.y - first.y)
-  } else {
+  // How far `middle` is from the line is a blend of how far the ends are, plus the dent's depth.
+  if first.x != last.x {
     prove side(a, b, middle) * (last.x - first.x)
       == side(a, b, first) * (last.x - middle.x)
         + side(a, b, last) * (middle.x - first.x)
@@ -64,7 +63,6 @@ proof fn dropping_a_dent(corners: [Point], point: Point, done: [Point], is_eastw
   spec rest = corners[..corners.size - 1] + [point]
   spec all = corners + [point]
   spec n = corners.size
-  prove precedes(all[n - 2], all[n - 1], is_eastward) and precedes(all[n - 1], all[n], is_eastward)
   prove every a: Point {
     every b: Point {
       if runs_along(a, b, is_eastward) and are_left_of(rest, a, b) { are_left_of(all, a, b) }
@@ -72,11 +70,6 @@ proof fn dropping_a_dent(corners: [Point], point: Point, done: [Point], is_eastw
   } by {
     dent_is_shielded(rest[n - 2], corners[n - 1], rest[n - 1], a, b, is_eastward)
   }
-}
-
-proof fn adding_a_point(corners: [Point], sorted: [Point], at: Int, is_eastward: Bool) {
-  require 0 <= at < sorted.size, shields(corners, sorted[..at], is_eastward)
-  claim shields(corners + [sorted[at]], sorted[..at + 1], is_eastward)
 }
 
 spec fn turns_left(corners: [Point]) -> Bool {
@@ -96,7 +89,6 @@ proof fn left_turns_add_up(a: Point, b: Point, c: Point, d: Point, e: Point, is_
   require veer(a, b, c, d) > 0, side(c, d, e) > 0
   claim veer(a, b, d, e) > 0
 
-  prove c.x != d.x and a.x != b.x
   prove veer(a, b, d, e) * (d.x - c.x)
     == veer(a, b, c, d) * (e.x - d.x) + side(c, d, e) * (b.x - a.x)
 }
@@ -105,8 +97,6 @@ proof fn later_edge_veers_left(corners: [Point], edge: Int, later: Int, is_eastw
   require is_sorted(corners, is_eastward), turns_left(corners), 0 <= edge < later < corners.size - 1
   decreases later
   claim veer(corners[edge], corners[edge + 1], corners[later], corners[later + 1]) > 0
-
-  prove side(corners[later - 1], corners[later], corners[later + 1]) > 0
 
   if later > edge + 1 {
     later_edge_veers_left(corners, edge, later - 1, is_eastward)
@@ -134,13 +124,9 @@ proof fn corner_is_left_of_edge(corners: [Point], edge: Int, at: Int, is_eastwar
   if at > edge + 1 {
     corner_is_left_of_edge(corners, edge, at - 1, is_eastward)
     later_edge_veers_left(corners, edge, at - 1, is_eastward)
-    prove side(a, b, corners[at])
-      == side(a, b, corners[at - 1]) + veer(a, b, corners[at - 1], corners[at])
   } else if at < edge {
     corner_is_left_of_edge(corners, edge, at + 1, is_eastward)
     later_edge_veers_left(corners, at, edge, is_eastward)
-    prove side(a, b, corners[at])
-      == side(a, b, corners[at + 1]) + veer(corners[at], corners[at + 1], a, b)
   }
 }
 
@@ -179,17 +165,7 @@ proof fn halves_join(sorted: [Point], south: [Point], north: [Point]) {
 
   edges_spare_all(south, sorted, true)
   edges_spare_all(north, sorted.reversed(), false)
-  prove outline[south.size - 1] == south[south.size - 1] and outline[0] == north[north.size - 1]
-  prove every i, corner in south { outline[i] == corner }
-  prove every i in 0..north.size - 1 { outline[south.size - 1 + i] == north[i] }
-  prove every i, corner in outline { are_left_of(sorted, corner, corner_after(outline, i)) } by {
-    spec k = i - (south.size - 1)
-    prove if k < 0 {
-      corner == south[i] and corner_after(outline, i) == south[i + 1]
-    } else {
-      corner == north[k] and corner_after(outline, i) == north[k + 1]
-    }
-  }
+  prove every i, corner in outline { are_left_of(sorted, corner, corner_after(outline, i)) }
 
   prove every a: Point {
     every b: Point {
