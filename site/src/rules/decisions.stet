@@ -146,40 +146,24 @@ pub fn Decisions.carried(self, from: [Row], to: [Row]) -> Decisions {
     }
   }
 
-  (old_keys, new_keys) = (keys_of(from), keys_of(to))
-  var old_places = Map<RowKey, Int>()
-  for was, key in old_keys {
-    invariant every k in 0..was { old_places.get(old_keys[k]) == k }
-    invariant every other, k in old_places { 0 <= k < was and old_keys[k] == other }
-
-    old_places[key] = was
-  }
-
-  prove every now in 0..to.size {
-    every was in 0..from.size {
-      is_same_row(from, was, to, now) == (old_places.get(new_keys[now]) == was)
-    }
-  }
-
+  sources = sources_of(from, to)
   var moved = Decisions {}
-  for done, key in new_keys {
+  for done, source in sources {
     invariant every line, decision in moved.by_line {
       any now in 0..done {
-        to[now].line == line
-          and old_places.get(new_keys[now]) is some(k)
-          and @by_line.get(from[k].line) == decision
+        to[now].line == line and sources[now] is some(k) and @by_line.get(from[k].line) == decision
       }
     }
 
     invariant if to.all_distinct(row => row.line) {
       every now in 0..done {
-        if old_places.get(new_keys[now]) is some(k) {
+        if sources[now] is some(k) {
           moved.by_line.get(to[now].line) == @by_line.get(from[k].line)
         }
       }
     }
 
-    was = old_places.get(key) else continue
+    was = source else continue
     if @by_line.get(from[was].line) is some(decision) { moved.by_line[to[done].line] = decision }
   }
 
@@ -210,34 +194,59 @@ proof fn later_copy_has_more_above(rows: [Row], earlier: Int, later: Int) {
   }
 }
 
-// What sets a row apart, whichever line it's on.
-data RowKey { text: Text, copies_above: Int }
-
-fn keys_of(rows: [Row]) -> List<RowKey> {
-  claim result.size == rows.size
-  claim every at, key in result {
-    key.text == rows[at].text and key.copies_above == copies_above(rows, at)
+// Where each new row was among the old ones, if it was there.
+fn sources_of(from: [Row], to: [Row]) -> List<Int?> {
+  claim result.size == to.size
+  claim every now, source in result {
+    every was: Int { (source == was) == is_same_row(from, was, to, now) }
   }
 
-  claim result.all_distinct(key => key)
+  places = places_by_text(from)
+  var seen = Map<Text, Int>(), sources = List<Int?>()
+  for at, row in to {
+    invariant every text: Text {
+      (seen.get(text) else 0) == to[..at].count(it => it.text == text)
+    }
 
-  var seen = Map<Text, Int>(), keys = List<RowKey>()
+    invariant sources.size == at
+    invariant every now, source in sources {
+      source == places.get(to[now].text)?.get(copies_above(to, now))
+    }
+
+    edit copies = seen.get_or_insert(row.text, 0)
+    sources.push(places.get(row.text)?.get(copies))
+    copies += 1
+  }
+
+  sources
+}
+
+// Where the copies of each row are, in order.
+fn places_by_text(rows: [Row]) -> Map<Text, List<Int>> {
+  claim lists_copies(result, rows, rows.size)
+
+  var places = Map<Text, List<Int>>()
   for at, row in rows {
     invariant every text: Text {
-      (seen.get(text) else 0) == rows[..at].count(it => it.text == text)
+      (places.get(text)?.size else 0) == rows[..at].count(it => it.text == text)
     }
 
-    invariant keys.size == at
-    invariant every i, key in keys {
-      key.text == rows[i].text and key.copies_above == copies_above(rows, i)
-    }
+    invariant lists_copies(places, rows, at)
 
-    invariant every key in keys { key.copies_above < (seen.get(key.text) else 0) }
-
-    edit count = seen.get_or_insert(row.text, 0)
-    keys.push(RowKey { text: row.text, copies_above: count })
-    count += 1
+    places.get_or_insert(row.text, []).push(at)
   }
 
-  keys
+  places
+}
+
+// Each of the first `count` rows is listed under its text, and nothing else is.
+spec fn lists_copies(places: Map<Text, List<Int>>, rows: [Row], count: Int) -> Bool {
+  require count <= rows.size
+
+  (every at in 0..count { places.get(rows[at].text)?.get(copies_above(rows, at)) == at })
+    and every text, listed in places {
+      every number, at in listed {
+        0 <= at < count and rows[at].text == text and copies_above(rows, at) == number
+      }
+    }
 }
