@@ -18,7 +18,7 @@ The page opens on an invented lynx.
 3. **Keep or exclude** each doubtful fix, with a reason if you like, and watch the outline tighten. Press the button again to take a decision back. Any other fix can be chosen on the map or in the table.
 4. **Copy out** every row, just the kept ones, or just those left out. Your cells come back with `source_line`, `status`, `marks` and `reason` after them.
 
-Your work is saved in the browser. If you paste a longer download later, your decisions follow their rows. If saved text was split at spaces but has another separator, its columns are guessed again when the page opens, and your decisions stay.
+Your work is saved in the browser. If you paste a longer download later, your decisions follow their rows, and you're asked before any about your own data is dropped. If saved text was split at spaces but has another separator, its columns are guessed again when the page opens, and your decisions stay.
 
 | Mark | What it means | Starts at |
 |-|-|-|
@@ -38,30 +38,49 @@ If no heading names the latitude and longitude, they're guessed, usually as the 
 
 ## The rules, and how they're checked
 
-**A lone wild fix takes the blame by itself.**
-- Proved: if the steps to and from a fix are too fast, while the step that skips it and the next step on each side are believable, the leap finder blames that fix and neither neighbor.
-- Only tested: the distances and speeds, turning blame into marks, and the harder cases, which are wild fixes in a row, at an end, beside a silence or at a repeated time.
+Each proof is about one stage: reading the rows, putting them in order, marking them, drawing the outline, or writing the ledger and its copies. That the page passes each stage's answer to the next, saves it and draws it is only tested, in part by working the page beside a plain list of rows. No proof rules out a panic. The largest track that's tested has 17,500 fixes.
+
+**A lone wild fix takes the blame by itself.** That's a fix whose steps out and back are too fast, while the step that skips it and the next step on each side are believable. Repeats are passed over in finding those steps.
+- Proved: it's marked as a leap, and neither neighbor is doubted or gets a Fast step. If the rest of the track is believable and no time is repeated, no other fix is either. Each row of the ledger has its own fix's marks.
+- Proved of any track: a leap is out of reach of some fix that isn't doubted. Of the fixes at one time, all but one are repeats. A Fast step is marked just where the step from one undoubted fix to the next is too fast, and a silence just where a gap is over the limit.
+- Only tested: the distances, hours and speeds, the wording, which fix stands for a repeated time, and the harder cases, which are wild fixes in a row, at an end or beside a silence.
+- Decided: a neighbor can still end a silence or be part of a stillness, since neither blames it. Where blaming the fix before a neighbor would only pass a fast step on to that neighbor, that fix isn't blamed, and the Fast step stays on it.
 
 **Stillness is only ever flagged.**
-- Proved: the limits for stillness and silence have no effect on which fixes are doubted. Only doubtful fixes are ranked, and only undecided doubtful ones are offered for excluding all at once. No row is excluded without a decision to exclude it.
-- Only tested: finding stillness, that a still fix isn't doubted for some other cause, and that the buttons record the right decisions. You can still exclude a still fix yourself.
+- Proved: a fix that's flagged as still is never doubted, and the limits for stillness and silence have no effect on which fixes are. What's offered for excluding all at once is every undecided doubtful fix, once, and no other. No row is excluded without a decision to exclude it.
+- Checked by the compiler: only a fix's own buttons, those for ticked rows and "Exclude undecided" call the function that gives a verdict, and the list of silences and stillness never does.
+- Only tested: finding stillness, against a plain search, and that the buttons record the right decisions. You can still exclude a still fix yourself.
 
 **The pasted text is never altered.**
 - Proved: each row holds its line exactly as it was pasted, and so does the ledger that the table and the copies are made from.
-- Only tested: that the text comes back unchanged in the paste box, and the writing of the copies. They keep each cell's value, but may quote it differently, pad a short row, or put commas where spaces separated the cells.
+- Checked by the compiler: only the paste box calls the function that replaces the text.
+- Only tested: that the text comes back unchanged in the paste box.
 
 **Every row ends up kept, excluded or reported unreadable.**
-- Proved: every line but the heading and the blank ones becomes one row, in order. A line of empty cells doesn't count as blank. Each row has one of the three fates, the three counts add up, and each belongs to exactly one of "Kept only" and "Left out".
-- Only tested: finding the heading and the columns, and reading times and coordinates.
+- Proved: every line but the heading and the blank ones becomes one row, in order. A line of empty cells doesn't count as blank. The track has each readable row once, in order of time, and nothing else. Each row has one of the three fates, and the three counts add up. "Kept only" has just the kept rows, and "Left out" has the rest.
+- Proved: a row whose latitude or longitude is empty, or only spaces, is unreadable. A fix's coordinates are read from the chosen columns, are in range, and aren't 0, 0.
+- Only tested: finding the heading and the columns, splitting a line into cells, that a sound row is accepted, and that its time and coordinates get the right values.
 
-**The same cells get the same answer, whether tabs, commas, semicolons or bars separate them.** An empty cell never moves a value to another column, so a row with an empty latitude or longitude is unreadable.
-- Only tested, on generated downloads with empty cells anywhere, with and without a heading. A line with a stray quotation mark can't be split, so it's unreadable, and is copied out whole in one cell.
+**A copy has each of its rows once, with its own cells, status and reason.**
+- Proved: the copied text is valid CSV. Read back, it has your heading and then each row once, in order, all of one width. A row has its own cells, then empty ones if it's short, and then its line, status, marks and reason. A reason that you wrote comes back exactly, and a row that's left out always has one.
+- Only tested: splitting a line into cells, the names that are made up for columns with no heading, and the clipboard and the download. A copy may quote a cell differently, or put commas where spaces separated the cells. A line with a stray quotation mark can't be split, so it's unreadable, and is copied out whole in one cell.
 
-It's also proved that the ranking has the largest added area first. The areas themselves are only tested, against answers that were worked out separately. So are saving and all that the page draws. The largest track that's tested has 17,500 fixes.
+**A decision stays with its own row.** In new text, that's the row that's spelled exactly the same. Identical rows are matched in order.
+- Proved: making, explaining or taking back a decision changes no other. Carried to new text, a decision goes unchanged to its own row and to no other, and is dropped only if that row is gone. Adding rows at the end keeps every decision, and leaves the new rows undecided.
+- Only tested: asking before a decision is dropped, Undo, and working in two tabs.
+
+**The outline holds every kept fix, and excluding a fix never enlarges it.**
+- Proved, of the fixes' places on the map: every kept fix is inside the outline or on it, and every corner is a kept fix. After more are excluded, the outline has no ground that it didn't have before. The outline of the sound fixes holds those in the same way.
+- Proved: the ranking has every doubtful fix once, and no other. Each is weighed by its own place, and the largest added area is first.
+- Only tested: the projection, and the figures in km², including that they never rise as fixes are excluded. They're compared with areas that are measured in other ways.
+- Checked on every call: that there's one place on the map for each fix.
+
+**The same cells get the same answer, whether tabs, commas, semicolons or bars separate them.** An empty cell never moves a value to another column.
+- Only tested, on generated downloads with empty cells anywhere, with and without a heading.
 
 ## The code
 
-It's all in site/src. `reading/` turns text into rows, `rules/` marks, measures and decides, and `drawing/` lays out the map. None of those has any state. `session.stet` has what's saved, and `views/` shows it.
+It's all in site/src. `reading/` turns text into rows, `rules/` marks, measures and decides, and `drawing/` lays out the map. None of those has any state. Claims stand at the top of their functions, and the longer proofs are in `rules/proofs/`. `session.stet` has what's saved, and `views/` shows it.
 
 Of Stet's parts, the page uses the look, data_table, zoomable, dialog, tabs, toasts, uploads and icons. These were left:
 - **panes,** since the page scrolls like an article, with the map held beside it.
