@@ -46,13 +46,16 @@ spec fn is_empty_at(text: Str, layout: Layout, column: Int) -> Bool {
   cell.trim().is_empty()
 }
 
-// Each coordinate is read from its own column, and they aren't a failed fix's zeros.
+// Each coordinate is read from its own column and is in range, and they aren't a failed fix's
+// zeros.
 spec fn is_place_in(text: Str, layout: Layout, place: Place) -> Bool {
   cells = split_cells(text, layout.separator) else return false
   north = cells.get(layout.latitude) else return false
   east = cells.get(layout.longitude) else return false
   identical(read_degrees(north, :latitude), some(place.latitude))
     and identical(read_degrees(east, :longitude), some(place.longitude))
+    and -90.0 <= place.latitude <= 90.0
+    and -180.0 <= place.longitude <= 180.0
     and not (place.latitude == 0.0 and place.longitude == 0.0)
 }
 
