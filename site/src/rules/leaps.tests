@@ -29,6 +29,12 @@ test "a wild fix beside a silence is caught by its one fast step" {
   expect blame(timed([(0, 0.0), (1, 1.0), (2, 30.0), (51, 2.0), (52, 3.0)])) == "..X.."
 }
 
+// She has moved on to 10 km and stays there, but one fix puts her back near where she was.
+test "a wild fix with one fast step is blamed, though its neighbor sticks out too" {
+  stops = [(0, 0.0), (1, 0.0), (10, 10.0), (11, 2.0), (14, 10.0), (15, 10.0), (16, 10.0)]
+  expect blame(timed(stops)) == "...X..."
+}
+
 test "a wild fix is still blamed when its neighbors were a little over the top speed" {
   expect blame(hourly([0, 1, 500, 10, 11])) == "..X.."
 }
