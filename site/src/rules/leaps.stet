@@ -1,6 +1,6 @@
 // Decides which fixes take the blame for steps that are too fast. Every step has two ends, so a
 // plain speed filter would mark a wild fix's neighbors along with it.
-import ./fixes { Fix, Speed, is_too_fast, meters_between }
+import ./fixes { Fix, Speed, is_too_fast, meters_between, speed_between }
 
 // More fixes than this in a row are taken for a place where the collar really was.
 const longest_stray_run = 3
@@ -146,11 +146,7 @@ fn without_excursions(
 ) -> List<Fix> {
   var kept = List<Fix>(), at = 0
   while at < track.size {
-    if kept.last() is some(before)
-        and is_excursion(before, track[at..], length, evidence, top_speed) {
-      at += length
-    }
-
+    if is_excursion(kept, track[at..], length, evidence, top_speed) { at += length }
     kept.push(track[at])
     at += 1
   }
@@ -158,14 +154,15 @@ fn without_excursions(
   kept
 }
 
-// Whether the first `length` fixes that are ahead go out from `before` and come back.
+// Whether the first `length` fixes that are ahead go out from those behind, and come back.
 fn is_excursion(
-  before: Fix,
+  behind: [Fix],
   ahead: [Fix],
   length: Int,
   evidence: Evidence,
   top_speed: Speed,
 ) -> Bool {
+  before = behind.last() else return false
   after = ahead.get(length) else return false
   run = ahead[..length]
   if not run.all(fix => is_astray(before, fix, after, top_speed)) { return false }
@@ -177,10 +174,29 @@ fn is_excursion(
   match evidence {
     :both_steps_and_witness => can_skip and are_both_fast and has_witness
     :both_steps => can_skip and are_both_fast
-    :one_step => can_skip
+    :one_step if not can_skip => false
+    :one_step if is_too_fast(before, run[0], top_speed) =>
+      is_worse_end([after], run.reversed(), behind[max(0, behind.size - 2)..].reversed())
+    :one_step => is_worse_end([before], run, ahead[length..])
     :sheer_distance =>
       are_both_fast and run.all(fix => sticks_out(before, fix, after, glaring_ratio))
   }
+}
+
+// One fast step leads from the run to the first fix beyond it, and either end could be the wrong
+// one. This says whether the track is at least as slow without the run as without that fix.
+fn is_worse_end(behind: [Fix], run: [Fix], beyond: [Fix]) -> Bool {
+  next = beyond[1..min(2, beyond.size)]
+  fastest_step(behind + [beyond[0]] + next) <= fastest_step(behind + run + next)
+}
+
+fn fastest_step(track: [Fix]) -> F64 {
+  var fastest = 0.0
+  for i in 1..track.size {
+    fastest = max(fastest, speed_between(track[i - 1], track[i]))
+  }
+
+  fastest
 }
 
 // A fix that's out of reach on one side only must also stick out, or it's just a hurried step along
@@ -205,7 +221,11 @@ fn stray_start(track: [Fix], top_speed: Speed) -> Int {
   for count in reverse 1..=longest_stray_run {
     if track.size <= 2 * count { continue }
     is_cut_off = track[..count].all(fix => is_too_fast(fix, track[count], top_speed))
-    if is_cut_off and is_believable(track[count..=2 * count], top_speed) { return count }
+    if is_cut_off
+        and is_believable(track[count..=2 * count], top_speed)
+        and is_worse_end([], track[..count], track[count..]) {
+      return count
+    }
   }
 
   0
