@@ -56,6 +56,12 @@ test "of two places at one time, the one off the track is blamed, whichever come
   expect letters(timed([(0, 0.0), (1, 1.0), (1, 30.0), (2, 2.0)])) == ". . R ."
 }
 
+test "a collar that wakes and sends its stale position too has that one blamed" {
+  track =
+    timed([(0, 0.0), (1, 1.0), (2, 2.0), (50, 2.0), (50, 30.0), (51, 29.0), (52, 28.0), (53, 29.0)])
+  expect letters(track) == ". . . RQ . . . ."
+}
+
 test "a wild fix can't vouch for itself by being sent twice" {
   expect letters(timed([(0, 0.0), (1, 30.0), (1, 30.0), (2, 2.0)])) == ". X R ."
 }
