@@ -1,6 +1,5 @@
 import random
-import ./fixes { Place, speed_between }
-import ./walks { fix_at, hourly, km_per_degree, timed }
+import ./walks { amble, hourly, moved, timed }
 
 // Draws an X for each leap at 4 km/h.
 fn blame(track: [Fix]) -> Text {
@@ -74,26 +73,6 @@ test "just the thrown fixes of any walk are marked" (steps: List<(Stride, Throw?
   }
 
   expect blame(hourly(kilometers)) == expected
-}
-
-const gaps: List<Int> = [1, 1, 2, 4, 12, 24]
-
-// Nine fixes at uneven times, with no step over 1 km/h.
-fn amble(edit rng: random.Rng) -> List<Fix> {
-  var track: List<Fix> = [fix_at(1, 0.0, 0.0)]
-  for line in 2..=9 {
-    (last, hours) = (track[track.size - 1], gaps[rng.below(gaps.size)])
-    later = Fix { ..last, line, time: last.time + 1h * hours }
-    track.push(moved(later, F64(hours) * rng.float(), edit rng))
-  }
-
-  track
-}
-
-fn moved(fix: Fix, kilometers: F64, edit rng: random.Rng) -> Fix {
-  (degrees, bearing) = (kilometers / km_per_degree, (360.0 * rng.float()).to_radians())
-  latitude = fix.place.latitude + degrees * bearing.cos()
-  Fix { ..fix, place: Place { latitude, longitude: fix.place.longitude + degrees * bearing.sin() } }
 }
 
 test "at any spacing, a fix whose steps are the fastest gets no other fix blamed" (seed: u32) {

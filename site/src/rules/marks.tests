@@ -1,4 +1,5 @@
-import ./walks { hourly, timed }
+import random
+import ./walks { amble, hourly, moved, timed }
 
 // Draws a word for each fix: X for a leap, R for a repeat, Q for a silence, S for stillness and J
 // for a jump.
@@ -108,4 +109,21 @@ test "a leap is always faster than the top speed, and sound fixes never share a 
 
   times = all.filter(it => it.doubt is none).map(it => it.fix.time.ms())
   expect Set.of(times).size == times.size
+}
+
+test "at any spacing, a fix that's out of reach takes the blame from the one whose time it has" (
+  seed: u32,
+  comes_first: Bool,
+) {
+  var rng = random.new(seed)
+  sound = amble(edit rng)
+  for at, twin in sound {
+    wild = Fix { ..moved(twin, 30.0 * rng.float(), edit rng), line: 0 }
+    if not sound.any(fix => fix.time != wild.time and is_too_fast(fix, wild, 4.0)) { continue }
+    var track = copy sound
+    track.insert(if comes_first { at } else { at + 1 }, wild)
+    for marked in mark(track, Limits {}) {
+      expect (marked.doubt is not none) == (marked.fix.line == 0)
+    }
+  }
 }

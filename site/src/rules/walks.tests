@@ -1,4 +1,5 @@
 // Builds tracks on the equator, where distances can be worked out by hand.
+import random
 import ./fixes { Fix, Place }
 
 pub const km_per_degree = 111.19508
@@ -21,4 +22,24 @@ pub fn hourly(kilometers: [Int]) -> List<Fix> {
 // A fix for each pair of an hour and a kilometer.
 pub fn timed(stops: [(Int, F64)]) -> List<Fix> {
   List.filled_by(stops.size, i => fix_at(i + 1, F64(stops[i].0), stops[i].1))
+}
+
+const gaps: List<Int> = [1, 1, 2, 4, 12, 24]
+
+// Nine fixes at uneven times, with no step over 1 km/h.
+pub fn amble(edit rng: random.Rng) -> List<Fix> {
+  var track: List<Fix> = [fix_at(1, 0.0, 0.0)]
+  for line in 2..=9 {
+    (last, hours) = (track[track.size - 1], gaps[rng.below(gaps.size)])
+    later = Fix { ..last, line, time: last.time + 1h * hours }
+    track.push(moved(later, F64(hours) * rng.float(), edit rng))
+  }
+
+  track
+}
+
+pub fn moved(fix: Fix, kilometers: F64, edit rng: random.Rng) -> Fix {
+  (degrees, bearing) = (kilometers / km_per_degree, (360.0 * rng.float()).to_radians())
+  latitude = fix.place.latitude + degrees * bearing.cos()
+  Fix { ..fix, place: Place { latitude, longitude: fix.place.longitude + degrees * bearing.sin() } }
 }
