@@ -62,7 +62,7 @@ pub fn mark(track: [Fix], limits: Limits) -> List<Marked> {
   claim every i in 0..track.size { identical(result[i].fix, track[i]) }
 
   // A lone wild fix takes the blame by itself. Its neighbors are the nearest that aren't repeats.
-  spec route = route_of(find_originals(track))
+  spec route = route_of(find_originals(track, limits.top_speed))
   claim every i, marked in result { is_repeat(marked) == not route.has(i) }
   claim every i in 1..route.size - 1 {
     if is_wild_alone(route.map(at => track[at]), i, limits.top_speed) {
@@ -144,16 +144,16 @@ pub proof fn only_the_thrown_fix_is_marked(track: [Fix], wild: Int, limits: Limi
   }
 
   spec all = mark(track, limits)
-  spec route = route_of(find_originals(track))
+  spec route = route_of(find_originals(track, limits.top_speed))
   prove is_in_order(track)
-  prove every at, original in find_originals(track) { original == at }
+  prove every at, original in find_originals(track, limits.top_speed) { original == at }
   prove route.size == track.size and every i, at in route { at == i }
   prove is_wild_alone(route.map(at => track[at]), wild, limits.top_speed)
   prove is_leap(all[wild])
 }
 
 fn find_doubts(track: [Fix], top_speed: Speed) -> List<Doubt?> {
-  spec stops = route_of(find_originals(track))
+  spec stops = route_of(find_originals(track, top_speed))
   claim result.size == track.size
   claim every i in 1..stops.size - 1 {
     if is_wild_alone(stops.map(at => track[at]), i, top_speed) {
@@ -165,7 +165,7 @@ fn find_doubts(track: [Fix], top_speed: Speed) -> List<Doubt?> {
     }
   }
 
-  claim every at, original in find_originals(track) {
+  claim every at, original in find_originals(track, top_speed) {
     (result[at] is some(:repeat(_, _))) == (original != at)
   }
 
@@ -177,7 +177,7 @@ fn find_doubts(track: [Fix], top_speed: Speed) -> List<Doubt?> {
     }
   }
 
-  originals = find_originals(track)
+  originals = find_originals(track, top_speed)
   var doubts = List.filled_by(track.size, at => repeat_doubt(track, at, originals[at]))
   route = route_of(originals)
   fixes = route.map(at => track[at])

@@ -1,12 +1,12 @@
 // Finds fixes that share a time, and chooses which of them the track goes through.
-import ./fixes { Fix, is_in_order, meters_between }
+import ./fixes { Fix, Speed, is_in_order, is_too_fast, meters_between }
 
 const neighbors_each_side = 3
 
 // For each fix, gives the position of the one that stands for its time, which is usually itself.
-// That's whichever is nearest to the fixes around it, so that a wild fix can't push the blame onto
-// a sound one by coming first. Of exact copies, it's the first.
-pub fn find_originals(track: [Fix]) -> List<Int> {
+// That's whichever best fits the fixes around it, so that a wild fix can't push the blame onto a
+// sound one by coming first. Of exact copies, it's the first.
+pub fn find_originals(track: [Fix], top_speed: Speed) -> List<Int> {
   claim result.size == track.size
   claim every original in result { 0 <= original < track.size and result[original] == original }
 
@@ -27,7 +27,7 @@ pub fn find_originals(track: [Fix]) -> List<Int> {
 
     start = originals.size
     end = start + track[start..].partition_point(fix => fix.time <= track[start].time)
-    originals.grow_by(end - start, best_fit(track, start, end))
+    originals.grow_by(end - start, best_fit(track, start, end, top_speed))
   }
 
   originals
@@ -61,12 +61,18 @@ pub fn route_of(originals: [Int]) -> List<Int> {
   route
 }
 
-fn best_fit(track: [Fix], start: Int, end: Int) -> Int {
+// Being in reach comes before being near, since some of the fixes around it may be days away.
+fn best_fit(track: [Fix], start: Int, end: Int, top_speed: Speed) -> Int {
   claim if start < end { start <= result < end }
 
   if end == start + 1 { return start }
   around = track[max(0, start - neighbors_each_side)..start]
     + track[end..min(track.size, end + neighbors_each_side)]
   positions = List.filled_by(end - start, i => start + i)
-  positions.min_by(i => around.sum(other => meters_between(track[i], other))) else start
+  best = positions.min_by(i => {
+    is_out_of_reach = around.any(other => is_too_fast(track[i], other, top_speed))
+    (is_out_of_reach, around.sum(other => meters_between(track[i], other)))
+  })
+
+  best else start
 }
