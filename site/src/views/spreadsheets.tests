@@ -103,3 +103,9 @@ test "text with only spaces is still read, and is copied out with commas" {
   expect tab.texts(css(".rows .tally")) == ["4 kept, 0 excluded, 0 unreadable"]
   expect copied_lines(tab)[1] == "2026-05-04 00:00,61.420,11.050,7,4,2,kept,,"
 }
+
+test "a failed fix in text with only spaces gets no position from its other readings" {
+  tab = open_with(corners(failed_fix).replace("\t", " "))
+  expect tab.texts(css("h1")) == ["This range covers 1.2 km²"]
+  expect tab.texts(css(".rows .tally")) == ["4 kept, 0 excluded, 1 unreadable"]
+}
