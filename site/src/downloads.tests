@@ -111,3 +111,33 @@ test "whatever separates the cells, each is read and copied as its own column's"
     expect_own_columns(columns, rows, has_heading, if is_padded { " " } else { "" })
   }
 }
+
+fn spaced_line(columns: [Column], gaps: [Column], row: Int) -> Text {
+  cells = columns.map(column => match column {
+    _ if gaps.has(column) => ""
+    :note => "weak"
+    else => value_of(column, row)
+  })
+
+  "{cells.join(" ")}\n"
+}
+
+test "between spaces, a gap may make a row unreadable, but never gives it another column's value" (
+  filling: Filling,
+  has_heading: Bool,
+) {
+  for columns in shapes {
+    heading = columns.map(column => column.heading.replace(" ", "_")).join(" ")
+    sound = (if has_heading { "{heading}\n" } else { "" }) + spaced_line(columns, [], 0)
+    gaps = columns.filter(column => is_gap(filling, column))
+    sheet = read_sheet(sound + spaced_line(columns, gaps, 1), guess_layout(sound))
+    expect sheet.rows[0].reading == right_reading(columns, [], 0, sheet.rows[0].line)
+    if gaps == columns { continue }
+
+    row = sheet.rows[1]
+    first_gap = columns.find_where(column => gaps.has(column)) else columns.size
+    has_moved = columns[first_gap..].any(it => it is :stamp | :latitude | :longitude)
+    expect row.reading == right_reading(columns, gaps, 1, row.line)
+      or (has_moved and row.reading is :unreadable(_))
+  }
+}
