@@ -30,7 +30,7 @@ fn split_at(line: Str, mark: csv.Separator) -> List<Text>? {
   copy try rows.first()
 }
 
-// A date and its time of day stay in one cell, and so do the words "date time" in a heading.
+// A date and its time of day stay in one cell, and so do their headings, as "UTC_Date UTC_Time".
 pub fn split_at_spaces(line: Str) -> List<Text> {
   var cells = List<Text>()
   for word in line.words() {
@@ -48,5 +48,6 @@ fn continues(cell: Str, word: Str) -> Bool {
   lower = word.lower_ascii()
   is_clock = word.find(':') is some(1 | 2)
   is_suffix = lower is "am" | "pm" | "utc" | "gmt" | "n" | "s" | "e" | "w"
-  is_clock or is_suffix or (lower == "time" and cell.equals_no_case_ascii("date"))
+  names_clock = lower.contains("time") and cell.equals_no_case_ascii(lower.replace("time", "date"))
+  is_clock or is_suffix or names_clock
 }

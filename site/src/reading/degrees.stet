@@ -24,3 +24,9 @@ fn signed(text: Str, axis: Axis) -> F64? {
 
   text.to_float()
 }
+
+// Three decimals of a degree are about 100 m. A collar's other readings seldom have so many.
+pub fn is_precise(text: Str) -> Bool {
+  number = text.replace(",", ".")
+  number.cut('.').1 is some(fraction) and fraction.bytes.count(byte => byte.is_digit()) >= 3
+}

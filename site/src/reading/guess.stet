@@ -1,6 +1,6 @@
 // Guesses how pasted text is laid out. The guess is shown, and can be corrected, before it's used.
 import ./cells { Separator, split_at_spaces, split_cells }
-import ./degrees { Axis, read_degrees }
+import ./degrees { Axis, is_precise, read_degrees }
 import ./sheet { Layout, is_missing, read_sheet }
 import ./times { DateOrder, read_time }
 
@@ -184,15 +184,11 @@ fn position_columns(rows: [List<Text>]) -> (Size, Size)? {
   values = first_values(rows, is_degrees)
   leftmost = try degree_columns(values)
   first = rows.filter_map(cells => degree_columns(cells)).first() else leftmost
-  if is_precise(values, first) and not is_precise(values, leftmost) { first } else { leftmost }
+  if are_precise(values, first) and not are_precise(values, leftmost) { first } else { leftmost }
 }
 
-// Three decimals of a degree are about 100 m.
-fn is_precise(cells: [Text], pair: (Size, Size)) -> Bool {
-  [pair.0, pair.1].all(column => {
-    number = cells[column].replace(",", ".")
-    number.cut('.').1 is some(fraction) and count_digits(fraction) >= 3
-  })
+fn are_precise(cells: [Text], pair: (Size, Size)) -> Bool {
+  is_precise(cells[pair.0]) and is_precise(cells[pair.1])
 }
 
 fn is_degrees(cell: Str) -> Bool {

@@ -2,7 +2,7 @@
 import json { Json }
 import ../rules/fixes { Fix, Place, is_in_order }
 import ./cells { Separator, has_no_cells, split_cells }
-import ./degrees { Axis, read_degrees }
+import ./degrees { Axis, is_precise, read_degrees }
 import ./times { DateOrder, read_time }
 
 // Where things are in the text. Lines count from 1, and columns from 0.
@@ -22,6 +22,7 @@ pub table Problem | label: Str {
   stray_quote     | "A quotation mark is out of place"
   too_few_cells   | "Too few columns"
   too_many_cells  | "More columns than the heading has"
+  unplaced_gap    | "A value is missing, and spaces don’t show which"
   bad_time        | "No readable date and time"
   no_position     | "No position was recorded"
   bad_latitude    | "Latitude is not a number from -90 to 90"
@@ -97,13 +98,14 @@ pub fn read_sheet(text: Str, layout: Layout) -> Sheet {
 
   lines = text.lines()
   heading = heading_of(lines, layout) else []
+  width = if heading.is_empty() { widest_spaced_fix(lines, layout) } else { heading.size }
   var rows = List<Row>()
   for index, line in lines {
     if has_no_cells(line, layout.separator) or layout.heading_line == index + 1 { continue }
     rows.push(Row {
       line: index + 1,
       text: line,
-      reading: read_row(index + 1, line, layout, heading.size),
+      reading: read_row(index + 1, line, layout, heading.size, width),
     })
   }
 
@@ -115,7 +117,21 @@ fn heading_of(lines: [Str], layout: Layout) -> List<Text>? {
   split_cells(try lines.get(line - 1), layout.separator)
 }
 
-fn read_row(line: Int, text: Str, layout: Layout, heading_size: Int) -> Reading {
+// With no heading, this is how many cells a row between spaces has when none is missing.
+fn widest_spaced_fix(lines: [Str], layout: Layout) -> Int {
+  if layout.separator != :spaces { return 0 }
+  var widest = 0
+  for index, line in lines {
+    cells = split_cells(line, :spaces) else continue
+    if cells.size <= widest { continue }
+    _ = read_fix(index + 1, cells, layout) catch _ { continue }
+    widest = cells.size
+  }
+
+  widest
+}
+
+fn read_row(line: Int, text: Str, layout: Layout, heading_size: Int, width: Int) -> Reading {
   claim if result is :fix(fix) { fix.line == line and is_place_in(text, layout, fix.place) }
   claim if is_empty_at(text, layout, layout.latitude)
       or is_empty_at(text, layout, layout.longitude) {
@@ -130,6 +146,14 @@ fn read_row(line: Int, text: Str, layout: Layout, heading_size: Int) -> Reading 
   }
 
   fix = read_fix(line, cells, layout) catch problem { return :unreadable(problem) }
+
+  // An empty cell leaves no trace between spaces, so later readings may have moved into its column.
+  if layout.separator == :spaces
+      and cells.size < width
+      and not (is_precise(cells[layout.latitude]) and is_precise(cells[layout.longitude])) {
+    return :unreadable(:unplaced_gap)
+  }
+
   :fix(fix)
 }
 
