@@ -21,6 +21,14 @@ test "the same fix is found in many layouts" {
   expect fixes_in(text) == ["2026-03-24T08:00:00.000Z 61.5 10.25"]
 }
 
+test "a column or a line that only mentions a coordinate isn't taken for the position's" {
+  text = each(
+    "time,latitude,longitude,lat_error,lon_error\n2026-03-24 08:00,61.5,10.25,12.5,8.1",
+    "# lat, long in WGS84\ntime,lat,lon\n2026-03-24 08:00,61.5,10.25",
+  )
+  expect fixes_in(text) == ["2026-03-24T08:00:00.000Z 61.5 10.25"]
+}
+
 test "with no heading, a number over 90 has to be the longitude" {
   expect fixes_in("2026-03-24 08:00,-120.5,48.5") == ["2026-03-24T08:00:00.000Z 48.5 -120.5"]
 }
