@@ -137,3 +137,39 @@ test "a saved layout with the right separator is left as she corrected it" {
 test "any text gets a guess" (text: Text) {
   expect read_sheet(text, guess_layout(text)).rows.size <= text.lines().size
 }
+
+table Naming  | north: Str       | east: Str {
+  short       | "lat"            | "lon"
+  full        | "Latitude"       | "Longitude"
+  with_unit   | "Latitude [deg]" | "Longitude [deg]"
+  with_datum  | "LAT_WGS84"      | "LONG_WGS84"
+  with_source | "GPS Latitude"   | "GPS Longitude"
+  movebank    | "location-lat"   | "location-long"
+}
+
+table Mention  | text: Str {
+  north_error  | "lat_error"
+  east_error   | "Lon Error"
+  north_spread | "Latitude SD"
+  argos_north  | "argos:lat1"
+  argos_east   | "argos:lon1"
+  duration     | "how long"
+  surge        | "X"
+  sway         | "Y"
+}
+
+type Mentions = List<Mention> where it.size <= 5
+
+test "a position that's plainly named is found, whatever else mentions a coordinate" (
+  naming: Naming,
+  above: Mentions,
+  before: Mentions,
+  after: Mentions,
+) {
+  heading =
+    before.map(it => it.text) + ["time", naming.north, naming.east] + after.map(it => it.text)
+  row = "{"1.125,".repeat(before.size)}2026-03-24 08:00,61.5,10.25{",1.125".repeat(after.size)}"
+  text = "{above.map(it => it.text).join(",")}\n{heading.join(",")}\n{row}"
+  expect guess_layout(text).heading_line == 2
+  expect fixes_in(text) == ["2026-03-24T08:00:00.000Z 61.5 10.25"]
+}
