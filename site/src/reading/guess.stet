@@ -8,6 +8,9 @@ const top_lines = 50
 const latitude_names: List<Text> = ["lat", "latitude", "y"]
 const longitude_names: List<Text> = ["lon", "long", "lng", "longitude", "x"]
 
+// These say only where a coordinate is from or how it's written, unlike "error" in "lat_error".
+const plain_words: List<Text> = ["gps", "location", "decimal", "deg", "degrees", "dd", "wgs"]
+
 pub fn guess_layout(text: Str) -> Layout {
   excerpt = excerpt_of(text)
   candidates = separators_of(excerpt).map(separator => layout_with(excerpt, separator))
@@ -101,11 +104,18 @@ fn layout_with(text: Str, separator: Separator) -> Layout {
   rows = text.lines().map(line => split_cells(line, separator) else [])
   timed = rows.filter(cells => time_columns(cells) is not none)
   (time, clock) = time_columns(first_values(timed, cell => not is_missing(cell))) else (0, none)
+  var headed = List<(Layout, Bool)>()
   for index, cells in rows[..min(rows.size, top_lines)] {
     latitude = named_column(cells, latitude_names) else continue
     longitude = named_column(cells, longitude_names) else continue
     if latitude == longitude or time_columns(cells) is not none { continue }
-    return Layout { separator, heading_line: index + 1, time, clock, latitude, longitude }
+    layout = Layout { separator, heading_line: index + 1, time, clock, latitude, longitude }
+    headed.push((layout, is_plain_name(cells[latitude], latitude_names)))
+  }
+
+  // A note above the heading may mention the coordinates too.
+  if headed.min_by(((layout, is_plain)) => (badness(text, layout), not is_plain)) is some(best) {
+    return best.0
   }
 
   (latitude, longitude) = position_columns(timed) else (1, 2)
@@ -135,9 +145,10 @@ fn begins_with_heading(rows: [List<Text>], needed: [Size]) -> Bool {
     and needed.any(column => first.get(column) is some(name) and not is_missing(name))
 }
 
-// A name counts as a word of a heading, as in "location-lat". A single letter has to be the whole
-// heading, since "ECEF_X" isn't a longitude.
+// Failing a plain name, any heading with the name as a word will do. A single letter has to be the
+// whole heading, since "ECEF_X" isn't a longitude.
 fn named_column(cells: [Text], names: [Text]) -> Size? {
+  if cells.find_where(cell => is_plain_name(cell, names)) is some(column) { return column }
   for name in names {
     found = cells.find_where(cell => if name.size == 1 {
       words_of(cell) == [name]
@@ -149,6 +160,13 @@ fn named_column(cells: [Text], names: [Text]) -> Size? {
   }
 
   none
+}
+
+// The heading can mean nothing but this coordinate. "X" might be an axis of movement.
+fn is_plain_name(heading: Str, names: [Text]) -> Bool {
+  words_of(heading).filter(word => not plain_words.has(word)) is [name]
+    and name.size > 1
+    and names.has(name)
 }
 
 pub fn words_of(heading: Str) -> List<Text> {
