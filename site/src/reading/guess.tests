@@ -38,6 +38,11 @@ test "dates that fit either order are read as consecutive days" {
   expect guess_layout("4/3/2026 8:00,1.5,2.5\n5/3/2026 8:00,1.5,2.5").date_order == :day_first
 }
 
+test "a last row can show the order of day and month" {
+  text = "5/5/2026 8:00,1.5,2.5\n".repeat(284) + "5/6/2026 0:00,1.5,2.5"
+  expect fixes_in(text).last() == "2026-05-06T00:00:00.000Z 1.5 2.5"
+}
+
 test "a row of data is never taken for the heading" {
   expect guess_layout("2026-03-24 08:00,61.5,10.25,Y,long walk").heading_line is none
 }
