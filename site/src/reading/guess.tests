@@ -178,3 +178,14 @@ test "a position that's plainly named is found, whatever else mentions a coordin
   expect guess_layout(text).heading_line == 2
   expect fixes_in(text) == ["2026-03-24T08:00:00.000Z 61.5 10.25"]
 }
+
+test "the order of dates is offered just when it would change some row, wherever that is" (
+  above: u8,
+  below: u8,
+  is_telling: Bool,
+) {
+  usual = "{each("5/5/2026", "2026-05-05")} 08:00,1.5,2.5\n"
+  date = if is_telling { "5/6/2026" } else { "5/5/2026" }
+  text = "{usual.repeat(above)}{date} 8:00,1.5,2.5\n{usual.repeat(below)}"
+  expect date_order_matters(text, Layout {}) == is_telling
+}
