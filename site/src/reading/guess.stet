@@ -2,7 +2,7 @@
 import ./cells { Separator, split_at_spaces, split_cells }
 import ./degrees { Axis, is_precise, read_degrees }
 import ./sheet { Layout, is_missing, read_sheet }
-import ./times { DateOrder, read_time }
+import ./times { DateOrder, depends_on_order, read_time }
 
 const top_lines = 50
 const latitude_names: List<Text> = ["lat", "latitude", "y"]
@@ -15,7 +15,7 @@ pub fn guess_layout(text: Str) -> Layout {
   excerpt = excerpt_of(text)
   candidates = separators_of(excerpt).map(separator => layout_with(excerpt, separator))
   var best = copy candidates.min_by(layout => badness(excerpt, layout)) else Layout {}
-  if date_order_matters(excerpt, best) { best.date_order = likelier_order(text, best) }
+  if date_order_matters(text, best) { best.date_order = likelier_order(text, best) }
   best
 }
 
@@ -227,8 +227,10 @@ fn degree_columns(cells: [Text]) -> (Size, Size)? {
 
 // Whether the order of day and month makes any difference to this text.
 pub fn date_order_matters(text: Str, layout: Layout) -> Bool {
-  excerpt = excerpt_of(text)
-  times_in(excerpt, layout, :day_first) != times_in(excerpt, layout, :month_first)
+  text.lines().any(line => {
+    cells = split_cells(line, layout.separator) else return false
+    cells.get(layout.time) is some(date) and depends_on_order(date)
+  })
 }
 
 // The wrong order either fails on the 13th, or spreads a few days over as many months.

@@ -11,11 +11,22 @@ pub table DateOrder | label: Str {
 // A time with no offset is taken as UTC. A date alone is refused, since calling it midnight would
 // invent speeds and repeated times.
 pub fn read_time(text: Str, order: DateOrder) -> Moment? {
-  spaced = text.upper_ascii().replace("UTC", "").replace("GMT", "").replace("T", " ")
+  spaced = spaced_out(text)
   (date_text, some(clock_text)) = spaced.trim().cut(' ') else return none
   stamp = "{try read_date(date_text, order)}T{try iso_clock(clock_text.trim())}"
   parsed = try zone.parse_iso8601(stamp)
   if parsed.offset is none { zone.parse_iso8601("{stamp}Z")?.moment() } else { parsed.moment() }
+}
+
+// The text is a date, with or without its time of day.
+pub fn depends_on_order(text: Str) -> Bool {
+  spaced = spaced_out(text)
+  date_text = spaced.trim().cut(' ').0
+  read_date(date_text, :day_first) != read_date(date_text, :month_first)
+}
+
+fn spaced_out(text: Str) -> Text {
+  text.upper_ascii().replace("UTC", "").replace("GMT", "").replace("T", " ")
 }
 
 fn read_date(text: Str, order: DateOrder) -> time.Date? {
