@@ -1,6 +1,6 @@
 import csv
 import test_tabs { css }
-import ./steps { open_with, square }
+import ./steps { change_to, open_with, square }
 
 with test_tabs
 
@@ -46,4 +46,16 @@ test "she's warned while doubtful fixes are undecided" {
   tab.click("Exclude 1 undecided")
   tab.click("Copy out")
   expect tab.count(css("dialog .alert")) == 0
+}
+
+test "a reason doesn't cite a line that has since moved" {
+  text = "{square}\n2026-03-04 05:00,0.02,30.00,"
+  tab = open_with(text)
+  tab.click("Exclude 2 undecided")
+  change_to(tab, text.replace("note\n", "note\n2026-03-04 00:00,0.01,30.01,\n"))
+  tab.click("Copy out")
+  expect csv.rows(tab.value("Text to copy"), ',')[8][6..] == [
+    "Repeated time: same time and place as line 8.",
+    "Repeated time: same time and place as another fix.",
+  ]
 }
