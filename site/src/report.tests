@@ -1,8 +1,10 @@
 import ./ledger { ledger_of }
 import ./reading/cells { Separator }
 import ./reading/guess { guess_layout }
-import ./reading/sheet { read_sheet }
+import ./reading/sheet { Sheet, read_sheet }
 import ./rules/decisions { Decisions }
+import ./rules/marks { Limits, mark }
+import ./wording { finding }
 
 fn written(text: Str, layout: Layout) -> Text {
   sheet = read_sheet(text, layout)
@@ -51,4 +53,33 @@ test "no reason of hers can spill into another cell or row" {
   expect rows.size == 3
   expect rows[1] == ["2026-03-04 08:00", "61", "10", "1", "excluded", "", reason]
   expect rows[2] == ["2026-03-04 09:00", "62", "11", "2", "excluded", "", "Excluded by hand."]
+}
+
+type Day = Int where 1 <= it <= 6
+type Valley = Int where 1 <= it <= 3
+type Stops = List<(Day, Valley)> where it.size <= 10
+
+fn excluding_all(sheet: Sheet) -> Decisions {
+  var decisions = Decisions {}
+  for marked in mark(sheet.track(), Limits {}) {
+    decisions.decide(marked.fix.line, :exclude, finding(marked))
+  }
+
+  decisions
+}
+
+test "a copy is the same whether she decided before its rows moved or after" (stops: Stops) {
+  text = stops.map(((day, valley)) => "2026-03-0{day} 08:00,{valley},10\n").join("")
+  (before, after) = (read_sheet(text, Layout {}), read_sheet("no fix\n{text}", Layout {}))
+  carried = excluding_all(before).carried(before.rows, after.rows)
+  copies = [carried, excluding_all(after)].map(decisions => {
+    report(
+      ledger_of(after.rows, mark(after.track(), Limits {}), decisions),
+      :everything,
+      [],
+      Layout {},
+    )
+  })
+
+  expect copies[0] == copies[1]
 }
