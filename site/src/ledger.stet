@@ -3,7 +3,7 @@ import fields
 import ./reading/sheet { Row }
 import ./rules/decisions { Decisions, Fate, fate_of }
 import ./rules/marks { Marked }
-import ./wording { doubt_name, finding, notice_name }
+import ./wording { as_reason, doubt_name, finding, notice_name }
 
 pub data Entry {
   line: Int,
@@ -25,7 +25,7 @@ spec fn is_reason_of(reason: Str, row: Row, decisions: Decisions) -> Bool {
     (_, some(it)) if not it.reason.is_blank() => reason == it.reason
     (_, some(it)) if it.verdict == :keep => reason == "Checked and kept."
     (_, some(it)) if it.finding == "" => reason == "Excluded by hand."
-    (_, some(it)) => reason == it.finding
+    (_, some(it)) => reason == as_reason(it.finding)
   }
 }
 
@@ -99,6 +99,6 @@ fn reason_for(row: Row, decisions: Decisions) -> Text {
   if not decision.reason.is_blank() { return decision.reason }
   match decision.verdict {
     :keep => "Checked and kept."
-    :exclude => if decision.finding.is_empty() { "Excluded by hand." } else { decision.finding }
+    :exclude => if decision.finding.is_empty() { "Excluded by hand." } else { as_reason(decision.finding) }
   }
 }

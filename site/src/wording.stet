@@ -2,6 +2,8 @@
 import ./formats { distance, span, speed }
 import ./rules/marks { Doubt, Marked, Notice }
 
+const digits = ascii_set("0123456789")
+
 pub table doubt_name(doubt: Doubt) -> Str {
   :leap(_)      => "Impossible leap"
   :repeat(_, _) => "Repeated time"
@@ -41,6 +43,14 @@ pub fn finding(marked: Marked) -> Text {
   }
 
   sentences.join(" ")
+}
+
+// A finding as the reason for a decision. That may be carried to other text, so it cites no line.
+pub fn as_reason(found: Str) -> Text {
+  claim result.is_empty() == found.is_empty()
+
+  (before, some(after)) = found.cut_text(" as line ") else return found
+  "{before} as another fix{after[after.bytes.skip(0, digits)..]}"
 }
 
 pub table notice_advice(notice: Notice) -> Str {

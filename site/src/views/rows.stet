@@ -4,6 +4,7 @@ import ../ledger { Entry }
 import ../rules/decisions { Verdict }
 import ../session
 import ../spotlight
+import ../wording { as_reason }
 import ./verdict { VerdictButtons }
 
 pub view Rows() {
@@ -68,7 +69,9 @@ view Pasted(entry: Entry) {
   if not entry.finding.is_empty() {
     <small class="finding" class.doubtful={entry.is_doubtful}>{entry.finding}</small>
   }
-  if not entry.reason.is_empty() and entry.reason != entry.finding { <small>{entry.reason}</small> }
+  if not entry.reason.is_empty() and entry.reason != as_reason(entry.finding) {
+    <small>{entry.reason}</small>
+  }
 }
 
 // Decides about the rows that she has ticked.
