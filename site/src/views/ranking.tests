@@ -38,6 +38,17 @@ test "Undo leaves alone what she decided before and since" {
   expect tab.texts(css("h1")) == ["3 doubtful fixes stretch this range from 73.7 to 159.4 km²"]
 }
 
+test "a reason that a slip of the mouse erased can be brought back" {
+  tab = open_tab("/")
+  tab.click("Exclude line 74")
+  tab.type("Reason for line 74", "In the lake")
+  tab.click("Keep line 74")
+  if each(false, true) { tab.click("Exclude line 74") }
+  tab.click("Undo")
+  expect tab.attribute("Exclude line 74", "aria-pressed") == "true"
+  expect tab.value("Reason for line 74") == "In the lake"
+}
+
 test "a doubtful fix inside the outline isn't said to stretch it" {
   tab = open_tab("/")
   for line in [74, 28, 153, 16] {
