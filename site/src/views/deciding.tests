@@ -2,9 +2,9 @@
 // this is what shows that the buttons, the saving and the copies are wired to the right rows.
 import csv
 import random
-import test_tabs { BrowserTab, css }
+import test_tabs { BrowserTab, css, wait }
 import ../rules/decisions { Verdict }
-import ./steps { change_to, open_with }
+import ./steps { change_to, open_with, square }
 
 with test_tabs
 
@@ -24,13 +24,16 @@ data Plain { kind: Kind, verdict: Verdict? = none, reason: Text = "" }
 
 fn text_of(rows: [Plain]) -> Text { "time,lat,lon\n" + rows.map(row => row.kind.text).join("\n") }
 
+fn label_of(verdict: Verdict) -> Text {
+  if verdict == :keep { "Keep" } else { "Exclude" }
+}
+
 fn make_move(tab: BrowserTab, edit rows: List<Plain>, move: Move) {
   match move {
     :press(:failed, _) => return
     :press(kind, verdict) => {
       at = place_of(rows, kind)
-      label = if verdict == :keep { "Keep" } else { "Exclude" }
-      tab.click(css(".rows [aria-label='{label} line {at + 2}']"))
+      tab.click(css(".rows [aria-label='{label_of(verdict)} line {at + 2}']"))
       rows[at] = Plain { kind, verdict: if rows[at].verdict == verdict { none } else { verdict } }
     }
     :explain(kind) => {
@@ -112,4 +115,32 @@ test "whatever she does, the copy agrees with a plain list and her text is uncha
   var rng = random.new(each(1, 2, 3))
   rng.shuffle(edit moves)
   expect_agreement(moves)
+}
+
+type Press = own | ticked(reason: Text) | undo_excluding_all
+
+test "whichever button she presses, her reason stays or Undo brings it back" {
+  verdict = each(Verdict.keep, :exclude)
+  press = each(Press.own, :ticked(""), :ticked("All"), :undo_excluding_all)
+  tab = open_with(square)
+  tab.click("Exclude 1 undecided")
+  tab.type("Reason for line 4", "In the lake")
+  if press != :undo_excluding_all { wait(1m) }
+  rows = tab.texts(css("tbody tr, .tally"))
+  match press {
+    :own => tab.click(css(".ranking [aria-label='{label_of(verdict)} line 4']"))
+    :ticked(reason) => {
+      tab.click("Select all rows shown")
+      tab.type("Reason for the ticked rows", reason)
+      tab.click("{label_of(verdict)} 5 ticked")
+    }
+    :undo_excluding_all => tab.click("Undo")
+  }
+
+  if not tab.has_text(css("tbody"), "In the lake") {
+    tab.click("Undo")
+    expect tab.texts(css("tbody tr, .tally")) == rows
+  }
+
+  expect tab.value("Reason for line 4") == "In the lake"
 }
