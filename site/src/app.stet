@@ -1,6 +1,7 @@
 import widgets/dialog
 import widgets/toasts
 import ./session
+import ./undo
 import ./views/attention { Attention }
 import ./views/copy_out { CopyDialog }
 import ./views/headline { Headline }
@@ -21,6 +22,9 @@ claim never uses session.decide except [
   rows.Together,
   ranking.exclude_open_doubts,
 ]
+
+// Otherwise only Undo gives a verdict, by bringing an earlier one back.
+claim never uses session.undo except [undo.offer]
 
 view Page() {
   <div class="page">

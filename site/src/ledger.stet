@@ -99,6 +99,10 @@ fn reason_for(row: Row, decisions: Decisions) -> Text {
   if not decision.reason.is_blank() { return decision.reason }
   match decision.verdict {
     :keep => "Checked and kept."
-    :exclude => if decision.finding.is_empty() { "Excluded by hand." } else { as_reason(decision.finding) }
+    :exclude => if decision.finding.is_empty() {
+      "Excluded by hand."
+    } else {
+      as_reason(decision.finding)
+    }
   }
 }

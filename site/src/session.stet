@@ -77,9 +77,15 @@ pub fn decide(lines: [Int], verdict: Verdict) {
   save(next)
 }
 
-pub fn reopen(lines: [Int]) {
+pub fn reopen(line: Int) {
   var next = @decided
-  for line in lines { next.reopen(line) }
+  next.reopen(line)
+  save(next)
+}
+
+pub fn undo(lines: [Int], before: Decisions, after: Decisions) {
+  var next = @decided
+  for line in lines { next.undo(line, before, after) }
   save(next)
 }
 

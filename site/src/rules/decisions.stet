@@ -19,6 +19,10 @@ pub fn Decisions.verdict(self, line: Int) -> Verdict? { @by_line.get(line)?.verd
 
 pub fn Decisions.excludes(self, line: Int) -> Bool { @verdict(line) == :exclude }
 
+pub fn Decisions.has_reason(self, line: Int) -> Bool {
+  @by_line.get(line) is some(decision) and not decision.reason.is_blank()
+}
+
 spec fn Decisions.differs_only_at(self, line: Int, before: Decisions) -> Bool {
   every other: Int {
     other == line or @by_line.get(other) == before.by_line.get(other)
@@ -51,6 +55,22 @@ pub fn Decisions.explain(edit self, line: Int, reason: Str) {
   claim @differs_only_at(line, old self)
 
   if edit @by_line.get(line) is some(decision) { decision.reason = reason }
+}
+
+// Takes back the change from `before` to `after`, unless she has since decided something else. Just
+// pressing her old verdict again doesn't count, since that doesn't bring back its reason.
+pub fn Decisions.undo(edit self, line: Int, before: Decisions, after: Decisions) {
+  spec is_untouched = old @by_line.get(line) == after.by_line.get(line)
+  claim if is_untouched { @by_line.get(line) == before.by_line.get(line) }
+  claim @differs_only_at(line, old self)
+
+  // It never erases a reason that she has written since, or overrules a later verdict.
+  claim if not is_untouched and old @has_reason(line) { identical(self, old self) }
+  claim if not is_untouched { @verdict(line) == old @verdict(line) }
+
+  is_pressed_again = @verdict(line) == before.verdict(line) and not @has_reason(line)
+  if @by_line.get(line) != after.by_line.get(line) and not is_pressed_again { return }
+  if before.by_line.get(line) is some(decision) { @by_line[line] = decision } else { @reopen(line) }
 }
 
 // The doubtful fixes that await a decision. The page offers to exclude these all at once, and never

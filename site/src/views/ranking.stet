@@ -1,29 +1,19 @@
 // The doubtful fixes, with the worst first.
-import widgets/toasts
 import ../formats
 import ../rules/survey { Ranked }
 import ../session
 import ../spotlight
+import ../undo
 import ../wording { doubt_detail, doubt_name }
 import ./verdict { ReasonField, VerdictButtons }
 
 const batch_size = 10
 
-action exclude_open_doubts() {
-  restart if running
-
+fn exclude_open_doubts() {
   lines = session.open.map(marked => marked.fix.line)
+  before = copy session.decided
   session.decide(lines, :exclude)
-  if await toasts.show_with_button("Excluded {lines.size.with_noun("fix", "fixes")}.", "Undo") {
-    session.reopen(lines.filter(line => session.decided.excludes(line)))
-  }
-}
-
-// In other text, the lines that Undo remembers would be other fixes.
-task withdraw_undo {
-  restart on session.source_id
-
-  exclude_open_doubts.stop()
+  undo.offer("Excluded {lines.size.with_noun("fix", "fixes")}.", lines, before)
 }
 
 pub view Ranking() {

@@ -4,6 +4,7 @@ import ../ledger { Entry }
 import ../rules/decisions { Verdict }
 import ../session
 import ../spotlight
+import ../undo
 import ../wording { as_reason }
 import ./verdict { VerdictButtons }
 
@@ -79,8 +80,11 @@ view Together(lines: List<Int>, on.done) {
   var reason = ""
 
   fn decide(verdict: Verdict) {
+    before = copy session.decided
     session.decide(lines, verdict)
     if not @reason.is_blank() { session.explain(lines, @reason) }
+    verb = if verdict == :keep { "Kept" } else { "Excluded" }
+    undo.offer("{verb} {lines.size.with_noun("fix", "fixes")}.", lines, before)
     on.done()
   }
 

@@ -1,13 +1,18 @@
 // The controls for deciding about one fix, wherever it's shown.
 import ../rules/decisions { Verdict }
 import ../session
+import ../undo
 
 // Pressing the chosen one again takes the decision back.
 pub view VerdictButtons(line: Int) {
   live chosen = session.decided.verdict(line)
 
   fn toggle(verdict: Verdict) {
-    if @chosen == verdict { session.reopen([line]) } else { session.decide([line], verdict) }
+    before = copy session.decided
+    if @chosen == verdict { session.reopen(line) } else { session.decide([line], verdict) }
+    if before.has_reason(line) {
+      undo.offer("Dropped your reason for line {line}.", [line], before)
+    }
   }
 
   <div class="verdict">
