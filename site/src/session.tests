@@ -1,5 +1,5 @@
 import test_tabs { BrowserTab, css, open_blank_tab, open_tab }
-import ./views/steps { open_with, square }
+import ./views/steps { change_to, open_with, square }
 
 with test_tabs
 
@@ -39,6 +39,20 @@ test "decisions about text that wasn't saved aren't applied to the text that was
   tab.store(:local, "source", none)
   tab.reload()
   expect tab.attribute(css(".excluded-dots.hollow"), "d") == ""
+}
+
+test "a download that's too long to save doesn't cost her the decisions that were saved" {
+  tab = open_with(square)
+  tab.click("Exclude 1 undecided")
+  tab.set_storage_full(true)
+  change_to(tab, "{square}\n2026-03-04 06:00,0.01,30.01,")
+
+  // There was no room for the text, but there is for the decisions.
+  tab.set_storage_full(false)
+  tab.click("Exclude line 8")
+  expect tab.texts(css(".tally")) == ["4 kept, 2 excluded, 1 unreadable"]
+  tab.reload()
+  expect tab.texts(css(".tally")) == ["4 kept, 1 excluded, 1 unreadable"]
 }
 
 // Layouts that are in people's browsers may split text at spaces though it has tabs.
