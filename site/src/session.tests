@@ -55,6 +55,26 @@ test "a download that's too long to save doesn't cost her the decisions that wer
   expect tab.texts(css(".tally")) == ["4 kept, 1 excluded, 1 unreadable"]
 }
 
+test "whichever saves fail, another tab finds all that was there at the last one with no warning" {
+  set_time_limit(120s)
+  tab = open_with(square)
+  var text: Text = square, saved = List<Text>()
+  for step in 0..5 {
+    tab.set_storage_full(step > 0 and each(false, true))
+    if step % 2 == 0 {
+      tab.click(css("tbody tr:nth-child({step + 1}) [aria-label^='Exclude']"))
+    } else {
+      text = text.replace("note\n", "note\nno fix\n")
+      change_to(tab, text)
+    }
+
+    if not tab.has_text(css(".headline"), "couldn’t save") { saved = tab.texts(css("tbody tr")) }
+  }
+
+  expect tab.texts(css(".tally")) == ["2 kept, 3 excluded, 3 unreadable"]
+  expect open_tab("/").texts(css("tbody tr")) == saved
+}
+
 // Layouts that are in people's browsers may split text at spaces though it has tabs.
 fn open_saved(text: Str, layout: Layout) -> BrowserTab {
   tab = open_blank_tab()
