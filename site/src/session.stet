@@ -37,6 +37,10 @@ live saved_source =
 live saved_decisions = storage.slot("decisions", SavedDecisions {}, shows_notice: false)
 live saved_limits = storage.slot("limits", Limits {}, shows_notice: false)
 
+// Decisions about text that couldn't be saved. Saving them would erase those about the text that
+// was.
+var held_back: SavedDecisions? = none
+
 pub live is_unsaved =
   @saved_source.has_failed or @saved_decisions.has_failed or @saved_limits.has_failed
 
@@ -44,7 +48,9 @@ pub live source_id = @saved_source.value.id
 pub live source = @saved_source.value.source.mended()
 pub live limits = @saved_limits.value
 
-pub live decided = if @saved_decisions.value.source_id == @source_id {
+pub live decided = if @held_back is some(held) and held.source_id == @source_id {
+  held.decisions
+} else if @saved_decisions.value.source_id == @source_id {
   @saved_decisions.value.decisions
 } else {
   Decisions {}
@@ -100,9 +106,16 @@ pub fn set_limits(chosen: Limits) { @saved_limits.set(chosen) }
 // `carried` has the decisions that still apply, by their lines in the new text.
 pub fn load(next: Source, carried: Decisions) {
   @saved_source.set(SavedSource { id: page.uuid(), source: next })
+  @held_back = if @saved_source.has_failed {
+    SavedDecisions { source_id: @source_id }
+  } else {
+    none
+  }
+
   save(carried)
 }
 
 fn save(take decisions: Decisions) {
-  @saved_decisions.set(SavedDecisions { source_id: @source_id, decisions })
+  next = SavedDecisions { source_id: @source_id, decisions }
+  if @held_back?.source_id == @source_id { @held_back = next } else { @saved_decisions.set(next) }
 }
