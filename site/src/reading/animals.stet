@@ -1,7 +1,7 @@
 // Notices a download that mixes several animals, whose fixes would look like one frantic track.
 import ./cells { Separator, split_cells }
 import ./guess { words_of }
-import ./sheet { Sheet }
+import ./sheet { Sheet, is_missing }
 
 const id_headings: List<Text> = [
   "individuallocalidentifier", "taglocalidentifier", "individual", "animal", "animalid", "collar",
@@ -9,13 +9,20 @@ const id_headings: List<Text> = [
 ]
 
 pub fn has_several_animals(sheet: Sheet, separator: Separator) -> Bool {
-  column =
-    sheet.heading.find_where(name => id_headings.has(words_of(name).join(""))) else return false
+  for column, name in sheet.heading {
+    is_id = id_headings.has(words_of(name).join(""))
+    if is_id and has_several_ids(sheet, separator, column) { return true }
+  }
+
+  false
+}
+
+fn has_several_ids(sheet: Sheet, separator: Separator, column: Int) -> Bool {
   var ids = Set<Text>()
   for row in sheet.rows {
     if row.fix() is none { continue }
     cells = split_cells(row.text, separator) else continue
-    if cells.get(column) is some(id) { ids.add(id.trim()) }
+    if cells.get(column) is some(id) and not is_missing(id) { ids.add(id.trim()) }
   }
 
   ids.size > 1
