@@ -20,3 +20,8 @@ test "a receiver's jitter isn't a sprint" {
   expect not is_too_fast(fix_at(1, 0.0, 0.0), fix_at(2, 0.001, 0.049), 4.0)
   expect is_too_fast(fix_at(1, 0.0, 0.0), fix_at(2, 0.001, 0.051), 4.0)
 }
+
+test "a step that takes under a millisecond still has a speed" {
+  (first, far) = (fix_at(1, 0.0, 0.0), fix_at(2, 0.0, 1.0))
+  expect speed_between(first, Fix { ..far, time: far.time + 360us }).is_near(1e7, 1.0)
+}
