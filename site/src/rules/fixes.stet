@@ -29,7 +29,7 @@ pub fn meters_between(a: Fix, b: Fix) -> F64 {
   2.0 * earth_radius_meters * min(half_chord, 1.0).asin()
 }
 
-pub fn hours_between(a: Fix, b: Fix) -> F64 { F64((b.time - a.time).ms()).abs() / 3_600_000.0 }
+pub fn hours_between(a: Fix, b: Fix) -> F64 { (b.time - a.time).float_seconds().abs() / 3600.0 }
 
 // In kilometers an hour. The two fixes should have different times.
 pub fn speed_between(a: Fix, b: Fix) -> F64 { meters_between(a, b) / 1000.0 / hours_between(a, b) }
