@@ -94,3 +94,15 @@ test "a dropped file is read, with a warning if it mixes animals or isn't text" 
 test "a file in an older encoding keeps its letters" {
   expect decoded([0xc5, 's', 'a', 0xb0]) == "Åsa°" and decoded("Åsa°".bytes) == "Åsa°"
 }
+
+test "a file from Excel on Windows keeps its quotes and dashes" {
+  expect decoded([0x8a, 'a', 0x92, 's', 0x96]) == "Ša’s–"
+}
+
+test "a file that Excel saved for a Macintosh has its rows" {
+  tab = open_tab("/")
+  tab.click("Paste your data")
+  tab.add_file("a.csv", "text/csv", square.replace("\n", "\r").bytes)
+  tab.drop_files(css(".drop-zone"), ["a.csv"])
+  expect tab.has_text(css(".preview"), "5 of 6 rows can be read.")
+}
