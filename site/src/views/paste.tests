@@ -106,3 +106,18 @@ test "a file that Excel saved for a Macintosh has its rows" {
   tab.drop_files(css(".drop-zone"), ["a.csv"])
   expect tab.has_text(css(".preview"), "5 of 6 rows can be read.")
 }
+
+// Windows has no letters for these five.
+fn is_letter(byte: u8) -> Bool { byte >= ' ' and byte is not 0x81 | 0x8d | 0x8f | 0x90 | 0x9d }
+
+test "a file has the same lines however they end, and no letter becomes a control character" (
+  lines: List<List<u8>>,
+) {
+  ending = each("\n", "\r\n", "\r")
+  var bytes = List<u8>()
+  for line in lines { bytes.extend(concat(["a", line.filter(is_letter), ending])) }
+
+  text = decoded(bytes)
+  expect text.lines().size == lines.size
+  for char in text.lines().join("").chars { expect char >= ' ' and char is not '\u{80}'..='\u{9f}' }
+}
