@@ -11,6 +11,9 @@ import ./columns { ColumnChoices }
 const example =
   "timestamp,latitude,longitude\n2026-05-04 00:00,61.4213,11.0562\n2026-05-04 02:00,61.4250,11.0498"
 
+// What Windows-1252 has from 0x80 to 0x9f. The rest of it is Latin-1.
+const windows_extras = "€\u{81}‚ƒ„…†‡ˆ‰Š‹Œ\u{8d}Ž\u{8f}\u{90}‘’“”•–—˜™š›œ\u{9d}žŸ"
+
 pub view PasteDialog(on.close) {
   var draft = if session.is_sample {
     Source { text: "", layout: Layout {} }
@@ -104,12 +107,18 @@ pub view PasteDialog(on.close) {
   </dialog.AlertDialog>
 }
 
-// Older collar software writes its degree signs and accents in Latin-1.
+// Older software writes in Windows-1252, or ends its lines in CR. A browser makes those LF in a
+// paste too.
 fn decoded(bytes: [u8]) -> Text {
-  if bytes.utf8() is some(text) { return text }
-  var latin = ""
-  for byte in bytes { latin.push_char(Char(byte)) }
-  latin
+  text: Text = if bytes.utf8() is some(modern) { modern } else { from_windows_1252(bytes) }
+  if text.has('\n') { text } else { text.replace("\r", "\n") }
+}
+
+fn from_windows_1252(bytes: [u8]) -> Text {
+  extras = windows_extras.chars.list()
+  var text = ""
+  for byte in bytes { text.push_char(extras.get(Int(byte) - 0x80) else Char(byte)) }
+  text
 }
 
 fn may_lose(count: Int) -> Bool {
