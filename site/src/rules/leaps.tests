@@ -40,6 +40,10 @@ test "a wild fix is still blamed when its neighbors were a little over the top s
   expect blame(hourly([0, 1, 500, 10, 11])) == "..X.."
 }
 
+test "a wild fix's neighbor isn't swept up with it for having a fast step on its other side" {
+  expect blame(hourly([0, 0, 0, 500, 3, -2, 1, 1, 1])) == "...X.X..."
+}
+
 test "a wild first or last fix is blamed, and not the one beside it" {
   expect blame(hourly([900, 0, 1, 2, 30])) == "X...X"
   expect blame(hourly([900, 900, 0, 1, 2])) == "XX..."
