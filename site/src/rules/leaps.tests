@@ -89,3 +89,19 @@ test "at any spacing, a fix whose steps are the fastest gets no other fix blamed
     for i, is_leap in find_leaps(track, 4.0) { expect i == wild or not is_leap }
   }
 }
+
+// The walk may have a fast step of its own, so the thrown fix isn't always one that's proved of.
+test "a wild fix gets no fix blamed that wouldn't be without it" (seed: u32) {
+  var rng = random.new(seed)
+  var walk = amble(edit rng)
+  hurried = rng.below(walk.size)
+  walk[hurried] = moved(walk[hurried], 8.0 * rng.float(), edit rng)
+  for wild in 1..walk.size - 1 {
+    if is_too_fast(walk[wild - 1], walk[wild + 1], 4.0) { continue }
+    var without = find_leaps(walk[..wild] + walk[wild + 1..], 4.0)
+    without.insert(wild, true)
+    leaps = find_leaps(walk[..wild] + [moved(walk[wild], 500.0, edit rng)] + walk[wild + 1..], 4.0)
+    expect leaps[wild]
+    for i, is_leap in leaps { expect without[i] or not is_leap }
+  }
+}
