@@ -111,6 +111,17 @@ fn is_lone_wild(track: [Fix], i: Int, top_speed: Speed) -> Bool {
     and (i + 2 >= track.size or not is_too_fast(track[i + 1], track[i + 2], top_speed))
 }
 
+// This would be a lone wild fix, but for a fast step beside it that's far shorter than its own.
+fn is_glaring(track: [Fix], i: Int, top_speed: Speed) -> Bool {
+  if i < 1 or i + 1 >= track.size or not is_lone_wild(track[i - 1..=i + 1], 1, top_speed) {
+    return false
+  }
+
+  leap = min(meters_between(track[i - 1], track[i]), meters_between(track[i], track[i + 1]))
+  (i < 2 or leap > glaring_ratio * meters_between(track[i - 2], track[i - 1]))
+    and (i + 2 >= track.size or leap > glaring_ratio * meters_between(track[i + 1], track[i + 2]))
+}
+
 // What has to speak against a run of fixes, from the strongest case to the weakest.
 type Evidence =
   | both_steps_and_witness  // As below, and the track carries on believably afterward.
@@ -123,7 +134,7 @@ type Evidence =
 fn trusted_lines(track: [Fix], lone: [Bool], top_speed: Speed) -> Set<Int> {
   var rest = List<Fix>()
   for i, fix in track {
-    if not lone[i] { rest.push(fix) }
+    if not lone[i] and not is_glaring(track, i, top_speed) { rest.push(fix) }
   }
 
   for evidence in Evidence.all {
