@@ -36,6 +36,17 @@ test "she can correct the columns and the order of dates, and go on editing" {
   expect tab.has_text(css(".preview"), "4 Mar 2026, 09:00 UTC, at 61.50000° N, 10.50000° W.")
 }
 
+test "her corrections to the columns follow a longer download" {
+  tab = open_with("2026-03-04 8:00,-10.5,61.5")
+  tab.click("Change data")
+  tab.type(role(:field, "Latitude"), "61.5")
+  tab.type(role(:field, "Longitude"), "-10.5")
+  tab.click("Check this track")
+  change_to(tab, "2026-03-04 8:00,-10.5,61.5\n2026-03-04 9:00,-10.5,61.5")
+  tab.click("Change data")
+  expect tab.has_text(css(".preview"), "at 61.50000° N, 10.50000° W.")
+}
+
 test "decisions follow their rows into a longer download, and an old Undo can't touch them" {
   tab = open_with(square)
   tab.click("Exclude 1 undecided")
