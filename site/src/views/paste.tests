@@ -47,6 +47,30 @@ test "her corrections to the columns follow a longer download" {
   expect tab.has_text(css(".preview"), "at 61.50000° N, 10.50000° W.")
 }
 
+test "whatever she corrected, and however more rows arrive, her first row is read as it was" {
+  first = "3/4/2026 8:00,-10.5,61.5,1.5,7/4/2026 8:00"
+  tab = open_with(first)
+  tab.click("Change data")
+  (field, choice) = each(
+    ("Date", "7/4/2026 8:00"),
+    ("Latitude", "1.5"),
+    ("Longitude", "1.5"),
+    ("Date order", "Month, day, year"),
+  )
+  tab.type(role(:field, field), choice)
+  preview = tab.texts(css(".preview"))[0]
+  tab.click("Check this track")
+  tab.click("Change data")
+  if each(false, true) { tab.click("Clear") }
+  tab.type("Pasted text", "{first}\n{first.replace("8:00", "9:00")}")
+  expect tab.texts(css(".preview")) == [preview.replace("1 of 1 row", "2 of 2 rows")]
+
+  // Another collar's text is guessed afresh.
+  tab.click("Clear")
+  tab.type("Pasted text", first.replace("8:00", "6:00"))
+  expect tab.has_text(css(".preview"), "3 Apr 2026, 06:00 UTC, at 10.50000° S, 61.50000° E.")
+}
+
 test "decisions follow their rows into a longer download, and an old Undo can't touch them" {
   tab = open_with(square)
   tab.click("Exclude 1 undecided")
