@@ -19,6 +19,27 @@ pub fn guess_layout(text: Str) -> Layout {
   best
 }
 
+// What she corrected in the earlier text's layout holds for this text too, if they share a fix.
+pub fn guess_as_corrected(text: Str, earlier: Str, hers: Layout) -> Layout {
+  guess = guess_layout(text)
+  uncorrected = guess_layout(earlier)
+  if hers == uncorrected or hers.separator != guess.separator { return guess }
+  var lines = Set<Text>()
+  for line in text.lines() { lines.add(line) }
+  if not read_sheet(earlier, hers).rows.any(row => row.fix() is not none and lines.has(row.text)) {
+    return guess
+  }
+
+  // More days may settle an order that was only guessed.
+  date_order = if hers.date_order == uncorrected.date_order {
+    guess.date_order
+  } else {
+    hers.date_order
+  }
+
+  Layout { ..hers, heading_line: guess.heading_line, date_order }
+}
+
 // A saved layout may split at spaces where a mark separates the cells, and she can't correct that.
 // So it's guessed again, keeping those of her choices that still make sense.
 pub fn mended_layout(text: Str, saved: Layout) -> Layout {

@@ -3,7 +3,7 @@ import uploads
 import widgets/dialog
 import ../formats
 import ../reading/animals { has_several_animals }
-import ../reading/guess { guess_layout }
+import ../reading/guess { guess_as_corrected }
 import ../reading/sheet { Layout, Sheet, read_sheet }
 import ../session { Source }
 import ./columns { ColumnChoices }
@@ -22,13 +22,14 @@ pub view PasteDialog(on.close) {
   }
 
   var has_bad_file = false
+  live guess = guess_as_corrected(@draft.text, session.source.text, session.source.layout)
   live sheet = read_sheet(@draft.text, @draft.layout)
 
   // Her corrections to the layout last until the text is laid out differently.
   fn set_text(text: Str) {
-    guess = guess_layout(text)
-    if guess != guess_layout(@draft.text) or text.is_blank() { @draft.layout = guess }
+    earlier = copy @guess
     @draft.text = text
+    if @guess != earlier or text.is_blank() { @draft.layout = @guess }
     @has_bad_file = false
   }
 
