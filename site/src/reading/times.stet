@@ -20,6 +20,8 @@ pub fn read_time(text: Str, order: DateOrder) -> Moment? {
 
 // The text is a date, with or without its time of day.
 pub fn depends_on_order(text: Str) -> Bool {
+  // Most dates begin with their year, and this is asked of every line as she types.
+  if text.trim().bytes.find_where(byte => not byte.is_digit()) == 4 { return false }
   spaced = spaced_out(text)
   date_text = spaced.trim().cut(' ').0
   read_date(date_text, :day_first) != read_date(date_text, :month_first)
