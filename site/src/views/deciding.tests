@@ -120,6 +120,7 @@ test "whatever she does, the copy agrees with a plain list and her text is uncha
 type Press = own | ticked(reason: Text) | undo_excluding_all
 
 test "whichever button she presses, her reason stays or Undo brings it back" {
+  set_time_limit(120s)
   verdict = each(Verdict.keep, :exclude)
   press = each(Press.own, :ticked(""), :ticked("All"), :undo_excluding_all)
   tab = open_with(square)

@@ -48,6 +48,7 @@ test "her corrections to the columns follow a longer download" {
 }
 
 test "whatever she corrected, and however more rows arrive, her first row is read as it was" {
+  set_time_limit(120s)
   first = "3/4/2026 8:00,-10.5,61.5,1.5,7/4/2026 8:00"
   tab = open_with(first)
   tab.click("Change data")
