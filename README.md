@@ -9,30 +9,41 @@ It's written in Stet, whose pages are experimental. It has been tried only in Ch
     stet prove
     stet release        # writes the site to site/dist
 
+## Open questions for the owner
+
+The spec doesn't settle these. The first three can leave a wrong range or a missed death, so they need an answer before a release.
+
+1. **Should a short stillness that's out of reach be a leap?** Three fixes that lie still for a day, 200 km from one taken 12 hours before, are marked as a leap, get no Stillness flag, and go with "Exclude undecided". That suits tests at the factory, but not a collar that was carried off. Four such fixes get Stillness and a Fast step, and three could too.
+2. **Should blame weigh the whole track?** It looks only a few fixes each way. A sound fix between two pairs of wild ones in the same valley is blamed in their place, as the proved rule requires, and sound fixes near an end can be blamed with it. Four wild fixes in a row, or a wild last fix after several fast steps, get only Fast steps, and aren't ranked. Trusting the longest believable path would mend these, but would doubt some real trips.
+3. **Should stillness last through a stray fix or a silence?** A dead animal isn't flagged as still if one fix a day is 110 m off, or if its collar reports only every 48 hours, until the limits are raised.
+4. **Should a decision follow a row that's spelled differently?** A download with another separator or precision drops them all, after asking. So does pasting the page's own copy, whose excluded rows are then kept. Rows could be matched by time and place.
+5. **Are the copies for programs or for spreadsheets?** Cells and reasons are copied exactly, so a spreadsheet would run one that starts with "=". Guarding against that would alter them. A column of yours that's called `status` or `reason` also ends up with a namesake.
+6. **Should it read more forms?** A sound fix is unreadable if its note has a stray quotation mark, as in `5" of snow`, or if its longitude is over 180. These are misread: a two-digit year that comes first, an offset or a PM in a cell of its own, and, between spaces, a missing coordinate beside a reading with three decimals. With no heading, a log line that names both coordinates is taken for one.
+
 ## Using it
 
 The page opens on an invented lynx.
 
 1. **Paste your data,** or open a file. Each row needs a date and time, a latitude and a longitude. The page guesses the columns and the order of day and month, and lets you correct them.
 2. **Set a believable top speed.** The chart under the slider shows how fast each step was.
-3. **Keep or exclude** each doubtful fix, with a reason if you like, and watch the outline tighten. Press the button again to take a decision back. Any other fix can be chosen on the map or in the table.
+3. **Keep or exclude** each doubtful fix, with a reason if you like, and watch the outline tighten. Press the button again to take a decision back. Undo is offered for ten seconds after a press that erases a reason or decides rows together. Any other fix can be chosen on the map or in the table.
 4. **Copy out** every row, just the kept ones, or just those left out. Your cells come back with `source_line`, `status`, `marks` and `reason` after them.
 
-Your work is saved in the browser. If you paste a longer download later, your decisions follow their rows, and you're asked before any about your own data is dropped. If saved text was split at spaces but has another separator, its columns are guessed again when the page opens, and your decisions stay.
+Your work is saved in the browser. If you paste a longer download later, your corrections to the columns stay, your decisions follow their rows, and you're asked before any about your own data is dropped. If it's too long to save, you're told, and a reload brings back the earlier text with its decisions. If saved text was split at spaces but has another separator, its columns are guessed again when the page opens, and your decisions stay.
 
 | Mark | What it means | Starts at |
 |-|-|-|
 | Impossible leap (doubtful) | One to three fixes go out and back faster than the top speed, or are cut off at an end of the track. A step under 50 m is never too fast. | 4 km/h |
-| Repeated time (doubtful) | Another fix has the same time, and fits the track at least as well. | |
+| Repeated time (doubtful) | Another fix has the same time, and fits the track at least as well. Being in reach of the fixes around it counts first, and then being near them. | |
 | Long silence | This fix ends a long gap. | over 36 hours |
 | Stillness | Three or more fixes stay near the first of them, with no silence between. | 100 m for 24 hours |
 | Fast step | A step is too fast, but nothing says which end is wrong. | |
 
 The outline is the minimum convex polygon, on an equal-area projection of a spherical Earth. A doubtful fix is ranked by the area that it adds, by itself, to the outline of the sound fixes, so two wild fixes in one valley can't hide each other. Those areas needn't add up to the total. Choose a fix to see what excluding it would take off right now.
 
-It reads one animal at a time, one row to a line, in decimal degrees (not UTM). Dates have to be in numbers, a time with no offset is taken as UTC, and 0, 0 is taken as a failed fix.
+It reads one animal at a time, one row to a line, in decimal degrees (not UTM). Dates have to be in numbers, a time with no offset is taken as UTC, and 0, 0 is taken as a failed fix. A file is read as UTF-8 or else Windows-1252, and if all of its lines end in CR, they're given LF.
 
-Cells can be separated by tabs, commas, semicolons or bars, and the copies use the same. Spaces separate them only if at least half of the rows use none of those, going by a sample in long text. Where text mixes tabs and spaces, **a line with a tab between its values is split only at its tabs.**
+Cells can be separated by tabs, commas, semicolons or bars, and the copies use the same. Spaces separate them only if at least half of the rows use none of those, going by a sample in long text. Where text mixes tabs and spaces, **a line with a tab between its values is split only at its tabs.** Spaces can't show which cell is empty, so between them, a row with fewer cells than the heading or the widest fix is unreadable unless both coordinates have at least three decimals.
 
 If no heading names the latitude and longitude, they're guessed, usually as the first two columns that hold decimal degrees in any row. The paste box shows the earliest position, so that you can correct a wrong guess, as when DOP comes first or every fix failed.
 
@@ -43,12 +54,12 @@ Each proof is about one stage: reading the rows, putting them in order, marking 
 **A lone wild fix takes the blame by itself.** That's a fix whose steps out and back are too fast, while the step that skips it and the next step on each side are believable. Repeats are passed over in finding those steps.
 - Proved: it's marked as a leap, and neither neighbor is doubted or gets a Fast step. If the rest of the track is believable and no time is repeated, no other fix is either. Each row of the ledger has its own fix's marks.
 - Proved of any track: a leap is out of reach of some fix that isn't doubted. Of the fixes at one time, all but one are repeats. A Fast step is marked just where the step from one undoubted fix to the next is too fast, and a silence just where a gap is over the limit.
-- Only tested: the distances, hours and speeds, the wording, which fix stands for a repeated time, and the harder cases, which are wild fixes in a row, at an end or beside a silence.
+- Only tested: the distances, hours and speeds, the wording, which fix stands for a repeated time, and the harder cases, which are wild fixes in a row, at an end, beside another fast step, or with only one fast step of their own. In that last case a fix is blamed only if the track is at least as slow without it as without the step's other end.
 - Decided: a neighbor can still end a silence or be part of a stillness, since neither blames it. Where blaming the fix before a neighbor would only pass a fast step on to that neighbor, that fix isn't blamed, and the Fast step stays on it.
 
 **Stillness is only ever flagged.**
-- Proved: a fix that's flagged as still is never doubted, and the limits for stillness and silence have no effect on which fixes are. What's offered for excluding all at once is every undecided doubtful fix, once, and no other. No row is excluded without a decision to exclude it.
-- Checked by the compiler: only a fix's own buttons, those for ticked rows and "Exclude undecided" call the function that gives a verdict, and the list of silences and stillness never does.
+- Proved: the limits for stillness and silence have no effect on which fixes are doubted. A fix that's flagged as still is never doubted, but that's because stillness is looked for only among the others (question 1). What's offered for excluding all at once is every undecided doubtful fix, once, and no other. No row is excluded without a decision to exclude it.
+- Checked by the compiler: only a fix's own buttons, those for ticked rows and "Exclude undecided" call the function that gives a verdict, and the list of silences and stillness never does. Only Undo calls the one that brings a verdict back.
 - Only tested: finding stillness, against a plain search, and that the buttons record the right decisions. You can still exclude a still fix yourself.
 
 **The pasted text is never altered.**
@@ -58,7 +69,7 @@ Each proof is about one stage: reading the rows, putting them in order, marking 
 
 **Every row ends up kept, excluded or reported unreadable.**
 - Proved: every line but the heading and the blank ones becomes one row, in order. A line of empty cells doesn't count as blank. The track has each readable row once, in order of time, and nothing else. Each row has one of the three fates, and the three counts add up. "Kept only" has just the kept rows, and "Left out" has the rest.
-- Proved: a row whose latitude or longitude is empty, or only spaces, is unreadable. A fix's coordinates are read from the chosen columns, are in range, and aren't 0, 0.
+- Proved: a row whose latitude or longitude is empty, or only spaces, is unreadable. A fix's coordinates are read from the chosen columns, are in range, and aren't 0, 0. That's proved of the cells as they were split, so where spaces separate them, noticing an empty one is only tested.
 - Only tested: finding the heading and the columns, splitting a line into cells, that a sound row is accepted, and that its time and coordinates get the right values.
 
 **A copy has each of its rows once, with its own cells, status and reason.**
@@ -67,7 +78,8 @@ Each proof is about one stage: reading the rows, putting them in order, marking 
 
 **A decision stays with its own row.** In new text, that's the row that's spelled exactly the same. Identical rows are matched in order.
 - Proved: making, explaining or taking back a decision changes no other. Carried to new text, a decision goes unchanged to its own row and to no other, and is dropped only if that row is gone. Adding rows at the end keeps every decision, and leaves the new rows undecided.
-- Only tested: asking before a decision is dropped, Undo, and working in two tabs.
+- Proved: Undo gives a row that you haven't touched since its earlier decision and reason. It never erases a reason that you've written since, changes a later verdict, or touches another row.
+- Only tested: asking before a decision is dropped, when Undo is offered, working in two tabs, saves that fail, and that a reason taken from a mark cites no line.
 
 **The outline holds every kept fix, and excluding a fix never enlarges it.**
 - Proved, of the fixes' places on the map: every kept fix is inside the outline or on it, and every corner is a kept fix. After more are excluded, the outline has no ground that it didn't have before. The outline of the sound fixes holds those in the same way.
@@ -80,10 +92,10 @@ Each proof is about one stage: reading the rows, putting them in order, marking 
 
 ## The code
 
-It's all in site/src. `reading/` turns text into rows, `rules/` marks, measures and decides, and `drawing/` lays out the map. None of those has any state. Claims stand at the top of their functions, and the longer proofs are in `rules/proofs/`. `session.stet` has what's saved, and `views/` shows it.
+It's all in site/src. `reading/` turns text into rows, `rules/` marks, measures and decides, and `drawing/` lays out the map. None of those has any state. Claims stand at the top of their functions, and the longer proofs are in `rules/proofs/`. `session.stet` has what's saved, `undo.stet` offers Undo, and `views/` shows it.
 
 Of Stet's parts, the page uses the look, data_table, zoomable, dialog, tabs, toasts, uploads and icons. These were left:
 - **panes,** since the page scrolls like an article, with the map held beside it.
 - **code_view,** since the text isn't code, and the table already shows its line numbers and marks.
-- **undo,** since a decision's own button takes it back, and excluding all at once has Undo on its toast.
+- **undo,** since it goes back to a whole earlier version, while the Undo on a toast has to leave alone what was decided since, here or in another tab.
 - **tooltips and shortcuts,** since what needs explaining is written on the page, and there are few commands.
