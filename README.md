@@ -36,7 +36,7 @@ Your work is saved in the browser. If you paste a longer download later, your co
 | Impossible leap (doubtful) | One to three fixes go out and back faster than the top speed, or are cut off at an end of the track. A step under 50 m is never too fast. | 4 km/h |
 | Repeated time (doubtful) | Another fix has the same time, and fits the track at least as well. Being in reach of the fixes around it counts first, and then being near them. | |
 | Long silence | This fix ends a long gap. | over 36 hours |
-| Stillness | Three or more fixes stay near the first of them, with no silence between. | 100 m for 24 hours |
+| Stillness | Three or more undoubted fixes stay near the first of them. A fix that's farther off is a stray, and gets no mark from that spell. Two strays in a row end a spell, but a silence doesn't. The earliest spell is taken, and the next is sought after its last fix. | 100 m for 24 hours |
 | Fast step | A step is too fast, but nothing says which end is wrong. | |
 
 The outline is the minimum convex polygon, on an equal-area projection of a spherical Earth. A doubtful fix is ranked by the area that it adds, by itself, to the outline of the sound fixes, so two wild fixes in one valley can't hide each other. Those areas needn't add up to the total. Choose a fix to see what excluding it would take off right now.

@@ -6,7 +6,7 @@ import ./fixes {
 }
 import ./leaps { find_leaps, is_wild_alone, sound_neighbors }
 import ./repeats { find_originals, route_of }
-import ./stillness { find_spells }
+import ./stillness { find_spells, is_stray }
 
 part proofs/marks
 
@@ -263,26 +263,19 @@ fn silence_before(track: [Fix], i: Int, limits: Limits) -> F64? {
 
 // Gives the spell of each line that's in one.
 fn find_stillness(track: [Fix], doubts: [Doubt?], limits: Limits) -> Map<Int, Still> {
-  var still = Map<Int, Still>(), stretch = List<Fix>()
+  var still = Map<Int, Still>(), sound = List<Fix>()
   for i, fix in track {
-    // The animal could have gone anywhere meanwhile, so no stillness lasts through a silence.
-    if silence_before(track, i, limits) is not none {
-      add_stillness(edit still, stretch, limits)
-      stretch.clear()
-    }
-
-    if doubts[i] is none { stretch.push(fix) }
+    if doubts[i] is none { sound.push(fix) }
   }
 
-  add_stillness(edit still, stretch, limits)
-  still
-}
-
-fn add_stillness(edit still: Map<Int, Still>, stretch: [Fix], limits: Limits) {
-  for spell in find_spells(stretch, F64(limits.still_meters), F64(limits.still_hours)) {
-    (first, last) = (stretch[spell.first], stretch[spell.last])
-    for fix in stretch[spell.first..=spell.last] {
+  meters = F64(limits.still_meters)
+  for spell in find_spells(sound, meters, 1h * limits.still_hours) {
+    (first, last) = (sound[spell.first], sound[spell.last])
+    for fix in sound[spell.first..=spell.last] {
+      if is_stray(first, fix, meters) { continue }
       still[fix.line] = Still { first_line: first.line, hours: hours_between(first, last) }
     }
   }
+
+  still
 }

@@ -77,9 +77,13 @@ test "stillness has to last long enough and stay close enough" {
   expect letters(timed([(0, 5.0), (8, 0.0), (20, 0.11), (32, 0.0), (40, 5.0)])) == ". . . . ."
 }
 
-test "two visits to one place aren't stillness, and nor is a silence" {
+test "two visits to one place aren't stillness, even with a stray to make up the number" {
   expect letters(timed([(0, 0.0), (30, 0.0)])) == ". ."
-  expect letters(timed([(0, 0.0), (1, 0.0), (50, 0.0), (51, 0.0)])) == ". . Q ."
+  expect letters(timed([(0, 0.0), (15, 0.2), (30, 0.0)])) == ". . ."
+}
+
+test "stillness lasts through a silence" {
+  expect letters(timed([(0, 0.0), (1, 0.0), (50, 0.0), (51, 0.0)])) == "S S QS S"
 }
 
 test "a wild fix doesn't hide the stillness around it" {

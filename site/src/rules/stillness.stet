@@ -1,17 +1,20 @@
 // Finds spells in which the collar hardly moved.
-import ./fixes { Fix, hours_between, meters_between }
+import ./fixes { Fix, meters_between }
 
 // Two fixes in one place may only be two visits.
 const fewest_fixes = 3
 
-// The positions in the track of a spell's first and last fixes.
+// The positions in the track of a spell's first and last fixes. Strays between them aren't in it.
 pub data Spell { first: Int, last: Int }
 
-// A spell stays within `meters` of its first fix for at least `hours`.
-pub fn find_spells(track: [Fix], meters: F64, hours: F64) -> List<Spell> {
+pub fn is_stray(start: Fix, fix: Fix, meters: F64) -> Bool { meters_between(start, fix) > meters }
+
+// A spell stays within `meters` of its first fix for at least `span`. A collar on the ground
+// scatters its fixes, so it takes two strays in a row to end one.
+pub fn find_spells(track: [Fix], meters: F64, span: Duration) -> List<Spell> {
   var spells = List<Spell>(), first = 0
   while first < track.size {
-    if spell_from(track, first, meters, hours) is some(spell) {
+    if spell_from(track, first, meters, span) is some(spell) {
       spells.push(spell)
       first = spell.last
     }
@@ -22,13 +25,23 @@ pub fn find_spells(track: [Fix], meters: F64, hours: F64) -> List<Spell> {
   spells
 }
 
-fn spell_from(track: [Fix], first: Int, meters: F64, hours: F64) -> Spell? {
-  rest = track[first..]
-  soonest_end =
-    max(fewest_fixes - 1, rest.partition_point(fix => hours_between(rest[0], fix) < hours))
+fn spell_from(track: [Fix], first: Int, meters: F64, span: Duration) -> Spell? {
+  start = track[first]
+  soonest_end = track.partition_point(fix => fix.time - start.time < span)
 
   // Looking at the far end first saves walking through every nap in a dense track.
-  if meters_between(rest[0], try rest.get(soonest_end)) > meters { return none }
-  count = rest.find_where(fix => meters_between(rest[0], fix) > meters) else rest.size
-  if count > soonest_end { Spell { first, last: first + count - 1 } } else { none }
+  far_end = track[soonest_end..min(soonest_end + 2, track.size)]
+  if far_end.all(fix => is_stray(start, fix, meters)) { return none }
+
+  var last = first, count = 1
+  for at in first + 1..track.size {
+    if not is_stray(start, track[at], meters) {
+      last = at
+      count += 1
+    } else if last < at - 1 {
+      break
+    }
+  }
+
+  if count >= fewest_fixes and last >= soonest_end { Spell { first, last } } else { none }
 }
