@@ -74,3 +74,41 @@ test "a spell lasts through silences, which are still marked" {
   expect tab.texts(css(".caption .title")) == ["Silent for 48 hours", "Still for 8 days"]
   expect marked_lines(tab) == ["Long silence: 3 4 5 6", "Stillness: 2 3 4 5 6"]
 }
+
+// The last three fixes lie still for a day, 197 km from the one before.
+const carried_off = """
+  time,lat,lon
+  2026-05-04 00:00,61.4000,11.0000
+  2026-05-04 04:00,61.4050,11.0100
+  2026-05-04 08:00,61.4100,11.0000
+  2026-05-04 12:00,61.4150,11.0100
+  2026-05-04 16:00,61.4200,11.0000
+  2026-05-04 20:00,61.4250,11.0100
+  2026-05-05 08:00,63.2000,11.0000
+  2026-05-05 20:00,63.2001,11.0000
+  2026-05-06 08:00,63.2000,11.0001
+  """
+
+test "a collar that was carried off is flagged as still, and isn't offered for excluding" {
+  tab = open_with(carried_off)
+  expect marked_lines(tab) == ["Fast step: 8", "Stillness: 8 9 10"]
+  expect listed(tab) == ["Fast step at line 8", "Stillness at lines 8 to 10"]
+  expect tab.has_text(css(".attention"), "5 May: hardly moved for 24 hours.")
+  expect tab.texts(css("h1")) == ["This range covers 54.3 km²"]
+  expect tab.count(css(".ranking button")) == 0
+}
+
+test "it's a leap if it lay there for less than the hours of stillness" {
+  (last_time, hours) = each(("06 07:59", "24"), ("06 08:00", "25"))
+  tab = open_with(carried_off.replace("06 08:00", last_time))
+  tab.type("Hours of stillness", hours)
+  tab.press("enter")
+  expect marked_lines(tab) == ["Impossible leap: 8 9 10"]
+}
+
+test "a collar that was carried off and brought back has a fast step each way" {
+  tab = open_with(
+    "{carried_off}\n2026-05-06 20:00,61.4300,11.0000\n2026-05-07 00:00,61.4350,11.0100"
+  )
+  expect marked_lines(tab) == ["Fast step: 8 11", "Stillness: 8 9 10"]
+}
