@@ -59,3 +59,41 @@ test "the spells of any walk are those that a plain search finds, and each is li
   expect listed.map(it => (it.first_line, it.last_line))
     == spells.map(it => (it[0].line, it[it.size - 1].line))
 }
+
+// The collar stays for a few fixes in one valley after another. They're 20 to 800 km apart.
+fn valley_hops(edit rng: random.Rng) -> List<Stop> {
+  var hour = 0, stops = List<Stop>()
+  for _ in 0..2 + rng.below(8) {
+    valley = [0, 0, 0, 500, 5000, 5500, 20_000][rng.below(7)]
+    for _ in 0..[1, 1, 2, 3, 3, 3, 4, 5][rng.below(8)] {
+      hour += gaps[rng.below(gaps.size)]
+      stops.push(Stop { line: stops.size + 1, hour, spot: valley + rng.below(4) })
+    }
+  }
+
+  stops
+}
+
+test "three leaps in a row are cleared just if they make a spell, wherever they are" (seed: u32) {
+  var rng = random.new(seed)
+  for still_hours in [4, 12, 24, 48] {
+    stops = valley_hops(edit rng)
+    fixes = timed(stops.map(it => (it.hour, F64(it.spot) * 0.04)))
+    never_still = mark(fixes, Limits { still_hours: 9999 })
+    route = stops.filter(it => never_still[it.line - 1].doubt is not some(:repeat(_, _)))
+    var resting = List<Stop>()
+    for end in 3..=route.size {
+      three = route[end - 3..end]
+      are_leaps = three.all(it => never_still[it.line - 1].doubt is not none)
+      if are_leaps and not plain_spells(three, still_hours).is_empty() { resting.extend(three) }
+    }
+
+    for i, marked in mark(fixes, Limits { still_hours }) {
+      if resting.has(stops[i]) {
+        expect marked.doubt is none and marked.notices.any(it => it is :stillness(_, _))
+      } else {
+        expect marked.doubt == never_still[i].doubt
+      }
+    }
+  }
+}
