@@ -33,7 +33,7 @@ Your work is saved in the browser. If you paste a longer download later, your co
 
 | Mark | What it means | Starts at |
 |-|-|-|
-| Impossible leap (doubtful) | One to three fixes go out and back faster than the top speed, or are cut off at an end of the track. A step under 50 m is never too fast. | 4 km/h |
+| Impossible leap (doubtful) | One to three fixes go out and back faster than the top speed, or are cut off at an end of the track. A step under 50 m is never too fast. Three in a row that make a spell of stillness by themselves aren't doubted, since the collar may have been carried off. | 4 km/h |
 | Repeated time (doubtful) | Another fix has the same time, and fits the track at least as well. Being in reach of the fixes around it counts first, and then being near them. | |
 | Long silence | This fix ends a long gap. | over 36 hours |
 | Stillness | Three or more undoubted fixes stay near the first of them. A fix that's farther off is a stray, and gets no mark from that spell. Two strays in a row end a spell, but a silence doesn't. The earliest spell is taken, and the next is sought after its last fix. | 100 m for 24 hours |

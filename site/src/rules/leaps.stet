@@ -1,6 +1,7 @@
 // Decides which fixes take the blame for steps that are too fast. Every step has two ends, so a
 // plain speed filter would mark a wild fix's neighbors along with it.
 import ./fixes { Fix, Speed, is_too_fast, meters_between, speed_between }
+import ./stillness { StillLimits, find_spells }
 
 // More fixes than this in a row are taken for a place where the collar really was.
 const longest_stray_run = 3
@@ -60,9 +61,30 @@ pub fn find_leaps(track: [Fix], top_speed: Speed) -> List<Bool> {
     i => lone[i] or (suspects[i] and is_out_of_reach(track, suspects, i, top_speed)),
   )
 
-  // A fix isn't blamed if that would only pass a fast step on to a lone wild fix's neighbor.
+  sparing_neighbors(track, blamed, top_speed)
+}
+
+// Clears any three leaps in a row that make a spell by themselves, since the collar may have been
+// carried there.
+pub fn without_spells(
+  track: [Fix],
+  leaps: [Bool],
+  top_speed: Speed,
+  still: StillLimits,
+) -> List<Bool> {
+  starts = List.filled_by(track.size, i => {
+    leaps[i..] is [true, true, true, ..] and not find_spells(track[i..i + 3], still).is_empty()
+  })
+
+  blamed = List.filled_by(track.size, i => leaps[i] and not starts[max(0, i - 2)..=i].has(true))
+  sparing_neighbors(track, blamed, top_speed)
+}
+
+// A fix isn't blamed if that would only pass a fast step on to a lone wild fix's neighbor.
+fn sparing_neighbors(track: [Fix], blamed: [Bool], top_speed: Speed) -> List<Bool> {
   List.filled_by(track.size, i => {
-    blamed[i] and not (lone.get(i + 2) == true and is_stranded(track, blamed, i + 1, top_speed))
+    blamed[i]
+      and not (is_lone_wild(track, i + 2, top_speed) and is_stranded(track, blamed, i + 1, top_speed))
   })
 }
 
@@ -102,7 +124,7 @@ pub proof fn one_thrown_fix_is_blamed_alone(track: [Fix], wild: Int, top_speed: 
 }
 
 // The steps to and from this fix are too fast, and the track around it is believable without it.
-fn is_lone_wild(track: [Fix], i: Int, top_speed: Speed) -> Bool {
+pub fn is_lone_wild(track: [Fix], i: Int, top_speed: Speed) -> Bool {
   0 < i < track.size - 1
     and is_too_fast(track[i - 1], track[i], top_speed)
     and is_too_fast(track[i], track[i + 1], top_speed)

@@ -4,9 +4,9 @@ import json { Json }
 import ./fixes {
   Fix, Speed, hours_between, is_in_order, is_too_fast, meters_between, speed_between,
 }
-import ./leaps { find_leaps, is_wild_alone, sound_neighbors }
+import ./leaps { find_leaps, is_wild_alone, sound_neighbors, without_spells }
 import ./repeats { find_originals, route_of }
-import ./stillness { find_spells, is_stray }
+import ./stillness { StillLimits, find_spells, is_stray }
 
 part proofs/marks
 
@@ -21,6 +21,10 @@ pub data Limits {
 }
 
 pub Limits is Json
+
+fn Limits.still(self) -> StillLimits {
+  StillLimits { meters: F64(@still_meters), span: 1h * @still_hours }
+}
 
 // The speed is in kilometers an hour.
 pub data Step { meters: F64, speed: F64 }
@@ -92,8 +96,12 @@ pub fn mark(track: [Fix], limits: Limits) -> List<Marked> {
 
   // Once the doubtful fixes are skipped, a step is flagged just if it's too fast.
   claim every i, marked in result {
-    has_fast_step(marked)
-      == ends_fast_step(track, find_doubts(track, limits.top_speed), i, limits.top_speed)
+    has_fast_step(marked) == ends_fast_step(
+      track,
+      find_doubts(track, limits.top_speed, limits.still()),
+      i,
+      limits.top_speed,
+    )
   }
 
   claim every i, marked in result {
@@ -108,12 +116,16 @@ pub fn mark(track: [Fix], limits: Limits) -> List<Marked> {
     }
   }
 
-  // What counts as still or silent has no say in which fixes are doubted.
+  // Stillness never causes a doubt, since a leap has to be one by the top speed alone.
+  spec astray = find_leaps(route.map(at => track[at]), limits.top_speed)
+  claim every i, at in route { astray[i] or not is_leap(result[at]) }
+
+  // What counts as silent has no say in which fixes are doubted.
   claim every i in 0..track.size {
-    identical(result[i].doubt, find_doubts(track, limits.top_speed)[i])
+    identical(result[i].doubt, find_doubts(track, limits.top_speed, limits.still())[i])
   }
 
-  doubts = find_doubts(track, limits.top_speed)
+  doubts = find_doubts(track, limits.top_speed, limits.still())
   still = find_stillness(track, doubts, limits)
   List.filled_by(track.size, i => Marked {
     fix: track[i],
@@ -152,7 +164,7 @@ pub proof fn only_the_thrown_fix_is_marked(track: [Fix], wild: Int, limits: Limi
   prove is_leap(all[wild])
 }
 
-fn find_doubts(track: [Fix], top_speed: Speed) -> List<Doubt?> {
+fn find_doubts(track: [Fix], top_speed: Speed, still: StillLimits) -> List<Doubt?> {
   spec stops = route_of(find_originals(track, top_speed))
   claim result.size == track.size
   claim every i in 1..stops.size - 1 {
@@ -181,7 +193,8 @@ fn find_doubts(track: [Fix], top_speed: Speed) -> List<Doubt?> {
   var doubts = List.filled_by(track.size, at => repeat_doubt(track, at, originals[at]))
   route = route_of(originals)
   fixes = route.map(at => track[at])
-  leaps = find_leaps(fixes, top_speed)
+  astray = find_leaps(fixes, top_speed)
+  leaps = without_spells(fixes, astray, top_speed, still)
   for i, at in route {
     invariant every k, stop in route {
       if k < i and leaps[k] { doubts[stop] is some(:leap(_)) } else { doubts[stop] is none }
@@ -189,7 +202,8 @@ fn find_doubts(track: [Fix], top_speed: Speed) -> List<Doubt?> {
 
     invariant every k, original in originals { original == k or doubts[k] is some(:repeat(_, _)) }
 
-    if leaps[i] { doubts[at] = Doubt.leap(leap_step(fixes, leaps, i)) }
+    // A leap may be close to a spell that was cleared, so its step isn't measured from there.
+    if leaps[i] { doubts[at] = Doubt.leap(leap_step(fixes, astray, i)) }
   }
 
   prove is_route(track, doubts, route, fixes, leaps)
@@ -268,11 +282,10 @@ fn find_stillness(track: [Fix], doubts: [Doubt?], limits: Limits) -> Map<Int, St
     if doubts[i] is none { sound.push(fix) }
   }
 
-  meters = F64(limits.still_meters)
-  for spell in find_spells(sound, meters, 1h * limits.still_hours) {
+  for spell in find_spells(sound, limits.still()) {
     (first, last) = (sound[spell.first], sound[spell.last])
     for fix in sound[spell.first..=spell.last] {
-      if is_stray(first, fix, meters) { continue }
+      if is_stray(first, fix, limits.still()) { continue }
       still[fix.line] = Still { first_line: first.line, hours: hours_between(first, last) }
     }
   }

@@ -90,6 +90,31 @@ test "a wild fix doesn't hide the stillness around it" {
   expect letters(timed([(0, 0.0), (12, 0.0), (13, 30.0), (14, 0.0), (24, 0.0)])) == "S S X S S"
 }
 
+test "three still fixes that are out of reach aren't doubted at the start of a track either" {
+  track = timed([(0, 900.0), (12, 900.0), (24, 900.0), (25, 0.0), (26, 1.0), (27, 2.0), (28, 3.0)])
+  expect letters(track) == "S S S J . . ."
+  expect letters(track, limits: Limits { still_hours: 25 }) == "X X X . . . ."
+}
+
+// The seventh fix has to be spared too, or the step from the spell would land on the eighth.
+test "clearing a spell doesn't hand its fast step to a lone wild fix's neighbor" {
+  track = timed([
+    (1, 0.0), (5, 0.0), (6, 110.0), (7, 500.0), (19, 500.0), (31, 500.0), (32, 110.0), (56, 20.0),
+    (57, 100.0), (69, 0.0), (73, 10.0), (77, 20.0), (78, 120.0),
+  ])
+  expect letters(track) == ". . X JS S S J . X . . . X"
+  expect letters(track, limits: Limits { still_hours: 25 }) == "S S X X X X X . X S . . X"
+}
+
+test "a fix that was cleared can be a stray from a spell that started earlier" {
+  track = timed([
+    (3, 220.12), (9, 220.0), (67, 0.0), (75, 220.08), (76, 220.04), (124, 220.12), (125, 0.0),
+    (126, 1.0), (127, 2.0),
+  ])
+  expect letters(track) == ". S Q JS S Q J . ."
+  expect letters(track, limits: Limits { still_hours: 99 }) == ". . Q X X XQ . . ."
+}
+
 test "a fast step that never comes back is noticed, and nobody is doubted" {
   expect letters(hourly([0, 1, 0, 1, 30, 31, 30, 31])) == ". . . . J . . ."
 }

@@ -1,10 +1,14 @@
 import random
 import ./events { events_of }
-import ./marks { Limits, Notice, mark }
+import ./fixes { is_too_fast }
+import ./leaps { is_lone_wild }
+import ./marks { Limits, Marked, Notice, mark }
 import ./walks { timed }
 
 // Spots are 40 m apart, so a fix is within 100 m of those that are up to two spots away.
 data Stop { line: Int, hour: Int, spot: Int }
+
+fn fixes_of(stops: [Stop]) -> List<Fix> { timed(stops.map(it => (it.hour, F64(it.spot) * 0.04))) }
 
 // Walks out from every fix, and takes none of the real search's shortcuts.
 fn plain_spells(stops: [Stop], hours: Int) -> List<List<Stop>> {
@@ -31,6 +35,19 @@ fn notice_of(spell: [Stop]) -> Notice {
   :stillness(spell[0].line, F64(spell[spell.size - 1].hour - spell[0].hour))
 }
 
+fn expect_plain_spells(track: [Marked], stops: [Stop], still_hours: Int) {
+  spells = plain_spells(stops.filter(it => track[it.line - 1].doubt is none), still_hours)
+  for i, marked in track {
+    its_spells = spells.filter(it => it.has(stops[i]))
+    expect marked.notices.filter(it => it is :stillness(_, _))
+      == its_spells.map(it => notice_of(it))
+  }
+
+  listed = events_of(track).filter(it => it.notice is :stillness(_, _))
+  expect listed.map(it => (it.first_line, it.last_line))
+    == spells.map(it => (it[0].line, it[it.size - 1].line))
+}
+
 // These give repeated times, silences and wild fixes too.
 const gaps: List<Int> = [0, 1, 2, 3, 4, 6, 8, 12, 16, 48]
 const spots: List<Int> = [0, 0, 1, 1, 2, 3, 3, 4, 4, 6, 9000]
@@ -47,17 +64,8 @@ test "the spells of any walk are those that a plain search finds, and each is li
     stops.push(Stop { line, hour, spot: spots[rng.below(spots.size)] })
   }
 
-  track = mark(timed(stops.map(it => (it.hour, F64(it.spot) * 0.04))), Limits { still_hours })
-  spells = plain_spells(stops.filter(it => track[it.line - 1].doubt is none), still_hours)
-  for i, marked in track {
-    its_spells = spells.filter(it => it.has(stops[i]))
-    expect marked.notices.filter(it => it is :stillness(_, _))
-      == its_spells.map(it => notice_of(it))
-  }
-
-  listed = events_of(track).filter(it => it.notice is :stillness(_, _))
-  expect listed.map(it => (it.first_line, it.last_line))
-    == spells.map(it => (it[0].line, it[it.size - 1].line))
+  track = mark(fixes_of(stops), Limits { still_hours })
+  expect_plain_spells(track, stops, still_hours)
 }
 
 // The collar stays for a few fixes in one valley after another. They're 20 to 800 km apart.
@@ -78,7 +86,7 @@ test "three leaps in a row are cleared just if they make a spell, wherever they 
   var rng = random.new(seed)
   for still_hours in [4, 12, 24, 48] {
     stops = valley_hops(edit rng)
-    fixes = timed(stops.map(it => (it.hour, F64(it.spot) * 0.04)))
+    fixes = fixes_of(stops)
     never_still = mark(fixes, Limits { still_hours: 9999 })
     route = stops.filter(it => never_still[it.line - 1].doubt is not some(:repeat(_, _)))
     var resting = List<Stop>()
@@ -88,12 +96,17 @@ test "three leaps in a row are cleared just if they make a spell, wherever they 
       if are_leaps and not plain_spells(three, still_hours).is_empty() { resting.extend(three) }
     }
 
-    for i, marked in mark(fixes, Limits { still_hours }) {
-      if resting.has(stops[i]) {
-        expect marked.doubt is none and marked.notices.any(it => it is :stillness(_, _))
-      } else {
-        expect marked.doubt == never_still[i].doubt
-      }
+    track = mark(fixes, Limits { still_hours })
+    expect_plain_spells(track, stops, still_hours)
+    var last_sound: Fix? = none
+    for i, stop in route {
+      // Blaming this fix would only pass a fast step on to a lone wild fix's neighbor.
+      is_spared = is_lone_wild(fixes_of(route), i + 2, 4.0)
+        and last_sound is some(sound)
+        and is_too_fast(sound, fixes[route[i + 1].line - 1], 4.0)
+      doubt = if resting.has(stop) or is_spared { none } else { never_still[stop.line - 1].doubt }
+      expect track[stop.line - 1].doubt == doubt
+      if doubt is none { last_sound = fixes[stop.line - 1] }
     }
   }
 }
