@@ -1,7 +1,7 @@
 // Decides which fixes take the blame for steps that are too fast. Every step has two ends, so a
 // plain speed filter would mark a wild fix's neighbors along with it.
-import ./fixes { Fix, Speed, is_too_fast, meters_between, speed_between }
-import ./stillness { StillLimits, find_spells }
+import ./fixes { Fix, Speed, is_in_order, is_too_fast, meters_between, speed_between }
+import ./stillness { StillLimits, is_spell, is_spell_of_three }
 
 // More fixes than this in a row are taken for a place where the collar really was.
 const longest_stray_run = 3
@@ -19,25 +19,31 @@ pub spec fn is_wild_alone(track: [Fix], i: Int, top_speed: Speed) -> Bool {
     and not is_too_fast(track[i - 1], track[i + 1], top_speed)
 }
 
-// Says of each fix whether it's a leap. The track is in order of time, with no time repeated.
-pub fn find_leaps(track: [Fix], top_speed: Speed) -> List<Bool> {
-  claim result.size == track.size
-
-  // A lone wild fix takes the blame by itself.
-  claim every i in 1..track.size - 1 {
-    if is_wild_alone(track, i, top_speed) { result[i] and not result[i - 1] and not result[i + 1] }
+// A lone wild fix takes the blame by itself.
+spec fn blames_wild_alone(track: [Fix], leaps: [Bool], top_speed: Speed) -> Bool {
+  leaps.size == track.size and every i in 1..track.size - 1 {
+    if is_wild_alone(track, i, top_speed) { leaps[i] and not leaps[i - 1] and not leaps[i + 1] }
   }
+}
 
-  // Nor is the neighbor before it left at the end of a fast step, once the leaps are skipped.
-  claim every i in 1..track.size - 1 {
+// Nor is the neighbor before it left at the end of a fast step, once the leaps are skipped.
+spec fn strands_no_neighbor(track: [Fix], leaps: [Bool], top_speed: Speed) -> Bool {
+  leaps.size == track.size and every i in 1..track.size - 1 {
     every before in 0..i - 1 {
       if is_wild_alone(track, i, top_speed)
-          and not result[before]
-          and every skipped in before + 1..i - 1 { result[skipped] } {
+          and not leaps[before]
+          and every skipped in before + 1..i - 1 { leaps[skipped] } {
         not is_too_fast(track[before], track[i - 1], top_speed)
       }
     }
   }
+}
+
+// Says of each fix whether it's a leap. The track is in order of time, with no time repeated.
+pub fn find_leaps(track: [Fix], top_speed: Speed) -> List<Bool> {
+  claim result.size == track.size
+  claim blames_wild_alone(track, result, top_speed)
+  claim strands_no_neighbor(track, result, top_speed)
 
   // No fix is blamed unless it's out of reach of one that isn't.
   claim every i in 0..track.size {
@@ -64,6 +70,16 @@ pub fn find_leaps(track: [Fix], top_speed: Speed) -> List<Bool> {
   sparing_neighbors(track, blamed, top_speed)
 }
 
+// This fix is one of three leaps in a row that make a spell by themselves.
+pub spec fn is_resting(track: [Fix], leaps: [Bool], i: Int, still: StillLimits) -> Bool {
+  any first in max(0, i - 2)..=min(i, leaps.size - 3) {
+    leaps[first]
+      and leaps[first + 1]
+      and leaps[first + 2]
+      and is_spell(track, first, first + 2, still)
+  }
+}
+
 // Clears any three leaps in a row that make a spell by themselves, since the collar may have been
 // carried there.
 pub fn without_spells(
@@ -72,11 +88,33 @@ pub fn without_spells(
   top_speed: Speed,
   still: StillLimits,
 ) -> List<Bool> {
+  proved require leaps.size == track.size and blames_wild_alone(track, leaps, top_speed)
+  claim result.size == track.size
+  claim every i, is_leap in result { leaps[i] or not is_leap }
+  claim blames_wild_alone(track, result, top_speed)
+  claim strands_no_neighbor(track, result, top_speed)
+
+  claim if is_in_order(track) {
+    every i, is_leap in result {
+      if is_resting(track, leaps, i, still) {
+        not is_leap
+      } else if leaps[i] {
+        is_leap or is_wild_alone(track, i + 2, top_speed)
+      }
+    }
+  }
+
   starts = List.filled_by(track.size, i => {
-    leaps[i..] is [true, true, true, ..] and not find_spells(track[i..i + 3], still).is_empty()
+    leaps[i..] is [true, true, true, ..] and is_spell_of_three(track, i, still)
   })
 
   blamed = List.filled_by(track.size, i => leaps[i] and not starts[max(0, i - 2)..=i].has(true))
+  prove if is_in_order(track) {
+    every i, is_blamed in blamed {
+      is_blamed == (leaps[i] and not is_resting(track, leaps, i, still))
+    }
+  }
+
   sparing_neighbors(track, blamed, top_speed)
 }
 
@@ -84,7 +122,8 @@ pub fn without_spells(
 fn sparing_neighbors(track: [Fix], blamed: [Bool], top_speed: Speed) -> List<Bool> {
   List.filled_by(track.size, i => {
     blamed[i]
-      and not (is_lone_wild(track, i + 2, top_speed) and is_stranded(track, blamed, i + 1, top_speed))
+      and not (is_lone_wild(track, i + 2, top_speed)
+        and is_stranded(track, blamed, i + 1, top_speed))
   })
 }
 

@@ -4,7 +4,7 @@ import json { Json }
 import ./fixes {
   Fix, Speed, hours_between, is_in_order, is_too_fast, meters_between, speed_between,
 }
-import ./leaps { find_leaps, is_wild_alone, sound_neighbors, without_spells }
+import ./leaps { find_leaps, is_resting, is_wild_alone, sound_neighbors, without_spells }
 import ./repeats { find_originals, route_of }
 import ./stillness { StillLimits, find_spells, is_stray }
 
@@ -117,8 +117,21 @@ pub fn mark(track: [Fix], limits: Limits) -> List<Marked> {
   }
 
   // Stillness never causes a doubt, since a leap has to be one by the top speed alone.
-  spec astray = find_leaps(route.map(at => track[at]), limits.top_speed)
+  spec stops = route.map(at => track[at])
+  spec astray = find_leaps(stops, limits.top_speed)
   claim every i, at in route { astray[i] or not is_leap(result[at]) }
+
+  // Three such leaps in a row aren't doubted if they make a spell. No other is cleared, unless it's
+  // just before a lone wild fix's neighbor.
+  claim if is_in_order(track) {
+    every i, at in route {
+      if is_resting(stops, astray, i, limits.still()) {
+        result[at].doubt is none
+      } else if astray[i] {
+        is_leap(result[at]) or is_wild_alone(stops, i + 2, limits.top_speed)
+      }
+    }
+  }
 
   // What counts as silent has no say in which fixes are doubted.
   claim every i in 0..track.size {
@@ -185,6 +198,19 @@ fn find_doubts(track: [Fix], top_speed: Speed, still: StillLimits) -> List<Doubt
     if doubt is some(:leap(_)) {
       any sound in 0..track.size {
         result[sound] is none and is_too_fast(track[sound], track[at], top_speed)
+      }
+    }
+  }
+
+  spec route_fixes = stops.map(at => track[at])
+  spec by_speed = find_leaps(route_fixes, top_speed)
+  claim every i, at in stops { by_speed[i] or result[at] is none }
+  claim if is_in_order(track) {
+    every i, at in stops {
+      if is_resting(route_fixes, by_speed, i, still) {
+        result[at] is none
+      } else if by_speed[i] {
+        result[at] is some(:leap(_)) or is_wild_alone(route_fixes, i + 2, top_speed)
       }
     }
   }
