@@ -6,7 +6,7 @@ import ./fixes {
 }
 import ./leaps { find_leaps, is_resting, is_wild_alone, sound_neighbors, without_spells }
 import ./repeats { find_originals, route_of }
-import ./stillness { StillLimits, find_spells, is_stray }
+import ./stillness { Spell, StillLimits, is_spell, spell_of_each }
 
 part proofs/marks
 
@@ -44,6 +44,16 @@ spec fn is_repeat(marked: Marked) -> Bool { marked.doubt is some(:repeat(_, _)) 
 
 spec fn has_fast_step(marked: Marked) -> Bool {
   any notice in marked.notices { notice is :jump(_) }
+}
+
+spec fn is_still(marked: Marked) -> Bool {
+  any notice in marked.notices { notice is :stillness(_, _) }
+}
+
+spec fn has_spell(notices: [Notice], first: Fix, last: Fix) -> Bool {
+  any notice in notices {
+    identical(notice, Notice.stillness(first.line, hours_between(first, last)))
+  }
 }
 
 // A silence or a spell of stillness says nothing against a fix.
@@ -109,6 +119,16 @@ pub fn mark(track: [Fix], limits: Limits) -> List<Marked> {
       == (i > 0 and hours_between(track[i - 1], track[i]) > F64(limits.silence_hours))
   }
 
+  // Spells are sought among all the undoubted fixes, and just the fixes in one are flagged with it.
+  spec undoubted = sound_positions(find_doubts(track, limits.top_speed, limits.still()))
+  spec fixes = undoubted.map(at => track[at])
+  claim every i, spell in spell_of_each(fixes, limits.still()) {
+    match spell {
+      some(it) => has_spell(result[undoubted[i]].notices, fixes[it.first], fixes[it.last])
+      none => not is_still(result[undoubted[i]])
+    }
+  }
+
   // A fix that's flagged as still is never doubted, for any cause.
   claim every marked in result {
     every notice in marked.notices {
@@ -139,7 +159,7 @@ pub fn mark(track: [Fix], limits: Limits) -> List<Marked> {
   }
 
   doubts = find_doubts(track, limits.top_speed, limits.still())
-  still = find_stillness(track, doubts, limits)
+  still = find_stillness(track, doubts, limits.still())
   List.filled_by(track.size, i => Marked {
     fix: track[i],
     doubt: doubts[i],
@@ -175,6 +195,43 @@ pub proof fn only_the_thrown_fix_is_marked(track: [Fix], wild: Int, limits: Limi
   prove route.size == track.size and every i, at in route { at == i }
   prove is_wild_alone(route.map(at => track[at]), wild, limits.top_speed)
   prove is_leap(all[wild])
+}
+
+spec fn is_within_flagged_spell(fix: Fix, all: [Marked]) -> Bool {
+  any first in all {
+    any last in all {
+      first.fix.time <= fix.time <= last.fix.time and has_spell(last.notices, first.fix, last.fix)
+    }
+  }
+}
+
+// No stillness is missed. Take any undoubted fix from which a spell would count. It falls within
+// the time of a spell that's flagged.
+pub proof fn no_stillness_is_missed(track: [Fix], start: Int, end: Int, limits: Limits) {
+  spec undoubted = sound_positions(find_doubts(track, limits.top_speed, limits.still()))
+  spec fixes = undoubted.map(at => track[at])
+
+  require is_in_order(track), is_spell(fixes, start, end, limits.still())
+
+  claim if spell_of_each(fixes, limits.still()) returns _ {
+    is_within_flagged_spell(fixes[start], mark(track, limits))
+  }
+
+  spec spells = spell_of_each(fixes, limits.still())
+  prove is_in_order(fixes)
+  prove every i, it in spells {
+    if it is some(spell) and 0 <= spell.first <= start <= i and spell.last == i {
+      is_within_flagged_spell(fixes[start], mark(track, limits))
+    }
+  } by {
+    if it is some(spell) and 0 <= spell.first <= start <= i and spell.last == i {
+      spec first = mark(track, limits)[undoubted[spell.first]]
+      spec last = mark(track, limits)[undoubted[i]]
+      prove identical(first.fix, fixes[spell.first]) and identical(last.fix, fixes[i])
+      prove first.fix.time <= fixes[start].time <= last.fix.time
+      prove has_spell(last.notices, first.fix, last.fix)
+    }
+  }
 }
 
 fn find_doubts(track: [Fix], top_speed: Speed, still: StillLimits) -> List<Doubt?> {
@@ -277,6 +334,11 @@ fn notices_at(
   claim (any notice in result { notice is :silence(_) })
     == (silence_before(track, i, limits) is not none)
   claim doubts[i] is none or every notice in result { notice is :silence(_) }
+  claim if doubts[i] is none and still.get(i) is some(it) {
+    any notice in result { identical(notice, Notice.stillness(it.first_line, it.hours)) }
+  } else {
+    every notice in result { notice is not :stillness(_, _) }
+  }
 
   var notices = List<Notice>()
   if silence_before(track, i, limits) is some(hours) { notices.push(:silence(hours)) }
@@ -287,9 +349,7 @@ fn notices_at(
     notices.push(:jump(step_between(track[before], track[i])))
   }
 
-  if still.get(track[i].line) is some(spell) {
-    notices.push(:stillness(spell.first_line, spell.hours))
-  }
+  if still.get(i) is some(spell) { notices.push(:stillness(spell.first_line, spell.hours)) }
 
   notices
 }
@@ -301,20 +361,50 @@ fn silence_before(track: [Fix], i: Int, limits: Limits) -> F64? {
   if gap > F64(limits.silence_hours) { gap } else { none }
 }
 
-// Gives the spell of each line that's in one.
-fn find_stillness(track: [Fix], doubts: [Doubt?], limits: Limits) -> Map<Int, Still> {
-  var still = Map<Int, Still>(), sound = List<Fix>()
-  for i, fix in track {
-    if doubts[i] is none { sound.push(fix) }
+// The positions of the fixes that aren't doubted, in order.
+fn sound_positions(doubts: [Doubt?]) -> List<Int> {
+  claim every at in result { 0 <= at < doubts.size and doubts[at] is none }
+  claim every at, doubt in doubts { doubt is not none or result.has(at) }
+  claim every later in 0..result.size {
+    every earlier in 0..later { result[earlier] < result[later] }
   }
 
-  for spell in find_spells(sound, limits.still()) {
-    (first, last) = (sound[spell.first], sound[spell.last])
-    for fix in sound[spell.first..=spell.last] {
-      if is_stray(first, fix, limits.still()) { continue }
-      still[fix.line] = Still { first_line: first.line, hours: hours_between(first, last) }
+  var positions = List<Int>()
+  for at, doubt in doubts {
+    if doubt is none { positions.push(at) }
+  }
+
+  positions
+}
+
+// Gives the spell of each position that's in one.
+fn find_stillness(track: [Fix], doubts: [Doubt?], limits: StillLimits) -> Map<Int, Still> {
+  spec stops = sound_positions(doubts)
+  spec sound_fixes = stops.map(at => track[at])
+  claim every i, spell in spell_of_each(sound_fixes, limits) {
+    identical(result.get(stops[i]), spell.map(it => still_of(sound_fixes, it)))
+  }
+
+  sound = sound_positions(doubts)
+  fixes = sound.map(at => track[at])
+  spells = spell_of_each(fixes, limits)
+  var still = Map<Int, Still>()
+  for i, at in sound {
+    invariant every k, stop in sound {
+      if k < i {
+        identical(still.get(stop), spells[k].map(it => still_of(fixes, it)))
+      } else {
+        not still.has(stop)
+      }
     }
+
+    if spells[i] is some(spell) { still[at] = still_of(fixes, spell) }
   }
 
   still
+}
+
+fn still_of(fixes: [Fix], spell: Spell) -> Still {
+  (first, last) = (fixes[spell.first], fixes[spell.last])
+  Still { first_line: first.line, hours: hours_between(first, last) }
 }

@@ -4,6 +4,7 @@ import ./fixes { Fix, is_in_order, meters_between }
 // Two fixes in one place may only be two visits.
 const fewest_fixes = 3
 
+// A spell stays within `meters` of its first fix for at least `span`.
 pub data StillLimits { meters: F64, span: Duration } where span > 0s
 
 // The positions in the track of a spell's first and last fixes. Strays between them aren't in it.
@@ -29,17 +30,60 @@ spec fn is_whole_spell(track: [Fix], spell: Spell, limits: StillLimits) -> Bool 
     }
 }
 
-pub spec fn is_near(start: Fix, fix: Fix, limits: StillLimits) -> Bool {
+spec fn is_near(start: Fix, fix: Fix, limits: StillLimits) -> Bool {
   not (meters_between(start, fix) > limits.meters)
 }
 
-pub fn is_stray(start: Fix, fix: Fix, limits: StillLimits) -> Bool {
+spec fn is_member(track: [Fix], at: Int, spell: Spell, limits: StillLimits) -> Bool {
+  0 <= spell.first <= at <= spell.last < track.size
+    and is_near(track[spell.first], track[at], limits)
+}
+
+// Each fix has the spell that it's a member of, if there is one.
+spec fn has_members(found: [Spell?], track: [Fix], spells: [Spell], limits: StillLimits) -> Bool {
+  found.size == track.size and every at, it in found {
+    (if it is some(spell) { spells.has(spell) and is_member(track, at, spell, limits) })
+      and every spell in spells { it == spell or not is_member(track, at, spell, limits) }
+  }
+}
+
+fn is_stray(start: Fix, fix: Fix, limits: StillLimits) -> Bool {
   meters_between(start, fix) > limits.meters
 }
 
-// A spell stays within `meters` of its first fix for at least `span`. A collar on the ground
-// scatters its fixes, so it takes two strays in a row to end one.
-pub fn find_spells(track: [Fix], limits: StillLimits) -> List<Spell> {
+// Gives each fix's spell, or none if it's a stray or is outside them all.
+pub fn spell_of_each(track: [Fix], limits: StillLimits) -> List<Spell?> {
+  claim has_members(result, track, find_spells(track, limits), limits)
+  claim every start in 0..track.size {
+    every end in 0..track.size {
+      if is_in_order(track) and is_spell(track, start, end, limits) {
+        any last, it in result {
+          it is some(spell) and 0 <= spell.first <= start <= last and spell.last == last
+        }
+      }
+    }
+  }
+
+  spells = find_spells(track, limits)
+  var found: List<Spell?> = List.filled(track.size, none)
+  for n, spell in spells {
+    invariant has_members(found, track, spells[..n], limits)
+
+    spec before = found
+    for i in spell.first..=spell.last {
+      invariant found.size == track.size and every at, it in found {
+        it == if at < i and is_member(track, at, spell, limits) { some(spell) } else { before[at] }
+      }
+
+      if not is_stray(track[spell.first], track[i], limits) { found[i] = spell }
+    }
+  }
+
+  found
+}
+
+// A collar on the ground scatters its fixes, so it takes two strays in a row to end a spell.
+fn find_spells(track: [Fix], limits: StillLimits) -> List<Spell> {
   claim every spell in result { 0 <= spell.first < spell.last < track.size }
   claim if is_in_order(track) {
     every spell in result { is_whole_spell(track, spell, limits) }
