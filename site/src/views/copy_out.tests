@@ -59,3 +59,36 @@ test "a reason doesn't cite a line that has since moved" {
     "Repeated time: same time and place as another fix.",
   ]
 }
+
+// Each note is written just as it is, with no quoting.
+fn with_notes(last: Str, mark: csv.Separator) -> Text {
+  text = """
+    time,lat,lon,note
+    2026-05-04 00:00,61.400,11.000,
+    2026-05-04 04:00,61.410,11.000,5" of snow
+    2026-05-04 08:00,61.400,11.020,{last}
+    """
+  text.replace(",", "{Char(mark)}")
+}
+
+// The rows of her copy, without its heading.
+fn copy_of(text: Str, mark: csv.Separator) -> List<List<Text>> {
+  tab = open_with(text)
+  tab.click("Copy out")
+  csv.rows(tab.value("Text to copy"), mark)[1..]
+}
+
+test "a quotation mark inside a note is copied out as it was written, and its fix is kept" {
+  mark: csv.Separator = each(',', '\t', ';', '|')
+  expect copy_of(with_notes(`the "big" rock`, mark), mark) == [
+    ["2026-05-04 00:00", "61.400", "11.000", "", "2", "kept", "", ""],
+    ["2026-05-04 04:00", "61.410", "11.000", `5" of snow`, "3", "kept", "", ""],
+    ["2026-05-04 08:00", "61.400", "11.020", `the "big" rock`, "4", "kept", "", ""],
+  ]
+}
+
+test "a note that opens a quotation and never closes it spoils just its own row" {
+  mark: csv.Separator = each(',', '\t', ';', '|')
+  expect copy_of(with_notes(`"big rock`, mark), mark).map(cells => cells[5])
+    == ["kept", "kept", "unreadable"]
+}
