@@ -1,0 +1,37 @@
+table Scrap | text: Str {
+  quote     | "\""
+  space     | " "
+  word      | "snø"
+}
+
+type Cell = bare(List<Scrap>) | quoted(List<Scrap>)
+
+fn text_of(scraps: [Scrap]) -> Text { scraps.map(scrap => scrap.text).join("") }
+
+// How a cell is written, and what it holds.
+fn spelled(cell: Cell, gap: Str) -> (Text, Text) {
+  match cell {
+    :bare(scraps) => {
+      inches = if text_of(scraps).trim().starts_with("\"") { "5" } else { "" }
+      ("{inches}{text_of(scraps)}", "{inches}{text_of(scraps)}")
+    }
+    :quoted(scraps) => {
+      text = "{text_of(scraps)}{gap}"
+      ("\"{text.replace("\"", "\"\"")}\"", text)
+    }
+  }
+}
+
+test "a quotation mark is ordinary in any cell that doesn't begin with one" (cells: List<Cell>) {
+  for separator in Separator.all {
+    gap = "{Char(separator.mark() else continue)}"
+    spellings = cells.map(cell => spelled(cell, gap))
+    line = (spellings.map(it => it.0) + ["end"]).join(gap)
+    expect split_cells(line, separator) == some(spellings.map(it => it.1) + ["end"])
+
+    // Nor does such a mark let a broken cell through.
+    for broken in [`"big rock`, ` "big"`, `"big" rock`, "big\rrock"] {
+      expect split_cells("{line}{gap}{broken}", separator) is none
+    }
+  }
+}
