@@ -43,7 +43,7 @@ The outline is the minimum convex polygon, on an equal-area projection of a sphe
 
 It reads one animal at a time, one row to a line, in decimal degrees (not UTM). Dates have to be in numbers, a time with no offset is taken as UTC, and 0, 0 is taken as a failed fix. A file is read as UTF-8 or else Windows-1252, and if all of its lines end in CR, they're given LF.
 
-Cells can be separated by tabs, commas, semicolons or bars, and the copies use the same. Spaces separate them only if at least half of the rows use none of those, going by a sample in long text. Where text mixes tabs and spaces, **a line with a tab between its values is split only at its tabs.** Spaces can't show which cell is empty, so between them, a row with fewer cells than the heading or the widest fix is unreadable unless both coordinates have at least three decimals.
+Cells can be separated by tabs, commas, semicolons or bars, and the copies use the same. A quotation mark is an ordinary character in a cell that doesn't begin with one, spaces aside. Spaces separate cells only if at least half of the rows use none of those, going by a sample in long text. Where text mixes tabs and spaces, **a line with a tab between its values is split only at its tabs.** Spaces can't show which cell is empty, so between them, a row with fewer cells than the heading or the widest fix is unreadable unless both coordinates have at least three decimals.
 
 If no heading names the latitude and longitude, they're guessed, usually as the first two columns that hold decimal degrees in any row. The paste box shows the earliest position, so that you can correct a wrong guess, as when DOP comes first or every fix failed.
 
@@ -74,7 +74,7 @@ Each proof is about one stage: reading the rows, putting them in order, marking 
 
 **A copy has each of its rows once, with its own cells, status and reason.**
 - Proved: the copied text is valid CSV. Read back, it has your heading and then each row once, in order, all of one width. A row has its own cells, then empty ones if it's short, and then its line, status, marks and reason. A reason that you wrote comes back exactly, and a row that's left out always has one.
-- Only tested: splitting a line into cells, the names that are made up for columns with no heading, and the clipboard and the download. A copy may quote a cell differently, or put commas where spaces separated the cells. A line with a stray quotation mark can't be split, so it's unreadable, and is copied out whole in one cell.
+- Only tested: splitting a line into cells, the names that are made up for columns with no heading, and the clipboard and the download. A copy may quote a cell differently, or put commas where spaces separated the cells. A line can't be split if a cell begins with a quotation mark and isn't properly quoted, so it's unreadable, and is copied out whole in one cell.
 
 **A decision stays with its own row.** In new text, that's the row that's spelled exactly the same. Identical rows are matched in order.
 - Proved: making, explaining or taking back a decision changes no other. Carried to new text, a decision goes unchanged to its own row and to no other, and is dropped only if that row is gone. Adding rows at the end keeps every decision, and leaves the new rows undecided.

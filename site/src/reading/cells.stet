@@ -18,7 +18,8 @@ pub fn has_no_cells(line: Str, separator: Separator) -> Bool {
   line.is_blank() and not (separator == :tab and line.has('\t'))
 }
 
-// Returns none if the line's quotes don't pair up.
+// Returns none if a cell begins with a quote, spaces aside, and isn't properly quoted. In any other
+// cell, a quote is an ordinary character.
 pub fn split_cells(line: Str, separator: Separator) -> List<Text>? {
   // A run of spaces is one gap, but a run of tabs has empty cells in it.
   if separator == :spaces and line.trim().has('\t') { return split_at(line, '\t') }
@@ -26,8 +27,14 @@ pub fn split_cells(line: Str, separator: Separator) -> List<Text>? {
 }
 
 fn split_at(line: Str, mark: csv.Separator) -> List<Text>? {
-  rows = csv.rows(line, mark) catch _ { return none }
-  copy try rows.first()
+  rows = csv.rows(line, mark) catch error {
+    if error.kind != :bare_quote { return none }
+    mended = csv.repair(line, mark, csv.Leniency { quotes: :allow_bare })
+    csv.rows(mended, mark) catch _ { return none }
+  }
+
+  // Mending takes a lone CR for the end of a row, which would lose the cells after it.
+  if rows is [cells] { copy cells } else { none }
 }
 
 // A date and its time of day stay in one cell, and so do their headings, as "UTC_Date UTC_Time".
