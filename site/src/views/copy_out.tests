@@ -92,3 +92,25 @@ test "a note that opens a quotation and never closes it spoils just its own row"
   expect copy_of(with_notes(`"big rock`, mark), mark).map(cells => cells[5])
     == ["kept", "kept", "unreadable"]
 }
+
+test "AM or PM in a cell of its own belongs to the time before it, and is copied as it was" {
+  text = """
+    date,time,half,lat,lon
+    2026-05-04,12:00,AM,61.400,11.000
+    2026-05-04,7:00,AM,61.410,11.000
+    2026-05-04,12:00,PM,61.400,11.020
+    2026-05-04,7:00,pm,61.410,11.020
+    2026-05-04,23:00,PM,61.405,11.010
+    """
+  tab = open_with(text)
+  for i, clock in ["00:00", "07:00", "12:00", "19:00", "23:00"] {
+    tab.click(css("tbody tr:nth-child({i + 1}) .subject"))
+    expect tab.texts(css(".inspector .when")) == ["4 May 2026, {clock}"]
+  }
+
+  tab.click("Copy out")
+  copied = tab.value("Text to copy")
+  for i in 1..=5 {
+    expect copied.lines()[i] == "{text.lines()[i]},{i + 1},kept,,"
+  }
+}
