@@ -53,3 +53,46 @@ test "any text at all gives a row for each line that isn't blank, or has empty c
   expect rows.size
     == text.lines().count(line => not line.is_blank() or (separator == :tab and line.has('\t')))
 }
+
+type Hour = Int where 0 <= it <= 23
+
+// The time in a row that has these cells from its time of day on, however the row is laid out.
+fn time_with(cells: [Text], separator: Separator, is_date_apart: Bool) -> Moment? {
+  gap = "{Char(separator.mark() else '\t')}"
+  text = "61{gap}10{gap}2026-03-04{if is_date_apart { gap } else { " " }}{cells.join(gap)}"
+  clock: Size? = if is_date_apart { 3 } else { none }
+  read_sheet(text, Layout { separator, latitude: 0, longitude: 1, time: 2, clock }).rows[0]
+    .fix()?.time
+}
+
+test "any time reads the same with AM or PM in the next cell as on a 24-hour clock" (
+  separator: Separator,
+  is_date_apart: Bool,
+  is_padded: Bool,
+) {
+  (pad, digits) = if is_padded { (" ", 2) } else { ("", 1) }
+  for hour in 0..24 {
+    for rest in [":05", ":05:30", ":05:30.25"] {
+      right = time_with(["{hour}{rest}"], separator, is_date_apart) else panic("it's a time")
+      clock = "{pad}{((hour + 11) % 12 + 1).zero_pad(digits)}{rest}{pad}"
+      for half in if hour < 12 { ["AM", "am", "Am"] } else { ["PM", "pm", "Pm"] } {
+        expect time_with([clock, "{pad}{half}{pad}"], separator, is_date_apart) == right
+      }
+    }
+  }
+}
+
+test "no other time is changed by the cells after it" (
+  hour: Hour,
+  separator: Separator,
+  is_date_apart: Bool,
+) {
+  for ending in ["", "Z", " UTC", " gmt", "+02:00", " -0500", " AM", "pm"] {
+    clock = "{hour}:05{ending}"
+    alone = time_with([clock], separator, is_date_apart)
+    for next in ["AM", "PM", "", "PM fix", "p.m."] {
+      if next is "AM" | "PM" and 1 <= hour <= 12 and ending == "" { continue }
+      expect time_with([clock, next, "PM"], separator, is_date_apart) == alone
+    }
+  }
+}
