@@ -41,7 +41,7 @@ Your work is saved in the browser. If you paste a longer download later, your co
 
 The outline is the minimum convex polygon, on an equal-area projection of a spherical Earth. A doubtful fix is ranked by the area that it adds, by itself, to the outline of the sound fixes, so two wild fixes in one valley can't hide each other. Those areas needn't add up to the total. Choose a fix to see what excluding it would take off right now.
 
-It reads one animal at a time, one row to a line, in decimal degrees (not UTM). Dates have to be in numbers, a time with no offset is taken as UTC, and 0, 0 is taken as a failed fix. A file is read as UTF-8 or else Windows-1252, and if all of its lines end in CR, they're given LF.
+It reads one animal at a time, one row to a line, in decimal degrees (not UTM). Dates have to be in numbers, a time with no offset is taken as UTC, and 0, 0 is taken as a failed fix. AM or PM can be alone in the cell just after the time of day, if the hour is 1 to 12 and nothing follows the time in its own cell. A file is read as UTF-8 or else Windows-1252, and if all of its lines end in CR, they're given LF.
 
 Cells can be separated by tabs, commas, semicolons or bars, and the copies use the same. A quotation mark is an ordinary character in a cell that doesn't begin with one, spaces aside. Spaces separate cells only if at least half of the rows use none of those, going by a sample in long text. Where text mixes tabs and spaces, **a line with a tab between its values is split only at its tabs.** Spaces can't show which cell is empty, so between them, a row with fewer cells than the heading or the widest fix is unreadable unless both coordinates have at least three decimals.
 

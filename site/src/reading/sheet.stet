@@ -3,7 +3,7 @@ import json { Json }
 import ../rules/fixes { Fix, Place, is_in_order }
 import ./cells { Separator, has_no_cells, split_cells }
 import ./degrees { Axis, is_precise, read_degrees }
-import ./times { DateOrder, read_time }
+import ./times { DateOrder, is_half_of_day, read_time }
 
 // Where things are in the text. Lines count from 1, and columns from 0.
 pub data Layout {
@@ -160,6 +160,8 @@ fn read_row(line: Int, text: Str, layout: Layout, heading_size: Int, width: Int)
 fn read_fix(line: Int, cells: [Text], layout: Layout) -> Fix {
   var stamp: Text = cell_at(cells, layout.time)
   if layout.clock is some(column) { stamp.add(" {cell_at(cells, column)}") }
+  clock = layout.clock else layout.time
+  if cells.get(clock + 1) is some(next) and is_half_of_day(cells[clock], next) { stamp.add(next) }
   time = read_time(stamp, layout.date_order) else fail Problem.bad_time
   Fix {
     line,

@@ -96,3 +96,8 @@ test "no other time is changed by the cells after it" (
     }
   }
 }
+
+test "a column of AM and PM still counts once if she chose it as the time of day" {
+  sheet = read_sheet("2026-03-04 7:00,PM,61,10", Layout { clock: 1, latitude: 2, longitude: 3 })
+  expect sheet.track().map(fix => "{fix.time}") == ["2026-03-04T19:00:00.000Z"]
+}

@@ -27,6 +27,16 @@ pub fn depends_on_order(text: Str) -> Bool {
   read_date(date_text, :day_first) != read_date(date_text, :month_first)
 }
 
+// Whether `next` is the AM or PM of a time of day that ends `cell`.
+pub fn is_half_of_day(cell: Str, next: Str) -> Bool {
+  half = next.trim()
+  if not (half.equals_no_case_ascii("AM") or half.equals_no_case_ascii("PM")) { return false }
+  (start, some(rest)) = cell.trim().cut(':') else return false
+  before_hour = start.bytes.find_last_where(byte => not byte.is_digit()) else -1
+  whole_number(start[before_hour + 1..]) is some(1..=12)
+    and rest.bytes.all(byte => byte is '0'..='9' | ':' | '.' | ',')
+}
+
 fn spaced_out(text: Str) -> Text {
   text.upper_ascii().replace("UTC", "").replace("GMT", "").replace("T", " ")
 }
