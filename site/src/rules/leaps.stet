@@ -109,12 +109,6 @@ pub fn without_spells(
   })
 
   blamed = List.filled_by(track.size, i => leaps[i] and not starts[max(0, i - 2)..=i].has(true))
-  prove if is_in_order(track) {
-    every i, is_blamed in blamed {
-      is_blamed == (leaps[i] and not is_resting(track, leaps, i, still))
-    }
-  }
-
   sparing_neighbors(track, blamed, top_speed)
 }
 

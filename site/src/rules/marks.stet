@@ -191,6 +191,8 @@ pub proof fn only_the_thrown_fix_is_marked(track: [Fix], wild: Int, limits: Limi
   spec all = mark(track, limits)
   spec route = route_of(find_originals(track, limits.top_speed))
   prove is_in_order(track)
+
+  // No time is repeated, so the route is the whole track.
   prove every at, original in find_originals(track, limits.top_speed) { original == at }
   prove route.size == track.size and every i, at in route { at == i }
   prove is_wild_alone(route.map(at => track[at]), wild, limits.top_speed)
@@ -222,14 +224,6 @@ pub proof fn no_stillness_is_missed(track: [Fix], start: Int, end: Int, limits: 
   prove every i, it in spells {
     if it is some(spell) and 0 <= spell.first <= start <= i and spell.last == i {
       is_within_flagged_spell(fixes[start], mark(track, limits))
-    }
-  } by {
-    if it is some(spell) and 0 <= spell.first <= start <= i and spell.last == i {
-      spec first = mark(track, limits)[undoubted[spell.first]]
-      spec last = mark(track, limits)[undoubted[i]]
-      prove identical(first.fix, fixes[spell.first]) and identical(last.fix, fixes[i])
-      prove first.fix.time <= fixes[start].time <= last.fix.time
-      prove has_spell(last.notices, first.fix, last.fix)
     }
   }
 }

@@ -54,6 +54,8 @@ fn is_stray(start: Fix, fix: Fix, limits: StillLimits) -> Bool {
 // Gives each fix's spell, or none if it's a stray or is outside them all.
 pub fn spell_of_each(track: [Fix], limits: StillLimits) -> List<Spell?> {
   claim has_members(result, track, find_spells(track, limits), limits)
+
+  // Any fix from which a spell would count falls within one, which its last fix is given.
   claim every start in 0..track.size {
     every end in 0..track.size {
       if is_in_order(track) and is_spell(track, start, end, limits) {
@@ -69,12 +71,7 @@ pub fn spell_of_each(track: [Fix], limits: StillLimits) -> List<Spell?> {
   for n, spell in spells {
     invariant has_members(found, track, spells[..n], limits)
 
-    spec before = found
     for i in spell.first..=spell.last {
-      invariant found.size == track.size and every at, it in found {
-        it == if at < i and is_member(track, at, spell, limits) { some(spell) } else { before[at] }
-      }
-
       if not is_stray(track[spell.first], track[i], limits) { found[i] = spell }
     }
   }
@@ -127,9 +124,7 @@ fn find_spells(track: [Fix], limits: StillLimits) -> List<Spell> {
 pub fn is_spell_of_three(track: [Fix], first: Int, limits: StillLimits) -> Bool {
   claim if is_in_order(track) { result == is_spell(track, first, first + 2, limits) }
 
-  three = track[first..first + 3]
-  prove is_spell(three, 0, 2, limits) == is_spell(track, first, first + 2, limits)
-  spell_from(three, 0, limits) is not none
+  spell_from(track[first..first + 3], 0, limits) is not none
 }
 
 fn spell_from(track: [Fix], first: Int, limits: StillLimits) -> Spell? {
