@@ -9,17 +9,6 @@ It's written in Stet, whose pages are experimental. It has been tried only in Ch
     stet prove
     stet release        # writes the site to site/dist
 
-## Open questions for the owner
-
-The spec doesn't settle these. The first three can leave a wrong range or a missed death, so they need an answer before a release.
-
-1. **Should a short stillness that's out of reach be a leap?** Three fixes that lie still for a day, 200 km from one taken 12 hours before, are marked as a leap, get no Stillness flag, and go with "Exclude undecided". That suits tests at the factory, but not a collar that was carried off. Four such fixes get Stillness and a Fast step, and three could too.
-2. **Should blame weigh the whole track?** It looks only a few fixes each way. A sound fix between two pairs of wild ones in the same valley is blamed in their place, as the proved rule requires, and sound fixes near an end can be blamed with it. Four wild fixes in a row, or a wild last fix after several fast steps, get only Fast steps, and aren't ranked. Trusting the longest believable path would mend these, but would doubt some real trips.
-3. **Should stillness last through a stray fix or a silence?** A dead animal isn't flagged as still if one fix a day is 110 m off, or if its collar reports only every 48 hours, until the limits are raised.
-4. **Should a decision follow a row that's spelled differently?** A download with another separator or precision drops them all, after asking. So does pasting the page's own copy, whose excluded rows are then kept. Rows could be matched by time and place.
-5. **Are the copies for programs or for spreadsheets?** Cells and reasons are copied exactly, so a spreadsheet would run one that starts with "=". Guarding against that would alter them. A column of yours that's called `status` or `reason` also ends up with a namesake.
-6. **Should it read more forms?** A sound fix is unreadable if its note has a stray quotation mark, as in `5" of snow`, or if its longitude is over 180. These are misread: a two-digit year that comes first, an offset or a PM in a cell of its own, and, between spaces, a missing coordinate beside a reading with three decimals. With no heading, a log line that names both coordinates is taken for one.
-
 ## Using it
 
 The page opens on an invented lynx.
@@ -47,6 +36,13 @@ Cells can be separated by tabs, commas, semicolons or bars, and the copies use t
 
 If no heading names the latitude and longitude, they're guessed, usually as the first two columns that hold decimal degrees in any row. The paste box shows the earliest position, so that you can correct a wrong guess, as when DOP comes first or every fix failed.
 
+## Its limits
+
+- Blame looks only a few fixes each way. Four wild fixes in a row get only Fast steps, and a sound fix between two wild pairs can be blamed.
+- A decision follows only a row that's spelled the same.
+- Cells and reasons are copied exactly, even after "=", which a spreadsheet would run. Your columns keep their names, even `status` or `reason`.
+- A longitude over 180 is unreadable. These are misread: a two-digit year that comes first, an offset in its own cell, and, between spaces, a missing coordinate beside a reading with three decimals. With no heading, a log line that names both coordinates is taken for one.
+
 ## The rules, and how they're checked
 
 Each proof is about one stage: reading the rows, putting them in order, marking them, drawing the outline, or writing the ledger and its copies. That the page passes each stage's answer to the next, saves it and draws it is only tested, in part by working the page beside a plain list of rows. No proof rules out a panic. The largest track that's tested has 17,500 fixes.
@@ -57,10 +53,16 @@ Each proof is about one stage: reading the rows, putting them in order, marking 
 - Only tested: the distances, hours and speeds, the wording, which fix stands for a repeated time, and the harder cases, which are wild fixes in a row, at an end, beside another fast step, or with only one fast step of their own. In that last case a fix is blamed only if the track is at least as slow without it as without the step's other end.
 - Decided: a neighbor can still end a silence or be part of a stillness, since neither blames it. Where blaming the fix before a neighbor would only pass a fast step on to that neighbor, that fix isn't blamed, and the Fast step stays on it.
 
+**No stillness is missed.**
+- Proved: any undoubted fix from which a spell would count falls within the time of a flagged one. Each flagged spell has three or more fixes, lasts the stillness hours, and runs until there are two strays in a row or the track ends. No two overlap. Each fix of a spell is flagged with it, and no other fix is flagged as still.
+- Only tested: the distances, the hours that are shown, and that each spell is listed once and has one caption at most. The marks and the list are compared with a plain search.
+
 **Stillness is only ever flagged.**
-- Proved: the limits for stillness and silence have no effect on which fixes are doubted. A fix that's flagged as still is never doubted, but that's because stillness is looked for only among the others (question 1). What's offered for excluding all at once is every undecided doubtful fix, once, and no other. No row is excluded without a decision to exclude it.
+- Proved: it never causes a doubt, and the limit for silence has no effect on which fixes are doubted. A fix that's flagged as still is never doubted. What's offered for excluding all at once is every undecided doubtful fix, once, and no other. No row is excluded without a decision to exclude it.
+- Proved: three fixes in a row that would be leaps aren't doubted if they make a spell by themselves, anywhere in a track. Repeats are passed over in counting them. No other leap is cleared, unless it's just before a lone wild fix's neighbor.
 - Checked by the compiler: only a fix's own buttons, those for ticked rows and "Exclude undecided" call the function that gives a verdict, and the list of silences and stillness never does. Only Undo calls the one that brings a verdict back.
-- Only tested: finding stillness, against a plain search, and that the buttons record the right decisions. You can still exclude a still fix yourself.
+- Only tested: that the buttons record the right decisions. You can still exclude a still fix yourself.
+- Decided, and only tested: the leap just before a lone wild fix's neighbor is cleared only if the step from a cleared spell would otherwise land on that neighbor. A cleared fix is searched for stillness like any other, so it can go unflagged if an earlier spell takes in just some of the three.
 
 **The pasted text is never altered.**
 - Proved: each row holds its line exactly as it was pasted, and so does the ledger that the table and the copies are made from.
