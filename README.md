@@ -55,7 +55,7 @@ Each proof is about one stage: reading the rows, putting them in order, marking 
 
 **No stillness is missed.**
 - Proved: any undoubted fix from which a spell would count falls within the time of a flagged one. Each flagged spell has three or more fixes, lasts the stillness hours, and runs until there are two strays in a row or the track ends. No two overlap. Each fix of a spell is flagged with it, and no other fix is flagged as still.
-- Only tested: the distances, the hours that are shown, and that each spell is listed once and has one caption at most. The marks and the list are compared with a plain search.
+- Only tested: the distances, that your limits reach the search, the hours that are shown, and that each spell is listed once and has one caption at most. The marks and the list are compared with a plain search.
 
 **Stillness is only ever flagged.**
 - Proved: it never causes a doubt, and the limit for silence has no effect on which fixes are doubted. A fix that's flagged as still is never doubted. What's offered for excluding all at once is every undecided doubtful fix, once, and no other. No row is excluded without a decision to exclude it.
