@@ -14,9 +14,10 @@ It's written in Stet, whose pages are experimental. It has been tried only in Ch
 The page opens on an invented lynx.
 
 1. **Paste your data,** or open a file. Each row needs a date and time, a latitude and a longitude. The page guesses the columns and the order of day and month, and lets you correct them.
-2. **Set a believable top speed.** The chart under the slider shows how fast each step was.
-3. **Keep or exclude** each doubtful fix, with a reason if you like, and watch the outline tighten. Press the button again to take a decision back. Undo is offered for ten seconds after a press that erases a reason or decides rows together. Any other fix can be chosen on the map or in the table.
-4. **Copy out** every row, just the kept ones, or just those left out. Your cells come back with `source_line`, `status`, `marks` and `reason` after them.
+2. **Say when the collar was on the animal,** if the download has fixes from the office. See "The deployment", below.
+3. **Set a believable top speed.** The chart under the slider shows how fast each step was.
+4. **Keep or exclude** each doubtful fix, with a reason if you like, and watch the outline tighten. Press the button again to take a decision back. Undo is offered for ten seconds after a press that erases a reason or decides rows together. Any other fix can be chosen on the map or in the table.
+5. **Copy out** every row, just the kept ones, or just those left out. Your cells come back with `source_line`, `status`, `marks` and `reason` after them.
 
 Your work is saved in the browser. If you paste a longer download later, your corrections to the columns stay, your decisions follow their rows, and you're asked before any about your own data is dropped. If it's too long to save, you're told, and a reload brings back the earlier text with its decisions. If saved text was split at spaces but has another separator, its columns are guessed again when the page opens, and your decisions stay.
 
@@ -32,9 +33,19 @@ The outline is the minimum convex polygon, on an equal-area projection of a sphe
 
 It reads one animal at a time, one row to a line, in decimal degrees (not UTM). Dates have to be in numbers, a time with no offset is taken as UTC, and 0, 0 is taken as a failed fix. AM or PM can be alone in the cell just after the time of day, if the hour is 1 to 12 and nothing follows the time in its own cell. A file is read as UTF-8 or else Windows-1252, and if all of its lines end in CR, they're given LF.
 
-Cells can be separated by tabs, commas, semicolons or bars, and the copies use the same. A quotation mark is an ordinary character in a cell that doesn't begin with one, spaces aside. Spaces separate cells only if at least half of the rows use none of those, going by a sample in long text. Where text mixes tabs and spaces, **a line with a tab between its values is split only at its tabs.** Spaces can't show which cell is empty, so between them, a row with fewer cells than the heading or the widest fix is unreadable unless both coordinates have at least three decimals.
+Cells can be separated by tabs, commas, semicolons or bars, and the copies use the same. The table wraps a long row between its cells, unless a cell is too wide for the column. A quotation mark is an ordinary character in a cell that doesn't begin with one, spaces aside. Spaces separate cells only if at least half of the rows use none of those, going by a sample in long text. Where text mixes tabs and spaces, **a line with a tab between its values is split only at its tabs.** Spaces can't show which cell is empty, so between them, a row with fewer cells than the heading or the widest fix is unreadable unless both coordinates have at least three decimals.
 
 If no heading names the latitude and longitude, they're guessed, usually as the first two columns that hold decimal degrees in any row. The paste box shows the earliest position, so that you can correct a wrong guess, as when DOP comes first or every fix failed.
+
+## The deployment
+
+"Deployment starts" and "Deployment ends" each take a UTC time such as `2026-05-02 16:00`, with or without seconds, or a date alone, which takes in that whole day. An empty field sets no bound, and a fix exactly on a bound is inside. A chosen fix offers "Start here" and "End here", which use its exact time, so seconds can have a fraction. Any other entry, even one with a T or an offset, is refused with a sentence that says why, and so is a start later than the end. The field then shows the bound that still holds. The page never sets a deployment for you.
+
+- **Fixes inside** are checked as though the others had never been pasted, and keep their line numbers. The map is framed on them and draws no others.
+- **Fixes outside** are excluded, and have no marks. Their reason is "Before the deployment." or "After the deployment.", unless you had excluded the fix with a reason in your own words. An unreadable row stays unreadable, whatever its time.
+- **Your decisions about them wait,** and apply again once the fix is inside. Until then it has no Keep, Exclude or reason field, and deciding ticked rows passes over it. An Undo that's still on offer does reach it, since that may be the only way back to an erased reason. You can choose it in the table, or step to it from another fix, and start or end there.
+- **"As pasted"** means every readable fix, so its area is the same under any deployment, and its outline may run off the map. If no fix is inside, the headline says so, and the map has just that outline.
+- **It's saved with its text,** and carries over to new text that has a fix whose row is spelled as in the old. Otherwise it's cleared, since this may be another animal. You're asked first, unless the old text is the sample. Waiting decisions are carried or dropped like any others.
 
 ## Its limits
 
