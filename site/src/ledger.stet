@@ -2,13 +2,15 @@
 import fields
 import ./reading/sheet { Row }
 import ./rules/decisions { Decisions, Fate, fate_of }
+import ./rules/deployment { Deployment, Side }
 import ./rules/marks { Marked }
-import ./wording { as_reason, doubt_name, finding, notice_name }
+import ./wording { as_reason, doubt_name, finding, notice_name, outside_reason }
 
 pub data Entry {
   line: Int,
   text: Text,
   fate: Fate,
+  is_outside: Bool,
   is_doubtful: Bool = false,
   marks: List<Text> = [],
   finding: Text = "",
@@ -18,9 +20,13 @@ pub data Entry {
 pub Entry is fields.Fields
 
 // Her own words come back exactly. Failing those, an excluded fix says how it was marked then.
-spec fn is_reason_of(reason: Str, row: Row, decisions: Decisions) -> Bool {
+// Outside the deployment, only her words for excluding it come before the side that it's on.
+spec fn is_reason_of(reason: Str, row: Row, decisions: Decisions, deployment: Deployment) -> Bool {
   match (row.reading, decisions.by_line.get(row.line)) {
     (:unreadable(problem), _) => reason == "{problem.label}."
+    (_, some(it)) if it.verdict == :exclude and not it.reason.is_blank() => reason == it.reason
+    (:fix(fix), _) if deployment.side_of(fix.time) == :before => reason == "Before the deployment."
+    (:fix(fix), _) if deployment.side_of(fix.time) == :after => reason == "After the deployment."
     (_, none) => reason == ""
     (_, some(it)) if not it.reason.is_blank() => reason == it.reason
     (_, some(it)) if it.verdict == :keep => reason == "Checked and kept."
@@ -40,16 +46,23 @@ spec fn shows(entry: Entry, marked: Marked) -> Bool {
     and entry.finding == finding(marked)
 }
 
-pub fn ledger_of(rows: [Row], track: [Marked], decisions: Decisions) -> List<Entry> {
+pub fn ledger_of(
+  rows: [Row],
+  track: [Marked],
+  decisions: Decisions,
+  deployment: Deployment,
+) -> List<Entry> {
   // Each row is there once, in its place, with its own text and its own fate.
   claim result.size == rows.size
   claim every i, row in rows {
     result[i].line == row.line
       and result[i].text == row.text
-      and result[i].fate == fate_of(row, decisions)
+      and result[i].fate == fate_of(row, decisions, deployment)
+      and result[i].is_outside
+        == (row.reading is :fix(fix) and deployment.side_of(fix.time) != :inside)
   }
 
-  claim every i, row in rows { is_reason_of(result[i].reason, row, decisions) }
+  claim every i, row in rows { is_reason_of(result[i].reason, row, decisions, deployment) }
 
   // A row that's left out always has a reason, whether or not she wrote one.
   claim every entry in result { entry.fate == :kept or not entry.reason.is_empty() }
@@ -71,12 +84,24 @@ pub fn ledger_of(rows: [Row], track: [Marked], decisions: Decisions) -> List<Ent
     track.filter(it => it.doubt is not none or not it.notices.is_empty()),
     it => (it.fix.line, it),
   )
-  rows.map(row => entry_of(row, by_line, decisions))
+  rows.map(row => entry_of(row, by_line, decisions, deployment))
 }
 
-fn entry_of(row: Row, by_line: Map<Int, Marked>, decisions: Decisions) -> Entry {
-  reason = reason_for(row, decisions)
-  plain = Entry { line: row.line, text: row.text, fate: fate_of(row, decisions), reason }
+fn entry_of(
+  row: Row,
+  by_line: Map<Int, Marked>,
+  decisions: Decisions,
+  deployment: Deployment,
+) -> Entry {
+  side: Side = if row.reading is :fix(fix) { deployment.side_of(fix.time) } else { :inside }
+  plain = Entry {
+    line: row.line,
+    text: row.text,
+    fate: fate_of(row, decisions, deployment),
+    is_outside: side != :inside,
+    reason: reason_for(row, decisions, side),
+  }
+
   marked = by_line.get(row.line) else return plain
   Entry {
     ..plain,
@@ -93,8 +118,13 @@ fn mark_names(marked: Marked) -> List<Text> {
   names
 }
 
-fn reason_for(row: Row, decisions: Decisions) -> Text {
+fn reason_for(row: Row, decisions: Decisions, side: Side) -> Text {
   if row.reading is :unreadable(problem) { return "{problem.label}." }
+  if outside_reason(side) is some(reason)
+      and not (decisions.excludes(row.line) and decisions.has_reason(row.line)) {
+    return reason
+  }
+
   decision = decisions.by_line.get(row.line) else return ""
   if not decision.reason.is_blank() { return decision.reason }
   match decision.verdict {

@@ -3,12 +3,13 @@ import ./reading/cells { Separator }
 import ./reading/guess { guess_layout }
 import ./reading/sheet { Sheet, read_sheet }
 import ./rules/decisions { Decisions }
+import ./rules/deployment { unbounded }
 import ./rules/marks { Limits, mark }
 import ./wording { finding }
 
 fn written(text: Str, layout: Layout) -> Text {
   sheet = read_sheet(text, layout)
-  report(ledger_of(sheet.rows, [], Decisions {}), :everything, sheet.heading, layout)
+  report(ledger_of(sheet.rows, [], Decisions {}, unbounded), :everything, sheet.heading, layout)
 }
 
 test "her separator and her spelling are kept, and missing headings are made up" {
@@ -48,7 +49,7 @@ test "no reason of hers can spill into another cell or row" {
   decisions.explain(1, reason)
   decisions.decide(2, :exclude, "")
 
-  text = report(ledger_of(sheet.rows, [], decisions), :left_out, [], layout)
+  text = report(ledger_of(sheet.rows, [], decisions, unbounded), :left_out, [], layout)
   rows = csv.rows(text, separator.mark() else ',')
   expect rows.size == 3
   expect rows[1] == ["2026-03-04 08:00", "61", "10", "1", "excluded", "", reason]
@@ -74,7 +75,7 @@ test "a copy is the same whether she decided before its rows moved or after" (st
   carried = excluding_all(before).carried(before.rows, after.rows)
   copies = [carried, excluding_all(after)].map(decisions => {
     report(
-      ledger_of(after.rows, mark(after.track(), Limits {}), decisions),
+      ledger_of(after.rows, mark(after.track(), Limits {}), decisions, unbounded),
       :everything,
       [],
       Layout {},

@@ -6,6 +6,7 @@ import ./ledger { ledger_of }
 import ./reading/guess { guess_layout, mended_layout }
 import ./reading/sheet { Layout, read_sheet }
 import ./rules/decisions { Decisions, Verdict, open_doubts, tally_of }
+import ./rules/deployment { unbounded }
 import ./rules/events { events_of }
 import ./rules/marks { Limits, mark }
 import ./rules/outline { outline_of }
@@ -65,8 +66,8 @@ pub live track = mark(@fixes, @limits)
 pub live outlines = outlines_of(@track, @points, @decided)
 pub live open = open_doubts(@track, @decided)
 pub live ranking = rank(@track, @points, @outlines.sound)
-pub live tally = tally_of(@sheet.rows, @decided)
-pub live entries = ledger_of(@sheet.rows, @track, @decided)
+pub live tally = tally_of(@sheet.rows, @decided, unbounded)
+pub live entries = ledger_of(@sheet.rows, @track, @decided, unbounded)
 pub live noticed = events_of(@track)
 
 // Where each line's fix is in the track.

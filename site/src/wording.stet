@@ -1,5 +1,6 @@
 // What each mark is called, and the sentence that explains it.
 import ./formats { distance, span, speed }
+import ./rules/deployment { Side }
 import ./rules/marks { Doubt, Marked, Notice }
 
 const digits = ascii_set("0123456789")
@@ -51,6 +52,13 @@ pub fn as_reason(found: Str) -> Text {
 
   (before, some(after)) = found.cut_text(" as line ") else return found
   "{before} as another fix{after[after.bytes.skip(0, digits)..]}"
+}
+
+// Why a fix is excluded, if it's outside the deployment.
+pub table outside_reason(side: Side) -> Str? {
+  :before => "Before the deployment."
+  :inside => none
+  :after  => "After the deployment."
 }
 
 pub table notice_advice(notice: Notice) -> Str {

@@ -1,4 +1,5 @@
 import ../reading/sheet { Layout, read_sheet }
+import ./deployment { unbounded }
 
 fn rows_at(hours: [Int]) -> List<Row> {
   read_sheet(hours.map(hour => "2026-03-04 {hour}:00,61,10").join("\n"), Layout {}).rows
@@ -9,7 +10,7 @@ test "an undecided row is kept, and an unreadable one stays unreadable whatever 
   decisions.decide(1, :keep, "")
   decisions.decide(2, :exclude, "")
   decisions.decide(3, :exclude, "")
-  expect tally_of(rows_at([1, 2, 99, 4, 5, 98]), decisions)
+  expect tally_of(rows_at([1, 2, 99, 4, 5, 98]), decisions, unbounded)
     == Tally { kept: 3, excluded: 1, unreadable: 2 }
 }
 
