@@ -4,6 +4,7 @@ import ./session
 import ./undo
 import ./views/attention { Attention }
 import ./views/copy_out { CopyDialog }
+import ./views/deployment { DeploymentFields }
 import ./views/headline { Headline }
 import ./views/inspector { Inspector }
 import ./views/map { TrackMap }
@@ -26,6 +27,9 @@ claim never uses session.decide except [
 // Otherwise only Undo gives a verdict, by bringing an earlier one back.
 claim never uses session.undo except [undo.offer]
 
+// Only she sets the deployment.
+claim never uses session.set_deployment except [DeploymentFields]
+
 view Page() {
   <div class="page">
     <Masthead/>
@@ -33,6 +37,7 @@ view Page() {
       <Headline/>
       <div class="graphic"><TrackMap/><Inspector/></div>
       <div class="findings">
+        <DeploymentFields/>
         <TopSpeed/>
         <Ranking/>
         <Attention/>

@@ -1,4 +1,5 @@
-// What the page knows: the pasted text, the limits and the decisions. All else follows from those.
+// What the page knows: the pasted text, the limits, the deployment and the decisions. All else
+// follows from those.
 import json { Json }
 import page
 import storage
@@ -6,7 +7,7 @@ import ./ledger { ledger_of }
 import ./reading/guess { guess_layout, mended_layout }
 import ./reading/sheet { Layout, read_sheet }
 import ./rules/decisions { Decisions, Verdict, open_doubts, tally_of }
-import ./rules/deployment { unbounded }
+import ./rules/deployment { Deployment, unbounded }
 import ./rules/events { events_of }
 import ./rules/marks { Limits, mark }
 import ./rules/outline { outline_of }
@@ -23,11 +24,12 @@ fn Source.mended(self) -> Source {
 }
 
 // The text is saved apart from the decisions, so that typing a reason doesn't rewrite megabytes.
-// Either save can fail alone, so an id stops decisions from ever being applied to other text.
+// Either save can fail alone, so an id stops decisions and the deployment from ever being applied
+// to other text.
 data SavedSource { id: Text, source: Source }
 SavedSource is Json
 
-data SavedDecisions { source_id: Text = "", decisions: Decisions = Decisions {} }
+data SavedDecisions { source_id: Text = "", decisions: Decisions = Decisions {}, deployment: Deployment = unbounded }
 SavedDecisions is Json
 
 pub const sample_source = Source { text: sample.text, layout: guess_layout(sample.text) }
@@ -49,31 +51,37 @@ pub live source_id = @saved_source.value.id
 pub live source = @saved_source.value.source.mended()
 pub live limits = @saved_limits.value
 
-pub live decided = if @held_back is some(held) and held.source_id == @source_id {
-  held.decisions
+live work = if @held_back is some(held) and held.source_id == @source_id {
+  held
 } else if @saved_decisions.value.source_id == @source_id {
-  @saved_decisions.value.decisions
+  @saved_decisions.value
 } else {
-  Decisions {}
+  SavedDecisions {}
 }
+
+pub live decided = @work.decisions
+pub live deployment = @work.deployment
 
 pub live is_sample = @source.text == sample.text
 pub live sheet = read_sheet(@source.text, @source.layout)
-pub live fixes = @sheet.track()
+pub live readable = @sheet.track()
+
+// Every mark, rank and area comes from these, except the area as pasted.
+pub live fixes = @deployment.fixes_inside(@readable)
 pub live points = flatten(@fixes.map(fix => fix.place))
 pub live pasted_outline = outline_of(@points)
 pub live track = mark(@fixes, @limits)
 pub live outlines = outlines_of(@track, @points, @decided)
 pub live open = open_doubts(@track, @decided)
 pub live ranking = rank(@track, @points, @outlines.sound)
-pub live tally = tally_of(@sheet.rows, @decided, unbounded)
-pub live entries = ledger_of(@sheet.rows, @track, @decided, unbounded)
+pub live tally = tally_of(@sheet.rows, @decided, @deployment)
+pub live entries = ledger_of(@sheet.rows, @track, @decided, @deployment)
 pub live noticed = events_of(@track)
 
 // Where each line's fix is in the track.
 pub live positions = Map.of(List.filled_by(@fixes.size, i => i), i => (@fixes[i].line, i))
 
-// Lines that are unreadable are passed over.
+// Lines that are unreadable, or outside the deployment, are passed over.
 pub fn decide(lines: [Int], verdict: Verdict) {
   var next = @decided
   for line in lines {
@@ -81,26 +89,31 @@ pub fn decide(lines: [Int], verdict: Verdict) {
     next.decide(line, verdict, finding(@track[position]))
   }
 
-  save(next)
+  save(next, @deployment)
 }
 
 pub fn reopen(line: Int) {
   var next = @decided
   next.reopen(line)
-  save(next)
+  save(next, @deployment)
 }
 
 pub fn undo(lines: [Int], before: Decisions, after: Decisions) {
   var next = @decided
   for line in lines { next.undo(line, before, after) }
-  save(next)
+  save(next, @deployment)
 }
 
 pub fn explain(lines: [Int], reason: Str) {
   var next = @decided
-  for line in lines { next.explain(line, reason) }
-  save(next)
+  for line in lines {
+    if @positions.has(line) { next.explain(line, reason) }
+  }
+
+  save(next, @deployment)
 }
+
+pub fn set_deployment(chosen: Deployment) { save(@decided, chosen) }
 
 pub fn set_limits(chosen: Limits) { @saved_limits.set(chosen) }
 
@@ -113,10 +126,10 @@ pub fn load(next: Source, carried: Decisions) {
     none
   }
 
-  save(carried)
+  save(carried, unbounded)
 }
 
-fn save(take decisions: Decisions) {
-  next = SavedDecisions { source_id: @source_id, decisions }
+fn save(take decisions: Decisions, bounds: Deployment) {
+  next = SavedDecisions { source_id: @source_id, decisions, deployment: bounds }
   if @held_back?.source_id == @source_id { @held_back = next } else { @saved_decisions.set(next) }
 }

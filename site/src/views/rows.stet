@@ -28,7 +28,11 @@ pub view Rows() {
         "{session.tally.unreadable.with_commas()} unreadable"
       </span>
     </header>
-    <p class="hint">"Every readable row is kept until you exclude it."</p>
+    <p class="hint">
+      "Every readable row "
+      if session.deployment.is_set() { "inside the deployment " }
+      "is kept until you exclude it."
+    </p>
     <div class="stack">
       <div class="row">
         <data_table.Search table={@table}/>
@@ -37,7 +41,7 @@ pub view Rows() {
       </div>
       if not @table.selected.is_empty() {
         <Together
-          lines={@table.selected_rows().filter(it => it.fate != :unreadable).map(it => it.line)}
+          lines={@table.selected_rows().filter(it => it.fate != :unreadable and not it.is_outside).map(it => it.line)}
           on.done={@table.clear_selection()}
         />
       }
@@ -61,6 +65,7 @@ view Cell(entry: Entry, field: Str) {
       <Pasted entry={entry}/>
     </button>
     _ if entry.fate == :unreadable => <strong>"Unreadable"</strong>
+    _ if entry.is_outside => <div><strong>"Excluded"</strong><div class="outside">"Outside the deployment"</div></div>
     else => <VerdictButtons line={entry.line}/>
   }
 }

@@ -13,6 +13,44 @@ pub const square = """
   2026-03-04 05:00,0.02,30.00,
   """
 
+// Lines 2 to 6 and line 14 are from the office, and line 10 is a leap.
+pub const season = """
+  time,lat,lon
+  2026-05-01 00:00,61.1000,11.4500
+  2026-05-01 12:00,61.1001,11.4500
+  2026-05-02 00:00,61.1000,11.4501
+  2026-05-02 06:00,,
+  2026-05-02 12:00,61.1000,11.4500
+  2026-05-02 16:00,61.4000,11.0000
+  2026-05-02 20:00,61.4200,11.0000
+  2026-05-03 00:00,61.4200,11.0400
+  2026-05-03 04:00,61.4100,11.4000
+  2026-05-03 08:00,61.4000,11.0400
+  2026-05-03 12:00,61.4100,11.0200
+  2026-05-03 23:59:30,61.3900,11.0200
+  2026-05-06 00:00,61.1000,11.4500
+  """
+
+pub fn start_at(tab: BrowserTab, text: Str) {
+  tab.type("Deployment starts", text)
+  tab.press("enter")
+}
+
+pub fn end_at(tab: BrowserTab, text: Str) {
+  tab.type("Deployment ends", text)
+  tab.press("enter")
+}
+
+// This leaves out the season's fixes from the office.
+pub fn deploy(tab: BrowserTab) {
+  start_at(tab, "2026-05-02 16:00")
+  end_at(tab, "2026-05-03")
+}
+
+pub fn bounds(tab: BrowserTab) -> List<Text> {
+  [tab.value("Deployment starts"), tab.value("Deployment ends")]
+}
+
 pub fn open_with(text: Str) -> BrowserTab {
   tab = open_tab("/")
   tab.click("Paste your data")
