@@ -10,8 +10,8 @@ import ./rules/decisions { Decisions, Verdict, open_doubts, tally_of }
 import ./rules/deployment { Deployment, unbounded }
 import ./rules/events { events_of }
 import ./rules/marks { Limits, mark }
-import ./rules/outline { outline_of }
-import ./rules/projection { flatten }
+import ./rules/outline { area_of, outline_of }
+import ./rules/projection { flatten, flatten_beside }
 import ./rules/survey { outlines_of, rank }
 import ./sample
 import ./wording { finding }
@@ -68,8 +68,11 @@ pub live readable = @sheet.track()
 
 // Every mark, rank and area comes from these, except the area as pasted.
 pub live fixes = @deployment.fixes_inside(@readable)
-pub live points = flatten(@fixes.map(fix => fix.place))
-pub live pasted_outline = outline_of(@points)
+pub live outside_count = @readable.size - @fixes.size
+pub live is_none_inside = @deployment.is_set() and @fixes.is_empty()
+live places = @fixes.map(fix => fix.place)
+pub live points = flatten(@places)
+pub live inside_outline = outline_of(@points)
 pub live track = mark(@fixes, @limits)
 pub live outlines = outlines_of(@track, @points, @decided)
 pub live open = open_doubts(@track, @decided)
@@ -77,6 +80,17 @@ pub live ranking = rank(@track, @points, @outlines.sound)
 pub live tally = tally_of(@sheet.rows, @decided, @deployment)
 pub live entries = ledger_of(@sheet.rows, @track, @decided, @deployment)
 pub live noticed = events_of(@track)
+
+// The area as pasted is measured on a map of its own, so that the deployment can't change it. Its
+// outline is drawn on the map of the fixes inside, if there are any.
+live pasted_places = @readable.map(fix => fix.place)
+live pasted_alone = if @outside_count == 0 { @inside_outline } else { outline_of(flatten(@pasted_places)) }
+pub live pasted_area = area_of(@pasted_alone)
+pub live pasted_outline = if @outside_count == 0 or @fixes.is_empty() {
+  @pasted_alone
+} else {
+  outline_of(flatten_beside(@pasted_places, @places))
+}
 
 // Where each line's fix is in the track.
 pub live positions = Map.of(List.filled_by(@fixes.size, i => i), i => (@fixes[i].line, i))

@@ -5,8 +5,15 @@ import ./outline { Point }
 pub fn flatten(places: [Place]) -> List<Point> {
   claim result.size == places.size
 
-  if places.is_empty() { return [] }
-  middle = middle_of(places)
+  if places.is_empty() { [] } else { flatten_beside(places, places) }
+}
+
+// Lays places on the map that `flatten` makes of a track, without moving its middle.
+pub fn flatten_beside(places: [Place], track: [Place]) -> List<Point> {
+  require not track.is_empty()
+  claim result.size == places.size
+
+  middle = middle_of(track)
   places.map(place => project(place, middle))
 }
 

@@ -63,12 +63,13 @@ fn captions_in(frame: Frame, pixels: [Pixel]) -> List<Caption> {
   ) + events.map(it => event_caption(it, session.fixes[it.position].time))
 }
 
-// This has the track as it was pasted, so that captions don't hop about at each decision.
+// This has every fix that's inside the deployment, so that captions don't hop about at each
+// decision.
 fn drawn_paper(frame: Frame, pixels: [Pixel]) -> Paper {
   var paper = Paper(frame.canvas)
   stride = 1 + pixels.size / most_steps_to_avoid
   for i in stride..pixels.size by stride { paper.ink(pixels[i - stride], pixels[i]) }
-  for outline in [session.pasted_outline, session.outlines.sound] {
+  for outline in [session.inside_outline, session.outlines.sound] {
     for i, corner in outline {
       paper.ink(frame.pixel(corner), frame.pixel(outline[(i + 1) % outline.size]))
     }

@@ -47,6 +47,11 @@ pub view CopyDialog(on.close) {
         <p class="hint">{description(@part)}</p>
         <textarea class="data" aria-label="Text to copy" readonly value={@text}></textarea>
       </tabs.Panel>
+      if session.deployment.is_set() {
+        <p class="outside">
+          "{session.outside_count.with_noun("fix is", "fixes are")} excluded for being outside the deployment."
+        </p>
+      }
       if not session.open.is_empty() {
         <p class="alert">
           "The kept rows include {session.open.size.with_noun("doubtful fix", "doubtful fixes")} that you haven’t decided about."

@@ -1,5 +1,6 @@
 import csv
 import test_tabs { BrowserTab, css }
+import ../sample
 import ./steps { bounds, deploy, end_at, open_with, season, start_at }
 
 with test_tabs
@@ -10,7 +11,7 @@ fn copied(tab: BrowserTab, part: Str) -> List<List<Text>> {
   tab.click(css("[role='tab']", showing: part))
   rows = csv.rows(tab.value("Text to copy"), ',')
   tab.click("Close")
-  rows[1..].map(cells => cells[3..])
+  rows[1..].map(cells => cells[cells.size - 4..])
 }
 
 fn marks(tab: BrowserTab) -> List<Text> {
@@ -41,6 +42,17 @@ test "the fixes from the office are excluded, and lose their marks" {
     "2 Before the deployment.", "3 Before the deployment.", "4 Before the deployment.",
     "5 No position was recorded.", "6 Before the deployment.", "14 After the deployment.",
   ]
+  expect tab.texts(css(".headline p")) == [
+    "7 fixes from 2 May 2026 to 3 May 2026. 4 fixes fall before the deployment, and 1 after. Times are UTC. 1 row couldn’t be read.",
+  ]
+  expect tab.texts(css("figcaption .key"))
+    == ["Range 5.9 km²", "With undecided fixes 37.2 km²", "As pasted 393.2 km²"]
+
+  tab.click("Exclude 1 undecided")
+  expect tab.texts(css("h1")) == ["This range covers 5.9 km², down from 393.2 as pasted"]
+  expect tab.is_visible("Excluded fix")
+  tab.click("Copy out")
+  expect tab.is_visible("5 fixes are excluded for being outside the deployment.")
 }
 
 test "a fix on the start is inside, and one a second before it isn't" {
@@ -130,4 +142,71 @@ test "a deployment can be one instant long" {
   start_at(tab, "2026-05-03 04:00")
   end_at(tab, "2026-05-03 04:00")
   expect copied(tab, "Kept only") == [["10", "kept", "", ""]]
+}
+
+test "with no fix inside, the headline says so, and she can still copy out and change the bounds" {
+  tab = open_with(season)
+  deploy(tab)
+  end_at(tab, "2026-05-04")
+  start_at(tab, "2026-05-04")
+  expect tab.texts(css("h1")) == ["No fix is inside the deployment"]
+  expect tab.has_text(css(".headline p"), "11 fixes fall before the deployment, and 1 after.")
+  expect tab.texts(css("figcaption span")) == ["As pasted 393.2 km²"]
+  expect tally(tab) == "0 kept, 12 excluded, 1 unreadable"
+  expect copied(tab, "Kept only").is_empty()
+  deploy(tab)
+  expect tally(tab) == "7 kept, 5 excluded, 1 unreadable"
+}
+
+// All that the page says and draws of the fixes that it checks.
+fn findings(tab: BrowserTab) -> List<Text> {
+  var found =
+    tab.texts(css("h1, .ranking, .attention li, .map svg text, .key.range, .key.doubtful"))
+  for path in [
+    "current-outline", "settled-outline", "steps", "silent-steps", "doubtful-steps", "dots",
+    "hollow",
+  ] {
+    found.push(tab.attribute(css("path.{path}"), "d") else panic("it's drawn"))
+  }
+
+  for i in 1..=tab.count(css(".caption")) {
+    for end in ["x2", "y2"] {
+      found.push(tab.attribute(css(".caption:nth-of-type({i}) line"), end) else panic("it's drawn"))
+    }
+  }
+
+  found.push("{tab.count(css(".speeds line"))} strokes, {tab.count(css(".speeds .over"))} too fast")
+  found + marks(tab)
+}
+
+test "a fix that's outside has no say, however far off it is" {
+  (near, far) = (
+    open_with(season),
+    open_with(
+      season.replace("06 00:00,61.1000,11.4500", "06 00:00,52.4300,13.5300"),
+      browser: "other",
+    ),
+  )
+  for tab in [near, far] { deploy(tab) }
+  expect findings(far) == findings(near)
+  expect far.texts(css(".ranking header button")) == ["Exclude 1 undecided"]
+  expect far.is_visible("Some of what you excluded is off the map.")
+}
+
+// Most of the fixes are from a distant office, so they'd move the middle of the map. The first two
+// bounds cut through a leap and through the den.
+test "the fixes inside are checked and drawn as though the others had never been pasted" {
+  set_time_limit(120s)
+  (start, end) = each(
+    ("2026-05-09 22:00", "2026-05-28 23:00"),
+    ("2026-05-04 00:00", "2026-05-22 00:00"),
+    ("2026-05-06 00:00", "2026-05-12 00:00"),
+  )
+  lines = "2026-04-01 00:00,-33.9,18.4,5\n".repeat(300).lines() + sample.text.lines()[1..]
+  inside = lines.map(line => if start <= line[..16] <= end { line } else { "" })
+  heading = sample.text.lines()[0]
+  whole = open_with("{heading}\n{lines.join("\n")}")
+  start_at(whole, start)
+  end_at(whole, end)
+  expect findings(whole) == findings(open_with("{heading}\n{inside.join("\n")}", browser: "other"))
 }

@@ -27,7 +27,8 @@ task fit_window {
 
 pub view TrackMap() {
   var zoom = Zoom.new()
-  live frame = frame_for(session.pasted_outline, session.outlines.current, @canvas)
+  live framed = if session.is_none_inside { session.pasted_outline } else { session.inside_outline }
+  live frame = frame_for(@framed, session.outlines.current, @canvas)
   live middle = Pixel { x: @zoom.x * @canvas.width, y: @zoom.y * @canvas.height }
   live visible = @frame.zoomed(@middle, @zoom.scale)
 
@@ -62,7 +63,8 @@ pub view TrackMap() {
         on.click={choose_near(event.x / event.width, event.y / event.height)}
         style.--hair="{1.0 / @zoom.scale}px"
       >
-        <Range frame={@frame}/>
+        // A new deployment moves the middle of the map, so the old outline can't slide to the new.
+        <Range frame={@frame} key={session.deployment}/>
         <Track frame={@frame}/>
         // This undoes the zoom, so that captions keep their size and are laid out for what's in
         // view.
@@ -119,14 +121,18 @@ view Track(frame: Frame) {
 
 view Legend(frame: Frame) {
   <figcaption>
-    <span class="key range">"Range " <b>{area(area_of(session.outlines.settled))}</b></span>
+    if not session.is_none_inside {
+      <span class="key range">"Range " <b>{area(area_of(session.outlines.settled))}</b></span>
+    }
     if not session.open.is_empty() {
       <span class="key doubtful">
         "With undecided fixes " <b>{area(area_of(session.outlines.current))}</b>
       </span>
     }
     if session.tally.excluded > 0 {
-      <span class="key pasted">"As pasted " <b>{area(area_of(session.pasted_outline))}</b></span>
+      <span class="key pasted">"As pasted " <b>{area(session.pasted_area)}</b></span>
+    }
+    if session.tally.excluded > session.outside_count {
       <span class="key excluded">"Excluded fix"</span>
     }
     if not session.pasted_outline.all(corner => frame.canvas.shows(frame.pixel(corner))) {

@@ -51,8 +51,8 @@ pub fn bounds(tab: BrowserTab) -> List<Text> {
   [tab.value("Deployment starts"), tab.value("Deployment ends")]
 }
 
-pub fn open_with(text: Str) -> BrowserTab {
-  tab = open_tab("/")
+pub fn open_with(text: Str, browser: Str = "tab") -> BrowserTab {
+  tab = open_tab("/", browser: browser)
   tab.click("Paste your data")
   check(tab, text)
   tab

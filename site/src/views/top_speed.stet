@@ -77,6 +77,8 @@ view SpeedChart(top_speed: F64) {
     <line class="top" x1={chart_left} x2={chart_width} y1={limit} y2={limit}/>
   </svg>
   <p class="hint">
-    "Straight-line speed from each fix to the next, as pasted. The dashed line is your limit."
+    "Straight-line speed from each fix to the next, "
+    if session.deployment.is_set() { "inside the deployment. " } else { "as pasted. " }
+    "The dashed line is your limit."
   </p>
 }
