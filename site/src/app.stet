@@ -4,7 +4,7 @@ import ./session
 import ./undo
 import ./views/attention { Attention }
 import ./views/copy_out { CopyDialog }
-import ./views/deployment { DeploymentFields }
+import ./views/deployment { BoundButtons, DeploymentFields }
 import ./views/headline { Headline }
 import ./views/inspector { Inspector }
 import ./views/map { TrackMap }
@@ -28,7 +28,7 @@ claim never uses session.decide except [
 claim never uses session.undo except [undo.offer]
 
 // Only she sets the deployment.
-claim never uses session.set_deployment except [DeploymentFields]
+claim never uses session.set_deployment except [DeploymentFields, BoundButtons]
 
 view Page() {
   <div class="page">

@@ -2,9 +2,9 @@
 import ../rules/deployment { Bound, Deployment }
 import ../session
 
-table Edge | field: Str {
-  start    | "Deployment starts"
-  end      | "Deployment ends"
+table Edge | field: Str          | button: Str {
+  start    | "Deployment starts" | "Start here"
+  end      | "Deployment ends"   | "End here"
 }
 
 // Returns why the change is refused, if it is.
@@ -65,6 +65,27 @@ pub view DeploymentFields() {
       "Times are UTC, and a date alone takes in that whole day. Fixes outside are excluded, and have no say in the rest."
     </p>
   </section>
+}
+
+// `time` is the chosen fix's.
+pub view BoundButtons(time: Moment) {
+  var refusal: Text? = none
+
+  task forget {
+    restart on session.deployment
+
+    @refusal = none
+  }
+
+  <div class="row here">
+    <span>"Deployment"</span>
+    for edge in Edge.all {
+      <button class="small" on.click={@refusal = move_edge(edge, Bound.instant(time))}>
+        {edge.button}
+      </button>
+    }
+  </div>
+  <Refusal sentence={@refusal}/>
 }
 
 view Refusal(sentence: Text?) {

@@ -69,8 +69,49 @@ test "a fix on the start is inside, and one a second before it isn't" {
   expect marks(tab) == ["7 Fast step", "10 Impossible leap", "14 Long silence"]
 }
 
+fn choose(tab: BrowserTab, line: Int) { tab.click(css("tbody tr:nth-child({line - 1}) .subject")) }
+
+test "she can start and end at a chosen fix, even one that's outside" {
+  tab = open_with(season)
+  choose(tab, 7)
+  tab.click("Start here")
+  choose(tab, 12)
+  tab.click("End here")
+  expect tally(tab) == "6 kept, 6 excluded, 1 unreadable"
+  expect tab.texts(css("h1")) == ["1 doubtful fix stretches this range from 4.7 to 26.0 km²"]
+
+  choose(tab, 13)
+  expect tab.texts(css(".about"))
+    == ["After the deployment. It’s excluded, and isn’t checked or drawn."]
+  expect tab.count(css(".inspector .verdict, .spotlight")) == 0
+  tab.click("End here")
+  expect tab.count(css(".inspector .verdict, .spotlight")) == 2
+  expect tab.texts(css("h1")) == ["1 doubtful fix stretches this range from 5.9 to 37.2 km²"]
+
+  choose(tab, 14)
+  tab.click("Start here")
+  expect tab.has_text(css(".inspector [role='alert']"), "later than its end")
+  expect bounds(tab) == ["2026-05-02 16:00", "2026-05-03 23:59:30"]
+  expect tally(tab) == "7 kept, 5 excluded, 1 unreadable"
+
+  tab.click("Previous fix")
+  expect tab.texts(css(".inspector h2")) == ["Line 13"]
+  expect tab.count(css(".inspector [role='alert']")) == 0
+}
+
+test "a fix that she starts and ends at is inside, whatever its offset and fraction of a second" {
+  tab = open_with(
+    "time,lat,lon\n2026-05-02T18:00:00.000250+02:00,61.4,11.0\n2026-05-02T16:00:00Z,61.4,11.1"
+  )
+  choose(tab, 2)
+  for button in ["Start here", "End here"] { tab.click(button) }
+  tab.reload()
+  expect bounds(tab) == ["2026-05-02 16:00:00.00025", "2026-05-02 16:00:00.00025"]
+  expect left_out(tab) == ["3 Before the deployment."]
+}
+
 fn decide(tab: BrowserTab, verb: Str, line: Int, reason: Str) {
-  tab.click(css("tbody tr:nth-child({line - 1}) .subject"))
+  choose(tab, line)
   tab.click(css(".inspector [aria-label='{verb} line {line}']"))
   tab.type(css(".inspector .reason"), reason)
 }

@@ -5,12 +5,13 @@ import ../rules/outline { area_of }
 import ../rules/survey { outlines_of }
 import ../session
 import ../spotlight
-import ../wording { finding }
+import ../wording { finding, outside_reason }
+import ./deployment { BoundButtons }
 import ./verdict { ReasonField, VerdictButtons }
 
 pub view Inspector() {
   <aside class="inspector" aria-label="The chosen fix">
-    if spotlight.position is some(position) {
+    if spotlight.readable_position is some(position) {
       <Details position={position}/>
     } else {
       <p class="hint">
@@ -21,23 +22,36 @@ pub view Inspector() {
   </aside>
 }
 
+// `position` is among all the readable fixes, so that she can step across a bound.
 view Details(position: Int) {
-  live marked = session.track[position]
-  live line = @marked.fix.line
-  live saving = area_saved_without(@line)
+  live fix = session.readable[position]
+  live line = @fix.line
 
   <header>
     <h2>"Line {@line}"</h2>
-    <span class="when">{formats.instant(@marked.fix.time)}</span>
+    <span class="when">{formats.instant(@fix.time)}</span>
     <StepButton to={position - 1} aria-label="Previous fix">
       <Icon name={icons.chevron_left}/>
     </StepButton>
     <StepButton to={position + 1} aria-label="Next fix">
       <Icon name={icons.chevron_right}/>
     </StepButton>
-    <VerdictButtons line={@line}/>
+    if spotlight.position is not none { <VerdictButtons line={@line}/> }
   </header>
   <code>{session.sheet.rows.first_where(row => row.line == @line)?.text else ""}</code>
+  if spotlight.position is some(inside) {
+    <Findings position={inside}/>
+  } else if outside_reason(session.deployment.side_of(@fix.time)) is some(reason) {
+    <p class="about">"{reason} It’s excluded, and isn’t checked or drawn."</p>
+  }
+  <BoundButtons time={@fix.time} key={@line}/>
+}
+
+view Findings(position: Int) {
+  live marked = session.track[position]
+  live line = @marked.fix.line
+  live saving = area_saved_without(@line)
+
   <p class="about">
     if finding(@marked).is_empty() { "Not marked. " } else { "{finding(@marked)} " }
     if session.decided.excludes(@line) {
@@ -52,7 +66,7 @@ view Details(position: Int) {
 }
 
 view StepButton(to: Int, children: view(), ...button) {
-  line = session.fixes.get(to)?.line
+  line = session.readable.get(to)?.line
 
   <button class="ghost icon small" disabled={line is none} on.click={spotlight.show(line)} ...>
     children()
