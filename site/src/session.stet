@@ -29,7 +29,12 @@ fn Source.mended(self) -> Source {
 data SavedSource { id: Text, source: Source }
 SavedSource is Json
 
-data SavedDecisions { source_id: Text = "", decisions: Decisions = Decisions {}, deployment: Deployment = unbounded }
+data SavedDecisions {
+  source_id: Text = "",
+  decisions: Decisions = Decisions {},
+  deployment: Deployment = unbounded,
+}
+
 SavedDecisions is Json
 
 pub const sample_source = Source { text: sample.text, layout: guess_layout(sample.text) }
@@ -84,8 +89,15 @@ pub live noticed = events_of(@track)
 // The area as pasted is measured on a map of its own, so that the deployment can't change it. Its
 // outline is drawn on the map of the fixes inside, if there are any.
 live pasted_places = @readable.map(fix => fix.place)
-live pasted_alone = if @outside_count == 0 { @inside_outline } else { outline_of(flatten(@pasted_places)) }
+
+live pasted_alone = if @outside_count == 0 {
+  @inside_outline
+} else {
+  outline_of(flatten(@pasted_places))
+}
+
 pub live pasted_area = area_of(@pasted_alone)
+
 pub live pasted_outline = if @outside_count == 0 or @fixes.is_empty() {
   @pasted_alone
 } else {
@@ -131,8 +143,9 @@ pub fn set_deployment(chosen: Deployment) { save(@decided, chosen) }
 
 pub fn set_limits(chosen: Limits) { @saved_limits.set(chosen) }
 
-// `carried` has the decisions that still apply, by their lines in the new text.
-pub fn load(next: Source, carried: Decisions) {
+// `carried` has the decisions that still apply, by their lines in the new text, and `bounds` is
+// the deployment that does.
+pub fn load(next: Source, carried: Decisions, bounds: Deployment) {
   @saved_source.set(SavedSource { id: page.uuid(), source: next })
   @held_back = if @saved_source.has_failed {
     SavedDecisions { source_id: @source_id }
@@ -140,7 +153,7 @@ pub fn load(next: Source, carried: Decisions) {
     none
   }
 
-  save(carried, unbounded)
+  save(carried, bounds)
 }
 
 fn save(take decisions: Decisions, bounds: Deployment) {

@@ -1,5 +1,5 @@
 import test_tabs { BrowserTab, css, open_blank_tab, open_tab }
-import ./views/steps { change_to, open_with, square }
+import ./views/steps { bounds, change_to, deploy, end_at, open_with, season, square, start_at }
 
 with test_tabs
 
@@ -73,6 +73,57 @@ test "whichever saves fail, another tab finds all that was there at the last one
 
   expect tab.texts(css(".tally")) == ["2 kept, 3 excluded, 3 unreadable"]
   expect open_tab("/").texts(css("tbody tr")) == saved
+}
+
+test "two tabs add to each other's bounds and decisions" {
+  (first, second) = (open_with(season), open_tab("/"))
+  start_at(first, "2026-05-02 16:00")
+  second.click("Exclude 1 undecided")
+  end_at(first, "2026-05-03")
+  second.click("Exclude line 12")
+  for tab in [first, second] {
+    expect bounds(tab) == ["2026-05-02 16:00", "2026-05-03"]
+    expect tab.texts(css(".tally")) == ["5 kept, 7 excluded, 1 unreadable"]
+  }
+}
+
+test "the deployment of text that wasn't saved isn't applied to the text that was" {
+  tab = open_with(season)
+  deploy(tab)
+  tab.set_storage_full(true)
+  change_to(tab, square)
+  tab.click("Drop and continue")
+  tab.set_storage_full(false)
+  start_at(tab, "2026-03-04 02:00")
+  expect tab.texts(css(".tally")) == ["4 kept, 1 excluded, 1 unreadable"]
+  tab.reload()
+  expect bounds(tab) == ["2026-05-02 16:00", "2026-05-03"]
+  expect tab.texts(css(".tally")) == ["7 kept, 5 excluded, 1 unreadable"]
+}
+
+test "if new text was saved and nothing else was, the old deployment isn't applied to it" {
+  tab = open_with(season)
+  deploy(tab)
+  earlier = tab.stored(:local, "decisions")
+  change_to(tab, square)
+  tab.click("Drop and continue")
+  tab.store(:local, "decisions", earlier)
+  tab.reload()
+  expect bounds(tab) == ["", ""]
+  tab.click("Exclude 1 undecided")
+  expect tab.texts(css(".tally")) == ["4 kept, 1 excluded, 1 unreadable"]
+}
+
+test "work that was saved before there were deployments opens with none" {
+  tab = open_blank_tab()
+  tab.store(
+    :local,
+    "decisions",
+    `{"source_id":"sample","decisions":{"by_line":[[74,{"verdict":"exclude","finding":"","reason":"In the lake"}]]}}`,
+  )
+  tab.visit("/")
+  expect bounds(tab) == ["", ""]
+  expect tab.value("Reason for line 74") == "In the lake"
 }
 
 // Layouts that are in people's browsers may split text at spaces though it has tabs.

@@ -1,6 +1,7 @@
 // When the collar was on the animal. Only the fixes inside that time are checked.
 import json { Json }
 import time
+import ../reading/sheet { Row }
 import ./fixes { Fix, is_in_order }
 
 // A date alone takes in that whole day, in UTC.
@@ -85,6 +86,19 @@ pub fn Deployment.fixes_inside(self, track: [Fix]) -> List<Fix> {
   claim if track.all_distinct(fix => fix.line) { result.all_distinct(fix => fix.line) }
 
   track.filter(fix => @side_of(fix.time) == :inside)
+}
+
+// New text that shares no fix with the old may be another animal's.
+pub fn Deployment.carried(self, from: [Row], to: [Row]) -> Deployment {
+  spec shares_a_fix = any now in to {
+    now.reading is :fix(_) and any was in from { was.text == now.text }
+  }
+
+  claim if shares_a_fix { identical(result, self) } else { result.start is none and result.end is none }
+
+  if not @is_set() { return self }
+  spellings = Set.of(from.map(row => row.text))
+  if to.any(row => row.reading is :fix(_) and spellings.has(row.text)) { self } else { unbounded }
 }
 
 // This is stricter than the reading of her rows, since nothing says whether a day or a month would

@@ -48,17 +48,19 @@ pub view PasteDialog(on.close) {
     skip if running
 
     // Another tab may decide more while she's being asked, so this looks again after each answer.
-    var agreed_loss = 0
+    var agreed_loss = 0, has_agreed_to_clear = false
     loop {
       carried = session.decided.carried(session.sheet.rows, @sheet.rows)
       lost = session.decided.by_line.size - carried.by_line.size
-      if lost <= agreed_loss or session.is_sample {
-        session.load(@draft, carried)
+      bounds = session.deployment.carried(session.sheet.rows, @sheet.rows)
+      is_cleared = bounds != session.deployment
+      if (lost <= agreed_loss and (has_agreed_to_clear or not is_cleared)) or session.is_sample {
+        session.load(@draft, carried, bounds)
         break
       }
 
-      if not await may_lose(lost) { return }
-      agreed_loss = lost
+      if not await may_lose(lost, is_cleared) { return }
+      (agreed_loss, has_agreed_to_clear) = (lost, is_cleared)
     }
 
     on.close()
@@ -122,10 +124,21 @@ fn from_windows_1252(bytes: [u8]) -> Text {
   text
 }
 
-fn may_lose(count: Int) -> Bool {
+fn may_lose(count: Int, is_cleared: Bool) -> Bool {
+  var losses = List<Text>(), why = ""
+  if count > 0 {
+    losses.push(count.with_noun("decision", "decisions"))
+    why.add("You decided about rows that aren’t in the new text. ")
+  }
+
+  if is_cleared {
+    losses.push("the deployment")
+    why.add("The new text shares no fix with the old, so it may be another animal’s. ")
+  }
+
   await dialog.confirm(
-    "Drop {count.with_noun("decision", "decisions")}?",
-    detail: "You decided about rows that aren’t in the new text. To save that work, go back and copy it out first.",
+    "Drop {losses.join(" and ")}?",
+    detail: "{why}To save that work, go back and copy it out first.",
     accept: "Drop and continue",
     decline: "Go back",
   )

@@ -1,5 +1,5 @@
 import test_tabs { css, open_tab, role }
-import ./steps { change_to, open_with, square }
+import ./steps { bounds, change_to, deploy, open_with, season, square, start_at }
 
 with test_tabs
 
@@ -112,6 +112,68 @@ test "she's asked again if another tab has meanwhile given her more to lose" {
   tab.click("Go back")
   tab.click("Cancel")
   expect tab.texts(css(".tally")) == ["3 kept, 2 excluded, 1 unreadable"]
+}
+
+const other_animal = "time,lat,lon\n2026-06-01 00:00,60.0000,10.0000"
+
+test "the deployment follows a longer download, and she's asked before other text clears it" {
+  tab = open_with(season)
+  deploy(tab)
+  tab.reload()
+  expect bounds(tab) == ["2026-05-02 16:00", "2026-05-03"]
+  change_to(tab, "{season}\n2026-05-07 00:00,61.1000,11.4500")
+  expect tab.texts(css("tbody tr:nth-child(14) small")) == ["After the deployment."]
+
+  change_to(tab, other_animal)
+  expect tab.is_visible("Drop the deployment?")
+  tab.click("Go back")
+  expect bounds(tab) == ["2026-05-02 16:00", "2026-05-03"]
+  expect tab.texts(css(".tally")) == ["7 kept, 6 excluded, 1 unreadable"]
+  tab.click("Check this track")
+  tab.click("Drop and continue")
+  expect bounds(tab) == ["", ""]
+  expect tab.texts(css(".tally")) == ["1 kept, 0 excluded, 0 unreadable"]
+}
+
+test "one question covers the deployment and a waiting decision, and a shared failed fix doesn't count" {
+  tab = open_with(season)
+  tab.click("Exclude line 2")
+  deploy(tab)
+  change_to(tab, "{other_animal}\n2026-05-02 06:00,,")
+  expect tab.is_visible("Drop 1 decision and the deployment?")
+  tab.click("Drop and continue")
+  expect tab.texts(css(".tally")) == ["1 kept, 0 excluded, 1 unreadable"]
+}
+
+test "a waiting decision follows its row" {
+  tab = open_with(season)
+  tab.click("Exclude line 2")
+  deploy(tab)
+  change_to(tab, season.replace("lon\n", "lon\n2026-04-30 00:00,61.1000,11.4500\n"))
+  start_at(tab, "")
+  expect tab.attribute("Exclude line 3", "aria-pressed") == "true"
+  expect tab.texts(css(".tally")) == ["11 kept, 2 excluded, 1 unreadable"]
+}
+
+test "the sample's deployment is cleared with no question" {
+  tab = open_tab("/")
+  start_at(tab, "2026-05-10")
+  tab.click("Paste your data")
+  tab.type("Pasted text", season)
+  tab.click("Check this track")
+  expect bounds(tab) == ["", ""]
+  expect tab.texts(css(".tally")) == ["12 kept, 0 excluded, 1 unreadable"]
+}
+
+test "she's asked again if another tab has meanwhile set a deployment" {
+  set_time_limit(120s)
+  tab = open_with(season)
+  tab.click("Exclude 1 undecided")
+  change_to(tab, other_animal)
+  expect tab.is_visible("Drop 1 decision?")
+  deploy(open_tab("/"))
+  tab.click("Drop and continue")
+  expect tab.is_visible("Drop 1 decision and the deployment?")
 }
 
 test "a dropped file is read, with a warning if it mixes animals or isn't text" {
