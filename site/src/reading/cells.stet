@@ -21,9 +21,39 @@ pub fn has_no_cells(line: Str, separator: Separator) -> Bool {
 // Returns none if a cell begins with a quote, spaces aside, and isn't properly quoted. In any other
 // cell, a quote is an ordinary character.
 pub fn split_cells(line: Str, separator: Separator) -> List<Text>? {
-  // A run of spaces is one gap, but a run of tabs has empty cells in it.
-  if separator == :spaces and line.trim().has('\t') { return split_at(line, '\t') }
-  if separator.mark() is some(mark) { split_at(line, mark) } else { split_at_spaces(line) }
+  if mark_in(line, separator) is some(mark) { split_at(line, mark) } else { split_at_spaces(line) }
+}
+
+// A run of spaces is one gap, but a run of tabs has empty cells in it.
+fn mark_in(line: Str, separator: Separator) -> csv.Separator? {
+  if separator == :spaces and line.trim().has('\t') { '\t' } else { separator.mark() }
+}
+
+// Each cell as it's spelled, with its quotes and the separator after it, for wrapping a long line.
+// A line that can't be split is cut at every separator.
+pub fn spelled_cells(line: Str, separator: Separator) -> List<Text> {
+  claim result.join("") == line
+
+  mark = mark_in(line, separator)
+  cuts = List.filled_by(line.size, at => at).filter(at => follows_gap(line, at, mark))
+  cells: List<Text> = split_cells(line, separator) else List.filled(cuts.size, "")
+  var spelled = List<Text>(), from = 0, gaps = 0
+  for cell in cells {
+    // A separator inside a cell isn't a place to cut.
+    gaps += cell.bytes.count(byte => byte == (mark else ' '))
+    to = cuts.get(gaps) else break
+    spelled.push(line[from..to])
+    (from, gaps) = (to, gaps + 1)
+  }
+
+  spelled.push(line[from..])
+  spelled
+}
+
+fn follows_gap(line: Str, at: Int, mark: csv.Separator?) -> Bool {
+  if at == 0 { return false }
+  if mark is some(byte) { return line[at - 1] == byte }
+  line[at - 1].is_space() and not line[at].is_space() and not line[..at].is_blank()
 }
 
 fn split_at(line: Str, mark: csv.Separator) -> List<Text>? {

@@ -35,3 +35,18 @@ test "a quotation mark is ordinary in any cell that doesn't begin with one" (cel
     }
   }
 }
+
+test spelled_cells {
+  `2026-05-02 16:00,"61,5",,10`, :comma       => ["2026-05-02 16:00,", `"61,5",`, ",", "10"]
+  `5" of snow;61,5;Åsa;`, :semicolon          => [`5" of snow;`, "61,5;", "Åsa;"]
+  `"open,10,11`, :comma                       => [`"open,`, "10,", "11"]
+  "  2026-05-02  16:00 61.5 N   10 ", :spaces => ["  2026-05-02  16:00 ", "61.5 N   ", "10 "]
+  "a b\t\t10", :spaces                        => ["a b\t", "\t", "10"]
+}
+
+test "however a line is cut for wrapping, it's spelled as it was" (
+  line: Text,
+  separator: Separator,
+) {
+  expect spelled_cells(line, separator).join("") == line
+}

@@ -1,6 +1,7 @@
 // Her rows, as she pasted them, with their marks and what has become of each.
 import extra/data_table
 import ../ledger { Entry }
+import ../reading/cells { spelled_cells }
 import ../rules/decisions { Verdict }
 import ../session
 import ../spotlight
@@ -41,7 +42,11 @@ pub view Rows() {
       </div>
       if not @table.selected.is_empty() {
         <Together
-          lines={@table.selected_rows().filter(it => it.fate != :unreadable and not it.is_outside).map(it => it.line)}
+          lines={
+            @table.selected_rows()
+              .filter(it => it.fate != :unreadable and not it.is_outside)
+              .map(it => it.line)
+          }
           on.done={@table.clear_selection()}
         />
       }
@@ -65,13 +70,19 @@ view Cell(entry: Entry, field: Str) {
       <Pasted entry={entry}/>
     </button>
     _ if entry.fate == :unreadable => <strong>"Unreadable"</strong>
-    _ if entry.is_outside => <div><strong>"Excluded"</strong><div class="outside">"Outside the deployment"</div></div>
+    _ if entry.is_outside => <div>
+      <strong>"Excluded"</strong><div class="outside">"Outside the deployment"</div>
+    </div>
     else => <VerdictButtons line={entry.line}/>
   }
 }
 
 view Pasted(entry: Entry) {
-  <samp class.struck={entry.fate == :excluded}>{entry.text}</samp>
+  <samp class.struck={entry.fate == :excluded}>
+    for i, cell in spelled_cells(entry.text, session.source.layout.separator) key i {
+      <span>{cell}</span>
+    }
+  </samp>
   if not entry.finding.is_empty() {
     <small class="finding" class.doubtful={entry.is_doubtful}>{entry.finding}</small>
   }

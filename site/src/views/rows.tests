@@ -38,3 +38,16 @@ test "a fix that a new top speed has cleared still says why it was excluded" {
   expect tab.texts(css("tbody small:not(.finding)"))
     == ["Impossible leap: 12.3 km off the track, at 6.1 km/h."]
 }
+
+test "a long row wraps between its cells, and only a cell that's too wide is broken" {
+  set_time_limit(120s)
+  numbers = "2026-03-04 01:00,61.42538,11.05733,{"10,-2.5,1013,".repeat(8)}"
+  tab = open_with("{numbers}{"9".repeat(150)}".replace(",", each(",", "\t")))
+  tab.resize(each(360, 1100), 740)
+  boxes = tab.bounding_boxes(css("samp span"))
+  expect boxes.size == 28
+  (first, last) = (boxes[0], boxes[27])
+  expect boxes[..27].all(box => box.height == first.height) and boxes[26].y > first.y
+  expect last.height > first.height
+  expect not tab.overflows_horizontally(css("html"))
+}
