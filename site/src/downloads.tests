@@ -6,6 +6,7 @@ import ./reading/guess { guess_layout }
 import ./reading/sheet { Reading, read_sheet }
 import ./report { report }
 import ./rules/decisions { Decisions }
+import ./rules/deployment { unbounded }
 import ./rules/fixes { Fix, Place }
 
 table Column | heading: Str {
@@ -85,7 +86,7 @@ fn expect_own_columns(columns: [Column], rows: [List<Column>], has_heading: Bool
 
     layout = guess_layout(text)
     sheet = read_sheet(text, layout)
-    entries = ledger_of(sheet.rows, [], Decisions {})
+    entries = ledger_of(sheet.rows, [], Decisions {}, unbounded)
     expect sheet.rows.map(row => row.reading) == List.filled_by(rows.size, row => {
       right_reading(columns, rows[row], row, if has_heading { row + 2 } else { row + 1 })
     })
