@@ -1,9 +1,9 @@
 // The account of every pasted row, which the table shows and the copies are written from.
 import fields
-import ./reading/sheet { Row }
+import ./reading/sheet { Row, Sheet, has_own_lines }
 import ./rules/decisions { Decisions, Fate, fate_of }
 import ./rules/deployment { Deployment, Side }
-import ./rules/marks { Marked }
+import ./rules/marks { Limits, Marked, mark }
 import ./wording { as_reason, doubt_name, finding, notice_name, outside_reason }
 
 pub data Entry {
@@ -85,6 +85,22 @@ pub fn ledger_of(
     it => (it.fix.line, it),
   )
   rows.map(row => entry_of(row, by_line, decisions, deployment))
+}
+
+// Once just the fixes inside are marked, one that's outside is excluded and has no marks, even if
+// she had chosen to keep it.
+pub proof fn outside_rows_are_unmarked(
+  sheet: Sheet,
+  limits: Limits,
+  decisions: Decisions,
+  deployment: Deployment,
+) {
+  require has_own_lines(sheet.rows)
+
+  spec track = mark(deployment.fixes_inside(sheet.track()), limits)
+  claim every entry in ledger_of(sheet.rows, track, decisions, deployment) {
+    if entry.is_outside { entry.fate == :excluded and is_unmarked(entry) }
+  }
 }
 
 fn entry_of(

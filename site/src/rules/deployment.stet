@@ -88,13 +88,31 @@ pub fn Deployment.fixes_inside(self, track: [Fix]) -> List<Fix> {
   track.filter(fix => @side_of(fix.time) == :inside)
 }
 
+// Wherever an outside fix is put in a track, and however wild it is, what's checked is the same.
+pub proof fn outside_fix_has_no_say(
+  deployment: Deployment,
+  earlier: [Fix],
+  fix: Fix,
+  later: [Fix],
+  with_it: [Fix],
+  without_it: [Fix],
+) {
+  require deployment.side_of(fix.time) != :inside
+  require identical(with_it, earlier + [fix] + later), identical(without_it, earlier + later)
+  claim identical(deployment.fixes_inside(with_it), deployment.fixes_inside(without_it))
+}
+
 // New text that shares no fix with the old may be another animal's.
 pub fn Deployment.carried(self, from: [Row], to: [Row]) -> Deployment {
   spec shares_a_fix = any now in to {
     now.reading is :fix(_) and any was in from { was.text == now.text }
   }
 
-  claim if shares_a_fix { identical(result, self) } else { result.start is none and result.end is none }
+  claim if shares_a_fix {
+    identical(result, self)
+  } else {
+    result.start is none and result.end is none
+  }
 
   if not @is_set() { return self }
   spellings = Set.of(from.map(row => row.text))

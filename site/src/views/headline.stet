@@ -10,12 +10,14 @@ pub view Headline() {
       if session.is_none_inside {
         "No fix is inside the deployment"
       } else {
-        {sentence(
-          session.open.size,
-          area_of(session.outlines.settled),
-          area_of(session.outlines.current),
-          session.pasted_area,
-        )}
+        {
+          sentence(
+            session.open.size,
+            area_of(session.outlines.settled),
+            area_of(session.outlines.current),
+            session.pasted_area,
+          )
+        }
       }
     </h1>
     if not session.readable.is_empty() {
