@@ -1,5 +1,5 @@
 import test_tabs { css, open_tab }
-import ./views/steps { open_with, square }
+import ./views/steps { open_with, square, start_at }
 
 with test_tabs
 
@@ -56,4 +56,9 @@ test "two years of hourly fixes can be checked and cleaned" {
   tab.click("Kept only (17,465)")
   tab.click("Copy")
   expect tab.copied()?.lines().size == 17_466
+
+  // This is the time of the 501st fix, and one of those before it was already excluded.
+  tab.click("Close")
+  start_at(tab, "2023-12-05 18:13:20")
+  expect tab.texts(css(".tally")) == ["16,966 kept, 534 excluded, 0 unreadable"]
 }

@@ -4,7 +4,7 @@ import csv
 import random
 import test_tabs { BrowserTab, css, wait }
 import ../rules/decisions { Verdict }
-import ./steps { change_to, open_with, square }
+import ./steps { change_to, end_at, open_with, square, start_at }
 
 with test_tabs
 
@@ -19,8 +19,34 @@ table Kind  | text: Str                     | mark: Str {
   den_end   | "2026-03-05 00:00,0.00,30.00" | "Stillness"
 }
 
-type Move = press(Kind, Verdict) | explain(Kind) | exclude_undecided | add_row_on_top | reload
-data Plain { kind: Kind, verdict: Verdict? = none, reason: Text = "" }
+table Span | start: Str         | end: Str {
+  whole    | ""                 | ""
+  early    | ""                 | "2026-03-04"
+  late     | "2026-03-04 12:00" | ""
+}
+
+table outside_as(span: Span, kind: Kind) -> Str? {
+  :early | :neighbor or :wild or :den_end => "After the deployment."
+  :late  | :den_start                     => "Before the deployment."
+  _      | _                              => none
+}
+
+// Either bound leaves too little of the den to make a spell.
+fn mark_of(span: Span, kind: Kind) -> Str {
+  is_cut_short = span != :whole and kind.mark == "Stillness"
+  if outside_as(span, kind) is none and not is_cut_short { kind.mark } else { "" }
+}
+
+type Move =
+  | press(Kind, Verdict)
+  | explain(Kind)
+  | exclude_undecided
+  | add_row_on_top
+  | reload
+  | deploy(Span)
+
+// `mark` is the one that it had when she decided.
+data Plain { kind: Kind, verdict: Verdict? = none, mark: Text = "", reason: Text = "" }
 
 fn text_of(rows: [Plain]) -> Text { "time,lat,lon\n" + rows.map(row => row.kind.text).join("\n") }
 
@@ -28,13 +54,22 @@ fn label_of(verdict: Verdict) -> Text {
   if verdict == :keep { "Keep" } else { "Exclude" }
 }
 
-fn make_move(tab: BrowserTab, edit rows: List<Plain>, move: Move) {
+fn make_move(tab: BrowserTab, edit rows: List<Plain>, edit span: Span, move: Move) {
   match move {
     :press(:failed, _) => return
+    :press(kind, _) | :explain(kind) if outside_as(span, kind) is not none => {
+      at = place_of(rows, kind)
+      tab.click(css("tbody tr:nth-child({at + 1}) .subject"))
+      expect tab.count(css("[aria-label$=' line {at + 2}']")) == 0
+    }
     :press(kind, verdict) => {
       at = place_of(rows, kind)
       tab.click(css(".rows [aria-label='{label_of(verdict)} line {at + 2}']"))
-      rows[at] = Plain { kind, verdict: if rows[at].verdict == verdict { none } else { verdict } }
+      rows[at] = Plain {
+        kind,
+        verdict: if rows[at].verdict == verdict { none } else { verdict },
+        mark: mark_of(span, kind),
+      }
     }
     :explain(kind) => {
       at = place_of(rows, kind)
@@ -44,15 +79,24 @@ fn make_move(tab: BrowserTab, edit rows: List<Plain>, move: Move) {
       tab.type(css(".inspector .reason"), rows[at].reason)
     }
     :exclude_undecided => {
-      open = [Kind.wild, :den_again].filter(kind => rows[place_of(rows, kind)].verdict is none)
+      open = [Kind.wild, :den_again].filter(
+        kind => rows[place_of(rows, kind)].verdict is none and outside_as(span, kind) is none
+      )
       if not open.is_empty() { tab.click("Exclude {open.size} undecided") }
-      for kind in open { rows[place_of(rows, kind)].verdict = :exclude }
+      for kind in open {
+        rows[place_of(rows, kind)] = Plain { kind, verdict: :exclude, mark: kind.mark }
+      }
     }
     :add_row_on_top => {
       rows.insert(0, Plain { kind: :failed })
       change_to(tab, text_of(rows))
     }
     :reload => tab.reload()
+    :deploy(next) => {
+      start_at(tab, next.start)
+      end_at(tab, next.end)
+      span = next
+    }
   }
 }
 
@@ -60,35 +104,38 @@ fn place_of(rows: [Plain], kind: Kind) -> Int {
   rows.find_where(row => row.kind == kind) else panic("no row is ever removed")
 }
 
-fn expect_copy(tab: BrowserTab, rows: [Plain]) {
+fn expect_copy(tab: BrowserTab, rows: [Plain], span: Span) {
   tab.click("Copy out")
   copied = csv.rows(tab.value("Text to copy"), ',')
   expect copied.size == rows.size + 1
   for at, row in rows {
     [time, latitude, longitude, line, status, marks, reason] =
       copied[at + 1] else panic("a row has seven cells")
+    outside = outside_as(span, row.kind)
+    hers = if outside is none or row.verdict == :exclude { row.reason } else { "" }
     (fate, fallback) = match row.verdict {
       _ if row.kind == :failed => ("unreadable", "Latitude is not a number from -90 to 90.")
+      _ if outside is some(why) => ("excluded", why)
       none => ("kept", "")
       some(:keep) => ("kept", "Checked and kept.")
       some(:exclude) =>
-        ("excluded", if row.kind == :neighbor { "Excluded by hand." } else { row.kind.mark })
+        ("excluded", if row.mark.is_empty() { "Excluded by hand." } else { row.mark[..] })
     }
 
     expect "{time},{latitude},{longitude}" == row.kind.text
-    expect line == "{at + 2}" and status == fate and marks.cut(':').0 == row.kind.mark
-    expect reason.cut(':').0 == if row.reason.is_empty() { fallback } else { row.reason }
+    expect line == "{at + 2}" and status == fate and marks.cut(':').0 == mark_of(span, row.kind)
+    expect reason.cut(':').0 == if hers.is_empty() { fallback } else { hers }
   }
 
   tab.click("Close")
 }
 
 fn expect_agreement(moves: [Move]) {
-  var rows = Kind.all.map(kind => Plain { kind })
+  var rows = Kind.all.map(kind => Plain { kind }), span = Span.whole
   tab = open_with(text_of(rows))
   for move in moves {
-    make_move(tab, edit rows, move)
-    expect_copy(tab, rows)
+    make_move(tab, edit rows, edit span, move)
+    expect_copy(tab, rows, span)
   }
 
   tab.click("Change data")
@@ -104,10 +151,21 @@ test "one of each move leaves every row with its own verdict and reason" {
   ])
 }
 
+test "whatever happens while fixes are outside, their decisions are there when they come back" {
+  set_time_limit(120s)
+  expect_agreement([
+    :press(:den_start, :exclude), :press(:den_end, :keep), :explain(:den_end),
+    :press(:neighbor, :exclude), :explain(:neighbor), :deploy(:early), :exclude_undecided,
+    :press(:den_end, :exclude), :add_row_on_top, :deploy(:late), :reload, :explain(:den_start),
+    :deploy(:whole),
+  ])
+}
+
 // Opening the page takes seconds, so a few long runs try more than many short ones would.
 test "whatever she does, the copy agrees with a plain list and her text is unchanged" {
   set_time_limit(120s)
   var moves: List<Move> = [:exclude_undecided, :exclude_undecided, :add_row_on_top, :reload]
+  for span in Span.all { moves.push(:deploy(span)) }
   for kind in Kind.all {
     moves.extend([:press(kind, :keep), :press(kind, :exclude), :explain(kind)])
   }
