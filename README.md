@@ -56,7 +56,16 @@ If no heading names the latitude and longitude, they're guessed, usually as the 
 
 ## The rules, and how they're checked
 
-Each proof is about one stage: reading the rows, putting them in order, marking them, drawing the outline, or writing the ledger and its copies. That the page passes each stage's answer to the next, saves it and draws it is only tested, in part by working the page beside a plain list of rows. No proof rules out a panic. The largest track that's tested has 17,500 fixes.
+Each proof is about one stage: reading the rows, putting them in order, picking those inside the deployment, marking them, drawing the outline, or writing the ledger and its copies. That the page passes each stage's answer to the next, saves it and draws it is only tested, in part by working the page beside a plain list of rows. No proof rules out a panic. The largest track that's tested has 17,500 fixes.
+
+**A fix outside the deployment has no say in any mark, rank or area, except the area as pasted.** In the rules after this one, the track and its fixes are those inside.
+- Proved: a fix is outside just if it's earlier than the start or later than the end, where a date runs for 24 hours from its midnight. One that's exactly on a bound is inside, and with no bounds, all are. The fixes that are picked for checking are those inside, in order, and putting an outside fix anywhere among them changes nothing. When those are marked, an outside row is excluded and has no marks. A pair of bounds is refused just if no time could be inside it.
+- Only tested: reading and showing a bound, the reasons for a refusal, and that the ranking, areas, chart, captions and map are made from the picked fixes alone. For that, the page is compared with one where the others were never pasted.
+
+**Changing the deployment never loses a decision or a reason, and it's never applied to other text.**
+- Proved: it's carried unchanged to new text that has a fix spelled as a row of the old, and is otherwise cleared.
+- Checked by the compiler: only the two fields, "Start here" and "End here" call the function that changes it for the same text.
+- Only tested: that decisions wait and come back, that ticked rows pass over outside fixes, asking before it's cleared, two tabs, saves that fail, and work that was saved with no deployment.
 
 **A lone wild fix takes the blame by itself.** That's a fix whose steps out and back are too fast, while the step that skips it and the next step on each side are believable. Repeats are passed over in finding those steps.
 - Proved: it's marked as a leap, and neither neighbor is doubted or gets a Fast step. If the rest of the track is believable and no time is repeated, no other fix is either. Each row of the ledger has its own fix's marks.
@@ -69,24 +78,24 @@ Each proof is about one stage: reading the rows, putting them in order, marking 
 - Only tested: the distances, that your limits reach the search, the hours that are shown, and that each spell is listed once and has one caption at most. The marks and the list are compared with a plain search.
 
 **Stillness is only ever flagged.**
-- Proved: it never causes a doubt, and the limit for silence has no effect on which fixes are doubted. A fix that's flagged as still is never doubted. What's offered for excluding all at once is every undecided doubtful fix, once, and no other. No row is excluded without a decision to exclude it.
+- Proved: it never causes a doubt, and the limit for silence has no effect on which fixes are doubted. A fix that's flagged as still is never doubted. What's offered for excluding all at once is every undecided doubtful fix, once, and no other. No row is excluded without a decision to exclude it, unless it's outside the deployment.
 - Proved: three fixes in a row that would be leaps aren't doubted if they make a spell by themselves, anywhere in a track. Repeats are passed over in counting them. No other leap is cleared, unless it's just before a lone wild fix's neighbor.
 - Checked by the compiler: only a fix's own buttons, those for ticked rows and "Exclude undecided" call the function that gives a verdict, and the list of silences and stillness never does. Only Undo calls the one that brings a verdict back.
 - Only tested: that the buttons record the right decisions. You can still exclude a still fix yourself.
 - Decided, and only tested: the leap just before a lone wild fix's neighbor is cleared only if the step from a cleared spell would otherwise land on that neighbor. A cleared fix is searched for stillness like any other, so it can go unflagged if an earlier spell takes in just some of the three.
 
 **The pasted text is never altered.**
-- Proved: each row holds its line exactly as it was pasted, and so does the ledger that the table and the copies are made from.
+- Proved: each row holds its line exactly as it was pasted, and so does the ledger that the table and the copies are made from. Cutting a line into cells for the table to wrap keeps every character.
 - Checked by the compiler: only the paste box calls the function that replaces the text.
-- Only tested: that the text comes back unchanged in the paste box.
+- Only tested: that the text comes back unchanged in the paste box, and where the table wraps a row.
 
 **Every row ends up kept, excluded or reported unreadable.**
-- Proved: every line but the heading and the blank ones becomes one row, in order. A line of empty cells doesn't count as blank. The track has each readable row once, in order of time, and nothing else. Each row has one of the three fates, and the three counts add up. "Kept only" has just the kept rows, and "Left out" has the rest.
+- Proved: every line but the heading and the blank ones becomes one row, in order. A line of empty cells doesn't count as blank. The fixes that the deployment picks from are each readable row once, in order of time, and nothing else. Each row has one of the three fates, and the three counts add up. A fix is excluded just if you decided so, or it's outside the deployment. "Kept only" has just the kept rows, and "Left out" has the rest.
 - Proved: a row whose latitude or longitude is empty, or only spaces, is unreadable. A fix's coordinates are read from the chosen columns, are in range, and aren't 0, 0. That's proved of the cells as they were split, so where spaces separate them, noticing an empty one is only tested.
 - Only tested: finding the heading and the columns, splitting a line into cells, that a sound row is accepted, and that its time and coordinates get the right values.
 
 **A copy has each of its rows once, with its own cells, status and reason.**
-- Proved: the copied text is valid CSV. Read back, it has your heading and then each row once, in order, all of one width. A row has its own cells, then empty ones if it's short, and then its line, status, marks and reason. A reason that you wrote comes back exactly, and a row that's left out always has one.
+- Proved: the copied text is valid CSV. Read back, it has your heading and then each row once, in order, all of one width. A row has its own cells, then empty ones if it's short, and then its line, status, marks and reason. A reason that you wrote comes back exactly, except that one for keeping a fix waits while that's outside the deployment. A row that's left out always has one.
 - Only tested: splitting a line into cells, the names that are made up for columns with no heading, and the clipboard and the download. A copy may quote a cell differently, or put commas where spaces separated the cells. A line can't be split if a cell begins with a quotation mark and isn't properly quoted, so it's unreadable, and is copied out whole in one cell.
 
 **A decision stays with its own row.** In new text, that's the row that's spelled exactly the same. Identical rows are matched in order.
@@ -111,4 +120,5 @@ Of Stet's parts, the page uses the look, data_table, zoomable, dialog, tabs, toa
 - **panes,** since the page scrolls like an article, with the map held beside it.
 - **code_view,** since the text isn't code, and the table already shows its line numbers and marks.
 - **undo,** since it goes back to a whole earlier version, while the Undo on a toast has to leave alone what was decided since, here or in another tab.
+- **date_picker,** since this copy of Stet leaves it out. The deployment's fields are plain text, which takes a date or an exact time.
 - **tooltips and shortcuts,** since what needs explaining is written on the page, and there are few commands.
