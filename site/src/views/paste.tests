@@ -159,7 +159,7 @@ test "the sample's deployment is cleared with no question" {
   tab = open_tab("/")
   start_at(tab, "2026-05-10")
   tab.click("Paste your data")
-  tab.type("Pasted text", season)
+  tab.paste("Pasted text", season)
   tab.click("Check this track")
   expect bounds(tab) == ["", ""]
   expect tab.texts(css(".tally")) == ["12 kept, 0 excluded, 1 unreadable"]
