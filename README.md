@@ -9,13 +9,17 @@ It's written in Stet, whose pages are experimental. It has been tried only in Ch
     stet prove
     stet release        # writes the site to site/dist
 
+## Open question
+
+**Should a high DOP outrank the rules for stillness and for a lone wild fix's neighbors?** Those say that neither is ever doubted, while the request for "Highest DOP" doubts every fix over the limit, and mentions neither rule. For now the rules win, and the page lists the fixes that they spare. See "The highest DOP", below.
+
 ## Using it
 
 The page opens on an invented lynx.
 
 1. **Paste your data,** or open a file. Each row needs a date and time, a latitude and a longitude. The page guesses the columns and the order of day and month, and lets you correct them.
 2. **Say when the collar was on the animal,** if the download has fixes from the office. See "The deployment", below.
-3. **Set a believable top speed.** The chart under the slider shows how fast each step was.
+3. **Set a believable top speed.** The chart under the slider shows how fast each step was. If your collar reports a DOP, you can set the highest that you trust too.
 4. **Keep or exclude** each doubtful fix, with a reason if you like, and watch the outline tighten. Press the button again to take a decision back. Undo is offered for ten seconds after a press that erases a reason or decides rows together. Any other fix can be chosen on the map or in the table.
 5. **Copy out** every row, just the kept ones, or just those left out. Your cells come back with `source_line`, `status`, `marks` and `reason` after them.
 
@@ -25,6 +29,7 @@ Your work is saved in the browser. If you paste a longer download later, your co
 |-|-|-|
 | Impossible leap (doubtful) | One to three fixes go out and back faster than the top speed, or are cut off at an end of the track. A step under 50 m is never too fast. Three in a row that make a spell of stillness by themselves aren't doubted, since the collar may have been carried off. | 4 km/h |
 | Repeated time (doubtful) | Another fix has the same time, and fits the track at least as well. Being in reach of the fixes around it counts first, and then being near them. | |
+| High DOP (doubtful) | The fix's DOP is over your limit. A leap or a repeated time keeps its own mark instead. | no limit |
 | Long silence | This fix ends a long gap. | over 36 hours |
 | Stillness | Three or more undoubted fixes stay near the first of them. A fix that's farther off is a stray, and gets no mark from that spell. Two strays in a row end a spell, but a silence doesn't. The earliest spell is taken, and the next is sought after its last fix. | 100 m for 24 hours |
 | Fast step | A step is too fast, but nothing says which end is wrong. | |
@@ -33,7 +38,7 @@ The outline is the minimum convex polygon, on an equal-area projection of a sphe
 
 It reads one animal at a time, one row to a line, in decimal degrees (not UTM). Dates have to be in numbers, a time with no offset is taken as UTC, and 0, 0 is taken as a failed fix. AM or PM can be alone in the cell just after the time of day, if the hour is 1 to 12 and nothing follows the time in its own cell. A file is read as UTF-8 or else Windows-1252, and if all of its lines end in CR, they're given LF.
 
-Cells can be separated by tabs, commas, semicolons or bars, and the copies use the same. The table wraps a long row between its cells, unless a cell is too wide for the column. A quotation mark is an ordinary character in a cell that doesn't begin with one, spaces aside. Spaces separate cells only if at least half of the rows use none of those, going by a sample in long text. Where text mixes tabs and spaces, **a line with a tab between its values is split only at its tabs.** Spaces can't show which cell is empty, so between them, a row with fewer cells than the heading or the widest fix is unreadable unless both coordinates have at least three decimals.
+Cells can be separated by tabs, commas, semicolons or bars, and the copies use the same. The table and the box under the map wrap a long row between its cells, unless a cell is too wide to fit. A quotation mark is an ordinary character in a cell that doesn't begin with one, spaces aside. Spaces separate cells only if at least half of the rows use none of those, going by a sample in long text. Where text mixes tabs and spaces, **a line with a tab between its values is split only at its tabs.** Spaces can't show which cell is empty, so between them, a row with fewer cells than the heading or the widest fix is unreadable unless both coordinates have at least three decimals.
 
 If no heading names the latitude and longitude, they're guessed, usually as the first two columns that hold decimal degrees in any row. The paste box shows the earliest position, so that you can correct a wrong guess, as when DOP comes first or every fix failed.
 
@@ -46,6 +51,18 @@ If no heading names the latitude and longitude, they're guessed, usually as the 
 - **Your decisions about them wait,** and apply again once the fix is inside. Until then it has no Keep, Exclude or reason field, and deciding ticked rows passes over it. An Undo that's still on offer does reach it, since that may be the only way back to an erased reason. You can choose it in the table, or step to it from another fix, and start or end there.
 - **"As pasted"** means every readable fix, so its area is the same under any deployment, and its outline may run off the map. If no fix is inside, the headline says so, and the map has just that outline.
 - **It's saved with its text,** and carries over to new text that has a fix whose row is spelled as in the old. Otherwise it's cleared, since this may be another animal. You're asked first, unless the old text is the sample. Waiting decisions are carried or dropped like any others.
+
+## The highest DOP
+
+"Highest DOP" takes a number above 0, with a decimal point or comma, and an empty field sets no limit. Any other entry is refused with a sentence, and the field then shows the limit that still holds. It's saved with the other limits, so it stays when the text changes. Changing it never makes, changes or loses a decision.
+
+- **The column** is the first whose heading ends in "dop", in any case, and with any spaces after it. The page names it beside the field. If there's none, a sentence takes the field's place, and the limit has no effect.
+- **A cell** can have a decimal comma wherever a coordinate can. One that's empty, missing or not a number gives no DOP, and its row is still read. Between spaces, a row with fewer cells than the heading has no DOP, since another reading may have moved into that column.
+- **A fix over the limit** is doubtful like any other, so Fast steps and stillness are sought without it. Leaps and repeated times are found as though there were no limit.
+- **Some fixes over the limit are spared,** to keep the rules below. They're listed under the field, and you can exclude them yourself.
+  - A fix that's in a spell of stillness with no limit set, or is one of three in a row that make a spell by themselves. A den or a carcass hides the sky, so the limit could otherwise hide a death.
+  - A lone wild fix's two neighbors.
+  - The last fix before such a neighbor, leaps and repeats aside, if doubting it would leave that neighbor with a Fast step.
 
 ## Its limits
 
