@@ -7,6 +7,7 @@ import ../session
 import ../spotlight
 import ../wording { finding, outside_reason }
 import ./deployment { BoundButtons }
+import ./spelled { SpelledRow }
 import ./verdict { ReasonField, VerdictButtons }
 
 pub view Inspector() {
@@ -38,7 +39,9 @@ view Details(position: Int) {
     </StepButton>
     if spotlight.position is not none { <VerdictButtons line={@line}/> }
   </header>
-  <code>{session.sheet.rows.first_where(row => row.line == @line)?.text else ""}</code>
+  <code>
+    <SpelledRow text={session.sheet.rows.first_where(row => row.line == @line)?.text else ""}/>
+  </code>
   if spotlight.position is some(inside) {
     <Findings position={inside}/>
   } else if outside_reason(session.deployment.side_of(@fix.time)) is some(reason) {

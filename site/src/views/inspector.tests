@@ -44,3 +44,18 @@ test "new text clears the choice" {
   change_to(tab, "\n\n\n2026-03-04 01:00,1.5,2.5")
   expect tab.count(css(".inspector h2")) == 0
 }
+
+test "the chosen row wraps between its cells, and only a cell that's too wide is broken" {
+  set_time_limit(120s)
+  row = "2026-03-04 01:00,61.42538,11.05733,{"10,-2.5,1013,".repeat(8)}{"9".repeat(150)}"
+  tab = open_with(row)
+  tab.resize(each(360, 1100), 740)
+  tab.click(css("tbody .subject"))
+  expect tab.texts(css(".inspector code")) == [row]
+  boxes = tab.bounding_boxes(css(".inspector code span"))
+  expect boxes.size == 28
+  (first, last) = (boxes[0], boxes[27])
+  expect boxes[..27].all(box => box.height == first.height) and boxes[26].y > first.y
+  expect last.height > first.height
+  expect not tab.overflows_horizontally(css("html"))
+}

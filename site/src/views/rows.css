@@ -1,6 +1,4 @@
 samp { font: 0.75rem / 1.4 ui-monospace, "Liberation Mono", monospace; white-space: pre-wrap; overflow-wrap: anywhere }
-/* A cell moves to the next line whole, and is broken only if it's wider than the column. */
-samp span { display: inline-block; max-width: 100%; vertical-align: top; text-decoration: inherit }
 .struck { color: var(--soft-ink); text-decoration: line-through }
 .subject .finding { color: var(--foreground); font-weight: 700 }
 .subject .doubtful { color: var(--accent-ink) }

@@ -1,12 +1,12 @@
 // Her rows, as she pasted them, with their marks and what has become of each.
 import extra/data_table
 import ../ledger { Entry }
-import ../reading/cells { spelled_cells }
 import ../rules/decisions { Verdict }
 import ../session
 import ../spotlight
 import ../undo
 import ../wording { as_reason }
+import ./spelled { SpelledRow }
 import ./verdict { VerdictButtons }
 
 pub view Rows() {
@@ -78,11 +78,7 @@ view Cell(entry: Entry, field: Str) {
 }
 
 view Pasted(entry: Entry) {
-  <samp class.struck={entry.fate == :excluded}>
-    for i, cell in spelled_cells(entry.text, session.source.layout.separator) key i {
-      <span>{cell}</span>
-    }
-  </samp>
+  <samp class.struck={entry.fate == :excluded}><SpelledRow text={entry.text}/></samp>
   if not entry.finding.is_empty() {
     <small class="finding" class.doubtful={entry.is_doubtful}>{entry.finding}</small>
   }
