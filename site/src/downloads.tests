@@ -58,7 +58,13 @@ fn value_of(column: Column, row: Int) -> Text {
   }
 }
 
-fn right_reading(columns: [Column], gaps: [Column], row: Int, line: Int) -> Reading {
+fn right_reading(
+  columns: [Column],
+  gaps: [Column],
+  row: Int,
+  line: Int,
+  has_heading: Bool,
+) -> Reading {
   if columns.any(column => column is :stamp | :date | :clock and gaps.has(column)) {
     return :unreadable(:bad_time)
   }
@@ -69,7 +75,9 @@ fn right_reading(columns: [Column], gaps: [Column], row: Int, line: Int) -> Read
   time = Moment.checked_from_ms(1_777_852_800_000 + row * 3_600_000) else panic("it's 4 May 2026")
   latitude = value_of(:latitude, row).to_float() else panic("it's a number")
   longitude = value_of(:longitude, row).to_float() else panic("it's a number")
-  :fix(Fix { line, time, place: Place { latitude, longitude } })
+  has_dop = has_heading and columns.has(:dilution) and not gaps.has(:dilution)
+  dop = if has_dop { some(1.2) } else { none }
+  :fix(Fix { line, time, place: Place { latitude, longitude }, dop })
 }
 
 fn expect_own_columns(columns: [Column], rows: [List<Column>], has_heading: Bool, padding: Str) {
@@ -88,7 +96,13 @@ fn expect_own_columns(columns: [Column], rows: [List<Column>], has_heading: Bool
     sheet = read_sheet(text, layout)
     entries = ledger_of(sheet.rows, [], Decisions {}, unbounded)
     expect sheet.rows.map(row => row.reading) == List.filled_by(rows.size, row => {
-      right_reading(columns, rows[row], row, if has_heading { row + 2 } else { row + 1 })
+      right_reading(
+        columns,
+        rows[row],
+        row,
+        if has_heading { row + 2 } else { row + 1 },
+        has_heading,
+      )
     })
 
     copied = csv.rows(report(entries, :everything, sheet.heading, layout), mark)
@@ -132,13 +146,16 @@ test "between spaces, a gap may make a row unreadable, but never gives it anothe
     sound = (if has_heading { "{heading}\n" } else { "" }) + spaced_line(columns, [], 0)
     gaps = columns.filter(column => is_gap(filling, column))
     sheet = read_sheet(sound + spaced_line(columns, gaps, 1), guess_layout(sound))
-    expect sheet.rows[0].reading == right_reading(columns, [], 0, sheet.rows[0].line)
+    expect sheet.rows[0].reading == right_reading(columns, [], 0, sheet.rows[0].line, has_heading)
     if gaps == columns { continue }
 
     row = sheet.rows[1]
     first_gap = columns.find_where(column => gaps.has(column)) else columns.size
     has_moved = columns[first_gap..].any(it => it is :stamp | :latitude | :longitude)
-    expect row.reading == right_reading(columns, gaps, 1, row.line)
+
+    // Any gap hides which cell is the DOP.
+    unread = if gaps.is_empty() { gaps } else { gaps + [Column.dilution] }
+    expect row.reading == right_reading(columns, unread, 1, row.line, has_heading)
       or (has_moved and row.reading is :unreadable(_))
   }
 }

@@ -3,6 +3,7 @@ import json { Json }
 import ../rules/fixes { Fix, Place, is_in_order }
 import ./cells { Separator, has_no_cells, split_cells }
 import ./degrees { Axis, is_precise, read_degrees }
+import ./dop { dop_column, read_dop }
 import ./times { DateOrder, is_half_of_day, read_time }
 
 // Where things are in the text. Lines count from 1, and columns from 0.
@@ -60,6 +61,13 @@ spec fn is_place_in(text: Str, layout: Layout, place: Place) -> Bool {
     and not (place.latitude == 0.0 and place.longitude == 0.0)
 }
 
+// Between spaces, a short row doesn't show which cell is in which column.
+spec fn dop_in(text: Str, separator: Separator, column: Size?, heading_size: Int) -> F64? {
+  cells = try split_cells(text, separator)
+  if separator == :spaces and cells.size < heading_size { return none }
+  read_dop(try cells.get(try column))
+}
+
 pub fn read_sheet(text: Str, layout: Layout) -> Sheet {
   // Every line that isn't blank or the heading becomes a row. A line of empty cells isn't blank.
   claim every index, line in text.lines() {
@@ -96,16 +104,27 @@ pub fn read_sheet(text: Str, layout: Layout) -> Sheet {
     if row.reading is :fix(fix) { is_place_in(row.text, layout, fix.place) }
   }
 
+  // A fix's DOP is read from the DOP column of its own row, so with no such column it has none.
+  claim every row in result.rows {
+    if row.reading is :fix(fix) {
+      identical(
+        fix.dop,
+        dop_in(row.text, layout.separator, dop_column(result.heading), result.heading.size),
+      )
+    }
+  }
+
   lines = text.lines()
   heading = heading_of(lines, layout) else []
   width = if heading.is_empty() { widest_spaced_fix(lines, layout) } else { heading.size }
+  dop_at = dop_column(heading)
   var rows = List<Row>()
   for index, line in lines {
     if has_no_cells(line, layout.separator) or layout.heading_line == index + 1 { continue }
     rows.push(Row {
       line: index + 1,
       text: line,
-      reading: read_row(index + 1, line, layout, heading.size, width),
+      reading: read_row(index + 1, line, layout, heading.size, width, dop_at),
     })
   }
 
@@ -131,8 +150,19 @@ fn widest_spaced_fix(lines: [Str], layout: Layout) -> Int {
   widest
 }
 
-fn read_row(line: Int, text: Str, layout: Layout, heading_size: Int, width: Int) -> Reading {
+fn read_row(
+  line: Int,
+  text: Str,
+  layout: Layout,
+  heading_size: Int,
+  width: Int,
+  dop_at: Size?,
+) -> Reading {
   claim if result is :fix(fix) { fix.line == line and is_place_in(text, layout, fix.place) }
+  claim if result is :fix(fix) and (dop_at is none or width == heading_size) {
+    identical(fix.dop, dop_in(text, layout.separator, dop_at, heading_size))
+  }
+
   claim if is_empty_at(text, layout, layout.latitude)
       or is_empty_at(text, layout, layout.longitude) {
     result is :unreadable(_)
@@ -148,13 +178,16 @@ fn read_row(line: Int, text: Str, layout: Layout, heading_size: Int, width: Int)
   fix = read_fix(line, cells, layout) catch problem { return :unreadable(problem) }
 
   // An empty cell leaves no trace between spaces, so later readings may have moved into its column.
-  if layout.separator == :spaces
-      and cells.size < width
-      and not (is_precise(cells[layout.latitude]) and is_precise(cells[layout.longitude])) {
+  has_gap = layout.separator == :spaces and cells.size < width
+  if has_gap and not (is_precise(cells[layout.latitude]) and is_precise(cells[layout.longitude])) {
     return :unreadable(:unplaced_gap)
   }
 
-  :fix(fix)
+  // Unlike a coordinate, a DOP looks like any other reading that may have taken its place.
+  if has_gap { return :fix(fix) }
+  column = dop_at else return :fix(fix)
+  cell = cells.get(column) else return :fix(fix)
+  :fix(Fix { ..fix, dop: read_dop(cell) })
 }
 
 fn read_fix(line: Int, cells: [Text], layout: Layout) -> Fix {

@@ -16,6 +16,21 @@ test "the equator and a trailing comma are fine" {
   expect reading_of("2026-03-04 08:00,0,10,") is :fix(_)
 }
 
+fn dops_of(text: Str, separator: Separator) -> List<F64?> {
+  read_sheet(text, Layout { separator, heading_line: 1 }).track().map(fix => fix.dop)
+}
+
+test "a DOP that's empty, missing or not a number leaves its row readable" {
+  rows = [",9.5,3", `,"9,5",3`, ",,3", "", ",n/a,3"].map(it => "2026-03-04 08:00,61,10{it}")
+  expect dops_of("time,lat,lon,HDOP,VDOP\n{rows.join("\n")}", :comma)
+    == [9.5, 9.5, none, none, none]
+}
+
+test "between spaces, a reading that may have moved isn't taken for the DOP" {
+  rows = ["9,5 25", "25"].map(it => "2026-03-04 08:00 61,420 10,050 {it}")
+  expect dops_of("time lat lon DOP temp\n{rows.join("\n")}", :spaces) == [9.5, none]
+}
+
 test "a stray quote doesn't swallow the rows after it" {
   sheet = read_sheet("\"oops\n2026-03-04 08:00,61,10\nend\"", Layout {})
   expect sheet.rows.size == 3

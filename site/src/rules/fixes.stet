@@ -4,8 +4,9 @@ pub const earth_radius_meters = 6_371_008.8
 
 pub data Place { latitude: F64, longitude: F64 }
 
-// A fix is known everywhere by its line in the pasted text, counting from 1.
-pub data Fix { key line: Int, time: Moment, place: Place }
+// A fix is known everywhere by its line in the pasted text, counting from 1. `dop` is the dilution
+// of precision, if the collar gave one, which is high for a poor position.
+pub data Fix { key line: Int, time: Moment, place: Place, dop: F64? = none }
 
 pub spec fn is_in_order(track: [Fix]) -> Bool {
   every later in 0..track.size {
