@@ -8,6 +8,7 @@ const digits = ascii_set("0123456789")
 pub table doubt_name(doubt: Doubt) -> Str {
   :leap(_)      => "Impossible leap"
   :repeat(_, _) => "Repeated time"
+  :high_dop(_) => "High DOP"
 }
 
 pub table notice_name(notice: Notice) -> Str {
@@ -21,6 +22,7 @@ pub fn doubt_detail(doubt: Doubt) -> Text {
     :leap(step) => "{distance(step.meters)} off the track, at {speed(step.speed)}"
     :repeat(line, meters) if meters == 0.0 => "same time and place as line {line}"
     :repeat(line, meters) => "same time as line {line}, but {distance(meters)} away"
+    :high_dop(dop) => "the collar reported {dop}"
   }
 }
 

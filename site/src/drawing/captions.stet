@@ -25,6 +25,7 @@ pub fn doubt_caption(entry: Ranked, time: Moment, verdict: Verdict?) -> Caption 
   title = match entry.doubt {
     :leap(step) => "A leap of {distance(step.meters)}"
     :repeat(_, meters) => if meters == 0.0 { "One fix, sent twice" } else { "Two places at once" }
+    :high_dop(dop) => "A DOP of {dop}"
   }
 
   outcome = match verdict {

@@ -4,10 +4,13 @@ import json { Json }
 import ./fixes {
   Fix, Speed, hours_between, is_in_order, is_too_fast, meters_between, speed_between,
 }
-import ./leaps { find_leaps, is_resting, is_wild_alone, sound_neighbors, without_spells }
+import ./leaps {
+  find_leaps, is_lone_wild, is_resting, is_wild_alone, sound_neighbors, without_spells,
+}
 import ./repeats { find_originals, route_of }
-import ./stillness { Spell, StillLimits, is_spell, spell_of_each }
+import ./stillness { Spell, StillLimits, is_spell, is_spell_of_three, spell_of_each }
 
+part high_dops
 part proofs/marks
 
 pub type Hours = Int where 1 <= it <= 9999, "Enter whole hours, from 1 to 9999."
@@ -18,6 +21,7 @@ pub data Limits {
   silence_hours: Hours = 36,  // A collar that reports once a day stays under this.
   still_meters: Meters = 100,
   still_hours: Hours = 24,
+  highest_dop: Dop? = none,
 }
 
 pub Limits is Json
@@ -26,10 +30,17 @@ fn Limits.still(self) -> StillLimits {
   StillLimits { meters: F64(@still_meters), span: 1h * @still_hours }
 }
 
+// The limits that have a say in which fixes are doubted.
+data DoubtLimits { top_speed: Speed, still: StillLimits, highest_dop: Dop? }
+
+fn Limits.for_doubts(self) -> DoubtLimits {
+  DoubtLimits { top_speed: @top_speed, still: @still(), highest_dop: @highest_dop }
+}
+
 // The speed is in kilometers an hour.
 pub data Step { meters: F64, speed: F64 }
 
-pub type Doubt = leap(Step) | repeat(of_line: Int, meters: F64)
+pub type Doubt = leap(Step) | repeat(of_line: Int, meters: F64) | high_dop(F64)
 
 pub type Notice =
   | silence(hours: F64)  // This is on the fix that ends it.
@@ -41,6 +52,8 @@ pub data Marked { fix: Fix, doubt: Doubt?, notices: List<Notice> }
 spec fn is_leap(marked: Marked) -> Bool { marked.doubt is some(:leap(_)) }
 
 spec fn is_repeat(marked: Marked) -> Bool { marked.doubt is some(:repeat(_, _)) }
+
+spec fn has_high_dop(marked: Marked) -> Bool { marked.doubt is some(:high_dop(_)) }
 
 spec fn has_fast_step(marked: Marked) -> Bool {
   any notice in marked.notices { notice is :jump(_) }
@@ -86,11 +99,12 @@ pub fn mark(track: [Fix], limits: Limits) -> List<Marked> {
     }
   }
 
-  // A leap is out of reach of a fix that isn't doubted.
+  // A leap is out of reach of a fix that's neither a leap nor a repeat.
   claim every marked in result {
     if is_leap(marked) {
       any sound in result {
-        sound.doubt is none and is_too_fast(sound.fix, marked.fix, limits.top_speed)
+        (sound.doubt is none or has_high_dop(sound))
+          and is_too_fast(sound.fix, marked.fix, limits.top_speed)
       }
     }
   }
@@ -106,12 +120,8 @@ pub fn mark(track: [Fix], limits: Limits) -> List<Marked> {
 
   // Once the doubtful fixes are skipped, a step is flagged just if it's too fast.
   claim every i, marked in result {
-    has_fast_step(marked) == ends_fast_step(
-      track,
-      find_doubts(track, limits.top_speed, limits.still()),
-      i,
-      limits.top_speed,
-    )
+    has_fast_step(marked)
+      == ends_fast_step(track, all_doubts(track, limits.for_doubts()), i, limits.top_speed)
   }
 
   claim every i, marked in result {
@@ -120,7 +130,7 @@ pub fn mark(track: [Fix], limits: Limits) -> List<Marked> {
   }
 
   // Spells are sought among all the undoubted fixes, and just the fixes in one are flagged with it.
-  spec undoubted = sound_positions(find_doubts(track, limits.top_speed, limits.still()))
+  spec undoubted = sound_positions(all_doubts(track, limits.for_doubts()))
   spec fixes = undoubted.map(at => track[at])
   claim every i, spell in spell_of_each(fixes, limits.still()) {
     match spell {
@@ -155,10 +165,10 @@ pub fn mark(track: [Fix], limits: Limits) -> List<Marked> {
 
   // What counts as silent has no say in which fixes are doubted.
   claim every i in 0..track.size {
-    identical(result[i].doubt, find_doubts(track, limits.top_speed, limits.still())[i])
+    identical(result[i].doubt, all_doubts(track, limits.for_doubts())[i])
   }
 
-  doubts = find_doubts(track, limits.top_speed, limits.still())
+  doubts = all_doubts(track, limits.for_doubts())
   still = find_stillness(track, doubts, limits.still())
   List.filled_by(track.size, i => Marked {
     fix: track[i],
@@ -168,7 +178,8 @@ pub fn mark(track: [Fix], limits: Limits) -> List<Marked> {
 }
 
 // The first rule from the biologist's side. Take a believable track, and throw one fix out of reach
-// of its neighbors. That fix is a leap, and nothing is held against any other, near or far.
+// of its neighbors. That fix is a leap, and nothing but its own DOP is held against any
+// other, near or far.
 pub proof fn only_the_thrown_fix_is_marked(track: [Fix], wild: Int, limits: Limits) {
   require 0 < wild < track.size - 1
   require every later in 0..track.size {
@@ -185,7 +196,7 @@ pub proof fn only_the_thrown_fix_is_marked(track: [Fix], wild: Int, limits: Limi
   require is_too_fast(track[wild], track[wild + 1], limits.top_speed)
 
   claim every i, marked in mark(track, limits) {
-    if i == wild { is_leap(marked) } else { is_blameless(marked) }
+    if i == wild { is_leap(marked) } else { is_blameless(marked) or has_high_dop(marked) }
   }
 
   spec all = mark(track, limits)
@@ -210,7 +221,7 @@ spec fn is_within_flagged_spell(fix: Fix, all: [Marked]) -> Bool {
 // No stillness is missed. Take any undoubted fix from which a spell would count. It falls within
 // the time of a spell that's flagged.
 pub proof fn no_stillness_is_missed(track: [Fix], start: Int, end: Int, limits: Limits) {
-  spec undoubted = sound_positions(find_doubts(track, limits.top_speed, limits.still()))
+  spec undoubted = sound_positions(all_doubts(track, limits.for_doubts()))
   spec fixes = undoubted.map(at => track[at])
 
   require is_in_order(track), is_spell(fixes, start, end, limits.still())
@@ -228,6 +239,11 @@ pub proof fn no_stillness_is_missed(track: [Fix], start: Int, end: Int, limits: 
   }
 }
 
+fn all_doubts(track: [Fix], limits: DoubtLimits) -> List<Doubt?> {
+  with_high_dops(track, find_doubts(track, limits.top_speed, limits.still), limits)
+}
+
+// Finds the leaps and the repeats.
 fn find_doubts(track: [Fix], top_speed: Speed, still: StillLimits) -> List<Doubt?> {
   spec stops = route_of(find_originals(track, top_speed))
   claim result.size == track.size
@@ -338,14 +354,20 @@ fn notices_at(
   if silence_before(track, i, limits) is some(hours) { notices.push(:silence(hours)) }
   if doubts[i] is not none { return notices }
 
-  if doubts[..i].find_last_where(doubt => doubt is none) is some(before)
-      and is_too_fast(track[before], track[i], limits.top_speed) {
-    notices.push(:jump(step_between(track[before], track[i])))
-  }
-
+  if fast_step_to(track, doubts, i, limits.top_speed) is some(step) { notices.push(:jump(step)) }
   if still.get(i) is some(spell) { notices.push(:stillness(spell.first_line, spell.hours)) }
 
   notices
+}
+
+// The step to this fix from the last one that isn't doubted, if it's too fast.
+fn fast_step_to(track: [Fix], doubts: [Doubt?], i: Int, top_speed: Speed) -> Step? {
+  before = try doubts[..i].find_last_where(doubt => doubt is none)
+  if is_too_fast(track[before], track[i], top_speed) {
+    step_between(track[before], track[i])
+  } else {
+    none
+  }
 }
 
 // Even a doubtful fix shows that the collar wasn't silent.

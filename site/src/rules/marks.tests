@@ -1,8 +1,8 @@
 import random
 import ./walks { amble, hourly, moved, timed }
 
-// Draws a word for each fix: X for a leap, R for a repeat, Q for a silence, S for stillness and J
-// for a jump.
+// Draws a word for each fix: X for a leap, R for a repeat, D for a high DOP, Q for a silence, S for
+// stillness and J for a jump.
 fn letters(track: [Fix], limits: Limits = Limits {}) -> Text {
   mark(track, limits).map(marked => letters_of(marked)).join(" ")
 }
@@ -10,7 +10,11 @@ fn letters(track: [Fix], limits: Limits = Limits {}) -> Text {
 fn letters_of(marked: Marked) -> Text {
   var word = ""
   if marked.doubt is some(doubt) {
-    word.add(if doubt is :leap(_) { "X" } else { "R" })
+    word.add(match doubt {
+      :leap(_) => "X"
+      :repeat(_, _) => "R"
+      :high_dop(_) => "D"
+    })
   }
 
   for notice in marked.notices {
@@ -117,6 +121,61 @@ test "a fix that was cleared can be a stray from a spell that started earlier" {
 
 test "a fast step that never comes back is noticed, and nobody is doubted" {
   expect letters(hourly([0, 1, 0, 1, 30, 31, 30, 31])) == ". . . . J . . ."
+}
+
+// The letters under a highest DOP of 5, where the fixes on these lines report 9 and the rest 5.
+fn screened(track: [Fix], poor: [Int]) -> Text {
+  reported = track.map(fix => Fix { ..fix, dop: if poor.has(fix.line) { 9.0 } else { 5.0 } })
+  letters(reported, limits: Limits { highest_dop: 5.0 })
+}
+
+test "a DOP is doubted only if there is one, and it's over the limit" {
+  expect screened(hourly([0, 1, 2, 3]), [1, 3]) == "D . D ."
+  expect screened(hourly([0]), [1]) == "D"
+  expect screened([], []) == ""
+  expect letters(hourly([0, 1]), limits: Limits { highest_dop: 0.1 }) == ". ."
+}
+
+test "a leap and a repeat keep their own marks, and a high DOP still ends a silence" {
+  track = timed([(0, 0.0), (1, 30.0), (2, 2.0), (3, 3.0), (3, 3.0), (50, 4.0)])
+  expect screened(track, [2, 5, 6]) == ". X . . R DQ"
+  expect screened(track, [4]) == ". X . D R Q"
+  expect screened(hourly([0, 1, 30, 31, 2, 3]), [2, 5]) == ". D X X D ."
+}
+
+test "a fast step is measured without the fixes that have a high DOP" {
+  track = hourly([0, 1, 0, 1, 30, 31, 30, 31])
+  expect screened(track, [5]) == ". . . . D J . ."
+  expect screened(track, [5, 6, 7, 8]) == ". . . . D D D D"
+}
+
+test "a lone wild fix's neighbors aren't doubted for their DOP" {
+  expect screened(hourly([0, 1, 30, 2, 3]), [1, 2, 3, 4, 5]) == "D . X . D"
+}
+
+test "a high DOP doesn't hand its fast step to a lone wild fix's neighbor" {
+  track = timed([(0, 0.0), (1, 12.0), (2, 14.0), (3, 35.0), (10, 1.0)])
+  expect screened(track, [2]) == ". J . X ."
+  expect screened(track, [1, 2]) == "D D . X ."
+}
+
+test "a den with a poor view of the sky is still flagged, and only a stray from it is doubted" {
+  track = timed([(0, 5.0), (8, 0.0), (14, 2.0), (20, 0.09), (32, 0.0), (40, 5.0)])
+  expect screened(track, [1, 2, 3, 4, 5, 6]) == "D S D S S D"
+}
+
+test "two strays with a high DOP don't hide the stillness around them" {
+  track = timed([(0, 0.0), (6, 0.0), (12, 2.0), (18, 2.0), (24, 0.0)])
+  expect screened(track, []) == ". . . . ."
+  expect screened(track, [3, 4]) == "S S D D S"
+}
+
+test "three leaps that were cleared as a spell aren't doubted for their DOP, even if unflagged" {
+  track = timed([
+    (3, 220.12), (9, 220.0), (67, 0.0), (75, 220.08), (76, 220.04), (124, 220.12), (125, 0.0),
+    (126, 1.0), (127, 2.0),
+  ])
+  expect screened(track, [4, 5, 6]) == ". S Q JS S Q J . ."
 }
 
 type Gap = Int where 0 <= it <= 3

@@ -82,6 +82,22 @@ fn valley_hops(edit rng: random.Rng) -> List<Stop> {
   stops
 }
 
+test "whatever the DOPs, the spells are those of a plain search, and no still fix is doubted" (
+  seed: u32,
+  still_hours: StillHours,
+) {
+  var rng = random.new(seed)
+  stops = valley_hops(edit rng)
+  var fixes = fixes_of(stops)
+  for edit fix in fixes { fix.dop = F64(rng.below(10)) }
+  track = mark(fixes, Limits { still_hours, highest_dop: 5.0 })
+  expect_plain_spells(track, stops, still_hours)
+  for i, before in mark(fixes, Limits { still_hours }) {
+    is_still = before.notices.any(it => it is :stillness(_, _))
+    if is_still or before.doubt is not none { expect track[i].doubt == before.doubt }
+  }
+}
+
 test "three leaps in a row are cleared just if they make a spell, wherever they are" (seed: u32) {
   var rng = random.new(seed)
   for still_hours in [4, 12, 24, 48] {
