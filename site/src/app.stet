@@ -6,6 +6,7 @@ import ./views/attention { Attention }
 import ./views/copy_out { CopyDialog }
 import ./views/deployment { BoundButtons, DeploymentFields }
 import ./views/headline { Headline }
+import ./views/highest_dop { HighestDop }
 import ./views/inspector { Inspector }
 import ./views/map { TrackMap }
 import ./views/paste { PasteDialog }
@@ -39,6 +40,7 @@ view Page() {
       <div class="findings">
         <DeploymentFields/>
         <TopSpeed/>
+        <HighestDop/>
         <Ranking/>
         <Attention/>
         <Rows/>

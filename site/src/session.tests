@@ -126,6 +126,18 @@ test "work that was saved before there were deployments opens with none" {
   expect tab.value("Reason for line 74") == "In the lake"
 }
 
+test "limits that were saved before there was a highest DOP open with none" {
+  tab = open_with("time,lat,lon,DOP\n2026-03-04 01:00,61.5,10.5,99")
+  tab.store(
+    :local,
+    "limits",
+    `{"top_speed":8.0,"silence_hours":36,"still_meters":100,"still_hours":24}`,
+  )
+  tab.reload()
+  expect tab.value("Top speed in km/h") == "8" and tab.value("Highest DOP") == ""
+  expect tab.count(css(".ranking li")) == 0
+}
+
 // Layouts that are in people's browsers may split text at spaces though it has tabs.
 fn open_saved(text: Str, layout: Layout) -> BrowserTab {
   tab = open_blank_tab()

@@ -1,6 +1,7 @@
 // The controls for saying when the collar was on the animal.
 import ../rules/deployment { Bound, Deployment }
 import ../session
+import ./refusal { Refusal }
 
 table Edge | field: Str          | button: Str {
   start    | "Deployment starts" | "Start here"
@@ -86,8 +87,4 @@ pub view BoundButtons(time: Moment) {
     }
   </div>
   <Refusal sentence={@refusal}/>
-}
-
-view Refusal(sentence: Text?) {
-  if sentence is some(why) { <p class="refusal" role="alert">{why}</p> }
 }

@@ -1,26 +1,10 @@
-import csv
 import test_tabs { BrowserTab, css }
 import ../sample
-import ./steps { bounds, deploy, end_at, open_with, season, start_at }
+import ./steps {
+  bounds, copied, deploy, end_at, left_out, marks, open_with, season, start_at, tally,
+}
 
 with test_tabs
-
-// The line, status, marks and reason of each row in one of the copies.
-fn copied(tab: BrowserTab, part: Str) -> List<List<Text>> {
-  tab.click("Copy out")
-  tab.click(css("[role='tab']", showing: part))
-  rows = csv.rows(tab.value("Text to copy"), ',')
-  tab.click("Close")
-  rows[1..].map(cells => cells[cells.size - 4..])
-}
-
-fn marks(tab: BrowserTab) -> List<Text> {
-  copied(tab, "Every row").filter(it => it[2] != "").map(it => "{it[0]} {it[2].cut(':').0}")
-}
-
-fn left_out(tab: BrowserTab) -> List<Text> { copied(tab, "Left out").map(it => "{it[0]} {it[3]}") }
-
-fn tally(tab: BrowserTab) -> Text { tab.texts(css(".tally"))[0] }
 
 test "the fixes from the office are excluded, and lose their marks" {
   tab = open_with(season)

@@ -1,5 +1,6 @@
 // What the page tests share.
-import test_tabs { BrowserTab, open_tab }
+import csv
+import test_tabs { BrowserTab, css, open_tab }
 
 // A square on the equator with sides of 0.02°, or 2.224 km, so its area is 4.9 km². Line 4 leaps
 // 0.2° east of it, which adds a triangle of 24.7 km². Line 6 is unreadable.
@@ -50,6 +51,28 @@ pub fn deploy(tab: BrowserTab) {
 pub fn bounds(tab: BrowserTab) -> List<Text> {
   [tab.value("Deployment starts"), tab.value("Deployment ends")]
 }
+
+pub fn limit_dop(tab: BrowserTab, text: Str) {
+  tab.type("Highest DOP", text)
+  tab.press("enter")
+}
+
+// The line, status, marks and reason of each row in one of the copies.
+pub fn copied(tab: BrowserTab, part: Str) -> List<List<Text>> {
+  tab.click("Copy out")
+  tab.click(css("[role='tab']", showing: part))
+  rows = csv.rows(tab.value("Text to copy"), ',')
+  tab.click("Close")
+  rows[1..].map(cells => cells[cells.size - 4..])
+}
+
+pub fn marks(tab: BrowserTab) -> List<Text> {
+  copied(tab, "Every row").filter(it => it[2] != "").map(it => "{it[0]} {it[2].cut(':').0}")
+}
+
+pub fn left_out(tab: BrowserTab) -> List<Text> { copied(tab, "Left out").map(it => "{it[0]} {it[3]}") }
+
+pub fn tally(tab: BrowserTab) -> Text { tab.texts(css(".tally"))[0] }
 
 pub fn open_with(text: Str, browser: Str = "tab") -> BrowserTab {
   tab = open_tab("/", browser: browser)
