@@ -1,6 +1,6 @@
 // The control for the highest DOP that she trusts.
 import ../reading/dop { dop_column, read_dop }
-import ../rules/marks { Dop, Limits }
+import ../rules/marks { Dop, Limits, excess_dop }
 import ../session
 import ./refusal { Refusal }
 
@@ -52,6 +52,29 @@ view LimitField(column: Str) {
   <p class="hint">
     "A high dilution of precision means a poor position, so a fix over your limit is doubtful."
   </p>
+  <Spared/>
+}
+
+// Without this, she would take it that excluding the doubtful fixes leaves none over her limit.
+view Spared() {
+  live lines = session.track
+    .filter(it => it.doubt is none and excess_dop(it.fix, session.limits.highest_dop) is not none)
+    .map(it => "{it.fix.line}")
+
+  if not @lines.is_empty() {
+    <details class="spared">
+      <summary>
+        "{@lines.size.with_noun("fix is", "fixes are")} over the limit, but not doubted"
+      </summary>
+      <p class="hint">
+        "A DOP isn’t held against a still fix, which could be a den or a death, or one close to a "
+        "lone leap, which takes the blame by itself. You can still exclude any fix in the table."
+      </p>
+      <p class="hint lines">
+        "{if @lines.size == 1 { "Line" } else { "Lines" }} {@lines.join(", ")}"
+      </p>
+    </details>
+  }
 }
 
 fn read_limit(text: Str) -> Dop? { Dop.of(try read_dop(text)) }

@@ -50,7 +50,7 @@ test "fixes over the limit are ranked, drawn and counted, and the leap keeps its
   expect_limit_of_five(tab)
   expect marks(tab) == ["4 High DOP", "7 Impossible leap", "11 High DOP"]
   expect left_out(tab) == ["10 No position was recorded."]
-  expect tab.count(css(".pin")) == 3
+  expect tab.count(css(".pin")) == 3 and tab.count(css(".spared")) == 0
   expect tab.texts(css(".accented .title")) == ["A leap of 19.2 km", "A DOP of 9.5", "A DOP of 7.1"]
 }
 
@@ -118,6 +118,29 @@ test "what isn't a number above 0 is refused, and the limit is saved as it was" 
   tab.reload()
   expect tab.value("Highest DOP") == "5"
   expect_limit_of_five(tab)
+}
+
+test "she's told of a leap's neighbor that's over the limit, but isn't doubted" {
+  tab = open_limited("1.9")
+  expect marks(tab) == ["3 High DOP", "4 High DOP", "7 Impossible leap", "11 High DOP"]
+  tab.click(css("summary", text: "1 fix is over the limit, but not doubted"))
+  expect tab.texts(css(".spared .lines")) == ["Line 6"]
+}
+
+test "a den with high DOPs stays flagged, and survives excluding every doubt" {
+  tab = open_with("""
+    time,lat,lon,DOP
+    2026-05-02 00:00,61.4000,11.0,9
+    2026-05-02 12:00,61.4001,11.0,9
+    2026-05-03 00:00,61.4002,11.0,9
+    2026-05-03 12:00,61.4500,11.0,9
+    """)
+  limit_dop(tab, "5")
+  tab.click("Exclude 1 undecided")
+  expect marks(tab) == ["2 Stillness", "3 Stillness", "4 Stillness", "5 High DOP"]
+  expect tally(tab) == "3 kept, 1 excluded, 0 unreadable"
+  tab.click(css("summary", text: "3 fixes are over the limit, but not doubted"))
+  expect tab.texts(css(".spared .lines")) == ["Lines 2, 3, 4"]
 }
 
 test "two tabs add to each other's limits and decisions, and a new limit clears a refusal" {
