@@ -1,5 +1,5 @@
 import test_tabs { css, open_tab }
-import ./views/steps { open_with, square, start_at }
+import ./views/steps { limit_dop, open_with, square, start_at }
 
 with test_tabs
 
@@ -26,7 +26,7 @@ test "clicking and typing at random breaks nothing" {
 // The animal circles at a radius of 0.1°, which encloses π × 11.12², or 388.4 km². It also wanders
 // in toward the middle.
 fn hourly_download(count: Int) -> Text {
-  var text = "time,lat,lon\n"
+  var text = "time,lat,lon,DOP\n"
   for i in 0..count {
     time = Moment.checked_from_ms(1_700_000_000_000 + i * 3_600_000) else panic("it's in range")
     radius = if i % 500 == 250 {
@@ -39,7 +39,7 @@ fn hourly_download(count: Int) -> Text {
 
     angle = F64(i).to_radians()
     text.add(
-      "{time},{(radius * angle.sin()).to_fixed(6)},{(30.0 + radius * angle.cos()).to_fixed(6)}\n"
+      "{time},{(radius * angle.sin()).to_fixed(6)},{(30.0 + radius * angle.cos()).to_fixed(6)},{1 + i % 10}\n"
     )
   }
 
@@ -61,4 +61,10 @@ test "two years of hourly fixes can be checked and cleaned" {
   tab.click("Close")
   start_at(tab, "2023-12-05 18:13:20")
   expect tab.texts(css(".tally")) == ["16,966 kept, 534 excluded, 0 unreadable"]
+
+  // A tenth of the 17,000 that are inside have a DOP of 10. At this speed, 34 of those are the
+  // neighbors of a leap.
+  limit_dop(tab, "9")
+  tab.click("Exclude 1666 undecided")
+  expect tab.texts(css(".tally")) == ["15,300 kept, 2,200 excluded, 0 unreadable"]
 }

@@ -4,19 +4,19 @@ import csv
 import random
 import test_tabs { BrowserTab, css, wait }
 import ../rules/decisions { Verdict }
-import ./steps { change_to, end_at, open_with, square, start_at }
+import ./steps { change_to, end_at, limit_dop, open_with, square, start_at }
 
 with test_tabs
 
 // The rows are out of order, so that a line and a position in the track are never the same.
-table Kind  | text: Str                     | mark: Str {
-  neighbor  | "2026-03-05 02:00,0.02,30.02" | ""
-  wild      | "2026-03-05 01:00,0.01,30.50" | "Impossible leap"
-  failed    | "2026-03-04 06:00,,30.00"     | ""
-  den_start | "2026-03-04 00:00,0.00,30.00" | "Stillness"
-  den       | "2026-03-04 12:00,0.00,30.00" | "Stillness"
-  den_again | "2026-03-04 12:00,0.00,30.00" | "Repeated time"
-  den_end   | "2026-03-05 00:00,0.00,30.00" | "Stillness"
+table Kind  | text: Str                       | mark: Str {
+  neighbor  | "2026-03-05 02:00,0.02,30.02,9" | ""
+  wild      | "2026-03-05 01:00,0.01,30.50,9" | "Impossible leap"
+  failed    | "2026-03-04 06:00,,30.00,9"     | ""
+  den_start | "2026-03-04 00:00,0.00,30.00,5" | "Stillness"
+  den       | "2026-03-04 12:00,0.00,30.00,9" | "Stillness"
+  den_again | "2026-03-04 12:00,0.00,30.00,9" | "Repeated time"
+  den_end   | "2026-03-05 00:00,0.00,30.00,"  | "Stillness"
 }
 
 table Span | start: Str         | end: Str {
@@ -31,10 +31,14 @@ table outside_as(span: Span, kind: Kind) -> Str? {
   _      | _                              => none
 }
 
-// Either bound leaves too little of the den to make a spell.
-fn mark_of(span: Span, kind: Kind) -> Str {
-  is_cut_short = span != :whole and kind.mark == "Stillness"
-  if outside_as(span, kind) is none and not is_cut_short { kind.mark } else { "" }
+// `is_limited` is whether the highest DOP is 5.
+data Settings { span: Span = :whole, is_limited: Bool = false }
+
+// Either bound leaves too little of the den to make a spell, and then its DOP counts against it.
+fn mark_of(settings: Settings, kind: Kind) -> Str {
+  if outside_as(settings.span, kind) is not none { return "" }
+  if settings.span == :whole or kind.mark != "Stillness" { return kind.mark }
+  if settings.is_limited and kind.text.ends_with(",9") { "High DOP" } else { "" }
 }
 
 type Move =
@@ -44,20 +48,23 @@ type Move =
   | add_row_on_top
   | reload
   | deploy(Span)
+  | limit(Bool)
 
 // `mark` is the one that it had when she decided.
 data Plain { kind: Kind, verdict: Verdict? = none, mark: Text = "", reason: Text = "" }
 
-fn text_of(rows: [Plain]) -> Text { "time,lat,lon\n" + rows.map(row => row.kind.text).join("\n") }
+fn text_of(rows: [Plain]) -> Text {
+  "time,lat,lon,DOP\n" + rows.map(row => row.kind.text).join("\n")
+}
 
 fn label_of(verdict: Verdict) -> Text {
   if verdict == :keep { "Keep" } else { "Exclude" }
 }
 
-fn make_move(tab: BrowserTab, edit rows: List<Plain>, edit span: Span, move: Move) {
+fn make_move(tab: BrowserTab, edit rows: List<Plain>, edit settings: Settings, move: Move) {
   match move {
     :press(:failed, _) => return
-    :press(kind, _) | :explain(kind) if outside_as(span, kind) is not none => {
+    :press(kind, _) | :explain(kind) if outside_as(settings.span, kind) is not none => {
       at = place_of(rows, kind)
       tab.click(css("tbody tr:nth-child({at + 1}) .subject"))
       expect tab.count(css("[aria-label$=' line {at + 2}']")) == 0
@@ -68,7 +75,7 @@ fn make_move(tab: BrowserTab, edit rows: List<Plain>, edit span: Span, move: Mov
       rows[at] = Plain {
         kind,
         verdict: if rows[at].verdict == verdict { none } else { verdict },
-        mark: mark_of(span, kind),
+        mark: mark_of(settings, kind),
       }
     }
     :explain(kind) => {
@@ -79,12 +86,17 @@ fn make_move(tab: BrowserTab, edit rows: List<Plain>, edit span: Span, move: Mov
       tab.type(css(".inspector .reason"), rows[at].reason)
     }
     :exclude_undecided => {
-      open = [Kind.wild, :den_again].filter(
-        kind => rows[place_of(rows, kind)].verdict is none and outside_as(span, kind) is none
+      open = Kind.all.filter(
+        kind => rows[place_of(rows, kind)].verdict is none
+          and mark_of(settings, kind) is not "" | "Stillness"
       )
       if not open.is_empty() { tab.click("Exclude {open.size} undecided") }
       for kind in open {
-        rows[place_of(rows, kind)] = Plain { kind, verdict: :exclude, mark: kind.mark }
+        rows[place_of(rows, kind)] = Plain {
+          kind,
+          verdict: :exclude,
+          mark: mark_of(settings, kind),
+        }
       }
     }
     :add_row_on_top => {
@@ -95,7 +107,11 @@ fn make_move(tab: BrowserTab, edit rows: List<Plain>, edit span: Span, move: Mov
     :deploy(next) => {
       start_at(tab, next.start)
       end_at(tab, next.end)
-      span = next
+      settings.span = next
+    }
+    :limit(is_limited) => {
+      limit_dop(tab, if is_limited { "5" } else { "" })
+      settings.is_limited = is_limited
     }
   }
 }
@@ -104,14 +120,14 @@ fn place_of(rows: [Plain], kind: Kind) -> Int {
   rows.find_where(row => row.kind == kind) else panic("no row is ever removed")
 }
 
-fn expect_copy(tab: BrowserTab, rows: [Plain], span: Span) {
+fn expect_copy(tab: BrowserTab, rows: [Plain], settings: Settings) {
   tab.click("Copy out")
   copied = csv.rows(tab.value("Text to copy"), ',')
   expect copied.size == rows.size + 1
   for at, row in rows {
-    [time, latitude, longitude, line, status, marks, reason] =
-      copied[at + 1] else panic("a row has seven cells")
-    outside = outside_as(span, row.kind)
+    [time, latitude, longitude, dop, line, status, marks, reason] =
+      copied[at + 1] else panic("a row has eight cells")
+    outside = outside_as(settings.span, row.kind)
     hers = if outside is none or row.verdict == :exclude { row.reason } else { "" }
     (fate, fallback) = match row.verdict {
       _ if row.kind == :failed => ("unreadable", "Latitude is not a number from -90 to 90.")
@@ -122,8 +138,8 @@ fn expect_copy(tab: BrowserTab, rows: [Plain], span: Span) {
         ("excluded", if row.mark.is_empty() { "Excluded by hand." } else { row.mark[..] })
     }
 
-    expect "{time},{latitude},{longitude}" == row.kind.text
-    expect line == "{at + 2}" and status == fate and marks.cut(':').0 == mark_of(span, row.kind)
+    expect "{time},{latitude},{longitude},{dop}" == row.kind.text
+    expect line == "{at + 2}" and status == fate and marks.cut(':').0 == mark_of(settings, row.kind)
     expect reason.cut(':').0 == if hers.is_empty() { fallback } else { hers }
   }
 
@@ -131,11 +147,11 @@ fn expect_copy(tab: BrowserTab, rows: [Plain], span: Span) {
 }
 
 fn expect_agreement(moves: [Move]) {
-  var rows = Kind.all.map(kind => Plain { kind }), span = Span.whole
+  var rows = Kind.all.map(kind => Plain { kind }), settings = Settings {}
   tab = open_with(text_of(rows))
   for move in moves {
-    make_move(tab, edit rows, edit span, move)
-    expect_copy(tab, rows, span)
+    make_move(tab, edit rows, edit settings, move)
+    expect_copy(tab, rows, settings)
   }
 
   tab.click("Change data")
@@ -161,10 +177,20 @@ test "whatever happens while fixes are outside, their decisions are there when t
   ])
 }
 
+test "however the highest DOP changes, each decision stays as she made it" {
+  set_time_limit(120s)
+  expect_agreement([
+    :limit(true), :deploy(:late), :exclude_undecided, :limit(false), :reload, :press(:den, :keep),
+    :explain(:den), :limit(true), :exclude_undecided, :add_row_on_top, :deploy(:whole),
+  ])
+}
+
 // Opening the page takes seconds, so a few long runs try more than many short ones would.
 test "whatever she does, the copy agrees with a plain list and her text is unchanged" {
   set_time_limit(120s)
-  var moves: List<Move> = [:exclude_undecided, :exclude_undecided, :add_row_on_top, :reload]
+  var moves: List<Move> = [
+    :exclude_undecided, :exclude_undecided, :add_row_on_top, :reload, :limit(true), :limit(false),
+  ]
   for span in Span.all { moves.push(:deploy(span)) }
   for kind in Kind.all {
     moves.extend([:press(kind, :keep), :press(kind, :exclude), :explain(kind)])
