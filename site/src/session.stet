@@ -141,7 +141,12 @@ pub fn explain(lines: [Int], reason: Str) {
 
 pub fn set_deployment(chosen: Deployment) { save(@decided, chosen) }
 
-pub fn set_limits(chosen: Limits) { @saved_limits.set(chosen) }
+pub fn set_limits(chosen: Limits) {
+  // No limit makes, changes or loses a decision, since only `save` writes those.
+  claim never uses save
+
+  @saved_limits.set(chosen)
+}
 
 // `carried` has the decisions that still apply, by their lines in the new text, and `bounds` is
 // the deployment that does.

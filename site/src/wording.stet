@@ -8,7 +8,7 @@ const digits = ascii_set("0123456789")
 pub table doubt_name(doubt: Doubt) -> Str {
   :leap(_)      => "Impossible leap"
   :repeat(_, _) => "Repeated time"
-  :high_dop(_) => "High DOP"
+  :high_dop(_)  => "High DOP"
 }
 
 pub table notice_name(notice: Notice) -> Str {

@@ -3,6 +3,56 @@ part of marks
 
 pub type Dop = F64 where it > 0.0
 
+spec fn is_over(fix: Fix, limit: Dop?) -> Bool {
+  fix.dop is some(dop) and limit is some(highest) and dop > highest
+}
+
+// The fix is a neighbor of a lone wild fix. The route has the positions of all but the repeats.
+spec fn is_neighbor(track: [Fix], at: Int, top_speed: Speed) -> Bool {
+  opaque
+
+  route = route_of(find_originals(track, top_speed))
+  stops = route.map(stop => track[stop])
+  any i, stop in route {
+    stop == at
+      and (is_wild_alone(stops, i - 1, top_speed) or is_wild_alone(stops, i + 1, top_speed))
+  }
+}
+
+// It's one of three in a row on the route that make a spell by themselves.
+spec fn is_among_three(track: [Fix], at: Int, limits: DoubtLimits) -> Bool {
+  opaque
+
+  route = route_of(find_originals(track, limits.top_speed))
+  stops = route.map(stop => track[stop])
+  any i, stop in route { stop == at and is_one_of_three(stops, i, limits.still) }
+}
+
+spec fn is_one_of_three(stops: [Fix], i: Int, still: StillLimits) -> Bool {
+  opaque
+
+  any first in max(0, i - 2)..=i { is_spell(stops, first, first + 2, still) }
+}
+
+// Of the fixes before `next` that aren't doubted, this is the last.
+spec fn is_sound_before(doubts: [Doubt?], at: Int, next: Int) -> Bool {
+  0 <= at < next < doubts.size
+    and doubts[at] is none
+    and every skipped in at + 1..next { doubts[skipped] is not none }
+}
+
+// The only causes for which a fix that's over the limit can go undoubted.
+spec fn may_be_spared(track: [Fix], doubts: [Doubt?], at: Int, limits: DoubtLimits) -> Bool {
+  opaque
+
+  find_stillness(track, doubts, limits.still).has(at)
+    or is_among_three(track, at, limits)
+    or is_neighbor(track, at, limits.top_speed)
+    or any next in at + 1..track.size {
+      is_neighbor(track, next, limits.top_speed) and is_sound_before(doubts, at, next)
+    }
+}
+
 // Gives the fix's DOP, if it's over the limit.
 pub fn excess_dop(fix: Fix, limit: Dop?) -> F64? {
   (some(dop), some(highest)) = (fix.dop, limit) else return none
@@ -11,15 +61,50 @@ pub fn excess_dop(fix: Fix, limit: Dop?) -> F64? {
 
 // A DOP isn't held against a still fix, or against a lone wild fix's neighbors.
 fn with_high_dops(track: [Fix], doubts: [Doubt?], limits: DoubtLimits) -> List<Doubt?> {
+  proved require doubts.size == track.size
+  proved require every at, doubt in doubts {
+    doubt is none or not is_neighbor(track, at, limits.top_speed)
+  }
+
+  claim result.size == track.size
+
+  // All that changes is that some undoubted fixes that are over the limit get their own DOP.
+  claim every at, doubt in result {
+    identical(doubt, doubts[at])
+      or (doubts[at] is none
+        and is_over(track[at], limits.highest_dop)
+        and doubt is some(:high_dop(dop))
+        and identical(some(dop), track[at].dop))
+  }
+
+  claim every at, doubt in result {
+    if is_in_order(track) and doubt is none and is_over(track[at], limits.highest_dop) {
+      may_be_spared(track, doubts, at, limits)
+    }
+  }
+
+  claim every at, doubt in result {
+    if find_stillness(track, doubts, limits.still).has(at)
+        or is_neighbor(track, at, limits.top_speed)
+        or (is_in_order(track) and is_among_three(track, at, limits)) {
+      identical(doubt, doubts[at])
+    }
+  }
+
+  claim every at in 0..track.size {
+    if is_neighbor(track, at, limits.top_speed)
+        and ends_fast_step(track, result, at, limits.top_speed) {
+      ends_fast_step(track, doubts, at, limits.top_speed)
+    }
+  }
+
   if track.all(fix => excess_dop(fix, limits.highest_dop) is none) { return doubts }
 
-  route = route_of(find_originals(track, limits.top_speed))
-  stops = route.map(at => track[at])
-  neighbors = flagged(route, i => is_beside_lone_wild(stops, i, limits.top_speed))
-  resting = flagged(route, i => is_in_spell_of_three(stops, i, limits.still))
+  neighbors = find_neighbors(track, limits.top_speed)
+  threes = find_threes(track, limits)
   still = find_stillness(track, doubts, limits.still)
   blamed = List.filled_by(track.size, at => {
-    if doubts[at] is not none or neighbors.has(at) or resting.has(at) or still.has(at) {
+    if doubts[at] is not none or neighbors.has(at) or threes.has(at) or still.has(at) {
       return doubts[at]
     }
 
@@ -29,21 +114,57 @@ fn with_high_dops(track: [Fix], doubts: [Doubt?], limits: DoubtLimits) -> List<D
   without_stranding(track, doubts, blamed, neighbors, limits.top_speed)
 }
 
-// The positions in the track of the route's stops that pass the test.
-fn flagged(route: [Int], passes: fn(Int) -> Bool) -> Set<Int> {
-  var positions = Set<Int>()
+// The positions of the lone wild fixes' neighbors.
+fn find_neighbors(track: [Fix], top_speed: Speed) -> Set<Int> {
+  claim every at: Int { result.has(at) == is_neighbor(track, at, top_speed) }
+
+  route = route_of(find_originals(track, top_speed))
+  stops = route.map(at => track[at])
+  var found = Set<Int>()
   for i, at in route {
-    if passes(i) { positions.add(at) }
+    invariant every position: Int {
+      found.has(position) == any k in 0..i {
+        route[k] == position
+          and (is_wild_alone(stops, k - 1, top_speed) or is_wild_alone(stops, k + 1, top_speed))
+      }
+    }
+
+    if is_lone_wild(stops, i - 1, top_speed) or is_lone_wild(stops, i + 1, top_speed) {
+      found.add(at)
+    }
   }
 
-  positions
+  found
 }
 
-fn is_beside_lone_wild(stops: [Fix], i: Int, top_speed: Speed) -> Bool {
-  is_lone_wild(stops, i - 1, top_speed) or is_lone_wild(stops, i + 1, top_speed)
+// The positions of any three fixes in a row that make a spell by themselves.
+fn find_threes(track: [Fix], limits: DoubtLimits) -> Set<Int> {
+  claim if is_in_order(track) {
+    every at: Int { result.has(at) == is_among_three(track, at, limits) }
+  }
+
+  route = route_of(find_originals(track, limits.top_speed))
+  stops = route.map(at => track[at])
+  prove if is_in_order(track) { is_in_order(stops) }
+  var found = Set<Int>()
+  for i, at in route {
+    invariant if is_in_order(track) {
+      every position: Int {
+        found.has(position) == any k in 0..i {
+          route[k] == position and is_one_of_three(stops, k, limits.still)
+        }
+      }
+    }
+
+    if is_in_spell_of_three(stops, i, limits.still) { found.add(at) }
+  }
+
+  found
 }
 
 fn is_in_spell_of_three(stops: [Fix], i: Int, still: StillLimits) -> Bool {
+  claim if is_in_order(stops) { result == is_one_of_three(stops, i, still) }
+
   for first in max(0, i - 2)..=min(i, stops.size - 3) {
     if is_spell_of_three(stops, first, still) { return true }
   }
@@ -60,14 +181,59 @@ fn without_stranding(
   neighbors: Set<Int>,
   top_speed: Speed,
 ) -> List<Doubt?> {
-  List.filled_by(track.size, at => {
-    if doubts[at] is not none { return doubts[at] }
-    ahead = doubts[at + 1..].find_where(doubt => doubt is none) else return blamed[at]
-    next = at + 1 + ahead
-    if neighbors.has(next) and fast_step_to(track, blamed, next, top_speed) is not none {
-      none
-    } else {
-      blamed[at]
+  proved require doubts.size == track.size and blamed.size == track.size
+  proved require every at, doubt in doubts { doubt is none or not neighbors.has(at) }
+  proved require every at, doubt in doubts {
+    if doubt is not none or neighbors.has(at) { identical(blamed[at], doubt) }
+  }
+
+  claim result.size == track.size
+  claim every at, doubt in result {
+    identical(doubt, blamed[at])
+      or (doubt is none and any next in at + 1..track.size {
+        neighbors.has(next) and is_sound_before(doubts, at, next)
+      })
+  }
+
+  claim every at in 0..track.size {
+    if neighbors.has(at) and ends_fast_step(track, result, at, top_speed) {
+      ends_fast_step(track, doubts, at, top_speed)
     }
-  })
+  }
+
+  var mended = blamed.list()
+  for at in 0..track.size {
+    invariant mended.size == track.size
+    invariant every k, doubt in mended {
+      identical(doubt, blamed[k])
+        or (doubt is none
+          and any next in k + 1..at { neighbors.has(next) and is_sound_before(doubts, k, next) })
+    }
+
+    invariant every next in 0..at {
+      every k in 0..next {
+        if neighbors.has(next)
+            and is_sound_before(doubts, k, next)
+            and ends_fast_step(track, blamed, next, top_speed) {
+          mended[k] is none
+        }
+      }
+    }
+
+    if neighbors.has(at)
+        and fast_step_to(track, blamed, at, top_speed) is not none
+        and doubts[..at].find_last_where(doubt => doubt is none) is some(before) {
+      mended[before] = none
+    }
+  }
+
+  prove every at in 0..track.size {
+    if neighbors.has(at) and ends_fast_step(track, mended, at, top_speed) {
+      ends_fast_step(track, doubts, at, top_speed)
+    }
+  } by {
+    no_new_fast_step(track, doubts, blamed, mended, neighbors, at, top_speed)
+  }
+
+  mended
 }

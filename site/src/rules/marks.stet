@@ -163,9 +163,35 @@ pub fn mark(track: [Fix], limits: Limits) -> List<Marked> {
     }
   }
 
+  // A high DOP is the fix's own, and is over the limit.
+  claim every i, marked in result {
+    if marked.doubt is some(:high_dop(dop)) {
+      identical(some(dop), track[i].dop) and is_over(track[i], limits.highest_dop)
+    }
+  }
+
+  // The leaps and repeats are those that are found with no thought of DOP.
+  spec by_motion = find_doubts(track, limits.top_speed, limits.still())
+  claim every i, marked in result {
+    if has_high_dop(marked) { by_motion[i] is none } else { identical(marked.doubt, by_motion[i]) }
+  }
+
+  // A fix that's over the limit is doubted, unless a rule for stillness or neighbors spares it.
+  claim every i, marked in result {
+    if is_in_order(track) and is_over(track[i], limits.highest_dop) and marked.doubt is none {
+      may_be_spared(track, by_motion, i, limits.for_doubts())
+    }
+  }
+
   // What counts as silent has no say in which fixes are doubted.
   claim every i in 0..track.size {
     identical(result[i].doubt, all_doubts(track, limits.for_doubts())[i])
+  }
+
+  prove every i, at in route {
+    if is_resting(stops, astray, i, limits.still()) {
+      is_one_of_three(stops, i, limits.still()) and is_among_three(track, at, limits.for_doubts())
+    }
   }
 
   doubts = all_doubts(track, limits.for_doubts())
@@ -208,6 +234,17 @@ pub proof fn only_the_thrown_fix_is_marked(track: [Fix], wild: Int, limits: Limi
   prove route.size == track.size and every i, at in route { at == i }
   prove is_wild_alone(route.map(at => track[at]), wild, limits.top_speed)
   prove is_leap(all[wild])
+}
+
+// No highest DOP puts a den up for excluding. A fix that's flagged as still with no limit isn't
+// doubted under any.
+pub proof fn no_limit_doubts_a_still_fix(track: [Fix], limits: Limits, highest_dop: Dop) {
+  require limits.highest_dop is none
+
+  spec screened = mark(track, Limits { ..limits, highest_dop })
+  claim every i, marked in mark(track, limits) {
+    if is_still(marked) { screened[i].doubt is none }
+  }
 }
 
 spec fn is_within_flagged_spell(fix: Fix, all: [Marked]) -> Bool {
@@ -261,6 +298,7 @@ fn find_doubts(track: [Fix], top_speed: Speed, still: StillLimits) -> List<Doubt
     (result[at] is some(:repeat(_, _))) == (original != at)
   }
 
+  claim every doubt in result { doubt is not some(:high_dop(_)) }
   claim every at, doubt in result {
     if doubt is some(:leap(_)) {
       any sound in 0..track.size {
@@ -362,6 +400,10 @@ fn notices_at(
 
 // The step to this fix from the last one that isn't doubted, if it's too fast.
 fn fast_step_to(track: [Fix], doubts: [Doubt?], i: Int, top_speed: Speed) -> Step? {
+  claim if 0 <= i < min(track.size, doubts.size) and doubts[i] is none {
+    (result is not none) == ends_fast_step(track, doubts, i, top_speed)
+  }
+
   before = try doubts[..i].find_last_where(doubt => doubt is none)
   if is_too_fast(track[before], track[i], top_speed) {
     step_between(track[before], track[i])

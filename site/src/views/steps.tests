@@ -70,7 +70,9 @@ pub fn marks(tab: BrowserTab) -> List<Text> {
   copied(tab, "Every row").filter(it => it[2] != "").map(it => "{it[0]} {it[2].cut(':').0}")
 }
 
-pub fn left_out(tab: BrowserTab) -> List<Text> { copied(tab, "Left out").map(it => "{it[0]} {it[3]}") }
+pub fn left_out(tab: BrowserTab) -> List<Text> {
+  copied(tab, "Left out").map(it => "{it[0]} {it[3]}")
+}
 
 pub fn tally(tab: BrowserTab) -> Text { tab.texts(css(".tally"))[0] }
 

@@ -47,3 +47,62 @@ proof fn no_fast_step(
     }
   }
 }
+
+// Once the fix before a stranded neighbor is taken back, that neighbor has the step that it had.
+proof fn no_new_fast_step(
+  track: [Fix],
+  doubts: [Doubt?],
+  blamed: [Doubt?],
+  mended: [Doubt?],
+  neighbors: Set<Int>,
+  at: Int,
+  top_speed: Speed,
+) {
+  require doubts.size == track.size, blamed.size == track.size, mended.size == track.size
+  require 0 <= at < track.size
+  require every k, doubt in doubts { doubt is none or not neighbors.has(k) }
+  require every k, doubt in doubts {
+    if doubt is not none or neighbors.has(k) { identical(blamed[k], doubt) }
+  }
+
+  require every k, doubt in mended {
+    identical(doubt, blamed[k])
+      or (doubt is none and any next in k + 1..track.size {
+        neighbors.has(next) and is_sound_before(doubts, k, next)
+      })
+  }
+
+  require every k in 0..at {
+    if neighbors.has(at)
+        and is_sound_before(doubts, k, at)
+        and ends_fast_step(track, blamed, at, top_speed) {
+      mended[k] is none
+    }
+  }
+
+  claim if neighbors.has(at) and ends_fast_step(track, mended, at, top_speed) {
+    ends_fast_step(track, doubts, at, top_speed)
+  }
+
+  if not (neighbors.has(at) and ends_fast_step(track, mended, at, top_speed)) { return }
+  prove every k, doubt in mended { doubt is not none or doubts[k] is none }
+  before = mended[..at].find_last_where(doubt => doubt is none) else return
+  last = doubts[..at].find_last_where(doubt => doubt is none) else return
+  prove is_sound_before(mended, before, at) and is_sound_before(doubts, last, at)
+  prove is_too_fast(track[before], track[at], top_speed)
+  if before < last {
+    prove every k in before + 1..at {
+      blamed[k] is not none and not (neighbors.has(k) and doubts[k] is none)
+    }
+
+    prove every next in before + 1..track.size {
+      not (neighbors.has(next) and is_sound_before(doubts, before, next))
+    }
+
+    prove blamed[before] is none and blamed[at] is none
+    prove ends_fast_step(track, blamed, at, top_speed)
+    prove mended[last] is none
+  }
+
+  prove before == last
+}
