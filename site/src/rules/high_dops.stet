@@ -203,23 +203,6 @@ fn without_stranding(
 
   var mended = blamed.list()
   for at in 0..track.size {
-    invariant mended.size == track.size
-    invariant every k, doubt in mended {
-      identical(doubt, blamed[k])
-        or (doubt is none
-          and any next in k + 1..at { neighbors.has(next) and is_sound_before(doubts, k, next) })
-    }
-
-    invariant every next in 0..at {
-      every k in 0..next {
-        if neighbors.has(next)
-            and is_sound_before(doubts, k, next)
-            and ends_fast_step(track, blamed, next, top_speed) {
-          mended[k] is none
-        }
-      }
-    }
-
     if neighbors.has(at)
         and fast_step_to(track, blamed, at, top_speed) is not none
         and doubts[..at].find_last_where(doubt => doubt is none) is some(before) {

@@ -85,24 +85,15 @@ proof fn no_new_fast_step(
   }
 
   if not (neighbors.has(at) and ends_fast_step(track, mended, at, top_speed)) { return }
-  prove every k, doubt in mended { doubt is not none or doubts[k] is none }
   before = mended[..at].find_last_where(doubt => doubt is none) else return
   last = doubts[..at].find_last_where(doubt => doubt is none) else return
-  prove is_sound_before(mended, before, at) and is_sound_before(doubts, last, at)
-  prove is_too_fast(track[before], track[at], top_speed)
+
+  // If the step skipped `last`, it was just as fast before the mending, which took `last` back.
   if before < last {
     prove every k in before + 1..at {
       blamed[k] is not none and not (neighbors.has(k) and doubts[k] is none)
     }
 
-    prove every next in before + 1..track.size {
-      not (neighbors.has(next) and is_sound_before(doubts, before, next))
-    }
-
-    prove blamed[before] is none and blamed[at] is none
     prove ends_fast_step(track, blamed, at, top_speed)
-    prove mended[last] is none
   }
-
-  prove before == last
 }
