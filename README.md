@@ -59,7 +59,7 @@ If no heading names the latitude and longitude, they're guessed, usually as the 
 - **The column** is the first whose heading ends in "dop", in any case, and with any spaces after it. The page names it beside the field. If there's none, a sentence takes the field's place, and the limit has no effect.
 - **A cell** can have a decimal comma wherever a coordinate can. One that's empty, missing or not a number gives no DOP, and its row is still read. Between spaces, a row with fewer cells than the heading has no DOP, since another reading may have moved into that column.
 - **A fix over the limit** is doubtful like any other, so Fast steps and stillness are sought without it. Leaps and repeated times are found as though there were no limit.
-- **Some fixes over the limit are spared,** to keep the rules below. They're listed under the field, and you can exclude them yourself.
+- **Some fixes over the limit are spared,** to keep the rules below. Their lines are listed under the field, and you can exclude them yourself.
   - A fix that's in a spell of stillness with no limit set, or is one of three in a row that make a spell by themselves. A den or a carcass hides the sky, so the limit could otherwise hide a death.
   - A lone wild fix's two neighbors.
   - The last fix before such a neighbor, leaps and repeats aside, if doubting it would leave that neighbor with a Fast step.
@@ -67,6 +67,7 @@ If no heading names the latitude and longitude, they're guessed, usually as the 
 ## Its limits
 
 - Blame looks only a few fixes each way. Four wild fixes in a row get only Fast steps, and a sound fix between two wild pairs can be blamed.
+- A spared fix isn't doubted however high its DOP is, so "Exclude undecided" leaves it in.
 - A decision follows only a row that's spelled the same.
 - Cells and reasons are copied exactly, even after "=", which a spreadsheet would run. Your columns keep their names, even `status` or `reason`.
 - A longitude over 180 is unreadable. These are misread: a two-digit year that comes first, an offset in its own cell, and, between spaces, a missing coordinate beside a reading with three decimals. With no heading, a log line that names both coordinates is taken for one.
@@ -84,9 +85,18 @@ Each proof is about one stage: reading the rows, putting them in order, picking 
 - Checked by the compiler: only the two fields, "Start here" and "End here" call the function that changes it for the same text.
 - Only tested: that decisions wait and come back, that ticked rows pass over outside fixes, asking before it's cleared, two tabs, saves that fail, and work that was saved with no deployment.
 
+**A fix with no DOP, or one at or under the limit, is never marked High DOP.**
+- Proved: a High DOP gives the fix's own value, which is over the limit. Leaps and repeats are those that are found with no limit, so with no limit or no DOP column, the same fixes are doubted as if DOP weren't read. A fix that's over the limit goes undoubted only if it's still, a lone wild fix's neighbor, or the last fix before one, as described above.
+- Proved: a fix's DOP is read from its own row, in the column that was found. With no such column, or in a short row between spaces, it has none.
+- Only tested: finding that column, reading a number from a cell or the field, that a bad cell leaves its row readable, the list of spared fixes, and that the fix before a neighbor is spared only when it has to be.
+
+**Changing the highest DOP never makes, changes or loses a decision.**
+- Checked by the compiler: the function that saves the limits never calls the one that saves decisions.
+- Only tested: that the field does nothing else, reloading, two tabs, and limits that were saved with no highest DOP.
+
 **A lone wild fix takes the blame by itself.** That's a fix whose steps out and back are too fast, while the step that skips it and the next step on each side are believable. Repeats are passed over in finding those steps.
-- Proved: it's marked as a leap, and neither neighbor is doubted or gets a Fast step. If the rest of the track is believable and no time is repeated, no other fix is either. Each row of the ledger has its own fix's marks.
-- Proved of any track: a leap is out of reach of some fix that isn't doubted. Of the fixes at one time, all but one are repeats. A Fast step is marked just where the step from one undoubted fix to the next is too fast, and a silence just where a gap is over the limit.
+- Proved: it's marked as a leap, and neither neighbor is doubted or gets a Fast step, whatever the DOPs. If the rest of the track is believable and no time is repeated, no other fix is either, except for its own DOP. Each row of the ledger has its own fix's marks.
+- Proved of any track: a leap is out of reach of some fix that's neither a leap nor a repeat. Of the fixes at one time, all but one are repeats. A Fast step is marked just where the step from one undoubted fix to the next is too fast, and a silence just where a gap is over the limit.
 - Only tested: the distances, hours and speeds, the wording, which fix stands for a repeated time, and the harder cases, which are wild fixes in a row, at an end, beside another fast step, or with only one fast step of their own. In that last case a fix is blamed only if the track is at least as slow without it as without the step's other end.
 - Decided: a neighbor can still end a silence or be part of a stillness, since neither blames it. Where blaming the fix before a neighbor would only pass a fast step on to that neighbor, that fix isn't blamed, and the Fast step stays on it.
 
@@ -95,7 +105,7 @@ Each proof is about one stage: reading the rows, putting them in order, picking 
 - Only tested: the distances, that your limits reach the search, the hours that are shown, and that each spell is listed once and has one caption at most. The marks and the list are compared with a plain search.
 
 **Stillness is only ever flagged.**
-- Proved: it never causes a doubt, and the limit for silence has no effect on which fixes are doubted. A fix that's flagged as still is never doubted. What's offered for excluding all at once is every undecided doubtful fix, once, and no other. No row is excluded without a decision to exclude it, unless it's outside the deployment.
+- Proved: it never causes a doubt, and the limit for silence has no effect on which fixes are doubted. A fix that's flagged as still is never doubted, and if it's flagged with no highest DOP, none makes it doubted. What's offered for excluding all at once is every undecided doubtful fix, once, and no other. No row is excluded without a decision to exclude it, unless it's outside the deployment.
 - Proved: three fixes in a row that would be leaps aren't doubted if they make a spell by themselves, anywhere in a track. Repeats are passed over in counting them. No other leap is cleared, unless it's just before a lone wild fix's neighbor.
 - Checked by the compiler: only a fix's own buttons, those for ticked rows and "Exclude undecided" call the function that gives a verdict, and the list of silences and stillness never does. Only Undo calls the one that brings a verdict back.
 - Only tested: that the buttons record the right decisions. You can still exclude a still fix yourself.
