@@ -66,7 +66,7 @@ If no heading names the latitude and longitude, they're guessed, usually as the 
 
 ## Its limits
 
-- Blame looks only a few fixes each way. Four wild fixes in a row get only Fast steps, and a sound fix between two wild pairs can be blamed.
+- Blame looks only a few fixes each way. Four wild fixes in one place get only Fast steps, and a sound fix between two wild pairs can be blamed in their stead. In either case, if three or fewer sound fixes lie between the wild ones and an end of the track, they can be blamed too.
 - A spared fix isn't doubted however high its DOP is, so "Exclude undecided" leaves it in.
 - A decision follows only a row that's spelled the same.
 - Cells and reasons are copied exactly, even after "=", which a spreadsheet would run. Your columns keep their names, even `status` or `reason`.
@@ -74,66 +74,82 @@ If no heading names the latitude and longitude, they're guessed, usually as the 
 
 ## The rules, and how they're checked
 
-Each proof is about one stage: reading the rows, putting them in order, picking those inside the deployment, marking them, drawing the outline, or writing the ledger and its copies. That the page passes each stage's answer to the next, saves it and draws it is only tested, in part by working the page beside a plain list of rows. No proof rules out a panic. The largest track that's tested has 17,500 fixes.
+Each proof is about one stage: reading the rows, putting them in order, picking those inside the deployment, marking them, drawing the outline, or writing the table and its copies. No proof rules out a panic. These are only tested, and the rules below depend on them:
+- **Reading the text:** opening a file, finding the heading and the columns, splitting a line into cells, and reading a time or a number. If the wrong line is taken for the heading, or none is, the proofs still hold, but DOPs can be missed or misread, and a copy can have the wrong column names.
+- **Measuring:** distances, hours, speeds, the map's projection, and areas in km². The areas are compared with ones that are measured in other ways.
+- **The page itself:** that it passes your limits and each stage's answer to the next, and words, draws and saves the result. That includes reloading, two tabs, saves that fail, and work that an older version saved. The largest track that's tested has 17,500 fixes.
 
-**A fix outside the deployment has no say in any mark, rank or area, except the area as pasted.** In the rules after this one, the track and its fixes are those inside.
-- Proved: a fix is outside just if it's earlier than the start or later than the end, where a date runs for 24 hours from its midnight. One that's exactly on a bound is inside, and with no bounds, all are. The fixes that are picked for checking are those inside, in order, and putting an outside fix anywhere among them changes nothing. When those are marked, an outside row is excluded and has no marks. A pair of bounds is refused just if no time could be inside it.
-- Only tested: reading and showing a bound, the reasons for a refusal, and that the ranking, areas, chart, captions and map are made from the picked fixes alone. For that, the page is compared with one where the others were never pasted.
+**A fix outside the deployment has no say in any mark, rank or area, except the area as pasted.** The later rules about marks and outlines speak only of the fixes inside.
+- Proved: a fix is outside just if it's earlier than the start or later than the end. One that's exactly on a bound is inside, and a date takes in its whole day. Two bounds are refused just if no time could be inside them.
+- Proved: just the fixes inside are picked for checking, in order. An outside row is excluded and has no marks.
+- Only tested: reading and showing a bound, and that the ranking, areas, chart, captions and map use the picked fixes alone. For that, the page is compared with one where the others were never pasted.
 
-**Changing the deployment never loses a decision or a reason, and it's never applied to other text.**
+**Changing the deployment never loses a decision or a reason.**
+- Only tested: that decisions wait and come back, and that deciding ticked rows passes over outside fixes.
+
+**The deployment is never applied to unrelated text.**
 - Proved: it's carried unchanged to new text that has a fix spelled as a row of the old, and is otherwise cleared.
-- Checked by the compiler: only the two fields, "Start here" and "End here" call the function that changes it for the same text.
-- Only tested: that decisions wait and come back, that ticked rows pass over outside fixes, asking before it's cleared, two tabs, saves that fail, and work that was saved with no deployment.
+- Checked by the compiler: for the same text, only the two fields, "Start here" and "End here" call the function that changes it.
+- Only tested: asking before it's cleared.
 
 **A fix with no DOP, or one at or under the limit, is never marked High DOP.**
-- Proved: a High DOP gives the fix's own value, which is over the limit. Leaps and repeats are those that are found with no limit, so with no limit or no DOP column, the same fixes are doubted as if DOP weren't read. A fix that's over the limit goes undoubted only if it's still, a lone wild fix's neighbor, or the last fix before one, as described above.
-- Proved: a fix's DOP is read from its own row, in the column that was found. With no such column, or in a short row between spaces, it has none.
-- Only tested: finding that column, reading a number from a cell or the field, that a bad cell leaves its row readable, the list of spared fixes, and that the fix before a neighbor is spared only when it has to be.
+- Proved: a fix's DOP is read from its own row, in the one column that was found for the whole text. With no such column, or in a short row between spaces, it has none.
+- Proved: a High DOP gives that value, which is over the limit. The limit never changes which fixes are leaps or repeats.
+- Proved: a fix that's over the limit is doubted, unless it's one of the three kinds that "The highest DOP" lists as spared.
+- Only tested: that a bad DOP cell leaves its row readable, the page's list of spared fixes, and that the fix before a neighbor is spared only when it has to be.
 
 **Changing the highest DOP never makes, changes or loses a decision.**
 - Checked by the compiler: the function that saves the limits never calls the one that saves decisions.
-- Only tested: that the field does nothing else, reloading, two tabs, and limits that were saved with no highest DOP.
+- Only tested: that the field does nothing else.
 
 **A lone wild fix takes the blame by itself.** That's a fix whose steps out and back are too fast, while the step that skips it and the next step on each side are believable. Repeats are passed over in finding those steps.
-- Proved: it's marked as a leap, and neither neighbor is doubted or gets a Fast step, whatever the DOPs. If the rest of the track is believable and no time is repeated, no other fix is either, except for its own DOP. Each row of the ledger has its own fix's marks.
-- Proved of any track: a leap is out of reach of some fix that's neither a leap nor a repeat. Of the fixes at one time, all but one are repeats. A Fast step is marked just where the step from one undoubted fix to the next is too fast, and a silence just where a gap is over the limit.
-- Only tested: the distances, hours and speeds, the wording, which fix stands for a repeated time, and the harder cases, which are wild fixes in a row, at an end, beside another fast step, or with only one fast step of their own. In that last case a fix is blamed only if the track is at least as slow without it as without the step's other end.
+- Proved: it's marked as a leap, and neither neighbor is doubted or gets a Fast step, whatever the DOPs. If all the other fixes are in reach of each other and no time is repeated, none of them gets a Fast step or is doubted, except for its own DOP.
+- Proved of any leap: it's out of reach of some fix that's neither a leap nor a repeat. That other fix may be the wrong one, so this doesn't show that the blame is right. See "Its limits".
+- Only tested: the harder cases, which are wild fixes in a row, at an end, beside another fast step, or with only one fast step of their own. In that last case a fix is blamed only if the track is at least as slow without it as without the step's other end.
 - Decided: a neighbor can still end a silence or be part of a stillness, since neither blames it. Where blaming the fix before a neighbor would only pass a fast step on to that neighbor, that fix isn't blamed, and the Fast step stays on it.
 
-**No stillness is missed.**
-- Proved: any undoubted fix from which a spell would count falls within the time of a flagged one. Each flagged spell has three or more fixes, lasts the stillness hours, and runs until there are two strays in a row or the track ends. No two overlap. Each fix of a spell is flagged with it, and no other fix is flagged as still.
-- Only tested: the distances, that your limits reach the search, the hours that are shown, and that each spell is listed once and has one caption at most. The marks and the list are compared with a plain search.
+**Every repeated time, fast step and long silence is marked.** Your decisions don't change the marks, so a gap that you make by excluding fixes isn't a silence.
+- Proved: of the fixes at one time, all but one are repeats. A Fast step is marked just where the step from one undoubted fix to the next is too fast. A silence is marked just where the gap between two fixes, doubtful or not, is over the limit. Each row of the table has its own fix's marks.
+- Only tested: which fix stands for a repeated time.
 
-**Stillness is only ever flagged.**
-- Proved: it never causes a doubt, and the limit for silence has no effect on which fixes are doubted. A fix that's flagged as still is never doubted, and if it's flagged with no highest DOP, none makes it doubted. What's offered for excluding all at once is every undecided doubtful fix, once, and no other. No row is excluded without a decision to exclude it, unless it's outside the deployment.
-- Proved: three fixes in a row that would be leaps aren't doubted if they make a spell by themselves, anywhere in a track. Repeats are passed over in counting them. No other leap is cleared, unless it's just before a lone wild fix's neighbor.
-- Checked by the compiler: only a fix's own buttons, those for ticked rows and "Exclude undecided" call the function that gives a verdict, and the list of silences and stillness never does. Only Undo calls the one that brings a verdict back.
-- Only tested: that the buttons record the right decisions. You can still exclude a still fix yourself.
-- Decided, and only tested: the leap just before a lone wild fix's neighbor is cleared only if the step from a cleared spell would otherwise land on that neighbor. A cleared fix is searched for stillness like any other, so it can go unflagged if an earlier spell takes in just some of the three.
+**No stillness is missed among the undoubted fixes.** A doubtful fix doesn't count toward a spell, even if you keep it.
+- Proved: if a spell could start at an undoubted fix, that fix falls within the time of a flagged spell. Each flagged spell has three or more fixes, lasts the stillness hours, and runs until there are two strays in a row or the track ends. No two overlap. Just the fixes of a spell are flagged as still.
+- Only tested: that each spell is listed once and has one caption at most. The marks and the list are compared with a plain search.
+
+**Stillness is only ever flagged.** You can still exclude a still fix yourself.
+- Proved: neither stillness nor silence causes a doubt. A fix that's flagged as still is never doubted. If it's flagged while there's no highest DOP, setting one never makes it doubted.
+- Proved: "Exclude undecided" offers every undecided doubtful fix, once, and no other.
+- Proved: three fixes in a row that would be leaps aren't doubted if they make a spell by themselves. Repeats are passed over in counting them. No other leap is let off, unless it's just before a lone wild fix's neighbor.
+- Checked by the compiler: only a fix's own buttons, those for ticked rows and "Exclude undecided" call the function that keeps or excludes a fix, and the list of silences and stillness never does. Only Undo calls the one that brings a decision back.
+- Only tested: that the buttons record the right decisions.
+- Decided, and only tested: a leap just before a lone wild fix's neighbor is let off only if that neighbor would otherwise get a Fast step from those three still fixes. The three are searched for stillness like any others, so if an earlier spell takes in just some of them, the rest can go unflagged.
 
 **The pasted text is never altered.**
-- Proved: each row holds its line exactly as it was pasted, and so does the ledger that the table and the copies are made from. Cutting a line into cells for the table to wrap keeps every character.
+- Proved: each row holds its line exactly as it was pasted, and the table and the copies are made from those lines. Cutting a line into cells for the table to wrap keeps every character.
 - Checked by the compiler: only the paste box calls the function that replaces the text.
 - Only tested: that the text comes back unchanged in the paste box, and where the table wraps a row.
 
 **Every row ends up kept, excluded or reported unreadable.**
-- Proved: every line but the heading and the blank ones becomes one row, in order. A line of empty cells doesn't count as blank. The fixes that the deployment picks from are each readable row once, in order of time, and nothing else. Each row has one of the three fates, and the three counts add up. A fix is excluded just if you decided so, or it's outside the deployment. "Kept only" has just the kept rows, and "Left out" has the rest.
-- Proved: a row whose latitude or longitude is empty, or only spaces, is unreadable. A fix's coordinates are read from the chosen columns, are in range, and aren't 0, 0. That's proved of the cells as they were split, so where spaces separate them, noticing an empty one is only tested.
-- Only tested: finding the heading and the columns, splitting a line into cells, that a sound row is accepted, and that its time and coordinates get the right values.
+- Proved: every line but the heading and the blank ones becomes one row, in order. A line of empty cells doesn't count as blank. The track has each readable row once, in order of time, and nothing else.
+- Proved: each row has one of the three statuses, and the three counts add up. A fix is excluded just if you decided so, or it's outside the deployment. "Kept only" has just the kept rows, and "Left out" has the rest.
+- Proved: a row whose latitude or longitude cell is empty, or only spaces, is unreadable. A fix's coordinates are read from the chosen columns, are in range, and aren't 0, 0.
+- Only tested: that a sound row is accepted, and noticing an empty cell where spaces separate them.
 
 **A copy has each of its rows once, with its own cells, status and reason.**
-- Proved: the copied text is valid CSV. Read back, it has your heading and then each row once, in order, all of one width. A row has its own cells, then empty ones if it's short, and then its line, status, marks and reason. A reason that you wrote comes back exactly, except that one for keeping a fix waits while that's outside the deployment. A row that's left out always has one.
-- Only tested: splitting a line into cells, the names that are made up for columns with no heading, and the clipboard and the download. A copy may quote a cell differently, or put commas where spaces separated the cells. A line can't be split if a cell begins with a quotation mark and isn't properly quoted, so it's unreadable, and is copied out whole in one cell.
+- Proved: the copied text is valid CSV. Read back, it has the heading that was found and then each row once, in order, all of one width. A row has its own cells, then empty ones if it's short, and then its line, status, marks and reason.
+- Proved: a reason that you wrote for a fix comes back exactly, except that one for keeping it waits while it's outside the deployment. A row that's left out always has a reason.
+- Only tested: the names that are made up for columns with no heading, the clipboard and the download.
+- Decided: a copy may quote a cell differently, or put commas where spaces separated the cells. A line can't be split if a cell begins with a quotation mark and isn't properly quoted, so it's unreadable, and is copied out whole in one cell.
 
 **A decision stays with its own row.** In new text, that's the row that's spelled exactly the same. Identical rows are matched in order.
 - Proved: making, explaining or taking back a decision changes no other. Carried to new text, a decision goes unchanged to its own row and to no other, and is dropped only if that row is gone. Adding rows at the end keeps every decision, and leaves the new rows undecided.
-- Proved: Undo gives a row that you haven't touched since its earlier decision and reason. It never erases a reason that you've written since, changes a later verdict, or touches another row.
-- Only tested: asking before a decision is dropped, when Undo is offered, working in two tabs, saves that fail, and that a reason taken from a mark cites no line.
+- Proved: if you haven't changed a row since, Undo brings back its earlier decision and reason. It never erases a reason that you've written since, overrules a later Keep or Exclude, or touches another row.
+- Only tested: asking before a decision is dropped, when Undo is offered, and that a reason taken from a mark cites no line.
 
-**The outline holds every kept fix, and excluding a fix never enlarges it.**
-- Proved, of the fixes' places on the map: every kept fix is inside the outline or on it, and every corner is a kept fix. After more are excluded, the outline has no ground that it didn't have before. The outline of the sound fixes holds those in the same way.
+**The outline holds every kept fix, and excluding a fix never enlarges it.** A doubtful fix is kept until you exclude it. So while any are undecided, this is the outline that the map calls "With undecided fixes", and the one called "Range" leaves them out.
+- Proved, of the fixes' places on the map: every kept fix is inside the outline or on it, and every corner is a kept fix. After more are excluded, the outline has no ground that it didn't have before. "Range", and the outline of the sound fixes that the ranking uses, hold their own fixes in the same way.
 - Proved: the ranking has every doubtful fix once, and no other. Each is weighed by its own place, and the largest added area is first.
-- Only tested: the projection, and the figures in km², including that they never rise as fixes are excluded. They're compared with areas that are measured in other ways.
+- Only tested: that the figure in km² never rises as fixes are excluded.
 - Checked on every call: that there's one place on the map for each fix.
 
 **The same cells get the same answer, whether tabs, commas, semicolons or bars separate them.** An empty cell never moves a value to another column.
