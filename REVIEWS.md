@@ -65,3 +65,72 @@ These follow from rules or gaps that README.md names, or that no rule covers. Ea
    - A last line that's cut short at `61.4100,11.` is kept, 1 km from its real place.
 8. **Pasting "Every row" back doesn't restore her work.** She's asked before the decisions are dropped. The next copy then has two `status` columns, which say both excluded and kept of one row.
 9. **A reason such as `=1+1` is copied as it is,** so a spreadsheet would run it.
+
+## 2027-01-08, a second review, of commit bf4d653
+
+Three more bugs were found, and are numbered on from those above. The code hasn't changed since that review. Everything below was seen in Chromium, in the site that `stet build` makes.
+
+**Tried:** correcting the columns and the date order, and then editing or lengthening the text; other readings beside the position; odd times and degrees; ticked rows with a search, Undo, and typing into a reason; the clipboard and the downloads; unsaved text beside a second tab; the date line, a pole and the far side of the globe; short windows; and tracks that are dense, wide or half doubtful. Of 500 tracks with uneven gaps and one wild fix, ends included, each blamed just that fix. Some 3,600 random presses and entries in two tabs gave no panic. The tabs differed once, just after a press, and not when that run was repeated. No proved rule failed.
+
+### Bug 3. Between spaces, an "N" is glued to the cell before it, which hides high DOPs and spoils the copy
+
+**Input:** these rows, and a highest DOP of 5.
+
+    time lat lon HDOP mortality
+    2026-05-02 00:00 61.4000 11.0000 1.2 N
+    2026-05-02 04:00 61.4200 11.0000 2.0 N
+    2026-05-02 08:00 61.4800 11.0200 9.5 N
+    2026-05-02 12:00 61.4200 11.0400 1.4 N
+    2026-05-02 16:00 61.4000 11.0400 1.1 N
+
+**Right:** line 4 is a High DOP that stretches the range from 4.7 to 11.8 km², and a copy has each value under its own heading. That's what `No` for `N` gives. No cell is missing here, so README.md's rule for short rows doesn't apply, as it did in the first review's gap 3.
+
+**Seen:** "This range covers 11.8 km²". The page says "in the column “HDOP”", but nothing is marked or listed as spared, and there's no warning. "Kept only" has `9.5 N` under `HDOP`, and nothing under `mortality`.
+
+Whole rows between spaces go wrong in these ways too:
+- A last column of durations such as `0:45` does the same as the `N`.
+- Under `time lat lon temp mortality HDOP`, a row that ends in `12 N 9.5` isn't marked, and its DOP is copied under `mortality`.
+- With the `N` just after the longitude, no row can be read.
+- Under `Date Hour Lat Lon`, rows such as `2026-05-02 00:00 61.4000 11.0000` have "Too few columns". They can be read by choosing "Hour" as the latitude, but the copy then has latitudes under `Hour` and longitudes under `Lat`.
+
+### Bug 4. One short row in the middle of the text can make a wrong guess impossible to correct
+
+**Input:** these rows, which have no heading, and a DOP before the position.
+
+    2026-05-02 00:00,1.2,61.4000,11.0000
+    2026-05-02 04:00,2.0,61.4200,11.0000
+    2026-05-02 08:00,No fix
+    2026-05-02 12:00,1.4,61.4200,11.0400
+    2026-05-02 16:00,1.1,61.4000,11.0400
+
+**Right:** she can choose the third and fourth columns, and gets 4.7 km² with no marks. README.md says that she can correct a wrong guess, "as when DOP comes first". With the failed fix moved to the top, she can.
+
+**Seen:** the guess is 1.2° N, 61.4° E, and the lists offer only "2026-05-02 08:00", "No fix" and "(missing)". The fourth column can't be chosen. If she goes on, two sound fixes are Impossible leaps, the range is 86.5 km², and the copy has her DOPs under `latitude`.
+
+The same happens if the middle row is only a time, or has a stray quotation mark. If it's `2026-05-02 08:00,,,`, the columns are all offered, but three have blank names.
+
+### Bug 5. A dense track of an animal that returns to its roost freezes the page for minutes
+
+**Input:** four days of fixes five seconds apart, with the starting limits. The animal rests in one place for 16 hours of each day. This prints the 69,120 rows, which are 2.6 MB:
+
+    import datetime as d
+    print("time,lat,lon")
+    for s in range(0, 5 * 69120, 5):
+        away = max(0, min(s % 86400 - 57600, 86400 - s % 86400))
+        print(f"{d.datetime(2026, 5, 1) + d.timedelta(seconds=s)},{61.4 + away * 5e-6:.5f},11.00000")
+
+**Right:** a few seconds. As many rows a minute apart are checked in 4 s. With stillness set to 12 hours, these very rows take half a second for a stop of the slider.
+
+**Seen:** the page is frozen for 40 s after "Check this track", and again at each reload. Moving the top speed by three stops took 112 s. A like track of 60,000 fixes ten seconds apart took 20 s for each change, and one of 100,000 a second apart took 102 s to load. It takes a tag that reports far more often than a lynx's collar does, but nothing in SPEC.md or README.md rules that out.
+
+### More for the owner to decide
+
+These follow from rules that README.md gives, or that no rule covers. The worst is first.
+
+10. **A longer download can cost her both fixes at a repeated time.** Take fixes four hours apart at `61.400,11.000` `61.420,11.000` `61.420,11.040` `61.410,11.050`, and `61.410,11.051` at the same time as the last. Exclude the undecided. Add `61.410,11.080` `61.400,11.090` `61.410,11.100`, and now the other of the two is the repeat. "Exclude 1 undecided" takes that too, and nothing says that its twin is already out.
+11. **One fix from the office can swap day and month for the whole track.** Eight daily fixes from `12/01/2026` to `12/08/2026` are read as December. Start the deployment at `2026-12-01`, and add a fix from `02/03/2026`. They're now read as 12 January to 12 August, and "No fix is inside the deployment". The paste box shows the new order, but doesn't say that it changed.
+12. **Two animals under the heading `ID` get no warning.** The paste box has one, but not for that heading. With fixes at the same times, half are Repeated times, and excluding those leaves a mix of both animals.
+13. **A date with a midnight in it can't be joined to its time.** Under `Date,Time,lat,lon`, rows such as `2026-05-02 00:00:00,04:00,61.42,11.00` are all put at midnight, so all but one a day are repeats. Choosing "Time" as the time of day makes every row unreadable.
+14. **Deleting a title above the heading undoes her corrections,** if she hasn't yet checked the track. A latitude and longitude that she had swapped go back, and only the lists and the earliest position show it.
+15. **A hemisphere in its own cell is ignored.** `61.4000,S,11.0000,W` is read as north and east, as is a longitude under the heading `Longitude (W)`. The areas are the same, but the map is turned or mirrored.
+16. **The top speed refuses `1,5`,** in an English browser, with just "This isn't valid." "Highest DOP", below it, takes a decimal comma.
