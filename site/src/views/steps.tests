@@ -32,6 +32,16 @@ pub const season = """
   2026-05-06 00:00,61.1000,11.4500
   """
 
+// With a highest DOP of 5, line 4 is a High DOP that stretches the range from 4.7 to 11.8 km².
+pub const five_fixes = """
+  time,lat,lon,HDOP
+  2026-05-02 00:00,61.4000,11.0000,1.2
+  2026-05-02 04:00,61.4200,11.0000,2.0
+  2026-05-02 08:00,61.4800,11.0200,9.5
+  2026-05-02 12:00,61.4200,11.0400,1.4
+  2026-05-02 16:00,61.4000,11.0400,1.1
+  """
+
 pub fn start_at(tab: BrowserTab, text: Str) {
   tab.type("Deployment starts", text)
   tab.press("enter")
@@ -80,6 +90,14 @@ pub fn open_with(text: Str, browser: Str = "tab") -> BrowserTab {
   tab = open_tab("/", browser: browser)
   tab.click("Paste your data")
   check(tab, text)
+  tab
+}
+
+// This sets a highest DOP of 5 first, since the text may have no field for it.
+pub fn open_screened(text: Str) -> BrowserTab {
+  tab = open_with(five_fixes)
+  limit_dop(tab, "5")
+  change_to(tab, text)
   tab
 }
 
