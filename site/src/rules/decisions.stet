@@ -3,7 +3,7 @@
 import json { Json }
 import ../reading/sheet { Row }
 import ./deployment { Deployment }
-import ./marks { Marked }
+import ./marks { Dop, Marked, excess_dop }
 
 pub type Verdict = keep | exclude
 pub Verdict is Json
@@ -91,6 +91,24 @@ pub fn open_doubts(track: [Marked], decisions: Decisions) -> List<Marked> {
   claim if track.all_distinct(it => it.fix.line) { result.all_distinct(it => it.fix.line) }
 
   track.filter(it => it.doubt is not none and decisions.verdict(it.fix.line) is none)
+}
+
+// "Exclude undecided" never takes the last fix at a time merely for being a repeat, unless it
+// repeats a leap. Some other fix at that time is still kept afterwards.
+pub proof fn no_time_is_lost(track: [Marked], decisions: Decisions, highest_dop: Dop?) {
+  require track.all_distinct(it => it.fix.line)
+
+  spec taken = open_doubts(track, decisions)
+  claim every marked in taken {
+    if marked.doubt is some(:repeat(_, _)) and excess_dop(marked.fix, highest_dop) is none {
+      any twin in track {
+        twin.fix.time == marked.fix.time
+          and (twin.doubt is some(:leap(_))
+            or (not decisions.excludes(twin.fix.line)
+              and every it in taken { it.fix.line != twin.fix.line }))
+      }
+    }
+  }
 }
 
 pub type Fate = kept | excluded | unreadable
