@@ -64,6 +64,12 @@ If no heading names the latitude and longitude, they're guessed, usually as the 
   - A lone wild fix's two neighbors.
   - The last fix before such a neighbor, leaps and repeats aside, if doubting it would leave that neighbor with a Fast step.
 
+## "Exclude undecided"
+
+It takes every undecided doubtful fix, but **passes over a repeat if the fix that stands for that time is a High DOP or is excluded.** It still takes the repeat if that fix is a leap, excluded or not, or if the repeat is itself over the limit. A repeat that's passed over stays doubtful, ranked and undecided, and its entry says why it's left for you. The button doesn't count it, and isn't shown when it has nothing to take.
+
+It goes by the marks, so it can still take a good repeat of a fix that's wrongly called a leap, or whose high DOP is spared.
+
 ## Its limits
 
 - Blame looks only a few fixes each way. Four wild fixes in one place get only Fast steps, and a sound fix between two wild pairs can be blamed in their stead. In either case, if three or fewer sound fixes lie between the wild ones and an end of the track, they can be blamed too.
@@ -118,11 +124,16 @@ Each proof is about one stage: reading the rows, putting them in order, picking 
 
 **Stillness is only ever flagged.** You can still exclude a still fix yourself.
 - Proved: neither stillness nor silence causes a doubt. A fix that's flagged as still is never doubted. If it's flagged while there's no highest DOP, setting one never makes it doubted.
-- Proved: "Exclude undecided" offers every undecided doubtful fix, once, and no other.
+- Proved: "Exclude undecided" offers only undecided doubtful fixes.
 - Proved: three fixes in a row that would be leaps aren't doubted if they make a spell by themselves. Repeats are passed over in counting them. No other leap is let off, unless it's just before a lone wild fix's neighbor.
 - Checked by the compiler: only a fix's own buttons, those for ticked rows and "Exclude undecided" call the function that keeps or excludes a fix, and the list of silences and stillness never does. Only Undo calls the one that brings a decision back.
 - Only tested: that the buttons record the right decisions.
 - Decided, and only tested: a leap just before a lone wild fix's neighbor is let off only if that neighbor would otherwise get a Fast step from those three still fixes. The three are searched for stillness like any others, so if an earlier spell takes in just some of them, the rest can go unflagged.
+
+**"Exclude undecided" never takes the last fix at a time merely for being a repeat, unless it repeats a leap.**
+- Proved: if it takes a repeat that isn't over the limit, then a fix at that time is a leap, or is neither excluded nor taken.
+- Proved: it offers every undecided doubtful fix, once, except just the repeats that it's said above to pass over.
+- Only tested: the button's count, and the sentence in the repeat's entry.
 
 **The pasted text is never altered.**
 - Proved: each row holds its line exactly as it was pasted, and the table and the copies are made from those lines. Cutting a line into cells for the table to wrap keeps every character.

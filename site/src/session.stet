@@ -6,7 +6,7 @@ import storage
 import ./ledger { ledger_of }
 import ./reading/guess { guess_layout, mended_layout }
 import ./reading/sheet { Layout, read_sheet }
-import ./rules/decisions { Decisions, Verdict, open_doubts, tally_of }
+import ./rules/decisions { Decisions, Verdict, excludable_doubts, open_doubts, tally_of }
 import ./rules/deployment { Deployment, unbounded }
 import ./rules/events { events_of }
 import ./rules/marks { Limits, mark }
@@ -81,6 +81,7 @@ pub live inside_outline = outline_of(@points)
 pub live track = mark(@fixes, @limits)
 pub live outlines = outlines_of(@track, @points, @decided)
 pub live open = open_doubts(@track, @decided)
+pub live excludable = excludable_doubts(@track, @decided, @limits.highest_dop)
 pub live ranking = rank(@track, @points, @outlines.sound)
 pub live tally = tally_of(@sheet.rows, @decided, @deployment)
 pub live entries = ledger_of(@sheet.rows, @track, @decided, @deployment)

@@ -89,6 +89,7 @@ fn make_move(tab: BrowserTab, edit rows: List<Plain>, edit settings: Settings, m
       open = Kind.all.filter(
         kind => rows[place_of(rows, kind)].verdict is none
           and mark_of(settings, kind) is not "" | "Stillness"
+          and not (kind == :den_again and is_repeat_left(rows, settings))
       )
       if not open.is_empty() { tab.click("Exclude {open.size} undecided") }
       for kind in open {
@@ -114,6 +115,12 @@ fn make_move(tab: BrowserTab, edit rows: List<Plain>, edit settings: Settings, m
       settings.is_limited = is_limited
     }
   }
+}
+
+// The den's repeat is left for her if its twin is excluded or a High DOP. With a limit, though, the
+// repeat is over it too.
+fn is_repeat_left(rows: [Plain], settings: Settings) -> Bool {
+  rows[place_of(rows, :den)].verdict == :exclude and not settings.is_limited
 }
 
 fn place_of(rows: [Plain], kind: Kind) -> Int {
@@ -162,7 +169,8 @@ test "one of each move leaves every row with its own verdict and reason" {
   set_time_limit(120s)
   expect_agreement([
     :press(:den, :exclude), :explain(:den), :press(:wild, :keep), :exclude_undecided,
-    :explain(:den_again), :add_row_on_top, :press(:neighbor, :exclude), :reload,
+    :limit(true), :exclude_undecided, :explain(:den_again), :add_row_on_top,
+    :press(:neighbor, :exclude), :reload,
     :press(:wild, :keep), :press(:den, :keep),
   ])
 }

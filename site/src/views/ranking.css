@@ -7,6 +7,8 @@ li.decided { --tone: var(--soft-ink) }
 .added { color: var(--tone); font-size: 0.82rem; font-weight: 700 }
 .bar { height: 4px; margin-top: 2px; background: var(--tone) }
 
+.left { grid-column: 2 / -1; margin: 0 }
+
 @media (max-width: 32rem) {
   li { grid-template-columns: 1.35rem minmax(0, 1fr) auto }
   .subject { grid-column: 2 / -1 }

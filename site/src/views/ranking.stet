@@ -10,7 +10,7 @@ import ./verdict { ReasonField, VerdictButtons }
 const batch_size = 10
 
 fn exclude_open_doubts() {
-  lines = session.open.map(marked => marked.fix.line)
+  lines = session.excludable.map(marked => marked.fix.line)
   before = copy session.decided
   session.decide(lines, :exclude)
   undo.offer("Excluded {lines.size.with_noun("fix", "fixes")}.", lines, before)
@@ -18,13 +18,14 @@ fn exclude_open_doubts() {
 
 pub view Ranking() {
   var shown = batch_size
+  live offered = Set.of(session.excludable.map(marked => marked.fix.line))
 
   <section class="ranking">
     <header>
       <h2>"Doubtful fixes"</h2>
-      if not session.open.is_empty() {
+      if not session.excludable.is_empty() {
         <button class="small" on.click={exclude_open_doubts()}>
-          "Exclude {session.open.size} undecided"
+          "Exclude {session.excludable.size} undecided"
         </button>
       }
     </header>
@@ -34,7 +35,12 @@ pub view Ranking() {
       </p>
       <ol class="entries">
         for i, entry in session.ranking[..min(@shown, session.ranking.size)] {
-          <Entry entry={entry} place={i + 1} most_added={worst.added}/>
+          <Entry
+            entry={entry}
+            place={i + 1}
+            most_added={worst.added}
+            is_offered={@offered.has(entry.line)}
+          />
         }
       </ol>
     } else {
@@ -50,7 +56,7 @@ pub view Ranking() {
   </section>
 }
 
-view Entry(entry: Ranked, place: Int, most_added: F64) {
+view Entry(entry: Ranked, place: Int, most_added: F64, is_offered: Bool) {
   verdict = session.decided.verdict(entry.line)
   percent = if most_added > 0.0 { 100.0 * entry.added / most_added } else { 0.0 }
 
@@ -70,5 +76,16 @@ view Entry(entry: Ranked, place: Int, most_added: F64) {
     </div>
     <VerdictButtons line={entry.line}/>
     <ReasonField line={entry.line}/>
+    if verdict is none and not is_offered and entry.doubt is :repeat(twin, _) {
+      <p class="hint left">"Left for you to decide: {why_left(twin)}"</p>
+    }
   </li>
+}
+
+fn why_left(twin: Int) -> Text {
+  if session.decided.excludes(twin) {
+    "line {twin} is excluded, so this may be the last fix at that time."
+  } else {
+    "line {twin} has a high DOP, so this may be the better fix at that time."
+  }
 }
