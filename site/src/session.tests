@@ -1,5 +1,8 @@
 import test_tabs { BrowserTab, css, open_blank_tab, open_tab }
-import ./views/steps { bounds, change_to, deploy, end_at, open_with, season, square, start_at }
+import ./views/steps {
+  bounds, change_to, deploy, end_at, five_under, limit_dop, open_with, season, square, start_at,
+  tally,
+}
 
 with test_tabs
 
@@ -178,4 +181,29 @@ test "saved text with tabs keeps the columns and the order of dates that she cho
 test "saved text whose lines mix tabs and spaces still opens, and is split at its tabs" {
   tab = open_saved("2026-05-04 00:00,61.420 11.050\n".repeat(3), Layout {})
   expect tab.texts(css(".rows .tally")) == ["0 kept, 0 excluded, 3 unreadable"]
+}
+
+// The work is saved as an older version of the page wrote it, with line 3 excluded.
+fn open_older(text: Str, layout: Layout) -> BrowserTab {
+  tab = open_blank_tab()
+  tab.store(
+    :local,
+    "source",
+    "\{\"id\":\"saved\",\"source\":{json.encode(Source { text, layout })}}",
+  )
+  tab.store(
+    :local,
+    "decisions",
+    `{"source_id":"saved","decisions":{"by_line":[[3,{"verdict":"exclude","finding":"","reason":"In the lake"}]]}}`,
+  )
+  tab.visit("/")
+  tab
+}
+
+test "a heading that was missed in saved text is found, and her decisions stay" {
+  tab = open_older(five_under("Zeit,Breite (WGS84),Länge (WGS84),HDOP"), Layout {})
+  expect tally(tab) == "4 kept, 1 excluded, 0 unreadable"
+  expect tab.has_text(css("tbody tr:nth-child(2)"), "In the lake")
+  limit_dop(tab, "5")
+  expect tab.is_visible("High DOP: the collar reported 9.5.")
 }

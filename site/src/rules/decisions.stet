@@ -109,17 +109,17 @@ spec fn is_time_at_risk(time: Moment, track: [Marked], decisions: Decisions) -> 
 // The page offers to exclude these all at once, and never proposes any others.
 pub fn excludable_doubts(track: [Marked], decisions: Decisions, highest_dop: Dop?) -> List<Marked> {
   // They're all the open doubts, except the repeats that may be the best fix left at their time.
-  claim identical(
-    result,
-    open_doubts(track, decisions).filter(it => {
-      not (is_mere_repeat(it, highest_dop) and is_time_at_risk(it.fix.time, track, decisions))
-    }),
-  )
+  claim identical(result, open_doubts(track, decisions).filter(it => {
+    not (is_mere_repeat(it, highest_dop) and is_time_at_risk(it.fix.time, track, decisions))
+  }))
 
   claim if track.all_distinct(it => it.fix.line) { result.all_distinct(it => it.fix.line) }
 
   settled = Set.of(track.filter(it => settles_its_time(it, decisions)).map(it => it.fix.time))
-  prove every time: Moment { settled.has(time) == not is_time_at_risk(time, track, decisions) }
+  prove every time: Moment {
+    settled.has(time) == not is_time_at_risk(time, track, decisions)
+  }
+
   open_doubts(track, decisions).filter(it => {
     it.doubt is not some(:repeat(_, _))
       or excess_dop(it.fix, highest_dop) is not none

@@ -42,6 +42,12 @@ pub const five_fixes = """
   2026-05-02 16:00,61.4000,11.0400,1.1
   """
 
+// The five fixes under another heading, with `gap` for their commas and `ending` after each.
+pub fn five_under(heading: Str, gap: Str = ",", ending: Str = "") -> Text {
+  rows = five_fixes.lines()[1..].map(row => "{row.replace(",", gap)}{ending}")
+  "{heading}\n{rows.join("\n")}"
+}
+
 pub fn start_at(tab: BrowserTab, text: Str) {
   tab.type("Deployment starts", text)
   tab.press("enter")
@@ -78,6 +84,22 @@ pub fn copied(tab: BrowserTab, part: Str) -> List<List<Text>> {
 
 pub fn marks(tab: BrowserTab) -> List<Text> {
   copied(tab, "Every row").filter(it => it[2] != "").map(it => "{it[0]} {it[2].cut(':').0}")
+}
+
+// What `five_fixes` give, however they're laid out. `line` has the High DOP.
+pub fn expect_usual_answer(tab: BrowserTab, line: Int = 4, unreadable: Int = 0) {
+  expect tab.texts(css("h1")) == ["1 doubtful fix stretches this range from 4.7 to 11.8 km²"]
+  expect tab.texts(css(".ranking .subject > span")) == ["High DOP on line {line}"]
+  expect tab.texts(css("tbody .finding")) == ["High DOP: the collar reported 9.5."]
+  expect tally(tab) == "5 kept, 0 excluded, {unreadable} unreadable"
+}
+
+pub fn kept_lines(tab: BrowserTab) -> List<Text> {
+  tab.click("Copy out")
+  tab.click(css("[role='tab']", showing: "Kept only"))
+  text = tab.value("Text to copy")
+  tab.click("Close")
+  text.lines().map(line => "{line}")
 }
 
 pub fn left_out(tab: BrowserTab) -> List<Text> {
