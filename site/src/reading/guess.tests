@@ -189,3 +189,55 @@ test "the order of dates is offered just when it would change some row, wherever
   text = "{usual.repeat(above)}{date} 8:00,1.5,2.5\n{usual.repeat(below)}"
   expect date_order_matters(text, Layout {}) == is_telling
 }
+
+table Wording | names: List<Text> {
+  german      | ["Zeit", "Breite", "Länge"]
+  with_digits | ["Zeit", "Breite_(WGS84)", "Länge_(WGS84)"]
+  run_on      | ["time", "GPSLat", "GPSLon"]
+  russian     | ["Время", "Широта", "Долгота"]
+  known       | ["time", "lat", "lon"]
+}
+
+// Lines that name no columns. Each has commas for its gaps.
+table Filler | text: Str {
+  blank      | ""
+  title      | "Luchs Nora"
+  serial     | "Collar,7,of,12"
+  absent     | "NA,NA,NA,NA,NA"
+  failed     | "2026-03-24 07:00,,,25"
+}
+
+type Fillers = List<Filler> where it.size <= 3
+
+table Padding | text: Str {
+  bare        | ""
+  space       | " "
+  no_break    | "\u{a0}"
+  narrow      | "\u{202f}"
+}
+
+// Many lines put the heading, or the first fix, below those that the guess looks at closely.
+fn filler_lines(fillers: Fillers, is_long: Bool) -> List<Text> {
+  (fillers + List.filled(if is_long { 60 } else { 0 }, Filler.failed)).map(it => "{it.text}")
+}
+
+test "a heading is found with its DOPs, whatever its words and whatever is around it" (
+  wording: Wording,
+  above: Fillers,
+  below: Fillers,
+  is_long: (Bool, Bool),
+  padding: Padding,
+  has_last_gap: Bool,
+) {
+  top = filler_lines(above, is_long.0)
+  heading = (wording.names + ["HDOP{padding.text}", "Act1"]).join(",")
+  row = "2026-03-24 08:00,61.512,10.257,9.5{padding.text},3{if has_last_gap { "," } else { "" }}"
+  lines = top + [heading] + filler_lines(below, is_long.1) + [row, row]
+  for gap in [",", ";", "\t", "|", " "] {
+    text = lines.join("\n").replace(",", gap)
+    layout = guess_layout(text)
+    expect layout.heading_line == top.size + 1
+    expect read_sheet(text, layout).track().map(fix => (fix.place.latitude, fix.dop))
+      == List.filled(2, (61.512, some(9.5)))
+  }
+}
