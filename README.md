@@ -40,6 +40,13 @@ It reads one animal at a time, one row to a line, in decimal degrees (not UTM). 
 
 Cells can be separated by tabs, commas, semicolons or bars, and the copies use the same. The table and the box under the map wrap a long row between its cells, unless a cell is too wide to fit. A quotation mark is an ordinary character in a cell that doesn't begin with one, spaces aside. Spaces separate cells only if at least half of the rows use none of those, going by a sample in long text. Where text mixes tabs and spaces, **a line with a tab between its values is split only at its tabs.** Spaces can't show which cell is empty, so between them, a row with fewer cells than the heading or the widest fix is unreadable unless both coordinates have at least three decimals.
 
+**The heading** is the first of these that the text has. Any line above it is an unreadable row.
+1. A line among the first 50 that has no time, and names the latitude and the longitude in words that the page knows, such as `lat`, `GPS Longitude` or `y`.
+2. Line 1, if it has no digit, and has as many cells as line 2, which is three or more.
+3. The nearest line above the first readable fix that has a name, beginning with a letter, over each of that fix's values. `NA` and the like aren't names, and a line is passed over if the fix couldn't be read under it. This is also sought when saved text with no heading opens.
+
+That can guess wrong. A title, a row of units or a log line is taken for the heading if it fits, as `Luchs Nora;;;` does on line 1, or a title of several words does between spaces. A heading in other words is missed if it isn't found by rule 2 and has a name that's empty or begins with a digit or a sign, such as `3D`.
+
 If no heading names the latitude and longitude, they're guessed, usually as the first two columns that hold decimal degrees in any row. The paste box shows the earliest position, so that you can correct a wrong guess, as when DOP comes first or every fix failed.
 
 ## The deployment
@@ -56,7 +63,7 @@ If no heading names the latitude and longitude, they're guessed, usually as the 
 
 "Highest DOP" takes a number above 0, with a decimal point or comma, and an empty field sets no limit. Any other entry is refused with a sentence, and the field then shows the limit that still holds. It's saved with the other limits, so it stays when the text changes. Changing it never makes, changes or loses a decision.
 
-- **The column** is the first whose heading ends in "dop", in any case, and with any spaces after it. The page names it beside the field. If there's none, a sentence takes the field's place, and the limit has no effect.
+- **The column** is the first whose heading ends in "dop", in any case, and with any spaces after it. A no-break space counts as one, there and around a DOP. The page names it beside the field. If there's none, a sentence takes the field's place, and the limit has no effect.
 - **A cell** can have a decimal comma wherever a coordinate can. One that's empty, missing or not a number gives no DOP, and its row is still read. Between spaces, a row with fewer cells than the heading has no DOP, since another reading may have moved into that column.
 - **A fix over the limit** is doubtful like any other, so Fast steps and stillness are sought without it. Leaps and repeated times are found as though there were no limit.
 - **Some fixes over the limit are spared,** to keep the rules below. Their lines are listed under the field, and you can exclude them yourself.

@@ -4,7 +4,7 @@ import json { Json }
 import page
 import storage
 import ./ledger { ledger_of }
-import ./reading/guess { guess_layout, mended_layout }
+import ./reading/guess { guess_layout, mended_layout, with_heading }
 import ./reading/sheet { Layout, read_sheet }
 import ./rules/decisions { Decisions, Verdict, excludable_doubts, open_doubts, tally_of }
 import ./rules/deployment { Deployment, unbounded }
@@ -20,7 +20,7 @@ pub data Source { text: Text, layout: Layout }
 pub Source is Json
 
 fn Source.mended(self) -> Source {
-  Source { text: @text, layout: mended_layout(@text, @layout) }
+  Source { text: @text, layout: with_heading(@text, mended_layout(@text, @layout)) }
 }
 
 // The text is saved apart from the decisions, so that typing a reason doesn't rewrite megabytes.

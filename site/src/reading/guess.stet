@@ -1,7 +1,8 @@
 // Guesses how pasted text is laid out. The guess is shown, and can be corrected, before it's used.
+import unicode
 import ./cells { Separator, split_at_spaces, split_cells }
 import ./degrees { Axis, is_precise, read_degrees }
-import ./sheet { Layout, is_missing, read_sheet }
+import ./sheet { Layout, Row, is_missing, read_sheet }
 import ./times { DateOrder, depends_on_order, read_time }
 
 const top_lines = 50
@@ -16,7 +17,55 @@ pub fn guess_layout(text: Str) -> Layout {
   candidates = separators_of(excerpt).map(separator => layout_with(excerpt, separator))
   var best = copy candidates.min_by(layout => badness(excerpt, layout)) else Layout {}
   if date_order_matters(text, best) { best.date_order = likelier_order(text, best) }
-  best
+  if best.heading_line is not none { return best }
+
+  line = heading_above_first_fix(text, best) else return best
+  names = split_cells(text.lines()[line - 1], best.separator) else panic("it was split before")
+  (latitude, longitude) = named_position(names) else (best.latitude, best.longitude)
+  Layout { ..best, heading_line: line, latitude, longitude }
+}
+
+// She can't choose the heading, so one that a saved or corrected layout lacks is sought again.
+pub fn with_heading(text: Str, layout: Layout) -> Layout {
+  if layout.heading_line is not none { return layout }
+  Layout { ..layout, heading_line: heading_above_first_fix(text, layout) }
+}
+
+// The nearest line that has a name over each of the first fix's values.
+fn heading_above_first_fix(text: Str, layout: Layout) -> Int? {
+  row = try first_readable_row(text, layout)
+  values = try split_cells(row.text, layout.separator)
+  index = try text.lines()[..row.line - 1].find_last_where(line => {
+    names = split_cells(line, layout.separator) else return false
+
+    // Between spaces, a long title would make the fix a short row, which may be unreadable.
+    names_each_value(names, values)
+      and read_sheet("{line}\n{row.text}", Layout { ..layout, heading_line: 1 }).track().size == 1
+  })
+
+  index + 1
+}
+
+// The top lines have the same numbers in the excerpt, which usually saves reading the rest.
+fn first_readable_row(text: Str, layout: Layout) -> Row? {
+  early = read_sheet(excerpt_of(text), layout).rows.first_where(row => row.fix() is not none)
+  if early is some(row) and row.line <= top_lines { return row }
+  read_sheet(text, layout).rows.first_where(row => row.fix() is not none)
+}
+
+fn names_each_value(names: [Text], values: [Text]) -> Bool {
+  for column, value in values {
+    if not value.is_blank() and not is_name(names.get(column) else "") { return false }
+  }
+
+  true
+}
+
+// A failed fix may have "NA" in every cell.
+fn is_name(cell: Str) -> Bool {
+  unicode.trim(cell).chars.list().first() is some(first)
+    and unicode.is_letter(first)
+    and not is_missing(cell)
 }
 
 // What she corrected in the earlier text's layout holds for this text too, if they share a fix.
@@ -127,9 +176,8 @@ fn layout_with(text: Str, separator: Separator) -> Layout {
   (time, clock) = time_columns(first_values(timed, cell => not is_missing(cell))) else (0, none)
   var headed = List<(Layout, Bool)>()
   for index, cells in rows[..min(rows.size, top_lines)] {
-    latitude = named_column(cells, latitude_names) else continue
-    longitude = named_column(cells, longitude_names) else continue
-    if latitude == longitude or time_columns(cells) is not none { continue }
+    (latitude, longitude) = named_position(cells) else continue
+    if time_columns(cells) is not none { continue }
     layout = Layout { separator, heading_line: index + 1, time, clock, latitude, longitude }
     headed.push((layout, is_plain_name(cells[latitude], latitude_names)))
   }
@@ -164,6 +212,12 @@ fn begins_with_heading(rows: [List<Text>], needed: [Size]) -> Bool {
     and first.size == second.size
     and not has_digit(first.join(""))
     and needed.any(column => first.get(column) is some(name) and not is_missing(name))
+}
+
+fn named_position(cells: [Text]) -> (Size, Size)? {
+  latitude = try named_column(cells, latitude_names)
+  longitude = try named_column(cells, longitude_names)
+  if latitude == longitude { none } else { (latitude, longitude) }
 }
 
 // Failing a plain name, any heading with the name as a word will do. A single letter has to be the

@@ -241,3 +241,18 @@ test "a heading is found with its DOPs, whatever its words and whatever is aroun
       == List.filled(2, (61.512, some(9.5)))
   }
 }
+
+test "a heading far down that names the coordinates says which is which" {
+  text = "{"no signal\n".repeat(60)}time,lon,lat\n2026-03-24 08:00,10.25,61.5"
+  expect fixes_in(text) == ["2026-03-24T08:00:00.000Z 61.5 10.25"]
+}
+
+test "between spaces, a title isn't the heading if that would make the first fix unreadable" {
+  text = "The lynx Nora from Hedmark\n2026-03-24 08:00 61.5 10.25"
+  expect guess_layout(text).heading_line is none and fixes_in(text).size == 1
+}
+
+test "a line below the first fix isn't a heading for the names that it has" {
+  row = "2026-03-24 08:00,61.5,10.25"
+  expect guess_layout("{row}\nbattery,is,low\n{row}").heading_line is none
+}

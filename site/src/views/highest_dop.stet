@@ -1,4 +1,5 @@
 // The control for the highest DOP that she trusts.
+import unicode
 import ../reading/dop { dop_column, read_dop }
 import ../rules/marks { Dop, Limits, excess_dop }
 import ../session
@@ -8,7 +9,7 @@ pub view HighestDop() {
   <section class="dop">
     <header><h2>"Precision of the fixes"</h2></header>
     if dop_column(session.sheet.heading) is some(column) {
-      <LimitField column={session.sheet.heading[column].trim()}/>
+      <LimitField column={unicode.trim(session.sheet.heading[column])}/>
     } else {
       <p class="hint">"There’s no DOP column, since no heading ends in “dop”."</p>
     }
