@@ -1,4 +1,5 @@
 import test_tabs { BrowserTab, css, open_tab, role }
+import ../reading/sheet { read_sheet }
 import ./steps { marks, tally }
 
 with test_tabs
@@ -38,4 +39,38 @@ test "a failed fix in the middle doesn't stop her from correcting the columns" {
   tab.click("Check this track")
   expect tab.texts(css("h1")) == ["This range covers 4.7 km²"] and marks(tab).is_empty()
   expect tally(tab) == "4 kept, 0 excluded, 1 unreadable"
+}
+
+// After its time, a row has a position if it's sound, and then some readings or empty cells.
+data Drawn { is_sound: Bool, readings: List<Bool> }
+
+// No two columns hold the same value.
+fn drawn_cells(row: Drawn, number: Int) -> List<Text> {
+  var cells: List<Text> = ["2026-05-02 08:00:{(number % 60).zero_pad(2)}"]
+  if row.is_sound { cells.extend(["61.{number}", "11.{number}"]) }
+  for is_filled in row.readings {
+    cells.push(if is_filled { "r{number}c{cells.size}" } else { "" })
+  }
+
+  cells
+}
+
+test "with no heading, every column is offered by a value of its own, wherever fixes failed" (
+  rows: List<Drawn>,
+) {
+  cells = List.filled_by(rows.size, number => drawn_cells(rows[number], number))
+  names = column_names(read_sheet(cells.map(it => it.join(",")).join("\n"), Layout {}), Layout {})
+  width = cells.map(it => it.size).max() else 0
+  expect names.size == max(width, 3)
+  for column in 0..width {
+    holders = cells.filter(it => it.get(column) is some(cell) and cell != "")
+    readable = holders.filter(it => it.get(1) is some(cell) and cell.starts_with("61."))
+    if holders.is_empty() {
+      expect names[column] == "Column {column + 1}"
+    } else {
+      expect (if readable.is_empty() { holders } else { readable }).any(
+        it => it[column] == names[column]
+      )
+    }
+  }
 }
