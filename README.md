@@ -47,7 +47,7 @@ Cells can be separated by tabs, commas, semicolons or bars, and the copies use t
 
 That can guess wrong. A title, a row of units or a log line is taken for the heading if it fits, as `Luchs Nora;;;` does on line 1, or a title of several words does between spaces. A heading in other words is missed if it isn't found by rule 2 and has a name that's empty or begins with a digit or a sign, such as `3D`.
 
-If no heading names the latitude and longitude, they're guessed, usually as the first two columns that hold decimal degrees in any row. The paste box shows the earliest position, so that you can correct a wrong guess, as when DOP comes first or every fix failed.
+If no heading names the latitude and longitude, they're guessed, usually as the first two columns that hold decimal degrees in any row. The paste box shows the earliest position, so that you can correct a wrong guess, as when DOP comes first or every fix failed. With no heading at all, its lists offer every column that any row has. Each is named by a value that it holds, from a readable row where there's one, or by its number if it's always empty. So two columns can have the same name, and while the guess is wrong, a name can come from a failed fix.
 
 ## The deployment
 
@@ -169,6 +169,9 @@ Each proof is about one stage: reading the rows, putting them in order, picking 
 - Proved: the ranking has every doubtful fix once, and no other. Each is weighed by its own place, and the largest added area is first.
 - Only tested: that the figure in km² never rises as fixes are excluded.
 - Checked on every call: that there's one place on the map for each fix.
+
+**With no heading, you can choose any column, wherever the failed fixes fall.**
+- Only tested, on generated rows of any width.
 
 **The same cells get the same answer, whether tabs, commas, semicolons or bars separate them.** An empty cell never moves a value to another column.
 - Only tested, on generated downloads with empty cells anywhere, with and without a heading.

@@ -193,7 +193,7 @@ fn layout_with(text: Str, separator: Separator) -> Layout {
 }
 
 // Each column's first value. Any one row may have gaps, which would hide what a column is for.
-fn first_values(rows: [List<Text>], is_value: fn(Str) -> Bool) -> List<Text> {
+pub fn first_values(rows: [List<Text>], is_value: fn(Str) -> Bool) -> List<Text> {
   var values: List<Text> = List.filled(rows.map(cells => cells.size).max() else 0, "")
   for cells in rows {
     for column, cell in cells {

@@ -1,6 +1,7 @@
 // Lets her correct the guess at which column is which.
+import unicode
 import ../reading/cells { split_cells }
-import ../reading/guess { date_order_matters }
+import ../reading/guess { date_order_matters, first_values }
 import ../reading/sheet { Layout, Sheet }
 import ../reading/times { DateOrder }
 
@@ -37,14 +38,23 @@ view Options(names: [Text]) {
   for column, name in names key column { <option value={column}>{name}</option> }
 }
 
-// With no heading, a column is known by what a row from the middle has in it.
 fn column_names(sheet: Sheet, layout: Layout) -> List<Text> {
-  var names = copy sheet.heading
-  if names.is_empty() and sheet.rows.get(sheet.rows.size / 2) is some(row) {
-    names = split_cells(row.text, layout.separator) else []
-  }
-
+  var names = if sheet.heading.is_empty() { names_by_value(sheet, layout) } else { sheet.heading }
   last_chosen = max(max(layout.time, layout.clock else 0), max(layout.latitude, layout.longitude))
   while names.size <= last_chosen { names.push("(missing)") }
+  names
+}
+
+// With no heading, a column is known by a value that it holds. Readable rows are asked first, and
+// from the middle on, since the first fixes may be from the office.
+fn names_by_value(sheet: Sheet, layout: Layout) -> List<Text> {
+  middle = sheet.rows.size / 2
+  rows = (sheet.rows[middle..] + sheet.rows[..middle]).sorted_by(row => row.fix() is none)
+  cells = rows.filter_map(row => split_cells(row.text, layout.separator))
+  var names = first_values(cells, cell => not unicode.trim(cell).is_empty())
+  for column, edit name in names {
+    if name.is_empty() { name = "Column {column + 1}" }
+  }
+
   names
 }
