@@ -159,3 +159,65 @@ test "between spaces, a gap may make a row unreadable, but never gives it anothe
       or (has_moved and row.reading is :unreadable(_))
   }
 }
+
+// Readings that look like part of a coordinate or of a time, and two that don't.
+table Lookalike | text: Str {
+  alive         | "N"
+  summer        | "s"
+  estimated     | "E"
+  wet           | "W"
+  duration      | "0:45"
+  long_duration | "12:05:30"
+  count         | "7"
+  sent          | "09-May-2026 12:00"
+}
+
+type Lookalikes = List<Lookalike> where it.size <= 2
+
+// What comes before the time and after each of the four cells that matter.
+data Spaced {
+  between: [Lookalikes; 5],
+  has_letters: (Bool, Bool),
+  is_longitude_first: Bool,
+  is_time_last: Bool,
+}
+
+// Gives each column's name and its cell.
+fn spaced_columns(drawn: Spaced) -> List<(Text, Text)> {
+  north: Text = if drawn.has_letters.0 { "61.480 S" } else { "-61.480" }
+  east: Text = if drawn.has_letters.1 { "111.020 W" } else { "-111.020" }
+  var main: List<(Text, Text)> = [("lat", north), ("lon", east), ("HDOP", "9.5")]
+  if drawn.is_longitude_first { main.swap(0, 1) }
+  main.insert(if drawn.is_time_last { 3 } else { 0 }, ("time", "2026-05-04 00:00"))
+
+  var columns = List<(Text, Text)>()
+  for at, others in drawn.between {
+    for other in others { columns.push((other.name, other.text)) }
+    if main.get(at) is some(column) { columns.push(column) }
+  }
+
+  columns
+}
+
+test "between spaces, each cell is read and copied as its own column's, whatever it looks like" (
+  drawn: Spaced,
+  has_heading: Bool,
+) {
+  columns = spaced_columns(drawn)
+  (names, cells) = (columns.map(it => it.0), columns.map(it => it.1))
+  text = "{if has_heading { names.join(" ") } else { "" }}\n{cells.join(" ")}"
+  layout = guess_layout(text)
+  sheet = read_sheet(text, layout)
+  expect sheet.track().map(fix => ("{fix.time}", fix.place, fix.dop)) == [
+    (
+      "2026-05-04T00:00:00.000Z",
+      Place { latitude: -61.48, longitude: -111.02 },
+      if has_heading { some(9.5) } else { none },
+    ),
+  ]
+
+  entries = ledger_of(sheet.rows, [], Decisions {}, unbounded)
+  copied = csv.rows(report(entries, :everything, sheet.heading, layout), ',')
+  expect copied[1] == cells + ["2", "kept", "", ""]
+  if has_heading { expect copied[0][..names.size] == names }
+}
