@@ -40,6 +40,8 @@ It reads one animal at a time, one row to a line, in decimal degrees (not UTM). 
 
 Cells can be separated by tabs, commas, semicolons or bars, and the copies use the same. The table and the box under the map wrap a long row between its cells, unless a cell is too wide to fit. A quotation mark is an ordinary character in a cell that doesn't begin with one, spaces aside. Spaces separate cells only if at least half of the rows use none of those, going by a sample in long text. Where text mixes tabs and spaces, **a line with a tab between its values is split only at its tabs.** Spaces can't show which cell is empty, so between them, a row with fewer cells than the heading or the widest fix is unreadable unless both coordinates have at least three decimals.
 
+Between spaces, **a lone N or S belongs only to the latitude just before it, E or W only to the longitude, and a time of day only to a date.** Anywhere else, each is a cell of its own. Work that was saved before this rule keeps its columns and its decisions. It can still guess wrong: an `N` for mortality just after a latitude with no minus sign is taken as north, and a duration just after a lone date as its time of day. Either leaves the row short, with no DOP. A letter before its coordinate is a cell of its own, and is ignored. AM, PM, UTC and GMT still join whatever cell is before them.
+
 **The heading** is the first of these that the text has. Any line above it is an unreadable row.
 1. A line among the first 50 that has no time, and names the latitude and the longitude in words that the page knows, such as `lat`, `GPS Longitude` or `y`.
 2. Line 1, if it has no digit, and has as many cells as line 2, which is three or more.
@@ -174,7 +176,7 @@ Each proof is about one stage: reading the rows, putting them in order, picking 
 - Only tested, on generated rows of any width.
 
 **The same cells get the same answer, whether tabs, commas, semicolons or bars separate them.** An empty cell never moves a value to another column.
-- Only tested, on generated downloads with empty cells anywhere, with and without a heading.
+- Only tested, on generated downloads with empty cells anywhere, with and without a heading. Rows between spaces are generated too, with compass letters and durations in any column.
 
 ## The code
 

@@ -32,7 +32,7 @@ pub proof fn parts_divide_the_rows(entry: Entry) {
 // Her cells come first, then any padding, and then our four.
 spec fn is_copy_of_row(cells: [Text], entry: Entry, layout: Layout) -> Bool {
   [.., line, status, marks, reason] = cells else return false
-  hers = split_cells(entry.text, layout.separator) else [entry.text]
+  hers = split_cells(entry.text, layout) else [entry.text]
   hers.size <= cells.size - 4
     and (every column in 0..cells.size - 4 { cells[column] == (hers.get(column) else "") })
     and line == "{entry.line}"
@@ -77,7 +77,7 @@ fn rows_of(entries: [Entry], heading: [Text], layout: Layout) -> List<List<Text>
   claim every row in result { not row.is_empty() }
 
   // A line with a stray quote goes whole into one cell, so that it can't swallow the next row.
-  hers = entries.map(entry => split_cells(entry.text, layout.separator) else [entry.text])
+  hers = entries.map(entry => split_cells(entry.text, layout) else [entry.text])
   width = max(heading.size, hers.map(cells => cells.size).max() else 0)
   names = List.filled_by(width, column => heading.get(column) else made_up_name(column, layout))
 

@@ -4,7 +4,7 @@ import json { Json }
 import page
 import storage
 import ./ledger { ledger_of }
-import ./reading/guess { guess_layout, mended_layout, with_heading }
+import ./reading/guess { guess_layout, mended_layout, unglued_layout, with_heading }
 import ./reading/sheet { Layout, read_sheet }
 import ./rules/decisions { Decisions, Verdict, excludable_doubts, open_doubts, tally_of }
 import ./rules/deployment { Deployment, unbounded }
@@ -19,15 +19,22 @@ import ./wording { finding }
 pub data Source { text: Text, layout: Layout }
 pub Source is Json
 
-fn Source.mended(self) -> Source {
-  Source { text: @text, layout: with_heading(@text, mended_layout(@text, @layout)) }
-}
-
 // The text is saved apart from the decisions, so that typing a reason doesn't rewrite megabytes.
 // Either save can fail alone, so an id stops decisions and the deployment from ever being applied
 // to other text.
-data SavedSource { id: Text, source: Source }
+data SavedSource {
+  id: Text,
+  source: Source,
+  is_glued: Bool = true,  // Older work counts its columns as `split_glued` does.
+}
+
 SavedSource is Json
+
+fn SavedSource.mended(self) -> Source {
+  var layout = mended_layout(@source.text, @source.layout)
+  if @is_glued { layout = unglued_layout(@source.text, layout) }
+  Source { text: @source.text, layout: with_heading(@source.text, layout) }
+}
 
 data SavedDecisions {
   source_id: Text = "",
@@ -53,7 +60,7 @@ pub live is_unsaved =
   @saved_source.has_failed or @saved_decisions.has_failed or @saved_limits.has_failed
 
 pub live source_id = @saved_source.value.id
-pub live source = @saved_source.value.source.mended()
+pub live source = @saved_source.value.mended()
 pub live limits = @saved_limits.value
 
 live work = if @held_back is some(held) and held.source_id == @source_id {
@@ -152,7 +159,7 @@ pub fn set_limits(chosen: Limits) {
 // `carried` has the decisions that still apply, by their lines in the new text, and `bounds` is
 // the deployment that does.
 pub fn load(next: Source, carried: Decisions, bounds: Deployment) {
-  @saved_source.set(SavedSource { id: page.uuid(), source: next })
+  @saved_source.set(SavedSource { id: page.uuid(), source: next, is_glued: false })
   @held_back = if @saved_source.has_failed {
     SavedDecisions { source_id: @source_id }
   } else {

@@ -207,3 +207,25 @@ test "a heading that was missed in saved text is found, and her decisions stay" 
   limit_dop(tab, "5")
   expect tab.is_visible("High DOP: the collar reported 9.5.")
 }
+
+test "saved columns that were counted with letters glued on are still hers, and so are her decisions" {
+  set_time_limit(120s)
+  (heading, other) = each(("", "N"), ("", "0:45"), ("time HDOP mortality volts lat lon", "N"))
+  rows = [
+    "2026-05-02 00:00 1.2 {other} 3.6 61.4000 S 11.0000 W",
+    "2026-05-02 04:00 2.0 {other} 3.6 61.4200 S 11.0000 W",
+  ]
+  heading_line = if heading.is_empty() { none } else { 1 }
+  saved = Layout { separator: :spaces, heading_line, latitude: 3, longitude: 4 }
+  tab = open_older("{heading}\n{rows.join("\n")}", saved)
+
+  // The second time, the columns have been saved as they're counted now.
+  for _ in 0..2 {
+    expect tally(tab) == "1 kept, 1 excluded, 0 unreadable"
+    expect tab.has_text(css("tbody tr:nth-child(2)"), "In the lake")
+    tab.click("Change data")
+    expect tab.has_text(css(".preview"), "at 61.40000° S, 11.00000° W.")
+    tab.click("Check this track")
+    tab.reload()
+  }
+}

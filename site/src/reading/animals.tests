@@ -1,8 +1,9 @@
-import ./sheet { Layout, read_sheet }
+import ./sheet { read_sheet }
 
 fn is_mixed(rows: Str) -> Bool {
   text = "time,lat,lon,tag-local-identifier,individual-local-identifier\n{rows}"
-  has_several_animals(read_sheet(text, Layout { heading_line: 1 }), :comma)
+  layout = Layout { heading_line: 1 }
+  has_several_animals(read_sheet(text, layout), layout)
 }
 
 test "two animals that wore one collar are noticed" {

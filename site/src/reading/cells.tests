@@ -27,16 +27,20 @@ test "a quotation mark is ordinary in any cell that doesn't begin with one" (cel
     gap = "{Char(separator.mark() else continue)}"
     spellings = cells.map(cell => spelled(cell, gap))
     line = (spellings.map(it => it.0) + ["end"]).join(gap)
-    expect split_cells(line, separator) == some(spellings.map(it => it.1) + ["end"])
+    expect split_cells(line, Layout { separator }) == some(spellings.map(it => it.1) + ["end"])
 
     // Nor does such a mark let a broken cell through.
     for broken in [`"big rock`, ` "big"`, `"big" rock`, "big\rrock"] {
-      expect split_cells("{line}{gap}{broken}", separator) is none
+      expect split_cells("{line}{gap}{broken}", Layout { separator }) is none
     }
   }
 }
 
-test spelled_cells {
+fn cut_for_wrapping(line: Str, separator: Separator) -> List<Text> {
+  spelled_cells(line, Layout { separator })
+}
+
+test cut_for_wrapping {
   `2026-05-02 16:00,"61,5",,10`, :comma       => ["2026-05-02 16:00,", `"61,5",`, ",", "10"]
   `5" of snow;61,5;Åsa;`, :semicolon          => [`5" of snow;`, "61,5;", "Åsa;"]
   `"open,10,11`, :comma                       => [`"open,`, "10,", "11"]
@@ -48,5 +52,5 @@ test "however a line is cut for wrapping, it's spelled as it was" (
   line: Text,
   separator: Separator,
 ) {
-  expect spelled_cells(line, separator).join("") == line
+  expect cut_for_wrapping(line, separator).join("") == line
 }

@@ -5,6 +5,13 @@ pub table Axis | limit: F64 | positive: Str | negative: Str {
   longitude    | 180.0      | "E"           | "W"
 }
 
+pub fn axis_of_letter(word: Str) -> Axis? {
+  if word.size != 1 { return none }
+  Axis.all.first_where(axis => {
+    word.equals_no_case_ascii(axis.positive) or word.equals_no_case_ascii(axis.negative)
+  })
+}
+
 // Accepts a decimal comma, a degree sign, and a compass letter in place of a sign.
 pub fn read_degrees(text: Str, axis: Axis) -> F64? {
   claim if result is some(found) { -axis.limit <= found <= axis.limit }

@@ -1,13 +1,18 @@
 // Guesses how pasted text is laid out. The guess is shown, and can be corrected, before it's used.
 import unicode
-import ./cells { Separator, split_at_spaces, split_cells }
+import ./cells { Separator, is_split_at_spaces, renumbered, split_cells, split_glued, split_where }
 import ./degrees { Axis, is_precise, read_degrees }
-import ./sheet { Layout, Row, is_missing, read_sheet }
+import ./sheet { Layout, Row, has_fix, is_missing, read_sheet }
 import ./times { DateOrder, depends_on_order, read_time }
 
 const top_lines = 50
 const latitude_names: List<Text> = ["lat", "latitude", "y"]
 const longitude_names: List<Text> = ["lon", "long", "lng", "longitude", "x"]
+
+table known_names(axis: Axis) -> List<Text> {
+  :latitude  => latitude_names
+  :longitude => longitude_names
+}
 
 // These say only where a coordinate is from or how it's written, unlike "error" in "lat_error".
 const plain_words: List<Text> = ["gps", "location", "decimal", "deg", "degrees", "dd", "wgs"]
@@ -20,7 +25,7 @@ pub fn guess_layout(text: Str) -> Layout {
   if best.heading_line is not none { return best }
 
   line = heading_above_first_fix(text, best) else return best
-  names = split_cells(text.lines()[line - 1], best.separator) else panic("it was split before")
+  names = split_cells(text.lines()[line - 1], best) else panic("it was split before")
   (latitude, longitude) = named_position(names) else (best.latitude, best.longitude)
   Layout { ..best, heading_line: line, latitude, longitude }
 }
@@ -34,9 +39,9 @@ pub fn with_heading(text: Str, layout: Layout) -> Layout {
 // The nearest line that has a name over each of the first fix's values.
 fn heading_above_first_fix(text: Str, layout: Layout) -> Int? {
   row = try first_readable_row(text, layout)
-  values = try split_cells(row.text, layout.separator)
+  values = try split_cells(row.text, layout)
   index = try text.lines()[..row.line - 1].find_last_where(line => {
-    names = split_cells(line, layout.separator) else return false
+    names = split_cells(line, layout) else return false
 
     // Between spaces, a long title would make the fix a short row, which may be unreadable.
     names_each_value(names, values)
@@ -108,13 +113,23 @@ pub fn mended_layout(text: Str, saved: Layout) -> Layout {
   if badness(excerpt, hers) <= badness(excerpt, guess) { hers } else { guess }
 }
 
+// A layout that was saved when letters and times were glued to any cell may have miscounted the
+// columns after them. The widest fix has the fewest gaps, so it shows best what she meant.
+pub fn unglued_layout(text: Str, saved: Layout) -> Layout {
+  if saved.separator != :spaces { return saved }
+  excerpt = excerpt_of(text)
+  rows = excerpt.lines().filter(line => is_split_at_spaces(line, :spaces)).map(split_glued)
+  widest = rows.filter(cells => has_fix(cells, saved)).max_by(cells => cells.size) else return saved
+  renumbered(saved, widest)
+}
+
 // Whether the saved position's columns have the same headings and degrees under either separator.
 fn has_same_columns(text: Str, saved: Layout, guess: Layout) -> Bool {
   sheet = read_sheet(text, guess)
   row = sheet.rows.first_where(it => it.fix() is not none) else return false
-  cells = split_cells(row.text, guess.separator) else return false
-  words = split_at_spaces(row.text)
-  sheet.heading == split_at_spaces(sheet.heading.join(" "))
+  cells = split_cells(row.text, guess) else return false
+  words = split_glued(row.text)
+  sheet.heading == split_glued(sheet.heading.join(" "))
     and [saved.latitude, saved.longitude].all(column => {
       cells.get(column) is some(cell) and is_degrees(cell) and words.get(column) == cell
     })
@@ -154,7 +169,7 @@ fn separators_of(text: Str) -> List<Separator> {
 // A row has a time and room for a position, even if it's a failed fix. Cutting at decimal commas
 // leaves no such room, but cells with parts of two numbers, such as "420 11".
 fn looks_like_row(line: Str, separator: Separator) -> Bool {
-  cells = split_cells(line, separator) else return false
+  cells = likely_cells(line, separator)
   time_columns(cells) is not none
     and cells.count(cell => cell.words().list().count(has_digit) <= 1) >= 2
 }
@@ -170,15 +185,23 @@ fn badness(text: Str, layout: Layout) -> (Int, Bool, Int) {
   (-readable, layout.heading_line is none, -marks)
 }
 
+// Until the position's columns are known, a compass letter goes with any cell that it could be for.
+fn likely_cells(line: Str, separator: Separator) -> List<Text> {
+  cells = split_where(line, separator, (_, cell, axis) => {
+    (is_degrees(cell) and read_degrees(cell, axis) is not none)
+      or named_column([cell], known_names(axis)) is not none
+  })
+
+  cells else []
+}
+
 fn layout_with(text: Str, separator: Separator) -> Layout {
-  rows = text.lines().map(line => split_cells(line, separator) else [])
-  timed = rows.filter(cells => time_columns(cells) is not none)
-  (time, clock) = time_columns(first_values(timed, cell => not is_missing(cell))) else (0, none)
+  rows = text.lines().map(line => likely_cells(line, separator))
   var headed = List<(Layout, Bool)>()
   for index, cells in rows[..min(rows.size, top_lines)] {
     (latitude, longitude) = named_position(cells) else continue
     if time_columns(cells) is not none { continue }
-    layout = Layout { separator, heading_line: index + 1, time, clock, latitude, longitude }
+    layout = with_time(text, Layout { separator, heading_line: index + 1, latitude, longitude })
     headed.push((layout, is_plain_name(cells[latitude], latitude_names)))
   }
 
@@ -187,9 +210,20 @@ fn layout_with(text: Str, separator: Separator) -> Layout {
     return best.0
   }
 
-  (latitude, longitude) = position_columns(timed) else (1, 2)
-  heading_line = if begins_with_heading(rows, [time, latitude, longitude]) { 1 } else { none }
-  Layout { separator, heading_line, time, clock, latitude, longitude }
+  (latitude, longitude) = position_columns(timed_rows(rows)) else (1, 2)
+  layout = with_time(text, Layout { separator, latitude, longitude })
+  Layout { ..layout, heading_line: if begins_with_heading(text, layout) { 1 } else { none } }
+}
+
+// The time is found last, since the position says how a row between spaces is split.
+fn with_time(text: Str, layout: Layout) -> Layout {
+  timed = timed_rows(text.lines().filter_map(line => split_cells(line, layout)))
+  (time, clock) = time_columns(first_values(timed, cell => not is_missing(cell))) else (0, none)
+  Layout { ..layout, time, clock }
+}
+
+fn timed_rows(rows: [List<Text>]) -> List<List<Text>> {
+  rows.filter(cells => time_columns(cells) is not none)
 }
 
 // Each column's first value. Any one row may have gaps, which would hide what a column is for.
@@ -205,9 +239,12 @@ pub fn first_values(rows: [List<Text>], is_value: fn(Str) -> Bool) -> List<Text>
 }
 
 // A heading in another language has a cell for each column, and no numbers. So may a failed fix,
-// but that has nothing in the columns that are `needed`.
-fn begins_with_heading(rows: [List<Text>], needed: [Size]) -> Bool {
-  [first, second, ..] = rows else return false
+// but that has nothing in the columns of the time and the position.
+fn begins_with_heading(text: Str, layout: Layout) -> Bool {
+  [top, next, ..] = text.lines() else return false
+  (some(first), some(second)) =
+    (split_cells(top, layout), split_cells(next, layout)) else return false
+  needed = [layout.time, layout.latitude, layout.longitude]
   first.size >= 3
     and first.size == second.size
     and not has_digit(first.join(""))
@@ -303,7 +340,7 @@ fn degree_columns(cells: [Text]) -> (Size, Size)? {
 // Whether the order of day and month makes any difference to this text.
 pub fn date_order_matters(text: Str, layout: Layout) -> Bool {
   text.lines().any(line => {
-    cells = split_cells(line, layout.separator) else return false
+    cells = split_cells(line, layout) else return false
     cells.get(layout.time) is some(date) and depends_on_order(date)
   })
 }

@@ -256,3 +256,22 @@ test "a line below the first fix isn't a heading for the names that it has" {
   row = "2026-03-24 08:00,61.5,10.25"
   expect guess_layout("{row}\nbattery,is,low\n{row}").heading_line is none
 }
+
+test "between spaces, compass letters show which coordinate is which, even in the heading" {
+  text = each(
+    "2026-03-24 08:00 10.25 E 61.5 N",
+    "time lat N lon E HDOP\n2026-03-24 08:00 61.5 N 10.25 E 1.2",
+    "time lat lon N\n2026-03-24 08:00 61.5 10.25 7",
+  )
+  expect fixes_in(text) == ["2026-03-24T08:00:00.000Z 61.5 10.25"]
+}
+
+test "saved columns stay as they are if just some rows had a letter glued on" {
+  text = """
+    time HDOP mortality lat lon volts
+    2026-05-02 00:00 1.2 N 61.400 11.000 3.612
+    2026-05-02 04:00 1.2 Y 61.420 11.000 3.612
+    """
+  saved = Layout { separator: :spaces, heading_line: 1, latitude: 3, longitude: 4 }
+  expect unglued_layout(text, saved) == saved
+}

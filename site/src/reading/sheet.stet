@@ -19,6 +19,13 @@ pub data Layout {
 
 pub Layout is Json
 
+pub fn Layout.column_of(self, axis: Axis) -> Size {
+  match axis {
+    :latitude => @latitude
+    :longitude => @longitude
+  }
+}
+
 pub table Problem | label: Str {
   stray_quote     | "A quotation mark is out of place"
   too_few_cells   | "Too few columns"
@@ -43,7 +50,7 @@ pub spec fn has_own_lines(rows: [Row]) -> Bool {
 
 // The line has no such cell, or nothing but white space in it.
 spec fn is_empty_at(text: Str, layout: Layout, column: Int) -> Bool {
-  cells = split_cells(text, layout.separator) else return true
+  cells = split_cells(text, layout) else return true
   cell = cells.get(column) else return true
   cell.trim().is_empty()
 }
@@ -51,7 +58,7 @@ spec fn is_empty_at(text: Str, layout: Layout, column: Int) -> Bool {
 // Each coordinate is read from its own column and is in range, and they aren't a failed fix's
 // zeros.
 spec fn is_place_in(text: Str, layout: Layout, place: Place) -> Bool {
-  cells = split_cells(text, layout.separator) else return false
+  cells = split_cells(text, layout) else return false
   north = cells.get(layout.latitude) else return false
   east = cells.get(layout.longitude) else return false
   identical(read_degrees(north, :latitude), some(place.latitude))
@@ -62,9 +69,9 @@ spec fn is_place_in(text: Str, layout: Layout, place: Place) -> Bool {
 }
 
 // Between spaces, a short row doesn't show which cell is in which column.
-spec fn dop_in(text: Str, separator: Separator, column: Size?, heading_size: Int) -> F64? {
-  cells = try split_cells(text, separator)
-  if separator == :spaces and cells.size < heading_size { return none }
+spec fn dop_in(text: Str, layout: Layout, column: Size?, heading_size: Int) -> F64? {
+  cells = try split_cells(text, layout)
+  if layout.separator == :spaces and cells.size < heading_size { return none }
   read_dop(try cells.get(try column))
 }
 
@@ -107,10 +114,7 @@ pub fn read_sheet(text: Str, layout: Layout) -> Sheet {
   // A fix's DOP is read from the DOP column of its own row, so with no such column it has none.
   claim every row in result.rows {
     if row.reading is :fix(fix) {
-      identical(
-        fix.dop,
-        dop_in(row.text, layout.separator, dop_column(result.heading), result.heading.size),
-      )
+      identical(fix.dop, dop_in(row.text, layout, dop_column(result.heading), result.heading.size))
     }
   }
 
@@ -133,21 +137,24 @@ pub fn read_sheet(text: Str, layout: Layout) -> Sheet {
 
 fn heading_of(lines: [Str], layout: Layout) -> List<Text>? {
   line = try layout.heading_line
-  split_cells(try lines.get(line - 1), layout.separator)
+  split_cells(try lines.get(line - 1), layout)
 }
 
 // With no heading, this is how many cells a row between spaces has when none is missing.
 fn widest_spaced_fix(lines: [Str], layout: Layout) -> Int {
   if layout.separator != :spaces { return 0 }
   var widest = 0
-  for index, line in lines {
-    cells = split_cells(line, :spaces) else continue
-    if cells.size <= widest { continue }
-    _ = read_fix(index + 1, cells, layout) catch _ { continue }
-    widest = cells.size
+  for line in lines {
+    cells = split_cells(line, layout) else continue
+    if cells.size > widest and has_fix(cells, layout) { widest = cells.size }
   }
 
   widest
+}
+
+pub fn has_fix(cells: [Text], layout: Layout) -> Bool {
+  _ = read_fix(0, cells, layout) catch _ { return false }
+  true
 }
 
 fn read_row(
@@ -160,7 +167,7 @@ fn read_row(
 ) -> Reading {
   claim if result is :fix(fix) { fix.line == line and is_place_in(text, layout, fix.place) }
   claim if result is :fix(fix) and (dop_at is none or width == heading_size) {
-    identical(fix.dop, dop_in(text, layout.separator, dop_at, heading_size))
+    identical(fix.dop, dop_in(text, layout, dop_at, heading_size))
   }
 
   claim if is_empty_at(text, layout, layout.latitude)
@@ -168,7 +175,7 @@ fn read_row(
     result is :unreadable(_)
   }
 
-  cells = split_cells(text, layout.separator) else return :unreadable(:stray_quote)
+  cells = split_cells(text, layout) else return :unreadable(:stray_quote)
 
   // A decimal comma between commas would otherwise turn 61,5 into latitude 61 and longitude 5.
   if 0 < heading_size < cells.size and cells[heading_size..].any(cell => not cell.is_blank()) {

@@ -50,14 +50,15 @@ test "rows that share a time are all in the track, in the order of their lines" 
 }
 
 test "spaces separate cells, apart from those inside a time or a coordinate" {
-  expect split_cells("4/3/2026  8:00 PM 61.5 N 10 W", :spaces)
+  expect split_cells("4/3/2026  8:00 PM 61.5 N 10 W", Layout { separator: :spaces })
     == some(["4/3/2026 8:00 PM", "61.5 N", "10 W"])
 }
 
 test "a line with a tab between its values is split only at its tabs" {
-  expect split_cells("4/3/2026  8:00 PM 61.5 N\t10 W", :spaces)
+  expect split_cells("4/3/2026  8:00 PM 61.5 N\t10 W", Layout { separator: :spaces })
     == some(["4/3/2026  8:00 PM 61.5 N", "10 W"])
-  expect split_cells("\ta b\t\tc\t", :spaces) == some(["", "a b", "", "c", ""])
+  expect split_cells("\ta b\t\tc\t", Layout { separator: :spaces })
+    == some(["", "a b", "", "c", ""])
 }
 
 test "any text at all gives a row for each line that isn't blank, or has empty cells" (

@@ -27,6 +27,21 @@ pub fn depends_on_order(text: Str) -> Bool {
   read_date(date_text, :day_first) != read_date(date_text, :month_first)
 }
 
+// The cell is a date with no time of day, even one that can't be read, such as 0000-00-00 or
+// 02-May-2026.
+pub fn looks_like_date(cell: Str) -> Bool {
+  dashed = cell.cut(' ').0.replace("/", "-").replace(".", "-")
+  parts = dashed.split('-').list()
+  not cell.has(':')
+    and parts.size == 3
+    and parts.count(part => whole_number(part) is not none) >= 2
+    and parts.all(part => whole_number(part) is not none or looks_like_month(part))
+}
+
+fn looks_like_month(text: Str) -> Bool {
+  text.size >= 3 and not text.bytes.any(byte => byte.is_digit())
+}
+
 // Whether `next` is the AM or PM of a time of day that ends `cell`.
 pub fn is_half_of_day(cell: Str, next: Str) -> Bool {
   half = next.trim()

@@ -1,12 +1,14 @@
 // Lets her correct the guess at which column is which.
 import unicode
-import ../reading/cells { split_cells }
+import ../reading/cells { is_split_at_spaces, renumbered, split_cells }
 import ../reading/guess { date_order_matters, first_values }
 import ../reading/sheet { Layout, Sheet }
 import ../reading/times { DateOrder }
 
 pub view ColumnChoices(text: Str, sheet: Sheet, edit layout: Layout) {
   live names = column_names(sheet, @layout)
+
+  fn choose(chosen: Layout) { @layout = as_listed(chosen, sheet, @layout) }
 
   <div class="choices">
     <label>"Date" <select value={edit @layout.time}><Options names={@names}/></select></label>
@@ -18,10 +20,16 @@ pub view ColumnChoices(text: Str, sheet: Sheet, edit layout: Layout) {
       </select>
     </label>
     <label>
-      "Latitude" <select value={edit @layout.latitude}><Options names={@names}/></select>
+      "Latitude"
+      <select value={@layout.latitude} on.change={choose(Layout { ..@layout, latitude: value })}>
+        <Options names={@names}/>
+      </select>
     </label>
     <label>
-      "Longitude" <select value={edit @layout.longitude}><Options names={@names}/></select>
+      "Longitude"
+      <select value={@layout.longitude} on.change={choose(Layout { ..@layout, longitude: value })}>
+        <Options names={@names}/>
+      </select>
     </label>
     if date_order_matters(text, @layout) {
       <label>
@@ -38,6 +46,16 @@ view Options(names: [Text]) {
   for column, name in names key column { <option value={column}>{name}</option> }
 }
 
+// Between spaces with no heading, moving a coordinate can free or take a compass letter, and so
+// shift the later columns. Each choice stays with the value that was listed for it.
+fn as_listed(chosen: Layout, sheet: Sheet, listed: Layout) -> Layout {
+  if not sheet.heading.is_empty() { return chosen }
+  rows = sheet.rows.filter(row => is_split_at_spaces(row.text, listed.separator))
+  fullest =
+    rows.max_by(row => (row.fix() is not none, row.text.words().list().size)) else return chosen
+  renumbered(chosen, split_cells(fullest.text, listed) else [])
+}
+
 fn column_names(sheet: Sheet, layout: Layout) -> List<Text> {
   var names = if sheet.heading.is_empty() { names_by_value(sheet, layout) } else { sheet.heading }
   last_chosen = max(max(layout.time, layout.clock else 0), max(layout.latitude, layout.longitude))
@@ -50,7 +68,7 @@ fn column_names(sheet: Sheet, layout: Layout) -> List<Text> {
 fn names_by_value(sheet: Sheet, layout: Layout) -> List<Text> {
   middle = sheet.rows.size / 2
   rows = (sheet.rows[middle..] + sheet.rows[..middle]).sorted_by(row => row.fix() is none)
-  cells = rows.filter_map(row => split_cells(row.text, layout.separator))
+  cells = rows.filter_map(row => split_cells(row.text, layout))
   var names = first_values(cells, cell => not unicode.trim(cell).is_empty())
   for column, edit name in names {
     if name.is_empty() { name = "Column {column + 1}" }

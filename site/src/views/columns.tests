@@ -74,3 +74,14 @@ test "with no heading, every column is offered by a value of its own, wherever f
     }
   }
 }
+
+test "between spaces, a column that she chooses stays chosen though letters come and go" {
+  tab = open_box("1.2 {each("N", "E", "7")} 61.4000 S 11.0000 W N 2026-05-02 00:00")
+  choices = [("Latitude", "61.4000"), ("Longitude", "11.0000")]
+  for (field, value) in if each(false, true) { choices.reversed() } else { choices[..] } {
+    listed = offered(tab, 3).first_where(it => it.starts_with(value)) else panic("it isn't offered")
+    tab.type(role(:field, field), listed)
+  }
+
+  expect tab.has_text(css(".preview"), "2 May 2026, 00:00 UTC, at 61.40000° S, 11.00000° W.")
+}

@@ -160,7 +160,7 @@ view Preview(sheet: Sheet, layout: Layout) {
       }
     }
   </p>
-  if has_several_animals(sheet, layout.separator) {
+  if has_several_animals(sheet, layout) {
     <p class="alert" role="alert">
       "These rows name more than one animal or collar, but will be read as a single track."
     </p>

@@ -3,7 +3,7 @@ import ../reading/cells { spelled_cells }
 import ../session
 
 pub view SpelledRow(text: Str) {
-  for i, cell in spelled_cells(text, session.source.layout.separator) key i {
+  for i, cell in spelled_cells(text, session.source.layout) key i {
     <span>{cell}</span>
   }
 }
