@@ -229,3 +229,11 @@ test "saved columns that were counted with letters glued on are still hers, and 
     tab.reload()
   }
 }
+
+test "saved text with two different headings still opens, but can't be checked again" {
+  text = "{five_under("time,lat,lon,HDOP")}\ntime,lat,lon,temp\n2026-05-02 20:00,61.41,11.03,12"
+  tab = open_older(text, Layout { heading_line: 1 })
+  expect tally(tab) == "5 kept, 1 excluded, 1 unreadable"
+  tab.click("Change data")
+  expect tab.is_disabled("Check this track")
+}
