@@ -49,6 +49,10 @@ Between spaces, **a lone N or S belongs only to the latitude just before it, E o
 
 That can guess wrong. A title, a row of units or a log line is taken for the heading if it fits, as `Luchs Nora;;;` does on line 1, or a title of several words does between spaces. A heading in other words is missed if it isn't found by rule 2 and has a name that's empty or begins with a digit or a sign, such as `3D`.
 
+**Text is refused if it has two different headings with a fix between them,** since one download's values would be read from the other's columns. The paste box names both lines, and the text can't be checked, though saved work that has it still opens. A later line is a heading if it has no time, and names both coordinates in cells of their own, in the first heading's words or any that the page knows. It can use any separator that some row does. Headings are the same if only their case, spaces or quoting differ, and such a repeat is an unreadable row. A failed fix between them doesn't count.
+
+That can guess wrong too. A note or a row of units that names both coordinates is refused as a heading, and you can delete it. Downloads are still read as one if either has no heading, or the later one's is in other words that the page doesn't know. They can be if a title was taken for the first heading.
+
 If no heading names the latitude and longitude, they're guessed, usually as the first two columns that hold decimal degrees in any row. The paste box shows the earliest position, so that you can correct a wrong guess, as when DOP comes first or every fix failed. With no heading at all, its lists offer every column that any row has. Each is named by a value that it holds, from a readable row where there's one, or by its number if it's always empty. So two columns can have the same name, and while the guess is wrong, a name can come from a failed fix.
 
 ## The deployment
@@ -171,6 +175,9 @@ Each proof is about one stage: reading the rows, putting them in order, picking 
 - Proved: the ranking has every doubtful fix once, and no other. Each is weighed by its own place, and the largest added area is first.
 - Only tested: that the figure in km² never rises as fixes are excluded.
 - Checked on every call: that there's one place on the map for each fix.
+
+**Two downloads whose headings differ are never newly checked as one.** That's by the rule in "Using it".
+- Only tested, on generated downloads with different columns, words, separators and titles.
 
 **With no heading, you can choose any column, wherever the failed fixes fall.**
 - Only tested, on generated rows of any width.

@@ -5,11 +5,11 @@ import ./degrees { Axis, is_precise, read_degrees }
 import ./sheet { Layout, Row, has_fix, is_missing, read_sheet }
 import ./times { DateOrder, depends_on_order, read_time }
 
-const top_lines = 50
+pub const top_lines = 50
 const latitude_names: List<Text> = ["lat", "latitude", "y"]
 const longitude_names: List<Text> = ["lon", "long", "lng", "longitude", "x"]
 
-table known_names(axis: Axis) -> List<Text> {
+pub table known_names(axis: Axis) -> List<Text> {
   :latitude  => latitude_names
   :longitude => longitude_names
 }
@@ -186,7 +186,7 @@ fn badness(text: Str, layout: Layout) -> (Int, Bool, Int) {
 }
 
 // Until the position's columns are known, a compass letter goes with any cell that it could be for.
-fn likely_cells(line: Str, separator: Separator) -> List<Text> {
+pub fn likely_cells(line: Str, separator: Separator) -> List<Text> {
   cells = split_where(line, separator, (_, cell, axis) => {
     (is_degrees(cell) and read_degrees(cell, axis) is not none)
       or named_column([cell], known_names(axis)) is not none
@@ -259,7 +259,7 @@ fn named_position(cells: [Text]) -> (Size, Size)? {
 
 // Failing a plain name, any heading with the name as a word will do. A single letter has to be the
 // whole heading, since "ECEF_X" isn't a longitude.
-fn named_column(cells: [Text], names: [Text]) -> Size? {
+pub fn named_column(cells: [Text], names: [Text]) -> Size? {
   if cells.find_where(cell => is_plain_name(cell, names)) is some(column) { return column }
   for name in names {
     found = cells.find_where(cell => if name.size == 1 {
@@ -276,9 +276,11 @@ fn named_column(cells: [Text], names: [Text]) -> Size? {
 
 // The heading can mean nothing but this coordinate. "X" might be an axis of movement.
 fn is_plain_name(heading: Str, names: [Text]) -> Bool {
-  words_of(heading).filter(word => not plain_words.has(word)) is [name]
-    and name.size > 1
-    and names.has(name)
+  telling_words(heading) is [name] and name.size > 1 and names.has(name)
+}
+
+pub fn telling_words(heading: Str) -> List<Text> {
+  words_of(heading).filter(word => not plain_words.has(word))
 }
 
 pub fn words_of(heading: Str) -> List<Text> {
@@ -293,7 +295,7 @@ pub fn words_of(heading: Str) -> List<Text> {
 }
 
 // The first cell that holds a date and a time, or a date with its time in the next cell.
-fn time_columns(cells: [Text]) -> (Size, Size?)? {
+pub fn time_columns(cells: [Text]) -> (Size, Size?)? {
   for column, cell in cells {
     if is_time(cell) { return (column, none) }
     if cells.get(column + 1) is some(next) and is_time("{cell} {next}") and not is_time(next) {
@@ -327,7 +329,7 @@ fn is_degrees(cell: Str) -> Bool {
 }
 
 // With no heading, latitude is taken to come first, unless it's too large to be one.
-fn degree_columns(cells: [Text]) -> (Size, Size)? {
+pub fn degree_columns(cells: [Text]) -> (Size, Size)? {
   var found = List<Size>()
   for column, cell in cells {
     if is_degrees(cell) { found.push(column) }

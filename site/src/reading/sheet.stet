@@ -157,6 +157,11 @@ pub fn has_fix(cells: [Text], layout: Layout) -> Bool {
   true
 }
 
+pub fn has_place(cells: [Text], layout: Layout) -> Bool {
+  _ = read_place(cell_at(cells, layout.latitude), cell_at(cells, layout.longitude)) catch _ { return false }
+  true
+}
+
 fn read_row(
   line: Int,
   text: Str,

@@ -4,6 +4,7 @@ import widgets/dialog
 import ../formats
 import ../reading/animals { has_several_animals }
 import ../reading/guess { guess_as_corrected }
+import ../reading/joins { clash_in }
 import ../reading/sheet { Layout, Sheet, read_sheet }
 import ../session { Source }
 import ./columns { ColumnChoices }
@@ -24,6 +25,7 @@ pub view PasteDialog(on.close) {
   var has_bad_file = false
   live guess = guess_as_corrected(@draft.text, session.source.text, session.source.layout)
   live sheet = read_sheet(@draft.text, @draft.layout)
+  live clash = clash_in(@draft.text, @draft.layout, @sheet)
 
   // Her corrections to the layout last until the text is laid out differently.
   fn set_text(text: Str) {
@@ -50,6 +52,9 @@ pub view PasteDialog(on.close) {
     // Another tab may decide more while she's being asked, so this looks again after each answer.
     var agreed_loss = 0, has_agreed_to_clear = false
     loop {
+      // A file that was slow to open may have replaced the text while she was being asked.
+      if @clash is not none { return }
+
       carried = session.decided.carried(session.sheet.rows, @sheet.rows)
       lost = session.decided.by_line.size - carried.by_line.size
       bounds = session.deployment.carried(session.sheet.rows, @sheet.rows)
@@ -89,7 +94,15 @@ pub view PasteDialog(on.close) {
       }
       if not @draft.text.is_blank() {
         <ColumnChoices text={@draft.text} sheet={@sheet} layout={edit @draft.layout}/>
-        <Preview sheet={@sheet} layout={@draft.layout}/>
+        if @clash is some(clash) {
+          <p class="alert clash" role="alert">
+            "Lines {clash.first} and {clash.second} are different headings, so these downloads "
+            "can’t be checked as one. Check each by itself, or give them the same columns under "
+            "one heading. If either line is only a note, delete it."
+          </p>
+        } else {
+          <Preview sheet={@sheet} layout={@draft.layout}/>
+        }
       }
       <div class="row">
         <uploads.FileButton multiple={false} on.files={open(value)}>
@@ -100,7 +113,7 @@ pub view PasteDialog(on.close) {
         <button class="end" on.click={on.close()}>"Cancel"</button>
         <button
           class="primary"
-          disabled={@sheet.rows.all(row => row.fix() is none)}
+          disabled={@clash is not none or @sheet.rows.all(row => row.fix() is none)}
           on.click={check()}
         >
           "Check this track"
