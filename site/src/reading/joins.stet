@@ -100,7 +100,9 @@ fn heading_of(lines: [Str], layout: Layout) -> Heading? {
 // `found`.
 fn heading_like(found: [Heading], line: Int, text: Str, separator: Separator) -> Heading? {
   names = likely_cells(text, separator)
-  if names.size < 2 { return none }
+
+  // Thousands of rows may have dates that can't be read, but they seldom have two cells of words.
+  if names.count(name => name.bytes.any(byte => byte >= 'A')) < 2 { return none }
   for latitude in columns_naming(names, :latitude, found) {
     longitude =
       columns_naming(names, :longitude, found).first_where(it => it != latitude) else continue

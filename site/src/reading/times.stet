@@ -2,6 +2,8 @@
 import time
 import zone
 
+const date_marks = ascii_set("-/.")
+
 // How to read a date such as 03/04/2026. One that begins with its year needs no such choice.
 pub table DateOrder | label: Str {
   day_first         | "Day, month, year"
@@ -30,17 +32,19 @@ pub fn depends_on_order(text: Str) -> Bool {
 // The cell is a date with no time of day, even one that can't be read, such as 0000-00-00 or
 // 02-May-2026.
 pub fn looks_like_date(cell: Str) -> Bool {
-  dashed = cell.cut(' ').0.replace("/", "-").replace(".", "-")
-  parts = dashed.split('-').list()
-  not cell.has(':')
-    and parts.size == 3
-    and parts.count(part => whole_number(part) is not none) >= 2
-    and parts.all(part => whole_number(part) is not none or looks_like_month(part))
+  // This is asked of every row between spaces, so it makes no copies.
+  date = cell.cut(' ').0.bytes
+  first = date.find_in(date_marks) else return false
+  last = date.find_last_where(byte => date_marks.has(byte)) else return false
+  if cell.has(':') or last <= first or not is_number(date[last + 1..]) { return false }
+  (start, middle) = (date[..first], date[first + 1..last])
+  (is_number(start) and (is_number(middle) or is_month(middle)))
+    or (is_month(start) and is_number(middle))
 }
 
-fn looks_like_month(text: Str) -> Bool {
-  text.size >= 3 and not text.bytes.any(byte => byte.is_digit())
-}
+fn is_month(text: [u8]) -> Bool { text.size >= 3 and text.all(byte => byte >= 'A') }
+
+fn is_number(text: [u8]) -> Bool { not text.is_empty() and text.all(byte => byte.is_digit()) }
 
 // Whether `next` is the AM or PM of a time of day that ends `cell`.
 pub fn is_half_of_day(cell: Str, next: Str) -> Bool {

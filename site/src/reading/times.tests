@@ -42,6 +42,8 @@ test "a time that's partial or can't exist is refused" {
 }
 
 test "a date needn't be readable to keep its time of day, but a number isn't one" {
-  expect looks_like_date(each("2026-05-02", "2.5.26", "0000-00-00", "02-May-2026", "5/2/2026 UTC"))
+  expect looks_like_date(
+    each("2026-05-02", "2.5.26", "0000-00-00", "02-May-2026", "May/2/26", "5/2/2026 UTC")
+  )
   expect not looks_like_date(each("-11.05", "1.2e-3", "F-1-2", "2026-05-02 08:00", "9.5", "N"))
 }
