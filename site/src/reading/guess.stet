@@ -91,7 +91,7 @@ pub fn guess_as_corrected(text: Str, earlier: Str, hers: Layout) -> Layout {
     hers.date_order
   }
 
-  Layout { ..hers, heading_line: guess.heading_line, date_order }
+  with_heading(text, Layout { ..hers, heading_line: guess.heading_line, date_order })
 }
 
 // A saved layout may split at spaces where a mark separates the cells, and she can't correct that.

@@ -275,3 +275,10 @@ test "saved columns stay as they are if just some rows had a letter glued on" {
   saved = Layout { separator: :spaces, heading_line: 1, latitude: 3, longitude: 4 }
   expect unglued_layout(text, saved) == saved
 }
+
+test "a heading that only her corrections bring out is followed when its line moves" {
+  text = "Zeit,Kurs1,Kurs2,Breite,Länge\n2026-05-02 00:00,120.5,95.5,61.4,11.0"
+  hers = with_heading(text, Layout { latitude: 3, longitude: 4 })
+  expect hers.heading_line == 1
+  expect guess_as_corrected("Nora\n{text}", text, hers) == Layout { ..hers, heading_line: 2 }
+}
