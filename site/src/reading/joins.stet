@@ -50,27 +50,27 @@ fn likely_separators(line: Str, likeliest: Separator) -> List<Separator> {
   [likeliest] + Separator.all.filter(it => it != likeliest and line.has(it.mark() else ' '))
 }
 
-// The first heading, and each later line that names both coordinates. Only the separators that some
-// row uses are tried, so that the words of a note aren't taken for cells.
+// The first heading, and each later line that names both coordinates.
 fn headings_in(text: Str, chosen: Layout, timed: [Separator?]) -> List<Heading> {
   lines = text.lines()
   first_row = timed.find_where(it => it is not none) else return []
-  untimed = List
-    .filled_by(lines.size, at => at)
-    .filter(at => timed[at] is none and not lines[at].is_blank())
+  var untimed = List<Int>()
+  for at, line in lines {
+    if timed[at] is none and not line.is_blank() { untimed.push(at) }
+  }
+
   if untimed.all(at => at < first_row) { return [] }
 
-  // The layout of the whole text may be a later download's, so the first one's is guessed by
-  // itself.
+  // The whole text's layout may be a later download's, so the first one's is guessed by itself.
   opening = guess_layout(lines[..opening_size(lines, timed, first_row)].join("\n"))
   found = [opening, with_heading(text, chosen)].filter_map(layout => heading_of(lines, layout))
-  separators =
-    [opening.separator] + Separator.all.filter(it => it != opening.separator and timed.has(it))
+
+  // Under a separator that no row uses, the words of a note would be taken for cells.
+  others = Separator.all.filter(it => it != opening.separator and timed.has(it))
+  separators = [opening.separator] + others
   untimed.filter(at => at + 1 >= (opening.heading_line else 1)).filter_map(at => {
-    found.first_where(it => it.line == at + 1)
-      else separators
-        .filter_map(separator => heading_like(found, at + 1, lines[at], separator))
-        .first()
+    if found.first_where(it => it.line == at + 1) is some(heading) { return heading }
+    separators.filter_map(separator => heading_like(found, at + 1, lines[at], separator)).first()
   })
 }
 
