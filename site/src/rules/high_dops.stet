@@ -55,6 +55,8 @@ spec fn may_be_spared(track: [Fix], doubts: [Doubt?], at: Int, limits: DoubtLimi
 
 // Gives the fix's DOP, if it's over the limit.
 pub fn excess_dop(fix: Fix, limit: Dop?) -> F64? {
+  claim (result is not none) == is_over(fix, limit)
+
   (some(dop), some(highest)) = (fix.dop, limit) else return none
   if dop > highest { dop } else { none }
 }
