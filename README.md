@@ -9,10 +9,6 @@ It's written in Stet, whose pages are experimental. It has been tried only in Ch
     stet prove
     stet release        # writes the site to site/dist
 
-## Open question
-
-**Should a high DOP outrank the rules for stillness and for a lone wild fix's neighbors?** Those say that neither is ever doubted, while the request for "Highest DOP" doubts every fix over the limit, and mentions neither rule. For now the rules win, and the page lists the fixes that they spare. See "The highest DOP", below.
-
 ## Using it
 
 The page opens on an invented lynx.
@@ -20,7 +16,7 @@ The page opens on an invented lynx.
 1. **Paste your data,** or open a file. Each row needs a date and time, a latitude and a longitude. The page guesses the columns and the order of day and month, and lets you correct them.
 2. **Say when the collar was on the animal,** if the download has fixes from the office. See "The deployment", below.
 3. **Set a believable top speed.** The chart under the slider shows how fast each step was. If your collar reports a DOP, you can set the highest that you trust too.
-4. **Keep or exclude** each doubtful fix, with a reason if you like, and watch the outline tighten. Press the button again to take a decision back. Undo is offered for ten seconds after a press that erases a reason or decides rows together. Any other fix can be chosen on the map or in the table.
+4. **Keep or exclude** each doubtful fix, with a reason if you like, and watch the outline tighten. Press the button again to take a decision back. Undo is offered for ten seconds after a press that erases a reason or decides rows together. Any other fix can be chosen on the map or in the table. To decide them all at once, see "Exclude undecided", below.
 5. **Copy out** every row, just the kept ones, or just those left out. Your cells come back with `source_line`, `status`, `marks` and `reason` after them.
 
 Your work is saved in the browser. If you paste a longer download later, your corrections to the columns stay, your decisions follow their rows, and you're asked before any about your own data is dropped. If it's too long to save, you're told, and a reload brings back the earlier text with its decisions. If saved text was split at spaces but has another separator, its columns are guessed again when the page opens, and your decisions stay.
@@ -36,22 +32,24 @@ Your work is saved in the browser. If you paste a longer download later, your co
 
 The outline is the minimum convex polygon, on an equal-area projection of a spherical Earth. A doubtful fix is ranked by the area that it adds, by itself, to the outline of the sound fixes, so two wild fixes in one valley can't hide each other. Those areas needn't add up to the total. Choose a fix to see what excluding it would take off right now.
 
+## Reading the text
+
 It reads one animal at a time, one row to a line, in decimal degrees (not UTM). Dates have to be in numbers, a time with no offset is taken as UTC, and 0, 0 is taken as a failed fix. AM or PM can be alone in the cell just after the time of day, if the hour is 1 to 12 and nothing follows the time in its own cell. A file is read as UTF-8 or else Windows-1252, and if all of its lines end in CR, they're given LF.
 
 Cells can be separated by tabs, commas, semicolons or bars, and the copies use the same. The table and the box under the map wrap a long row between its cells, unless a cell is too wide to fit. A quotation mark is an ordinary character in a cell that doesn't begin with one, spaces aside. Spaces separate cells only if at least half of the rows use none of those, going by a sample in long text. Where text mixes tabs and spaces, **a line with a tab between its values is split only at its tabs.** Spaces can't show which cell is empty, so between them, a row with fewer cells than the heading or the widest fix is unreadable unless both coordinates have at least three decimals.
 
-Between spaces, **a lone N or S belongs only to the latitude just before it, E or W only to the longitude, and a time of day only to a date.** Anywhere else, each is a cell of its own. Work that was saved before this rule keeps its columns and its decisions. It can still guess wrong: an `N` for mortality just after a latitude with no minus sign is taken as north, and a duration just after a lone date as its time of day. Either leaves the row short, with no DOP. A letter before its coordinate is a cell of its own, and is ignored. AM, PM, UTC and GMT still join whatever cell is before them.
+Between spaces, **a lone N or S belongs only to the latitude just before it, E or W only to the longitude, and a time of day only to a date.** Anywhere else, each is a cell of its own. Work that was saved before this rule keeps its columns and its decisions. It can still guess wrong: an `N` for mortality just after a latitude with no minus sign is taken as north, and a duration just after a lone date as its time of day. Either leaves the row short, with no DOP. A letter before its coordinate is a cell of its own, and is ignored. A date is known by its three parts, so `20260502 08:00` is two cells. AM, PM, UTC and GMT still join whatever cell is before them.
 
 **The heading** is the first of these that the text has. Any line above it is an unreadable row.
 1. A line among the first 50 that has no time, and names the latitude and the longitude in words that the page knows, such as `lat`, `GPS Longitude` or `y`.
 2. Line 1, if it has no digit, and has as many cells as line 2, which is three or more.
 3. The nearest line above the first readable fix that has a name, beginning with a letter, over each of that fix's values. `NA` and the like aren't names, and a line is passed over if the fix couldn't be read under it. This is also sought when saved text with no heading opens.
 
-That can guess wrong. A title, a row of units or a log line is taken for the heading if it fits, as `Luchs Nora;;;` does on line 1, or a title of several words does between spaces. A heading in other words is missed if it isn't found by rule 2 and has a name that's empty or begins with a digit or a sign, such as `3D`.
+That can guess wrong. A title, a row of units or a log line is taken for the heading if it fits, as `Luchs Nora;;;` does on line 1, or a title of several words does between spaces. Rule 3 misses a heading with a name that's empty or doesn't begin with a letter, such as `3D`.
 
 **Text is refused if it has two different headings with a fix between them,** since one download's values would be read from the other's columns. The paste box names both lines, and the text can't be checked, though saved work that has it still opens. A later line is a heading if it has no time, and names both coordinates in cells of their own, in the first heading's words or any that the page knows. It can use any separator that some row does. Headings are the same if only their case, spaces or quoting differ, and such a repeat is an unreadable row. A failed fix between them doesn't count.
 
-That can guess wrong too. A note or a row of units that names both coordinates is refused as a heading, and you can delete it. Downloads are still read as one if either has no heading, or the later one's is in other words that the page doesn't know. They can be if a title was taken for the first heading.
+That can guess wrong too. A note or a row of units that names both coordinates is refused as a heading, and you can delete it. Downloads are still read as one if either has no heading, if the first has only failed fixes, or if the later heading is in other words that the page doesn't know. The same can happen if a title was taken for the first heading.
 
 If no heading names the latitude and longitude, they're guessed, usually as the first two columns that hold decimal degrees in any row. The paste box shows the earliest position, so that you can correct a wrong guess, as when DOP comes first or every fix failed. With no heading at all, its lists offer every column that any row has. Each is named by a value that it holds, from a readable row where there's one, or by its number if it's always empty. So two columns can have the same name, and while the guess is wrong, a name can come from a failed fix.
 
@@ -72,7 +70,7 @@ If no heading names the latitude and longitude, they're guessed, usually as the 
 - **The column** is the first whose heading ends in "dop", in any case, and with any spaces after it. A no-break space counts as one, there and around a DOP. The page names it beside the field. If there's none, a sentence takes the field's place, and the limit has no effect.
 - **A cell** can have a decimal comma wherever a coordinate can. One that's empty, missing or not a number gives no DOP, and its row is still read. Between spaces, a row with fewer cells than the heading has no DOP, since another reading may have moved into that column.
 - **A fix over the limit** is doubtful like any other, so Fast steps and stillness are sought without it. Leaps and repeated times are found as though there were no limit.
-- **Some fixes over the limit are spared,** to keep the rules below. Their lines are listed under the field, and you can exclude them yourself.
+- **Some fixes over the limit are spared,** since a high DOP doesn't outrank the rules for stillness or for a lone wild fix's neighbors. Their lines are listed under the field, and you can exclude them yourself.
   - A fix that's in a spell of stillness with no limit set, or is one of three in a row that make a spell by themselves. A den or a carcass hides the sky, so the limit could otherwise hide a death.
   - A lone wild fix's two neighbors.
   - The last fix before such a neighbor, leaps and repeats aside, if doubting it would leave that neighbor with a Fast step.
@@ -86,10 +84,19 @@ It goes by the marks, so it can still take a good repeat of a fix that's wrongly
 ## Its limits
 
 - Blame looks only a few fixes each way. Four wild fixes in one place get only Fast steps, and a sound fix between two wild pairs can be blamed in their stead. In either case, if three or fewer sound fixes lie between the wild ones and an end of the track, they can be blamed too.
-- A spared fix isn't doubted however high its DOP is, so "Exclude undecided" leaves it in.
+- A spared fix isn't doubted however high its DOP is, so "Exclude undecided" leaves it in, and the copy has it as kept with no warning.
+- Fixes that get only Fast steps aren't ranked, however much they add to the range. Excluding fixes never makes a silence.
+- A dense track of an animal that keeps returning to one spot can freeze the page for minutes, as with 69,000 fixes five seconds apart.
+- Between spaces, if every row is shorter than the heading, as under `Temp (C)` or an empty last column, the page names the DOP column but the limit does nothing. A heading with two names for the date and time, such as `Date Hour` or `Datum Zeit`, puts the later names over the wrong columns.
+- One fix from the office can swap day and month for a short track, and the paste box doesn't say that the order changed.
+- Two animals under the heading `ID` get no warning.
+- A date with a midnight in it can't be joined to a separate time of day.
+- Deleting a title above the heading undoes corrections that you haven't yet checked.
+- Pasting a copy back doesn't restore your decisions, and the next copy has two `status` columns.
+- The top speed takes a decimal comma only if the browser's language does.
 - A decision follows only a row that's spelled the same.
 - Cells and reasons are copied exactly, even after "=", which a spreadsheet would run. Your columns keep their names, even `status` or `reason`.
-- A longitude over 180 is unreadable. These are misread: a two-digit year that comes first, an offset in its own cell, and, between spaces, a missing coordinate beside a reading with three decimals. With no heading, a log line that names both coordinates is taken for one.
+- A longitude over 180 is unreadable. These are misread: a two-digit year that comes first, an offset in its own cell, a hemisphere in its own cell or in the heading, `POINT_X` before `POINT_Y`, a last line that's cut short, and, between spaces, a missing coordinate beside a reading with three decimals. With no heading, a log line that names both coordinates is taken for one.
 
 ## The rules, and how they're checked
 
@@ -145,8 +152,8 @@ Each proof is about one stage: reading the rows, putting them in order, picking 
 
 **"Exclude undecided" never takes the last fix at a time merely for being a repeat, unless it repeats a leap.**
 - Proved: if it takes a repeat that isn't over the limit, then a fix at that time is a leap, or is neither excluded nor taken.
-- Proved: it offers every undecided doubtful fix, once, except just the repeats that it's said above to pass over.
-- Only tested: the button's count, and the sentence in the repeat's entry.
+- Proved: it offers every undecided doubtful fix, once, and no other, except that it passes over a repeat that isn't over the limit just if the fix that stands for that time is no leap, and is a High DOP or excluded.
+- Only tested: that the button counts and takes those fixes, and the sentence in the repeat's entry.
 
 **The pasted text is never altered.**
 - Proved: each row holds its line exactly as it was pasted, and the table and the copies are made from those lines. Cutting a line into cells for the table to wrap keeps every character.
@@ -176,7 +183,7 @@ Each proof is about one stage: reading the rows, putting them in order, picking 
 - Only tested: that the figure in km² never rises as fixes are excluded.
 - Checked on every call: that there's one place on the map for each fix.
 
-**Two downloads whose headings differ are never newly checked as one.** That's by the rule in "Using it".
+**Two downloads whose headings differ are never newly checked as one.** That's by the rule in "Reading the text".
 - Only tested, on generated downloads with different columns, words, separators and titles.
 
 **With no heading, you can choose any column, wherever the failed fixes fall.**
