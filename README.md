@@ -16,7 +16,7 @@ The page opens on an invented lynx.
 1. **Paste your data,** or open a file. Each row needs a date and time, a latitude and a longitude. The page guesses the columns and the order of day and month, and lets you correct them.
 2. **Say when the collar was on the animal,** if the download has fixes from the office. See "The deployment", below.
 3. **Set a believable top speed.** The chart under the slider shows how fast each step was. If your collar reports a DOP, you can set the highest that you trust too.
-4. **Keep or exclude** each doubtful fix, with a reason if you like, and watch the outline tighten. Press the button again to take a decision back. Undo is offered for ten seconds after a press that erases a reason or decides rows together. Any other fix can be chosen on the map or in the table. To decide them all at once, see "Exclude undecided", below.
+4. **Keep or exclude** each doubtful fix, with a reason if you like, and watch the outline tighten. Press the button again to take a decision back. Undo is offered for ten seconds after a press that erases a reason or decides rows together. Any other fix can be chosen on the map or in the table. To exclude the doubtful ones at once, see "Exclude undecided", below.
 5. **Copy out** every row, just the kept ones, or just those left out. Your cells come back with `source_line`, `status`, `marks` and `reason` after them.
 
 Your work is saved in the browser. If you paste a longer download later, your corrections to the columns stay, your decisions follow their rows, and you're asked before any about your own data is dropped. If it's too long to save, you're told, and a reload brings back the earlier text with its decisions. If saved text was split at spaces but has another separator, its columns are guessed again when the page opens, and your decisions stay.
@@ -40,7 +40,7 @@ Cells can be separated by tabs, commas, semicolons or bars, and the copies use t
 
 Between spaces, **a lone N or S belongs only to the latitude just before it, E or W only to the longitude, and a time of day only to a date.** Anywhere else, each is a cell of its own. Work that was saved before this rule keeps its columns and its decisions. It can still guess wrong: an `N` for mortality just after a latitude with no minus sign is taken as north, and a duration just after a lone date as its time of day. Either leaves the row short, with no DOP. A letter before its coordinate is a cell of its own, and is ignored. A date is known by its three parts, so `20260502 08:00` is two cells. AM, PM, UTC and GMT still join whatever cell is before them.
 
-**The heading** is the first of these that the text has. Any line above it is an unreadable row.
+**The heading** is the first of these that the text has. A title above it is an unreadable row.
 1. A line among the first 50 that has no time, and names the latitude and the longitude in words that the page knows, such as `lat`, `GPS Longitude` or `y`.
 2. Line 1, if it has no digit, and has as many cells as line 2, which is three or more.
 3. The nearest line above the first readable fix that has a name, beginning with a letter, over each of that fix's values. `NA` and the like aren't names, and a line is passed over if the fix couldn't be read under it. This is also sought when saved text with no heading opens.
