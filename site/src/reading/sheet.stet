@@ -158,7 +158,10 @@ pub fn has_fix(cells: [Text], layout: Layout) -> Bool {
 }
 
 pub fn has_place(cells: [Text], layout: Layout) -> Bool {
-  _ = read_place(cell_at(cells, layout.latitude), cell_at(cells, layout.longitude)) catch _ { return false }
+  _ = read_place(cell_at(cells, layout.latitude), cell_at(cells, layout.longitude)) catch _ {
+    return false
+  }
+
   true
 }
 
