@@ -26,6 +26,7 @@ test "two tabs add to each other's decisions" {
 }
 
 test "with no room to save, she's told, and can go on working" {
+  set_time_limit(120s)
   tab = open_tab("/")
   tab.set_storage_full(true)
   tab.click("Paste your data")

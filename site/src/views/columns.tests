@@ -1,6 +1,6 @@
 import test_tabs { BrowserTab, css, open_tab, role }
 import ../reading/sheet { read_sheet }
-import ./steps { marks, tally }
+import ./steps { expect_usual_answer, kept_lines, limit_dop, marks, tally }
 
 with test_tabs
 
@@ -84,4 +84,24 @@ test "between spaces, a column that she chooses stays chosen though letters come
   }
 
   expect tab.has_text(css(".preview"), "2 May 2026, 00:00 UTC, at 61.40000° S, 11.00000° W.")
+}
+
+test "a time of day that's far from its date can be chosen, and is still chosen after a reload" {
+  tab = open_box("""
+    date,lat,lon,HDOP,clock
+    2026-05-02,61.4000,11.0000,1.2,00:00
+    2026-05-02,61.4200,11.0000,2.0,04:00
+    2026-05-02,61.4800,11.0200,9.5,08:00
+    2026-05-02,61.4200,11.0400,1.4,12:00
+    2026-05-02,61.4000,11.0400,1.1,16:00
+    """)
+  expect tab.texts(css(".preview"))
+    == ["No row can be read yet. Line 2: No readable date and time."]
+  tab.type(role(:field, "Time of day"), "clock")
+  expect tab.has_text(css(".preview"), "5 of 5 rows can be read.")
+  tab.click("Check this track")
+  limit_dop(tab, "5")
+  tab.reload()
+  expect_usual_answer(tab)
+  expect kept_lines(tab)[1] == "2026-05-02,61.4000,11.0000,1.2,00:00,2,kept,,"
 }

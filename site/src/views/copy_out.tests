@@ -1,6 +1,6 @@
 import csv
 import test_tabs { css }
-import ./steps { change_to, open_with, square }
+import ./steps { change_to, copied, five_fixes, open_screened, open_with, square }
 
 with test_tabs
 
@@ -58,6 +58,42 @@ test "a reason doesn't cite a line that has since moved" {
     "Repeated time: same time and place as line 8.",
     "Repeated time: same time and place as another fix.",
   ]
+}
+
+test "under a new title, a repeat's mark cites its twin's new line, and its reason cites none" {
+  text = "{five_fixes}\n2026-05-02 08:00,61.4900,11.0200,1.0"
+  tab = open_screened(text)
+  tab.click(css(".ranking [aria-label='Exclude line 7']"))
+  change_to(tab, "Lynx Nora\n{text}")
+  expect tab.count(css("dialog")) == 0
+  expect copied(tab, "Every row")[6] == [
+    "8",
+    "excluded",
+    "Repeated time: same time as line 5, but 1.1 km away.",
+    "Repeated time: same time as another fix, but 1.1 km away.",
+  ]
+
+  // The table doesn't show a reason that only says the mark again.
+  expect tab.texts(css("tbody tr:last-child small"))
+    == ["Repeated time: same time as line 5, but 1.1 km away."]
+}
+
+test "a download keeps her tabs and is named for them, and has commas in place of spaces" {
+  (gap, name, mark) = each(("\t", "collar-checked.tsv", "\t"), (" ", "collar-checked.csv", ","))
+  tab = open_screened(five_fixes.replace(",", gap))
+  tab.click("Copy out")
+  tab.click("Download")
+  expect tab.downloads().map(file => file.name) == [name]
+  expect tab.downloads()[0].text()
+    == """
+      time,lat,lon,HDOP,source_line,status,marks,reason
+      2026-05-02 00:00,61.4000,11.0000,1.2,2,kept,,
+      2026-05-02 04:00,61.4200,11.0000,2.0,3,kept,,
+      2026-05-02 08:00,61.4800,11.0200,9.5,4,kept,High DOP: the collar reported 9.5.,
+      2026-05-02 12:00,61.4200,11.0400,1.4,5,kept,,
+      2026-05-02 16:00,61.4000,11.0400,1.1,6,kept,,
+
+      """.replace(",", mark)
 }
 
 // Each note is written just as it is, with no quoting.

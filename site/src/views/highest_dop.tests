@@ -1,5 +1,7 @@
 import test_tabs { BrowserTab, css, open_tab }
-import ./steps { change_to, copied, left_out, limit_dop, marks, open_with, start_at, tally }
+import ./steps {
+  change_to, copied, left_out, limit_dop, marks, open_screened, open_with, start_at, tally,
+}
 
 with test_tabs
 
@@ -125,6 +127,23 @@ test "she's told of a leap's neighbor that's over the limit, but isn't doubted" 
   expect marks(tab) == ["3 High DOP", "4 High DOP", "7 Impossible leap", "11 High DOP"]
   tab.click(css("summary", text: "1 fix is over the limit, but not doubted"))
   expect tab.texts(css(".spared .lines")) == ["Line 6"]
+}
+
+test "a leap's neighbors are spared though one of them is repeated, and its repeat isn't" {
+  tab = open_screened("""
+    time,lat,lon,HDOP
+    2026-05-02 00:00,61.4000,11.0000,1.2
+    2026-05-02 04:00,61.4200,11.0000,7.0
+    2026-05-02 08:00,61.4100,11.4000,1.0
+    2026-05-02 12:00,61.4200,11.0400,8.0
+    2026-05-02 16:00,61.4000,11.0400,1.1
+    2026-05-02 04:00,61.4200,11.0000,7.0
+    """)
+  expect marks(tab) == ["4 Impossible leap", "7 Repeated time"]
+  tab.click(css("summary", text: "2 fixes are over the limit, but not doubted"))
+  expect tab.texts(css(".spared .lines")) == ["Lines 3, 5"]
+  tab.click("Exclude 2 undecided")
+  expect tab.texts(css("h1")) == ["This range covers 4.7 km², down from 26.0 as pasted"]
 }
 
 test "a den with high DOPs stays flagged, and survives excluding every doubt" {

@@ -1,5 +1,8 @@
 import test_tabs { css, open_tab, role }
-import ./steps { bounds, change_to, deploy, open_with, season, square, start_at }
+import ./steps {
+  bounds, change_to, deploy, expect_usual_answer, five_fixes, open_screened, open_with, season,
+  square, start_at,
+}
 
 with test_tabs
 
@@ -91,6 +94,22 @@ test "she's asked before other text drops her decisions" {
   tab.click("Check this track")
   tab.click("Drop and continue")
   expect tab.texts(css("h1")) == ["This range covers 0 km²"]
+}
+
+test "going back to the sample drops her decisions for good, but not her highest DOP" {
+  tab = open_screened(five_fixes)
+  tab.click(css(".ranking [aria-label='Exclude line 4']"))
+  for button in ["Change data", "Use the sample", "Check this track"] { tab.click(button) }
+  expect tab.is_visible("Drop 1 decision?")
+  tab.click("Drop and continue")
+  expect tab.texts(css("h1")) == ["5 doubtful fixes stretch this range from 73.7 to 246.4 km²"]
+  expect tab.has_text(css(".dop"), "There’s no DOP column")
+
+  tab.click("Paste your data")
+  tab.paste("Pasted text", five_fixes)
+  tab.click("Check this track")
+  expect_usual_answer(tab)
+  expect tab.count(css(".ranking .decided")) == 0
 }
 
 test "what she decides in another tab, while she's being asked, is carried too" {

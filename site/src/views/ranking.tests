@@ -1,4 +1,5 @@
 import test_tabs { css, open_tab }
+import ./steps { five_fixes, open_screened, tally }
 
 with test_tabs
 
@@ -27,6 +28,22 @@ test "excluding the undecided fixes spares one that she kept" {
   tab.click("Keep line 74")
   tab.click("Exclude 4 undecided")
   expect tab.texts(css("h1")) == ["This range covers 119.4 km², down from 246.4 as pasted"]
+}
+
+test "ten doubtful fixes are listed at first, but excluding the undecided takes the rest too" {
+  tab = open_screened(five_fixes + "\n{five_fixes.lines()[1]}".repeat(12))
+  listed = tab.texts(css(".ranking .subject > span"))
+  expect listed.size == 10 and listed[0] == "High DOP on line 4"
+  more = "Show more of the 13 doubtful fixes"
+  expect tab.is_visible(more)
+  if each(false, true) {
+    tab.click(more)
+    expect tab.count(css(".ranking li")) == 13 and not tab.is_visible(more)
+  }
+
+  tab.click("Exclude 13 undecided")
+  expect tally(tab) == "4 kept, 13 excluded, 0 unreadable"
+  expect tab.texts(css("h1")) == ["This range covers 4.7 km², down from 11.8 as pasted"]
 }
 
 test "Undo leaves alone what she decided before and since" {

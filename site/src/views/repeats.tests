@@ -27,6 +27,20 @@ test "the repeat of a High DOP is left for her, and its own button works" {
   expect tab.count(css(".ranking .left")) == 0
 }
 
+test "the repeat of a High DOP that she kept is left for her, until the limit clears that mark" {
+  tab = open_screened(good_repeat)
+  tab.click(css(".ranking [aria-label='Keep line 4']"))
+  expect tab.texts(css("h1")) == ["1 doubtful fix stretches this range from 11.8 to 13.0 km²"]
+  expect not has_button(tab)
+  expect tab.texts(css(".ranking li", showing: "on line 7"))[0].ends_with(
+    "Left for you to decide: line 4 has a high DOP, so this may be the better fix at that time."
+  )
+
+  limit_dop(tab, "10")
+  expect tab.count(css(".ranking .left")) == 0
+  expect tab.texts(css(".ranking header button")) == ["Exclude 1 undecided"]
+}
+
 test "with no limit, the repeat is taken" {
   tab = open_screened(good_repeat)
   limit_dop(tab, "")
