@@ -4,7 +4,8 @@ import json { Json }
 import page
 import storage
 import ./ledger { ledger_of }
-import ./reading/guess { guess_layout, mended_layout, unglued_layout, with_heading }
+import ./older_work { repaired_layout }
+import ./reading/guess { guess_layout, with_heading }
 import ./reading/sheet { Layout, read_sheet }
 import ./rules/decisions { Decisions, Verdict, excludable_doubts, open_doubts, tally_of }
 import ./rules/deployment { Deployment, unbounded }
@@ -25,14 +26,13 @@ pub Source is Json
 data SavedSource {
   id: Text,
   source: Source,
-  is_glued: Bool = true,  // Older work counts its columns as `split_glued` does.
+  is_glued: Bool = true,  // Older work counts its columns in another way. See older_work.stet.
 }
 
 SavedSource is Json
 
 fn SavedSource.mended(self) -> Source {
-  var layout = mended_layout(@source.text, @source.layout)
-  if @is_glued { layout = unglued_layout(@source.text, layout) }
+  layout = repaired_layout(@source.text, @source.layout, @is_glued)
   Source { text: @source.text, layout: with_heading(@source.text, layout) }
 }
 

@@ -106,7 +106,7 @@ fn takes_letter(cell: Str, letter: Str, axis: Axis) -> Bool {
 }
 
 // A date and its time of day stay in one cell, and so do their headings, as "UTC_Date UTC_Time".
-fn continues(cell: Str, word: Str) -> Bool {
+pub fn continues(cell: Str, word: Str) -> Bool {
   if is_clock(word) { return looks_like_date(cell) }
   lower = word.lower_ascii()
   is_suffix = lower is "am" | "pm" | "utc" | "gmt"
@@ -114,24 +114,7 @@ fn continues(cell: Str, word: Str) -> Bool {
   is_suffix or names_clock
 }
 
-fn is_clock(word: Str) -> Bool { word.find(':') is some(1 | 2) }
-
-// Older saved layouts count their columns this way, with any compass letter or time of day glued to
-// the cell before it.
-pub fn split_glued(line: Str) -> List<Text> {
-  var cells = List<Text>()
-  for word in line.words() {
-    last = cells.size - 1
-    if last >= 0
-        and (axis_of_letter(word) is not none or is_clock(word) or continues(cells[last], word)) {
-      cells[last].add(" {word}")
-    } else {
-      cells.push(word)
-    }
-  }
-
-  cells
-}
+pub fn is_clock(word: Str) -> Bool { word.find(':') is some(1 | 2) }
 
 // Between spaces, which letters are cells depends on where the coordinates are. This takes a layout
 // that points into one row's `cells`, and points it at the same values as it would split them

@@ -1,8 +1,8 @@
 // Guesses how pasted text is laid out. The guess is shown, and can be corrected, before it's used.
 import unicode
-import ./cells { Separator, is_split_at_spaces, renumbered, split_cells, split_glued, split_where }
+import ./cells { Separator, split_cells, split_where }
 import ./degrees { Axis, is_precise, read_degrees }
-import ./sheet { Layout, Row, has_fix, is_missing, read_sheet }
+import ./sheet { Layout, Row, is_missing, read_sheet }
 import ./times { DateOrder, depends_on_order, read_time }
 
 pub const top_lines = 50
@@ -94,50 +94,9 @@ pub fn guess_as_corrected(text: Str, earlier: Str, hers: Layout) -> Layout {
   with_heading(text, Layout { ..hers, heading_line: guess.heading_line, date_order })
 }
 
-// A saved layout may split at spaces where a mark separates the cells, and she can't correct that.
-// So it's guessed again, keeping those of her choices that still make sense.
-pub fn mended_layout(text: Str, saved: Layout) -> Layout {
-  if saved.separator != :spaces { return saved }
-  guess = Layout { ..guess_layout(text), date_order: saved.date_order }
-  if guess.separator == :spaces { return saved }
-
-  excerpt = excerpt_of(text)
-  hers = if has_same_columns(excerpt, saved, guess) {
-    Layout { ..guess, latitude: saved.latitude, longitude: saved.longitude }
-  } else if (saved.latitude < saved.longitude) != (guess.latitude < guess.longitude) {
-    Layout { ..guess, latitude: guess.longitude, longitude: guess.latitude }
-  } else {
-    guess
-  }
-
-  if badness(excerpt, hers) <= badness(excerpt, guess) { hers } else { guess }
-}
-
-// A layout that was saved when letters and times were glued to any cell may have miscounted the
-// columns after them. The widest fix has the fewest gaps, so it shows best what she meant.
-pub fn unglued_layout(text: Str, saved: Layout) -> Layout {
-  if saved.separator != :spaces { return saved }
-  excerpt = excerpt_of(text)
-  rows = excerpt.lines().filter(line => is_split_at_spaces(line, :spaces)).map(split_glued)
-  widest = rows.filter(cells => has_fix(cells, saved)).max_by(cells => cells.size) else return saved
-  renumbered(saved, widest)
-}
-
-// Whether the saved position's columns have the same headings and degrees under either separator.
-fn has_same_columns(text: Str, saved: Layout, guess: Layout) -> Bool {
-  sheet = read_sheet(text, guess)
-  row = sheet.rows.first_where(it => it.fix() is not none) else return false
-  cells = split_cells(row.text, guess) else return false
-  words = split_glued(row.text)
-  sheet.heading == split_glued(sheet.heading.join(" "))
-    and [saved.latitude, saved.longitude].all(column => {
-      cells.get(column) is some(cell) and is_degrees(cell) and words.get(column) == cell
-    })
-}
-
 // The top, and some lines from further on, since a collar may begin with days of failed fixes.
 // In case those failed too, it has the line with the most digits, which is likely a sound fix.
-fn excerpt_of(text: Str) -> Text {
+pub fn excerpt_of(text: Str) -> Text {
   lines = text.lines()
   stride = 1 + lines.size / top_lines
   digits = lines.map(count_digits)
@@ -179,7 +138,7 @@ fn count_digits(text: Str) -> Int { text.bytes.count(byte => byte.is_digit()) }
 fn has_digit(text: Str) -> Bool { count_digits(text) > 0 }
 
 // If no row can be read and there's no heading, the commonest mark is the best.
-fn badness(text: Str, layout: Layout) -> (Int, Bool, Int) {
+pub fn badness(text: Str, layout: Layout) -> (Int, Bool, Int) {
   readable = DateOrder.all.sum(order => times_in(text, layout, order).size)
   marks = text.bytes.count(byte => layout.separator.mark() is some(mark) and byte == mark)
   (-readable, layout.heading_line is none, -marks)
@@ -323,7 +282,7 @@ fn are_precise(cells: [Text], pair: (Size, Size)) -> Bool {
   is_precise(cells[pair.0]) and is_precise(cells[pair.1])
 }
 
-fn is_degrees(cell: Str) -> Bool {
+pub fn is_degrees(cell: Str) -> Bool {
   has_fraction = cell.has('.') or cell.has(',')
   has_fraction and Axis.all.any(axis => read_degrees(cell, axis) is not none)
 }
