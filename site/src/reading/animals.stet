@@ -1,6 +1,6 @@
 // Notices a download that mixes several animals, whose fixes would look like one frantic track.
 import ./cells { split_cells }
-import ./guess { words_of }
+import ./names { words_of }
 import ./sheet { Layout, Sheet, is_missing }
 
 const id_headings: List<Text> = [

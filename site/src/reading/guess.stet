@@ -1,21 +1,12 @@
 // Guesses how pasted text is laid out. The guess is shown, and can be corrected, before it's used.
 import unicode
-import ./cells { Separator, split_cells, split_where }
-import ./degrees { Axis, is_precise, read_degrees }
+import ./cells { Separator, split_cells }
+import ./names { is_plain_name, named_position }
 import ./sheet { Layout, Row, is_missing, read_sheet }
-import ./times { DateOrder, depends_on_order, read_time }
+import ./times { DateOrder, depends_on_order }
+import ./values { has_time, layout_by_values, likely_cells, with_time }
 
 pub const top_lines = 50
-const latitude_names: List<Text> = ["lat", "latitude", "y"]
-const longitude_names: List<Text> = ["lon", "long", "lng", "longitude", "x"]
-
-pub table known_names(axis: Axis) -> List<Text> {
-  :latitude  => latitude_names
-  :longitude => longitude_names
-}
-
-// These say only where a coordinate is from or how it's written, unlike "error" in "lat_error".
-const plain_words: List<Text> = ["gps", "location", "decimal", "deg", "degrees", "dd", "wgs"]
 
 pub fn guess_layout(text: Str) -> Layout {
   excerpt = excerpt_of(text)
@@ -129,8 +120,7 @@ fn separators_of(text: Str) -> List<Separator> {
 // leaves no such room, but cells with parts of two numbers, such as "420 11".
 fn looks_like_row(line: Str, separator: Separator) -> Bool {
   cells = likely_cells(line, separator)
-  time_columns(cells) is not none
-    and cells.count(cell => cell.words().list().count(has_digit) <= 1) >= 2
+  has_time(cells) and cells.count(cell => cell.words().list().count(has_digit) <= 1) >= 2
 }
 
 fn count_digits(text: Str) -> Int { text.bytes.count(byte => byte.is_digit()) }
@@ -144,24 +134,14 @@ pub fn badness(text: Str, layout: Layout) -> (Int, Bool, Int) {
   (-readable, layout.heading_line is none, -marks)
 }
 
-// Until the position's columns are known, a compass letter goes with any cell that it could be for.
-pub fn likely_cells(line: Str, separator: Separator) -> List<Text> {
-  cells = split_where(line, separator, (_, cell, axis) => {
-    (is_degrees(cell) and read_degrees(cell, axis) is not none)
-      or named_column([cell], known_names(axis)) is not none
-  })
-
-  cells else []
-}
-
 fn layout_with(text: Str, separator: Separator) -> Layout {
   rows = text.lines().map(line => likely_cells(line, separator))
   var headed = List<(Layout, Bool)>()
   for index, cells in rows[..min(rows.size, top_lines)] {
     (latitude, longitude) = named_position(cells) else continue
-    if time_columns(cells) is not none { continue }
+    if has_time(cells) { continue }
     layout = with_time(text, Layout { separator, heading_line: index + 1, latitude, longitude })
-    headed.push((layout, is_plain_name(cells[latitude], latitude_names)))
+    headed.push((layout, is_plain_name(cells[latitude], :latitude)))
   }
 
   // A note above the heading may mention the coordinates too.
@@ -169,32 +149,8 @@ fn layout_with(text: Str, separator: Separator) -> Layout {
     return best.0
   }
 
-  (latitude, longitude) = position_columns(timed_rows(rows)) else (1, 2)
-  layout = with_time(text, Layout { separator, latitude, longitude })
+  layout = layout_by_values(text, rows, separator)
   Layout { ..layout, heading_line: if begins_with_heading(text, layout) { 1 } else { none } }
-}
-
-// The time is found last, since the position says how a row between spaces is split.
-fn with_time(text: Str, layout: Layout) -> Layout {
-  timed = timed_rows(text.lines().filter_map(line => split_cells(line, layout)))
-  (time, clock) = time_columns(first_values(timed, cell => not is_missing(cell))) else (0, none)
-  Layout { ..layout, time, clock }
-}
-
-fn timed_rows(rows: [List<Text>]) -> List<List<Text>> {
-  rows.filter(cells => time_columns(cells) is not none)
-}
-
-// Each column's first value. Any one row may have gaps, which would hide what a column is for.
-pub fn first_values(rows: [List<Text>], is_value: fn(Str) -> Bool) -> List<Text> {
-  var values: List<Text> = List.filled(rows.map(cells => cells.size).max() else 0, "")
-  for cells in rows {
-    for column, cell in cells {
-      if values[column].is_empty() and is_value(cell) { values[column] = cell }
-    }
-  }
-
-  values
 }
 
 // A heading in another language has a cell for each column, and no numbers. So may a failed fix,
@@ -208,94 +164,6 @@ fn begins_with_heading(text: Str, layout: Layout) -> Bool {
     and first.size == second.size
     and not has_digit(first.join(""))
     and needed.any(column => first.get(column) is some(name) and not is_missing(name))
-}
-
-fn named_position(cells: [Text]) -> (Size, Size)? {
-  latitude = try named_column(cells, latitude_names)
-  longitude = try named_column(cells, longitude_names)
-  if latitude == longitude { none } else { (latitude, longitude) }
-}
-
-// Failing a plain name, any heading with the name as a word will do. A single letter has to be the
-// whole heading, since "ECEF_X" isn't a longitude.
-pub fn named_column(cells: [Text], names: [Text]) -> Size? {
-  if cells.find_where(cell => is_plain_name(cell, names)) is some(column) { return column }
-  for name in names {
-    found = cells.find_where(cell => if name.size == 1 {
-      words_of(cell) == [name]
-    } else {
-      words_of(cell).has(name)
-    })
-
-    if found is not none { return found }
-  }
-
-  none
-}
-
-// The heading can mean nothing but this coordinate. "X" might be an axis of movement.
-fn is_plain_name(heading: Str, names: [Text]) -> Bool {
-  telling_words(heading) is [name] and name.size > 1 and names.has(name)
-}
-
-pub fn telling_words(heading: Str) -> List<Text> {
-  words_of(heading).filter(word => not plain_words.has(word))
-}
-
-pub fn words_of(heading: Str) -> List<Text> {
-  var spaced = ""
-  for char in heading.lower_ascii().chars {
-    spaced.push_char(if char is 'a'..='z' { char } else { ' ' })
-  }
-
-  var words = List<Text>()
-  for word in spaced.words() { words.push(word) }
-  words
-}
-
-// The first cell that holds a date and a time, or a date with its time in the next cell.
-pub fn time_columns(cells: [Text]) -> (Size, Size?)? {
-  for column, cell in cells {
-    if is_time(cell) { return (column, none) }
-    if cells.get(column + 1) is some(next) and is_time("{cell} {next}") and not is_time(next) {
-      return (column, column + 1)
-    }
-  }
-
-  none
-}
-
-fn is_time(text: Str) -> Bool {
-  DateOrder.all.any(order => read_time(text, order) is not none)
-}
-
-// With no heading, the position is in the first two columns that ever hold degrees. But if only the
-// first row's pair is as precise as a position, what that row lacks is some other reading.
-fn position_columns(rows: [List<Text>]) -> (Size, Size)? {
-  values = first_values(rows, is_degrees)
-  leftmost = try degree_columns(values)
-  first = rows.filter_map(cells => degree_columns(cells)).first() else leftmost
-  if are_precise(values, first) and not are_precise(values, leftmost) { first } else { leftmost }
-}
-
-fn are_precise(cells: [Text], pair: (Size, Size)) -> Bool {
-  is_precise(cells[pair.0]) and is_precise(cells[pair.1])
-}
-
-pub fn is_degrees(cell: Str) -> Bool {
-  has_fraction = cell.has('.') or cell.has(',')
-  has_fraction and Axis.all.any(axis => read_degrees(cell, axis) is not none)
-}
-
-// With no heading, latitude is taken to come first, unless it's too large to be one.
-pub fn degree_columns(cells: [Text]) -> (Size, Size)? {
-  var found = List<Size>()
-  for column, cell in cells {
-    if is_degrees(cell) { found.push(column) }
-  }
-
-  [first, second, ..] = found else return none
-  if read_degrees(cells[first], :latitude) is none { (second, first) } else { (first, second) }
 }
 
 // Whether the order of day and month makes any difference to this text.

@@ -3,11 +3,10 @@
 import unicode
 import ./cells { Separator, split_cells }
 import ./degrees { Axis }
-import ./guess {
-  degree_columns, guess_layout, known_names, likely_cells, named_column, telling_words,
-  time_columns, top_lines, with_heading,
-}
+import ./guess { guess_layout, top_lines, with_heading }
+import ./names { named_column, telling_words }
 import ./sheet { Layout, Sheet, has_place }
+import ./values { degree_columns, has_time, likely_cells }
 
 // The lines of two different headings that have a fix between them.
 pub data Clash { first: Int, second: Int }
@@ -39,7 +38,7 @@ fn timed_lines(count: Int, chosen: Layout, sheet: Sheet) -> List<Separator?> {
       chosen.separator
     } else {
       likely_separators(row.text, chosen.separator)
-        .first_where(separator => time_columns(likely_cells(row.text, separator)) is not none)
+        .first_where(separator => has_time(likely_cells(row.text, separator)))
     }
   }
 
@@ -114,7 +113,7 @@ fn heading_like(found: [Heading], line: Int, text: Str, separator: Separator) ->
 
 fn columns_naming(names: [Text], axis: Axis, found: [Heading]) -> List<Size> {
   var columns = List<Size>()
-  if named_column(names, known_names(axis)) is some(column) { columns.push(column) }
+  if named_column(names, axis) is some(column) { columns.push(column) }
   for heading in found {
     own = heading.names.get(heading.layout.column_of(axis)) else continue
     for column, name in names {
@@ -161,5 +160,5 @@ fn first_fix_below(headings: [Heading], sheet: Sheet) -> Int? {
 
 fn is_fix_under(heading: Heading, line: Str) -> Bool {
   cells = split_cells(line, heading.layout) else return false
-  time_columns(cells) is not none and has_place(cells, heading.layout)
+  has_time(cells) and has_place(cells, heading.layout)
 }

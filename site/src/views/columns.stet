@@ -1,9 +1,10 @@
 // Lets her correct the guess at which column is which.
 import unicode
 import ../reading/cells { is_split_at_spaces, renumbered, split_cells }
-import ../reading/guess { date_order_matters, first_values }
+import ../reading/guess { date_order_matters }
 import ../reading/sheet { Layout, Sheet }
 import ../reading/times { DateOrder }
+import ../reading/values { first_values }
 
 pub view ColumnChoices(text: Str, sheet: Sheet, edit layout: Layout) {
   live names = column_names(sheet, @layout)
