@@ -2,8 +2,9 @@
 // today needs any of this.
 import ./reading/cells { continues, is_clock, is_split_at_spaces, renumbered, split_cells }
 import ./reading/degrees { axis_of_letter }
-import ./reading/guess { badness, excerpt_of, guess_layout }
+import ./reading/guess { guess_layout }
 import ./reading/sheet { Layout, has_fix, read_sheet }
+import ./reading/trials { badness, excerpt_of }
 import ./reading/values { is_degrees }
 
 // `is_glued` says that the saved columns were counted as `split_glued` counts them.

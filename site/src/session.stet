@@ -5,7 +5,8 @@ import page
 import storage
 import ./ledger { ledger_of }
 import ./older_work { repaired_layout }
-import ./reading/guess { guess_layout, with_heading }
+import ./reading/guess { guess_layout }
+import ./reading/heading { with_heading }
 import ./reading/sheet { Layout, read_sheet }
 import ./rules/decisions { Decisions, Verdict, excludable_doubts, open_doubts, tally_of }
 import ./rules/deployment { Deployment, unbounded }

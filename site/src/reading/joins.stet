@@ -3,9 +3,11 @@
 import unicode
 import ./cells { Separator, split_cells }
 import ./degrees { Axis }
-import ./guess { guess_layout, top_lines, with_heading }
+import ./guess { guess_layout }
+import ./heading { with_heading }
 import ./names { named_column, telling_words }
 import ./sheet { Layout, Sheet, has_place }
+import ./trials { top_lines }
 import ./values { degree_columns, has_time, likely_cells }
 
 // The lines of two different headings that have a fix between them.

@@ -88,3 +88,7 @@ pub fn degree_columns(cells: [Text]) -> (Size, Size)? {
   [first, second, ..] = found else return none
   if read_degrees(cells[first], :latitude) is none { (second, first) } else { (first, second) }
 }
+
+pub fn count_digits(text: Str) -> Int { text.bytes.count(byte => byte.is_digit()) }
+
+pub fn has_digit(text: Str) -> Bool { count_digits(text) > 0 }
