@@ -1,3 +1,4 @@
+import unicode
 import ./sheet { read_sheet }
 
 fn clash_lines(text: Str) -> (Int, Int)? {

@@ -1,4 +1,5 @@
-// Tells the position's columns by the words of their names.
+// Tells columns by the words of their names.
+import unicode
 import ./degrees { Axis }
 
 const latitude_names: List<Text> = ["lat", "latitude", "y"]
@@ -41,7 +42,7 @@ pub fn is_plain_name(heading: Str, axis: Axis) -> Bool {
   telling_words(heading) is [name] and name.size > 1 and known_names(axis).has(name)
 }
 
-pub fn telling_words(heading: Str) -> List<Text> {
+fn telling_words(heading: Str) -> List<Text> {
   words_of(heading).filter(word => not plain_words.has(word))
 }
 
@@ -55,3 +56,26 @@ pub fn words_of(heading: Str) -> List<Text> {
   for word in spaced.words() { words.push(word) }
   words
 }
+
+// "Breite" and "Breite (WGS84)" are each named as the other is.
+pub fn is_named_as(name: Str, own: Str) -> Bool {
+  if spelling(own).is_empty() { return false }
+  words = telling_words(own)
+  spelling(name) == spelling(own)
+    or (words.any(word => word.size > 1) and words.all(word => telling_words(name).has(word)))
+}
+
+// The name with case and spaces aside.
+pub fn spelling(name: Str) -> Text {
+  var letters = ""
+  for char in unicode.lower(unicode.trim(name)).chars {
+    if not char.is_space() { letters.push_char(char) }
+  }
+
+  letters
+}
+
+// Each byte of a letter such as "ä" is above those of ASCII, so this passes the letters of any
+// alphabet without decoding them. It passes some signs too, such as "_", but never a digit or what
+// stands inside a number, a date or a time, such as "-", ".", "/" and ":".
+pub fn may_be_letter(byte: u8) -> Bool { byte >= 'A' }

@@ -157,11 +157,8 @@ pub fn has_fix(cells: [Text], layout: Layout) -> Bool {
   true
 }
 
-pub fn has_place(cells: [Text], layout: Layout) -> Bool {
-  _ = read_place(cell_at(cells, layout.latitude), cell_at(cells, layout.longitude)) catch _ {
-    return false
-  }
-
+pub fn has_place(cells: [Text], latitude: Size, longitude: Size) -> Bool {
+  _ = read_place(cell_at(cells, latitude), cell_at(cells, longitude)) catch _ { return false }
   true
 }
 

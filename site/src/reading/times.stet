@@ -1,6 +1,7 @@
 // Reads a date and a time of day, in the forms that collars and spreadsheets write.
 import time
 import zone
+import ./names { may_be_letter }
 
 const date_marks = ascii_set("-/.")
 
@@ -42,7 +43,8 @@ pub fn looks_like_date(cell: Str) -> Bool {
     or (is_month(start) and is_number(middle))
 }
 
-fn is_month(text: [u8]) -> Bool { text.size >= 3 and text.all(byte => byte >= 'A') }
+// A month's name can be in any language.
+fn is_month(text: [u8]) -> Bool { text.size >= 3 and text.all(byte => may_be_letter(byte)) }
 
 fn is_number(text: [u8]) -> Bool { not text.is_empty() and text.all(byte => byte.is_digit()) }
 
