@@ -14,7 +14,7 @@ pub table doubt_name(doubt: Doubt) -> Str {
 pub table notice_name(notice: Notice) -> Str {
   :silence(_)      => "Long silence"
   :stillness(_, _) => "Stillness"
-  :jump(_)         => "Fast step"
+  :fast_step(_)    => "Fast step"
 }
 
 pub fn doubt_detail(doubt: Doubt) -> Text {
@@ -30,7 +30,7 @@ pub fn notice_detail(notice: Notice) -> Text {
   match notice {
     :silence(hours) => "first fix in {span(hours)}"
     :stillness(_, hours) => "hardly moved for {span(hours)}"
-    :jump(step) => "came {distance(step.meters)} at {speed(step.speed)}"
+    :fast_step(step) => "came {distance(step.meters)} at {speed(step.speed)}"
   }
 }
 
@@ -66,5 +66,5 @@ pub table outside_reason(side: Side) -> Str? {
 pub table notice_advice(notice: Notice) -> Str {
   :silence(_)      => "The animal may have gone farther than the outline shows."
   :stillness(_, _) => "It could be a den, a death or a dropped collar."
-  :jump(_)         => "That’s over your top speed, but no fix is clearly to blame."
+  :fast_step(_)    => "That’s over your top speed, but no fix is clearly to blame."
 }

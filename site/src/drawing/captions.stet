@@ -45,7 +45,7 @@ pub fn event_caption(event: Event, time: Moment) -> Caption {
   lines: List<Text> = match event.notice {
     :silence(hours) => ["Silent for {span(hours)}", "until {day(time)}"]
     :stillness(_, hours) => ["Still for {span(hours)}", "A den, a death or", "a dropped collar?"]
-    :jump(step) => ["A step at {speed(step.speed)}", "on {day(time)}"]
+    :fast_step(step) => ["A step at {speed(step.speed)}", "on {day(time)}"]
   }
 
   Caption { position: event.position, lines }
@@ -64,6 +64,6 @@ pub fn most_notable(events: [Event]) -> List<Event> {
 fn size_of(notice: Notice) -> F64 {
   match notice {
     :silence(hours) | :stillness(_, hours) => hours
-    :jump(step) => step.meters
+    :fast_step(step) => step.meters
   }
 }

@@ -45,7 +45,7 @@ pub type Doubt = leap(Step) | repeat(of_line: Int, meters: F64) | high_dop(F64)
 pub type Notice =
   | silence(hours: F64)  // This is on the fix that ends it.
   | stillness(first_line: Int, hours: F64)  // This is on every fix of the spell.
-  | jump(Step)  // The step to this fix is too fast, and nothing says which end is wrong.
+  | fast_step(Step)  // The step to this fix is too fast, and nothing says which end is wrong.
 
 pub data Marked { fix: Fix, doubt: Doubt?, notices: List<Notice> }
 
@@ -56,7 +56,7 @@ spec fn is_repeat(marked: Marked) -> Bool { marked.doubt is some(:repeat(_, _)) 
 spec fn has_high_dop(marked: Marked) -> Bool { marked.doubt is some(:high_dop(_)) }
 
 spec fn has_fast_step(marked: Marked) -> Bool {
-  any notice in marked.notices { notice is :jump(_) }
+  any notice in marked.notices { notice is :fast_step(_) }
 }
 
 spec fn is_still(marked: Marked) -> Bool {
@@ -376,7 +376,7 @@ fn notices_at(
   i: Int,
   limits: Limits,
 ) -> List<Notice> {
-  claim (any notice in result { notice is :jump(_) })
+  claim (any notice in result { notice is :fast_step(_) })
     == ends_fast_step(track, doubts, i, limits.top_speed)
 
   claim (any notice in result { notice is :silence(_) })
@@ -392,7 +392,10 @@ fn notices_at(
   if silence_before(track, i, limits) is some(hours) { notices.push(:silence(hours)) }
   if doubts[i] is not none { return notices }
 
-  if fast_step_to(track, doubts, i, limits.top_speed) is some(step) { notices.push(:jump(step)) }
+  if fast_step_to(track, doubts, i, limits.top_speed) is some(step) {
+    notices.push(:fast_step(step))
+  }
+
   if still.get(i) is some(spell) { notices.push(:stillness(spell.first_line, spell.hours)) }
 
   notices

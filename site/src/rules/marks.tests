@@ -2,7 +2,7 @@ import random
 import ./walks { amble, hourly, moved, timed }
 
 // Draws a word for each fix: X for a leap, R for a repeat, D for a high DOP, Q for a silence, S for
-// stillness and J for a jump.
+// stillness and F for a fast step.
 fn letters(track: [Fix], limits: Limits = Limits {}) -> Text {
   mark(track, limits).map(marked => letters_of(marked)).join(" ")
 }
@@ -21,7 +21,7 @@ fn letters_of(marked: Marked) -> Text {
     word.add(match notice {
       :silence(_) => "Q"
       :stillness(_, _) => "S"
-      :jump(_) => "J"
+      :fast_step(_) => "F"
     })
   }
 
@@ -36,8 +36,8 @@ test "a wild fix's neighbors get no mark of any kind" {
 // The third fix is as far out of the first's reach as the second is, so blaming the second would
 // only pass its fast step on.
 test "a wild fix's neighbor isn't handed the fast step of the fix before it" {
-  expect letters(timed([(0, 0.0), (1, 12.0), (2, 14.0), (3, 35.0), (10, 1.0)])) == ". J . X ."
-  expect letters(hourly([13, 28, 26, 36, 19])) == ". J . X ."
+  expect letters(timed([(0, 0.0), (1, 12.0), (2, 14.0), (3, 35.0), (10, 1.0)])) == ". F . X ."
+  expect letters(hourly([13, 28, 26, 36, 19])) == ". F . X ."
 }
 
 test "the fix before that neighbor is still blamed if the track is believable without it" {
@@ -96,7 +96,7 @@ test "a wild fix doesn't hide the stillness around it" {
 
 test "three still fixes that are out of reach aren't doubted at the start of a track either" {
   track = timed([(0, 900.0), (12, 900.0), (24, 900.0), (25, 0.0), (26, 1.0), (27, 2.0), (28, 3.0)])
-  expect letters(track) == "S S S J . . ."
+  expect letters(track) == "S S S F . . ."
   expect letters(track, limits: Limits { still_hours: 25 }) == "X X X . . . ."
 }
 
@@ -106,7 +106,7 @@ test "clearing a spell doesn't hand its fast step to a lone wild fix's neighbor"
     (1, 0.0), (5, 0.0), (6, 110.0), (7, 500.0), (19, 500.0), (31, 500.0), (32, 110.0), (56, 20.0),
     (57, 100.0), (69, 0.0), (73, 10.0), (77, 20.0), (78, 120.0),
   ])
-  expect letters(track) == ". . X JS S S J . X . . . X"
+  expect letters(track) == ". . X FS S S F . X . . . X"
   expect letters(track, limits: Limits { still_hours: 25 }) == "S S X X X X X . X S . . X"
 }
 
@@ -115,12 +115,12 @@ test "a fix that was cleared can be a stray from a spell that started earlier" {
     (3, 220.12), (9, 220.0), (67, 0.0), (75, 220.08), (76, 220.04), (124, 220.12), (125, 0.0),
     (126, 1.0), (127, 2.0),
   ])
-  expect letters(track) == ". S Q JS S Q J . ."
+  expect letters(track) == ". S Q FS S Q F . ."
   expect letters(track, limits: Limits { still_hours: 99 }) == ". . Q X X XQ . . ."
 }
 
 test "a fast step that never comes back is noticed, and nobody is doubted" {
-  expect letters(hourly([0, 1, 0, 1, 30, 31, 30, 31])) == ". . . . J . . ."
+  expect letters(hourly([0, 1, 0, 1, 30, 31, 30, 31])) == ". . . . F . . ."
 }
 
 // The letters under a highest DOP of 5, where the fixes on these lines report 9 and the rest 5.
@@ -145,7 +145,7 @@ test "a leap and a repeat keep their own marks, and a high DOP still ends a sile
 
 test "a fast step is measured without the fixes that have a high DOP" {
   track = hourly([0, 1, 0, 1, 30, 31, 30, 31])
-  expect screened(track, [5]) == ". . . . D J . ."
+  expect screened(track, [5]) == ". . . . D F . ."
   expect screened(track, [5, 6, 7, 8]) == ". . . . D D D D"
 }
 
@@ -155,7 +155,7 @@ test "a lone wild fix's neighbors aren't doubted for their DOP" {
 
 test "a high DOP doesn't hand its fast step to a lone wild fix's neighbor" {
   track = timed([(0, 0.0), (1, 12.0), (2, 14.0), (3, 35.0), (10, 1.0)])
-  expect screened(track, [2]) == ". J . X ."
+  expect screened(track, [2]) == ". F . X ."
   expect screened(track, [1, 2]) == "D D . X ."
 }
 
@@ -175,7 +175,7 @@ test "three leaps that were cleared as a spell aren't doubted for their DOP, eve
     (3, 220.12), (9, 220.0), (67, 0.0), (75, 220.08), (76, 220.04), (124, 220.12), (125, 0.0),
     (126, 1.0), (127, 2.0),
   ])
-  expect screened(track, [4, 5, 6]) == ". S Q JS S Q J . ."
+  expect screened(track, [4, 5, 6]) == ". S Q FS S Q F . ."
 }
 
 type Gap = Int where 0 <= it <= 3
