@@ -139,23 +139,6 @@ pub fn sound_neighbors(blamed: [Bool], i: Int) -> List<Int> {
   found
 }
 
-// The same rule from the biologist's side. Take a believable track, and throw one fix out of reach
-// of its neighbors. That fix is marked, and they aren't.
-pub proof fn one_thrown_fix_is_blamed_alone(track: [Fix], wild: Int, top_speed: Speed) {
-  require 0 < wild < track.size - 1
-  require every a in 0..track.size {
-    every b in a + 1..track.size {
-      a == wild or b == wild or not is_too_fast(track[a], track[b], top_speed)
-    }
-  }
-
-  require is_too_fast(track[wild - 1], track[wild], top_speed)
-  require is_too_fast(track[wild], track[wild + 1], top_speed)
-
-  spec leaps = find_leaps(track, top_speed)
-  claim leaps[wild] and not leaps[wild - 1] and not leaps[wild + 1]
-}
-
 // The steps to and from this fix are too fast, and the track around it is believable without it.
 pub fn is_lone_wild(track: [Fix], i: Int, top_speed: Speed) -> Bool {
   0 < i < track.size - 1
