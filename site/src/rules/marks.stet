@@ -10,8 +10,8 @@ import ./leaps {
 import ./repeats { find_originals, route_of }
 import ./stillness { Spell, StillLimits, is_spell, is_spell_of_three, spell_of_each }
 
-part high_dops
-part proofs/marks
+part doubts, high_dops, notices
+part proofs/fast_steps, proofs/marks
 
 pub type Hours = Int where 1 <= it <= 9999, "Enter whole hours, from 1 to 9999."
 pub type Meters = Int where 1 <= it <= 9999, "Enter whole meters, from 1 to 9999."
@@ -28,13 +28,6 @@ pub Limits is Json
 
 fn Limits.still(self) -> StillLimits {
   StillLimits { meters: F64(@still_meters), span: 1h * @still_hours }
-}
-
-// The limits that have a say in which fixes are doubted.
-data DoubtLimits { top_speed: Speed, still: StillLimits, highest_dop: Dop? }
-
-fn Limits.for_doubts(self) -> DoubtLimits {
-  DoubtLimits { top_speed: @top_speed, still: @still(), highest_dop: @highest_dop }
 }
 
 // The speed is in kilometers an hour.
@@ -201,271 +194,4 @@ pub fn mark(track: [Fix], limits: Limits) -> List<Marked> {
     doubt: doubts[i],
     notices: notices_at(track, doubts, still, i, limits),
   })
-}
-
-// The first rule from the biologist's side. Take a believable track, and throw one fix out of reach
-// of its neighbors. That fix is a leap, and nothing but its own DOP is held against any
-// other, near or far.
-pub proof fn only_the_thrown_fix_is_marked(track: [Fix], wild: Int, limits: Limits) {
-  require 0 < wild < track.size - 1
-  require every later in 0..track.size {
-    every earlier in 0..later { track[earlier].time < track[later].time }
-  }
-
-  require every a in 0..track.size {
-    every b in 0..track.size {
-      a == b or a == wild or b == wild or not is_too_fast(track[a], track[b], limits.top_speed)
-    }
-  }
-
-  require is_too_fast(track[wild - 1], track[wild], limits.top_speed)
-  require is_too_fast(track[wild], track[wild + 1], limits.top_speed)
-
-  claim every i, marked in mark(track, limits) {
-    if i == wild { is_leap(marked) } else { is_blameless(marked) or has_high_dop(marked) }
-  }
-
-  spec all = mark(track, limits)
-  spec route = route_of(find_originals(track, limits.top_speed))
-  prove is_in_order(track)
-
-  // No time is repeated, so the route is the whole track.
-  prove every at, original in find_originals(track, limits.top_speed) { original == at }
-  prove route.size == track.size and every i, at in route { at == i }
-  prove is_wild_alone(route.map(at => track[at]), wild, limits.top_speed)
-  prove is_leap(all[wild])
-}
-
-// No highest DOP puts a den up for excluding. A fix that's flagged as still with no limit isn't
-// doubted under any.
-pub proof fn no_limit_doubts_a_still_fix(track: [Fix], limits: Limits, highest_dop: Dop) {
-  require limits.highest_dop is none
-
-  spec screened = mark(track, Limits { ..limits, highest_dop })
-  claim every i, marked in mark(track, limits) {
-    if is_still(marked) { screened[i].doubt is none }
-  }
-}
-
-spec fn is_within_flagged_spell(fix: Fix, all: [Marked]) -> Bool {
-  any first in all {
-    any last in all {
-      first.fix.time <= fix.time <= last.fix.time and has_spell(last.notices, first.fix, last.fix)
-    }
-  }
-}
-
-// No stillness is missed. Take any undoubted fix from which a spell would count. It falls within
-// the time of a spell that's flagged.
-pub proof fn no_stillness_is_missed(track: [Fix], start: Int, end: Int, limits: Limits) {
-  spec undoubted = sound_positions(all_doubts(track, limits.for_doubts()))
-  spec fixes = undoubted.map(at => track[at])
-
-  require is_in_order(track), is_spell(fixes, start, end, limits.still())
-
-  claim if spell_of_each(fixes, limits.still()) returns _ {
-    is_within_flagged_spell(fixes[start], mark(track, limits))
-  }
-
-  spec spells = spell_of_each(fixes, limits.still())
-  prove is_in_order(fixes)
-  prove every i, it in spells {
-    if it is some(spell) and 0 <= spell.first <= start <= i and spell.last == i {
-      is_within_flagged_spell(fixes[start], mark(track, limits))
-    }
-  }
-}
-
-fn all_doubts(track: [Fix], limits: DoubtLimits) -> List<Doubt?> {
-  with_high_dops(track, find_doubts(track, limits.top_speed, limits.still), limits)
-}
-
-// Finds the leaps and the repeats.
-fn find_doubts(track: [Fix], top_speed: Speed, still: StillLimits) -> List<Doubt?> {
-  spec stops = route_of(find_originals(track, top_speed))
-  claim result.size == track.size
-  claim every i in 1..stops.size - 1 {
-    if is_wild_alone(stops.map(at => track[at]), i, top_speed) {
-      result[stops[i]] is some(:leap(_))
-        and result[stops[i - 1]] is none
-        and result[stops[i + 1]] is none
-        and not ends_fast_step(track, result, stops[i - 1], top_speed)
-        and not ends_fast_step(track, result, stops[i + 1], top_speed)
-    }
-  }
-
-  claim every at, original in find_originals(track, top_speed) {
-    (result[at] is some(:repeat(_, _))) == (original != at)
-  }
-
-  claim every doubt in result { doubt is not some(:high_dop(_)) }
-  claim every at, doubt in result {
-    if doubt is some(:leap(_)) {
-      any sound in 0..track.size {
-        result[sound] is none and is_too_fast(track[sound], track[at], top_speed)
-      }
-    }
-  }
-
-  spec route_fixes = stops.map(at => track[at])
-  spec by_speed = find_leaps(route_fixes, top_speed)
-  claim every i, at in stops { by_speed[i] or result[at] is none }
-  claim if is_in_order(track) {
-    every i, at in stops {
-      if is_resting(route_fixes, by_speed, i, still) {
-        result[at] is none
-      } else if by_speed[i] {
-        result[at] is some(:leap(_)) or is_wild_alone(route_fixes, i + 2, top_speed)
-      }
-    }
-  }
-
-  originals = find_originals(track, top_speed)
-  var doubts = List.filled_by(track.size, at => repeat_doubt(track, at, originals[at]))
-  route = route_of(originals)
-  fixes = route.map(at => track[at])
-  astray = find_leaps(fixes, top_speed)
-  leaps = without_spells(fixes, astray, top_speed, still)
-  for i, at in route {
-    invariant every k, stop in route {
-      if k < i and leaps[k] { doubts[stop] is some(:leap(_)) } else { doubts[stop] is none }
-    }
-
-    invariant every k, original in originals { original == k or doubts[k] is some(:repeat(_, _)) }
-
-    // A leap may be close to a spell that was cleared, so its step isn't measured from there.
-    if leaps[i] { doubts[at] = Doubt.leap(leap_step(fixes, astray, i)) }
-  }
-
-  prove is_route(track, doubts, route, fixes, leaps)
-  prove every i in 1..route.size - 1 {
-    if is_wild_alone(fixes, i, top_speed) {
-      not ends_fast_step(track, doubts, route[i - 1], top_speed)
-        and not ends_fast_step(track, doubts, route[i + 1], top_speed)
-    }
-  } by {
-    no_fast_step(track, doubts, route, fixes, leaps, i - 1, top_speed)
-    no_fast_step(track, doubts, route, fixes, leaps, i + 1, top_speed)
-  }
-
-  doubts
-}
-
-fn repeat_doubt(track: [Fix], at: Int, original: Int) -> Doubt? {
-  if original == at { return none }
-  Doubt.repeat(track[original].line, meters_between(track[original], track[at]))
-}
-
-// The faster of a leap's steps to the sound fixes on either side.
-fn leap_step(track: [Fix], leaps: [Bool], i: Int) -> Step {
-  sides = sound_neighbors(leaps, i).map(at => step_between(track[at], track[i]))
-  sides.max_by(step => step.speed) else panic("a leap is from a sound fix")
-}
-
-fn step_between(a: Fix, b: Fix) -> Step {
-  Step { meters: meters_between(a, b), speed: speed_between(a, b) }
-}
-
-// The spell of stillness that a fix is in.
-data Still { first_line: Int, hours: F64 }
-
-fn notices_at(
-  track: [Fix],
-  doubts: [Doubt?],
-  still: Map<Int, Still>,
-  i: Int,
-  limits: Limits,
-) -> List<Notice> {
-  claim (any notice in result { notice is :fast_step(_) })
-    == ends_fast_step(track, doubts, i, limits.top_speed)
-
-  claim (any notice in result { notice is :silence(_) })
-    == (silence_before(track, i, limits) is not none)
-  claim doubts[i] is none or every notice in result { notice is :silence(_) }
-  claim if doubts[i] is none and still.get(i) is some(it) {
-    any notice in result { identical(notice, Notice.stillness(it.first_line, it.hours)) }
-  } else {
-    every notice in result { notice is not :stillness(_, _) }
-  }
-
-  var notices = List<Notice>()
-  if silence_before(track, i, limits) is some(hours) { notices.push(:silence(hours)) }
-  if doubts[i] is not none { return notices }
-
-  if fast_step_to(track, doubts, i, limits.top_speed) is some(step) {
-    notices.push(:fast_step(step))
-  }
-
-  if still.get(i) is some(spell) { notices.push(:stillness(spell.first_line, spell.hours)) }
-
-  notices
-}
-
-// The step to this fix from the last one that isn't doubted, if it's too fast.
-fn fast_step_to(track: [Fix], doubts: [Doubt?], i: Int, top_speed: Speed) -> Step? {
-  claim if 0 <= i < min(track.size, doubts.size) and doubts[i] is none {
-    (result is not none) == ends_fast_step(track, doubts, i, top_speed)
-  }
-
-  before = try doubts[..i].find_last_where(doubt => doubt is none)
-  if is_too_fast(track[before], track[i], top_speed) {
-    step_between(track[before], track[i])
-  } else {
-    none
-  }
-}
-
-// Even a doubtful fix shows that the collar wasn't silent.
-fn silence_before(track: [Fix], i: Int, limits: Limits) -> F64? {
-  if i == 0 { return none }
-  gap = hours_between(track[i - 1], track[i])
-  if gap > F64(limits.silence_hours) { gap } else { none }
-}
-
-// The positions of the fixes that aren't doubted, in order.
-fn sound_positions(doubts: [Doubt?]) -> List<Int> {
-  claim every at in result { 0 <= at < doubts.size and doubts[at] is none }
-  claim every at, doubt in doubts { doubt is not none or result.has(at) }
-  claim every later in 0..result.size {
-    every earlier in 0..later { result[earlier] < result[later] }
-  }
-
-  var positions = List<Int>()
-  for at, doubt in doubts {
-    if doubt is none { positions.push(at) }
-  }
-
-  positions
-}
-
-// Gives the spell of each position that's in one.
-fn find_stillness(track: [Fix], doubts: [Doubt?], limits: StillLimits) -> Map<Int, Still> {
-  spec stops = sound_positions(doubts)
-  spec sound_fixes = stops.map(at => track[at])
-  claim every i, spell in spell_of_each(sound_fixes, limits) {
-    identical(result.get(stops[i]), spell.map(it => still_of(sound_fixes, it)))
-  }
-
-  sound = sound_positions(doubts)
-  fixes = sound.map(at => track[at])
-  spells = spell_of_each(fixes, limits)
-  var still = Map<Int, Still>()
-  for i, at in sound {
-    invariant every k, stop in sound {
-      if k < i {
-        identical(still.get(stop), spells[k].map(it => still_of(fixes, it)))
-      } else {
-        not still.has(stop)
-      }
-    }
-
-    if spells[i] is some(spell) { still[at] = still_of(fixes, spell) }
-  }
-
-  still
-}
-
-fn still_of(fixes: [Fix], spell: Spell) -> Still {
-  (first, last) = (fixes[spell.first], fixes[spell.last])
-  Still { first_line: first.line, hours: hours_between(first, last) }
 }

@@ -1,99 +1,74 @@
-// Carries what's proved of the leap finder, which sees no repeats, over to the whole track.
+// The harms that the marks must never do, from the biologist's side.
 part of marks
 
-// `fixes` and `leaps` are the track and its doubts, with the repeats left out.
-spec fn is_route(
-  track: [Fix],
-  doubts: [Doubt?],
-  route: [Int],
-  fixes: [Fix],
-  leaps: [Bool],
-) -> Bool {
-  doubts.size == track.size
-    and fixes.size == route.size
-    and leaps.size == route.size
-    and (every i, at in route {
-      0 <= at < track.size
-        and identical(fixes[i], track[at])
-        and leaps[i] == (doubts[at] is not none)
-    })
-    and (every later in 0..route.size {
-      every earlier in 0..later { route[earlier] < route[later] }
-    })
-    and (every at, doubt in doubts { doubt is not none or route.has(at) })
-}
+// Take a believable track, and throw one fix out of reach of its neighbors. That fix is a leap, and
+// nothing but its own DOP is held against any other, near or far.
+pub proof fn only_the_thrown_fix_is_marked(track: [Fix], wild: Int, limits: Limits) {
+  require 0 < wild < track.size - 1
+  require every later in 0..track.size {
+    every earlier in 0..later { track[earlier].time < track[later].time }
+  }
 
-proof fn no_fast_step(
-  track: [Fix],
-  doubts: [Doubt?],
-  route: [Int],
-  fixes: [Fix],
-  leaps: [Bool],
-  i: Int,
-  top_speed: Speed,
-) {
-  require is_route(track, doubts, route, fixes, leaps), 0 <= i < route.size
-  require every before in 0..i {
-    if not leaps[before] and every skipped in before + 1..i { leaps[skipped] } {
-      not is_too_fast(fixes[before], fixes[i], top_speed)
+  require every a in 0..track.size {
+    every b in 0..track.size {
+      a == b or a == wild or b == wild or not is_too_fast(track[a], track[b], limits.top_speed)
     }
   }
 
-  claim not ends_fast_step(track, doubts, route[i], top_speed)
+  require is_too_fast(track[wild - 1], track[wild], limits.top_speed)
+  require is_too_fast(track[wild], track[wild + 1], limits.top_speed)
 
-  prove every before in 0..i {
-    if every skipped in route[before] + 1..route[i] { doubts[skipped] is not none } {
-      every skipped in before + 1..i { leaps[skipped] }
-    }
+  claim every i, marked in mark(track, limits) {
+    if i == wild { is_leap(marked) } else { is_blameless(marked) or has_high_dop(marked) }
+  }
+
+  spec all = mark(track, limits)
+  spec route = route_of(find_originals(track, limits.top_speed))
+  prove is_in_order(track)
+
+  // No time is repeated, so the route is the whole track.
+  prove every at, original in find_originals(track, limits.top_speed) { original == at }
+  prove route.size == track.size and every i, at in route { at == i }
+  prove is_wild_alone(route.map(at => track[at]), wild, limits.top_speed)
+  prove is_leap(all[wild])
+}
+
+// No highest DOP puts a den up for excluding. A fix that's flagged as still with no limit isn't
+// doubted under any.
+pub proof fn no_limit_doubts_a_still_fix(track: [Fix], limits: Limits, highest_dop: Dop) {
+  require limits.highest_dop is none
+
+  spec screened = mark(track, Limits { ..limits, highest_dop })
+  claim every i, marked in mark(track, limits) {
+    if is_still(marked) { screened[i].doubt is none }
   }
 }
 
-// Once the fix before a stranded neighbor is taken back, that neighbor has the step that it had.
-proof fn no_new_fast_step(
-  track: [Fix],
-  doubts: [Doubt?],
-  blamed: [Doubt?],
-  mended: [Doubt?],
-  neighbors: Set<Int>,
-  at: Int,
-  top_speed: Speed,
-) {
-  require doubts.size == track.size, blamed.size == track.size, mended.size == track.size
-  require 0 <= at < track.size
-  require every k, doubt in doubts { doubt is none or not neighbors.has(k) }
-  require every k, doubt in doubts {
-    if doubt is not none or neighbors.has(k) { identical(blamed[k], doubt) }
-  }
-
-  require every k, doubt in mended {
-    identical(doubt, blamed[k])
-      or (doubt is none and any next in k + 1..track.size {
-        neighbors.has(next) and is_sound_before(doubts, k, next)
-      })
-  }
-
-  require every k in 0..at {
-    if neighbors.has(at)
-        and is_sound_before(doubts, k, at)
-        and ends_fast_step(track, blamed, at, top_speed) {
-      mended[k] is none
+spec fn is_within_flagged_spell(fix: Fix, all: [Marked]) -> Bool {
+  any first in all {
+    any last in all {
+      first.fix.time <= fix.time <= last.fix.time and has_spell(last.notices, first.fix, last.fix)
     }
   }
+}
 
-  claim if neighbors.has(at) and ends_fast_step(track, mended, at, top_speed) {
-    ends_fast_step(track, doubts, at, top_speed)
+// No stillness is missed. Take any undoubted fix from which a spell would count. It falls within
+// the time of a spell that's flagged.
+pub proof fn no_stillness_is_missed(track: [Fix], start: Int, end: Int, limits: Limits) {
+  spec undoubted = sound_positions(all_doubts(track, limits.for_doubts()))
+  spec fixes = undoubted.map(at => track[at])
+
+  require is_in_order(track), is_spell(fixes, start, end, limits.still())
+
+  claim if spell_of_each(fixes, limits.still()) returns _ {
+    is_within_flagged_spell(fixes[start], mark(track, limits))
   }
 
-  if not (neighbors.has(at) and ends_fast_step(track, mended, at, top_speed)) { return }
-  before = mended[..at].find_last_where(doubt => doubt is none) else return
-  last = doubts[..at].find_last_where(doubt => doubt is none) else return
-
-  // If the step skipped `last`, it was just as fast before the mending, which took `last` back.
-  if before < last {
-    prove every k in before + 1..at {
-      blamed[k] is not none and not (neighbors.has(k) and doubts[k] is none)
+  spec spells = spell_of_each(fixes, limits.still())
+  prove is_in_order(fixes)
+  prove every i, it in spells {
+    if it is some(spell) and 0 <= spell.first <= start <= i and spell.last == i {
+      is_within_flagged_spell(fixes[start], mark(track, limits))
     }
-
-    prove ends_fast_step(track, blamed, at, top_speed)
   }
 }
