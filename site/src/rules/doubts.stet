@@ -9,24 +9,25 @@ fn Limits.for_doubts(self) -> DoubtLimits {
 }
 
 fn all_doubts(track: [Fix], limits: DoubtLimits) -> List<Doubt?> {
-  with_high_dops(track, find_doubts(track, limits.top_speed, limits.still), limits)
+  route = route_of(track, limits.top_speed)
+  with_high_dops(track, route, find_doubts(track, route, limits.top_speed, limits.still), limits)
 }
 
 // Finds the leaps and the repeats.
-fn find_doubts(track: [Fix], top_speed: Speed, still: StillLimits) -> List<Doubt?> {
-  spec stops = route_of(find_originals(track, top_speed))
+fn find_doubts(track: [Fix], route: Route, top_speed: Speed, still: StillLimits) -> List<Doubt?> {
+  proved require identical(route, route_of(track, top_speed))
   claim result.size == track.size
-  claim every i in 1..stops.size - 1 {
-    if is_wild_alone(stops.map(at => track[at]), i, top_speed) {
-      result[stops[i]] is some(:leap(_))
-        and result[stops[i - 1]] is none
-        and result[stops[i + 1]] is none
-        and not ends_fast_step(track, result, stops[i - 1], top_speed)
-        and not ends_fast_step(track, result, stops[i + 1], top_speed)
+  claim every i in 1..route.positions.size - 1 {
+    if is_wild_alone(route.fixes, i, top_speed) {
+      result[route.positions[i]] is some(:leap(_))
+        and result[route.positions[i - 1]] is none
+        and result[route.positions[i + 1]] is none
+        and not ends_fast_step(track, result, route.positions[i - 1], top_speed)
+        and not ends_fast_step(track, result, route.positions[i + 1], top_speed)
     }
   }
 
-  claim every at, original in find_originals(track, top_speed) {
+  claim every at, original in route.originals {
     (result[at] is some(:repeat(_, _))) == (original != at)
   }
 
@@ -39,45 +40,43 @@ fn find_doubts(track: [Fix], top_speed: Speed, still: StillLimits) -> List<Doubt
     }
   }
 
-  spec route_fixes = stops.map(at => track[at])
-  spec by_speed = find_leaps(route_fixes, top_speed)
-  claim every i, at in stops { by_speed[i] or result[at] is none }
+  spec by_speed = find_leaps(route.fixes, top_speed)
+  claim every i, at in route.positions { by_speed[i] or result[at] is none }
   claim if is_in_order(track) {
-    every i, at in stops {
-      if is_resting(route_fixes, by_speed, i, still) {
+    every i, at in route.positions {
+      if is_resting(route.fixes, by_speed, i, still) {
         result[at] is none
       } else if by_speed[i] {
-        result[at] is some(:leap(_)) or is_wild_alone(route_fixes, i + 2, top_speed)
+        result[at] is some(:leap(_)) or is_wild_alone(route.fixes, i + 2, top_speed)
       }
     }
   }
 
-  originals = find_originals(track, top_speed)
-  var doubts = List.filled_by(track.size, at => repeat_doubt(track, at, originals[at]))
-  route = route_of(originals)
-  fixes = route.map(at => track[at])
-  astray = find_leaps(fixes, top_speed)
-  leaps = without_spells(fixes, astray, top_speed, still)
-  for i, at in route {
-    invariant every k, stop in route {
-      if k < i and leaps[k] { doubts[stop] is some(:leap(_)) } else { doubts[stop] is none }
+  var doubts = List.filled_by(track.size, at => repeat_doubt(track, at, route.originals[at]))
+  astray = find_leaps(route.fixes, top_speed)
+  leaps = without_spells(route.fixes, astray, top_speed, still)
+  for i, at in route.positions {
+    invariant every k, position in route.positions {
+      if k < i and leaps[k] { doubts[position] is some(:leap(_)) } else { doubts[position] is none }
     }
 
-    invariant every k, original in originals { original == k or doubts[k] is some(:repeat(_, _)) }
+    invariant every k, original in route.originals {
+      original == k or doubts[k] is some(:repeat(_, _))
+    }
 
     // A leap may be close to a spell that was cleared, so its step isn't measured from there.
-    if leaps[i] { doubts[at] = Doubt.leap(leap_step(fixes, astray, i)) }
+    if leaps[i] { doubts[at] = Doubt.leap(leap_step(route.fixes, astray, i)) }
   }
 
-  prove is_route(track, doubts, route, fixes, leaps)
-  prove every i in 1..route.size - 1 {
-    if is_wild_alone(fixes, i, top_speed) {
-      not ends_fast_step(track, doubts, route[i - 1], top_speed)
-        and not ends_fast_step(track, doubts, route[i + 1], top_speed)
+  prove agrees_with_track(route, leaps, track, doubts)
+  prove every i in 1..route.positions.size - 1 {
+    if is_wild_alone(route.fixes, i, top_speed) {
+      not ends_fast_step(track, doubts, route.positions[i - 1], top_speed)
+        and not ends_fast_step(track, doubts, route.positions[i + 1], top_speed)
     }
   } by {
-    no_fast_step(track, doubts, route, fixes, leaps, i - 1, top_speed)
-    no_fast_step(track, doubts, route, fixes, leaps, i + 1, top_speed)
+    no_fast_step(track, doubts, route, leaps, i - 1, top_speed)
+    no_fast_step(track, doubts, route, leaps, i + 1, top_speed)
   }
 
   doubts

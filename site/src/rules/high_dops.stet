@@ -7,15 +7,15 @@ spec fn is_over(fix: Fix, limit: Dop?) -> Bool {
   fix.dop is some(dop) and limit is some(highest) and dop > highest
 }
 
-// The fix is a neighbor of a lone wild fix. The route has the positions of all but the repeats.
+// The fix is a neighbor of a lone wild fix on the route.
 spec fn is_neighbor(track: [Fix], at: Int, top_speed: Speed) -> Bool {
   opaque
 
-  route = route_of(find_originals(track, top_speed))
-  stops = route.map(stop => track[stop])
-  any i, stop in route {
-    stop == at
-      and (is_wild_alone(stops, i - 1, top_speed) or is_wild_alone(stops, i + 1, top_speed))
+  route = route_of(track, top_speed)
+  any i, position in route.positions {
+    position == at
+      and (is_wild_alone(route.fixes, i - 1, top_speed)
+        or is_wild_alone(route.fixes, i + 1, top_speed))
   }
 }
 
@@ -23,15 +23,16 @@ spec fn is_neighbor(track: [Fix], at: Int, top_speed: Speed) -> Bool {
 spec fn is_among_three(track: [Fix], at: Int, limits: DoubtLimits) -> Bool {
   opaque
 
-  route = route_of(find_originals(track, limits.top_speed))
-  stops = route.map(stop => track[stop])
-  any i, stop in route { stop == at and is_one_of_three(stops, i, limits.still) }
+  route = route_of(track, limits.top_speed)
+  any i, position in route.positions {
+    position == at and is_one_of_three(route.fixes, i, limits.still)
+  }
 }
 
-spec fn is_one_of_three(stops: [Fix], i: Int, still: StillLimits) -> Bool {
+spec fn is_one_of_three(fixes: [Fix], i: Int, still: StillLimits) -> Bool {
   opaque
 
-  any first in max(0, i - 2)..=i { is_spell(stops, first, first + 2, still) }
+  any first in max(0, i - 2)..=i { is_spell(fixes, first, first + 2, still) }
 }
 
 // Of the fixes before `next` that aren't doubted, this is the last.
@@ -62,7 +63,13 @@ pub fn excess_dop(fix: Fix, limit: Dop?) -> F64? {
 }
 
 // A DOP isn't held against a still fix, or against a lone wild fix's neighbors.
-fn with_high_dops(track: [Fix], doubts: [Doubt?], limits: DoubtLimits) -> List<Doubt?> {
+fn with_high_dops(
+  track: [Fix],
+  route: Route,
+  doubts: [Doubt?],
+  limits: DoubtLimits,
+) -> List<Doubt?> {
+  proved require identical(route, route_of(track, limits.top_speed))
   proved require doubts.size == track.size
   proved require every at, doubt in doubts {
     doubt is none or not is_neighbor(track, at, limits.top_speed)
@@ -102,8 +109,8 @@ fn with_high_dops(track: [Fix], doubts: [Doubt?], limits: DoubtLimits) -> List<D
 
   if track.all(fix => excess_dop(fix, limits.highest_dop) is none) { return doubts }
 
-  neighbors = find_neighbors(track, limits.top_speed)
-  threes = find_threes(track, limits)
+  neighbors = find_neighbors(track, route, limits.top_speed)
+  threes = find_threes(track, route, limits)
   still = find_stillness(track, doubts, limits.still)
   blamed = List.filled_by(track.size, at => {
     if doubts[at] is not none or neighbors.has(at) or threes.has(at) or still.has(at) {
@@ -117,21 +124,21 @@ fn with_high_dops(track: [Fix], doubts: [Doubt?], limits: DoubtLimits) -> List<D
 }
 
 // The positions of the lone wild fixes' neighbors.
-fn find_neighbors(track: [Fix], top_speed: Speed) -> Set<Int> {
+fn find_neighbors(track: [Fix], route: Route, top_speed: Speed) -> Set<Int> {
+  proved require identical(route, route_of(track, top_speed))
   claim every at: Int { result.has(at) == is_neighbor(track, at, top_speed) }
 
-  route = route_of(find_originals(track, top_speed))
-  stops = route.map(at => track[at])
   var found = Set<Int>()
-  for i, at in route {
+  for i, at in route.positions {
     invariant every position: Int {
       found.has(position) == any k in 0..i {
-        route[k] == position
-          and (is_wild_alone(stops, k - 1, top_speed) or is_wild_alone(stops, k + 1, top_speed))
+        route.positions[k] == position
+          and (is_wild_alone(route.fixes, k - 1, top_speed)
+            or is_wild_alone(route.fixes, k + 1, top_speed))
       }
     }
 
-    if is_lone_wild(stops, i - 1, top_speed) or is_lone_wild(stops, i + 1, top_speed) {
+    if is_lone_wild(route.fixes, i - 1, top_speed) or is_lone_wild(route.fixes, i + 1, top_speed) {
       found.add(at)
     }
   }
@@ -140,35 +147,34 @@ fn find_neighbors(track: [Fix], top_speed: Speed) -> Set<Int> {
 }
 
 // The positions of any three fixes in a row that make a spell by themselves.
-fn find_threes(track: [Fix], limits: DoubtLimits) -> Set<Int> {
+fn find_threes(track: [Fix], route: Route, limits: DoubtLimits) -> Set<Int> {
+  proved require identical(route, route_of(track, limits.top_speed))
   claim if is_in_order(track) {
     every at: Int { result.has(at) == is_among_three(track, at, limits) }
   }
 
-  route = route_of(find_originals(track, limits.top_speed))
-  stops = route.map(at => track[at])
-  prove if is_in_order(track) { is_in_order(stops) }
+  prove if is_in_order(track) { is_in_order(route.fixes) }
   var found = Set<Int>()
-  for i, at in route {
+  for i, at in route.positions {
     invariant if is_in_order(track) {
       every position: Int {
         found.has(position) == any k in 0..i {
-          route[k] == position and is_one_of_three(stops, k, limits.still)
+          route.positions[k] == position and is_one_of_three(route.fixes, k, limits.still)
         }
       }
     }
 
-    if is_in_spell_of_three(stops, i, limits.still) { found.add(at) }
+    if is_in_spell_of_three(route.fixes, i, limits.still) { found.add(at) }
   }
 
   found
 }
 
-fn is_in_spell_of_three(stops: [Fix], i: Int, still: StillLimits) -> Bool {
-  claim if is_in_order(stops) { result == is_one_of_three(stops, i, still) }
+fn is_in_spell_of_three(fixes: [Fix], i: Int, still: StillLimits) -> Bool {
+  claim if is_in_order(fixes) { result == is_one_of_three(fixes, i, still) }
 
-  for first in max(0, i - 2)..=min(i, stops.size - 3) {
-    if is_spell_of_three(stops, first, still) { return true }
+  for first in max(0, i - 2)..=min(i, fixes.size - 3) {
+    if is_spell_of_three(fixes, first, still) { return true }
   }
 
   false

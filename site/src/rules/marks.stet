@@ -7,7 +7,7 @@ import ./fixes {
 import ./leaps {
   find_leaps, is_lone_wild, is_resting, is_wild_alone, sound_neighbors, without_spells,
 }
-import ./repeats { find_originals, route_of }
+import ./repeats { Route, route_of }
 import ./stillness { Spell, StillLimits, is_spell, is_spell_of_three, spell_of_each }
 
 part doubts, high_dops, notices
@@ -82,13 +82,13 @@ pub fn mark(track: [Fix], limits: Limits) -> List<Marked> {
   claim every i in 0..track.size { identical(result[i].fix, track[i]) }
 
   // A lone wild fix takes the blame by itself. Its neighbors are the nearest that aren't repeats.
-  spec route = route_of(find_originals(track, limits.top_speed))
-  claim every i, marked in result { is_repeat(marked) == not route.has(i) }
-  claim every i in 1..route.size - 1 {
-    if is_wild_alone(route.map(at => track[at]), i, limits.top_speed) {
-      is_leap(result[route[i]])
-        and is_blameless(result[route[i - 1]])
-        and is_blameless(result[route[i + 1]])
+  spec route = route_of(track, limits.top_speed)
+  claim every i, marked in result { is_repeat(marked) == not route.positions.has(i) }
+  claim every i in 1..route.positions.size - 1 {
+    if is_wild_alone(route.fixes, i, limits.top_speed) {
+      is_leap(result[route.positions[i]])
+        and is_blameless(result[route.positions[i - 1]])
+        and is_blameless(result[route.positions[i + 1]])
     }
   }
 
@@ -140,18 +140,17 @@ pub fn mark(track: [Fix], limits: Limits) -> List<Marked> {
   }
 
   // Stillness never causes a doubt, since a leap has to be one by the top speed alone.
-  spec stops = route.map(at => track[at])
-  spec astray = find_leaps(stops, limits.top_speed)
-  claim every i, at in route { astray[i] or not is_leap(result[at]) }
+  spec astray = find_leaps(route.fixes, limits.top_speed)
+  claim every i, at in route.positions { astray[i] or not is_leap(result[at]) }
 
   // Three such leaps in a row aren't doubted if they make a spell. No other is cleared, unless it's
   // just before a lone wild fix's neighbor.
   claim if is_in_order(track) {
-    every i, at in route {
-      if is_resting(stops, astray, i, limits.still()) {
+    every i, at in route.positions {
+      if is_resting(route.fixes, astray, i, limits.still()) {
         result[at].doubt is none
       } else if astray[i] {
-        is_leap(result[at]) or is_wild_alone(stops, i + 2, limits.top_speed)
+        is_leap(result[at]) or is_wild_alone(route.fixes, i + 2, limits.top_speed)
       }
     }
   }
@@ -164,7 +163,7 @@ pub fn mark(track: [Fix], limits: Limits) -> List<Marked> {
   }
 
   // The leaps and repeats are those that are found with no thought of DOP.
-  spec by_motion = find_doubts(track, limits.top_speed, limits.still())
+  spec by_motion = find_doubts(track, route, limits.top_speed, limits.still())
   claim every i, marked in result {
     if has_high_dop(marked) { by_motion[i] is none } else { identical(marked.doubt, by_motion[i]) }
   }
@@ -181,9 +180,10 @@ pub fn mark(track: [Fix], limits: Limits) -> List<Marked> {
     identical(result[i].doubt, all_doubts(track, limits.for_doubts())[i])
   }
 
-  prove every i, at in route {
-    if is_resting(stops, astray, i, limits.still()) {
-      is_one_of_three(stops, i, limits.still()) and is_among_three(track, at, limits.for_doubts())
+  prove every i, at in route.positions {
+    if is_resting(route.fixes, astray, i, limits.still()) {
+      is_one_of_three(route.fixes, i, limits.still())
+        and is_among_three(track, at, limits.for_doubts())
     }
   }
 

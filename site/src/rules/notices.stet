@@ -75,10 +75,10 @@ fn sound_positions(doubts: [Doubt?]) -> List<Int> {
 
 // Gives the spell of each position that's in one.
 fn find_stillness(track: [Fix], doubts: [Doubt?], limits: StillLimits) -> Map<Int, Still> {
-  spec stops = sound_positions(doubts)
-  spec sound_fixes = stops.map(at => track[at])
+  spec positions = sound_positions(doubts)
+  spec sound_fixes = positions.map(at => track[at])
   claim every i, spell in spell_of_each(sound_fixes, limits) {
-    identical(result.get(stops[i]), spell.map(it => still_of(sound_fixes, it)))
+    identical(result.get(positions[i]), spell.map(it => still_of(sound_fixes, it)))
   }
 
   sound = sound_positions(doubts)
@@ -86,11 +86,11 @@ fn find_stillness(track: [Fix], doubts: [Doubt?], limits: StillLimits) -> Map<In
   spells = spell_of_each(fixes, limits)
   var still = Map<Int, Still>()
   for i, at in sound {
-    invariant every k, stop in sound {
+    invariant every k, position in sound {
       if k < i {
-        identical(still.get(stop), spells[k].map(it => still_of(fixes, it)))
+        identical(still.get(position), spells[k].map(it => still_of(fixes, it)))
       } else {
-        not still.has(stop)
+        not still.has(position)
       }
     }
 

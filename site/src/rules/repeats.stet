@@ -3,10 +3,27 @@ import ./fixes { Fix, Speed, is_in_order, is_too_fast, meters_between }
 
 const neighbors_each_side = 3
 
+// The track without its repeats. A position is an index into the whole track.
+pub data Route {
+  fixes: List<Fix>,
+  positions: List<Int>,  // The position of each of those fixes.
+  originals: List<Int>,  // At each position, that of the fix that stands for its time.
+}
+
+pub fn route_of(track: [Fix], top_speed: Speed) -> Route {
+  claim result.originals == find_originals(track, top_speed)
+  claim result.positions == standing_positions(result.originals)
+  claim identical(result.fixes, result.positions.map(at => track[at]))
+
+  originals = find_originals(track, top_speed)
+  positions = standing_positions(originals)
+  Route { fixes: positions.map(at => track[at]), positions, originals }
+}
+
 // For each fix, gives the position of the one that stands for its time, which is usually itself.
 // That's whichever best fits the fixes around it, so that a wild fix can't push the blame onto a
 // sound one by coming first. Of exact copies, it's the first.
-pub fn find_originals(track: [Fix], top_speed: Speed) -> List<Int> {
+fn find_originals(track: [Fix], top_speed: Speed) -> List<Int> {
   claim result.size == track.size
   claim every original in result { 0 <= original < track.size and result[original] == original }
 
@@ -44,7 +61,7 @@ spec fn has_one_for_each_time(track: [Fix], originals: [Int]) -> Bool {
 }
 
 // The positions that the track goes through, which are those of all but the repeats.
-pub fn route_of(originals: [Int]) -> List<Int> {
+fn standing_positions(originals: [Int]) -> List<Int> {
   claim every at in result { 0 <= at < originals.size and originals[at] == at }
   claim every at, original in originals { original != at or result.has(at) }
   claim every later in 0..result.size {
@@ -53,12 +70,12 @@ pub fn route_of(originals: [Int]) -> List<Int> {
 
   claim if every at, original in originals { original == at } { result == originals }
 
-  var route = List<Int>()
+  var positions = List<Int>()
   for at, original in originals {
-    if original == at { route.push(at) }
+    if original == at { positions.push(at) }
   }
 
-  route
+  positions
 }
 
 // Being in reach comes before being near, since some of the fixes around it may be days away.

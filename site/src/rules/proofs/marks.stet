@@ -23,13 +23,13 @@ pub proof fn only_the_thrown_fix_is_marked(track: [Fix], wild: Int, limits: Limi
   }
 
   spec all = mark(track, limits)
-  spec route = route_of(find_originals(track, limits.top_speed))
+  spec route = route_of(track, limits.top_speed)
   prove is_in_order(track)
 
   // No time is repeated, so the route is the whole track.
-  prove every at, original in find_originals(track, limits.top_speed) { original == at }
-  prove route.size == track.size and every i, at in route { at == i }
-  prove is_wild_alone(route.map(at => track[at]), wild, limits.top_speed)
+  prove every at, original in route.originals { original == at }
+  prove route.positions.size == track.size and every i, at in route.positions { at == i }
+  prove is_wild_alone(route.fixes, wild, limits.top_speed)
   prove is_leap(all[wild])
 }
 
