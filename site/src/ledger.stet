@@ -1,8 +1,9 @@
 // The account of every pasted row, which the table shows and the copies are written from.
 import fields
 import ./reading/sheet { Row, Sheet, has_own_lines }
-import ./rules/decisions { Decisions, Fate, fate_of }
+import ./rules/decisions { Decisions }
 import ./rules/deployment { Deployment, Side }
+import ./rules/fates { Fate, fate_of }
 import ./rules/marks { Limits, Marked, mark }
 import ./wording { as_reason, doubt_name, finding, notice_name, outside_reason }
 

@@ -2,6 +2,7 @@ import ./ledger { ledger_of }
 import ./reading/cells { Separator }
 import ./reading/guess { guess_layout }
 import ./reading/sheet { Sheet, read_sheet }
+import ./rules/carrying { carried_decisions }
 import ./rules/decisions { Decisions }
 import ./rules/deployment { unbounded }
 import ./rules/marks { Limits, mark }
@@ -72,7 +73,7 @@ fn excluding_all(sheet: Sheet) -> Decisions {
 test "a copy is the same whether she decided before its rows moved or after" (stops: Stops) {
   text = stops.map(((day, valley)) => "2026-03-0{day} 08:00,{valley},10\n").join("")
   (before, after) = (read_sheet(text, Layout {}), read_sheet("no fix\n{text}", Layout {}))
-  carried = excluding_all(before).carried(before.rows, after.rows)
+  carried = carried_decisions(excluding_all(before), before.rows, after.rows)
   copies = [carried, excluding_all(after)].map(decisions => {
     report(
       ledger_of(after.rows, mark(after.track(), Limits {}), decisions, unbounded),

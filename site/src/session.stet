@@ -8,13 +8,15 @@ import ./older_work { repaired_layout }
 import ./reading/guess { guess_layout }
 import ./reading/heading { with_heading }
 import ./reading/sheet { Layout, read_sheet }
-import ./rules/decisions { Decisions, Verdict, excludable_doubts, open_doubts, tally_of }
+import ./rules/decisions { Decisions, Verdict }
 import ./rules/deployment { Deployment, unbounded }
 import ./rules/events { events_of }
+import ./rules/fates { tally_of }
 import ./rules/marks { Limits, mark }
 import ./rules/outline { area_of, outline_of }
 import ./rules/projection { flatten, flatten_beside }
 import ./rules/survey { outlines_of, rank }
+import ./rules/undecided { excludable_doubts, open_doubts }
 import ./sample
 import ./wording { finding }
 

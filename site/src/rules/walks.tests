@@ -1,5 +1,6 @@
-// Builds tracks on the equator, where distances can be worked out by hand.
+// Builds tracks on the equator, where distances can be worked out by hand, and rows of text.
 import random
+import ../reading/sheet { Layout, Row, read_sheet }
 import ./fixes { Fix, Place }
 
 pub const km_per_degree = 111.19508
@@ -42,4 +43,9 @@ pub fn moved(fix: Fix, kilometers: F64, edit rng: random.Rng) -> Fix {
   (degrees, bearing) = (kilometers / km_per_degree, (360.0 * rng.float()).to_radians())
   latitude = fix.place.latitude + degrees * bearing.cos()
   Fix { ..fix, place: Place { latitude, longitude: fix.place.longitude + degrees * bearing.sin() } }
+}
+
+// A row for each hour. One that no day has makes its row unreadable.
+pub fn rows_at(hours: [Int]) -> List<Row> {
+  read_sheet(hours.map(hour => "2026-03-04 {hour}:00,61,10").join("\n"), Layout {}).rows
 }

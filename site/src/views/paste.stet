@@ -6,6 +6,7 @@ import ../reading/animals { has_several_animals }
 import ../reading/guess { guess_as_corrected }
 import ../reading/joins { clash_in }
 import ../reading/sheet { Layout, Sheet, read_sheet }
+import ../rules/carrying { carried_decisions }
 import ../session { Source }
 import ./columns { ColumnChoices }
 
@@ -55,7 +56,7 @@ pub view PasteDialog(on.close) {
       // A file that was slow to open may have replaced the text while she was being asked.
       if @clash is not none { return }
 
-      carried = session.decided.carried(session.sheet.rows, @sheet.rows)
+      carried = carried_decisions(session.decided, session.sheet.rows, @sheet.rows)
       lost = session.decided.by_line.size - carried.by_line.size
       bounds = session.deployment.carried(session.sheet.rows, @sheet.rows)
       is_cleared = bounds != session.deployment
