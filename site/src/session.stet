@@ -16,7 +16,7 @@ import ./rules/marks { Limits, mark }
 import ./rules/outline { area_of, outline_of }
 import ./rules/projection { flatten, flatten_beside }
 import ./rules/survey { outlines_of, rank }
-import ./rules/undecided { excludable_doubts, open_doubts }
+import ./rules/undecided { open_doubts, proposal_of }
 import ./sample
 import ./wording { finding }
 
@@ -91,7 +91,7 @@ pub live inside_outline = outline_of(@points)
 pub live track = mark(@fixes, @limits)
 pub live outlines = outlines_of(@track, @points, @decided)
 pub live open = open_doubts(@track, @decided)
-pub live excludable = excludable_doubts(@track, @decided, @limits.highest_dop)
+pub live proposal = proposal_of(@track, @decided, @limits.highest_dop)
 pub live ranking = rank(@track, @points, @outlines.sound)
 pub live tally = tally_of(@sheet.rows, @decided, @deployment)
 pub live entries = ledger_of(@sheet.rows, @track, @decided, @deployment)

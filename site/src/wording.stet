@@ -2,6 +2,7 @@
 import ./formats { distance, span, speed }
 import ./rules/deployment { Side }
 import ./rules/marks { Doubt, Marked, Notice }
+import ./rules/undecided { WhyLeft }
 
 const digits = ascii_set("0123456789")
 
@@ -54,6 +55,14 @@ pub fn as_reason(found: Str) -> Text {
 
   (before, some(after)) = found.cut_text(" as line ") else return found
   "{before} as another fix{after[after.bytes.skip(0, digits)..]}"
+}
+
+pub fn left_detail(why: WhyLeft) -> Text {
+  match why {
+    :twin_is_excluded(line) => "line {line} is excluded, so this may be the last fix at that time."
+    :twin_has_high_dop(line) =>
+      "line {line} has a high DOP, so this may be the better fix at that time."
+  }
 }
 
 // Why a fix is excluded, if it's outside the deployment.

@@ -4,13 +4,13 @@ import ../rules/survey { Ranked }
 import ../session
 import ../spotlight
 import ../undo
-import ../wording { doubt_detail, doubt_name }
+import ../wording { doubt_detail, doubt_name, left_detail }
 import ./verdict { ReasonField, VerdictButtons }
 
 const batch_size = 10
 
 fn exclude_open_doubts() {
-  lines = session.excludable.map(marked => marked.fix.line)
+  lines = session.proposal.taken.map(marked => marked.fix.line)
   before = copy session.decided
   session.decide(lines, :exclude)
   undo.offer("Excluded {lines.size.with_noun("fix", "fixes")}.", lines, before)
@@ -18,14 +18,13 @@ fn exclude_open_doubts() {
 
 pub view Ranking() {
   var shown = batch_size
-  live offered = Set.of(session.excludable.map(marked => marked.fix.line))
 
   <section class="ranking">
     <header>
       <h2>"Doubtful fixes"</h2>
-      if not session.excludable.is_empty() {
+      if not session.proposal.taken.is_empty() {
         <button class="small" on.click={exclude_open_doubts()}>
-          "Exclude {session.excludable.size} undecided"
+          "Exclude {session.proposal.taken.size} undecided"
         </button>
       }
     </header>
@@ -35,12 +34,7 @@ pub view Ranking() {
       </p>
       <ol class="entries">
         for i, entry in session.ranking[..min(@shown, session.ranking.size)] {
-          <Entry
-            entry={entry}
-            place={i + 1}
-            most_added={worst.added}
-            is_offered={@offered.has(entry.line)}
-          />
+          <Entry entry={entry} place={i + 1} most_added={worst.added}/>
         }
       </ol>
     } else {
@@ -56,7 +50,7 @@ pub view Ranking() {
   </section>
 }
 
-view Entry(entry: Ranked, place: Int, most_added: F64, is_offered: Bool) {
+view Entry(entry: Ranked, place: Int, most_added: F64) {
   verdict = session.decided.verdict(entry.line)
   percent = if most_added > 0.0 { 100.0 * entry.added / most_added } else { 0.0 }
 
@@ -76,16 +70,8 @@ view Entry(entry: Ranked, place: Int, most_added: F64, is_offered: Bool) {
     </div>
     <VerdictButtons line={entry.line}/>
     <ReasonField line={entry.line}/>
-    if verdict is none and not is_offered and entry.doubt is :repeat(twin, _) {
-      <p class="hint left">"Left for you to decide: {why_left(twin)}"</p>
+    if session.proposal.left.get(entry.line) is some(why) {
+      <p class="hint left">"Left for you to decide: {left_detail(why)}"</p>
     }
   </li>
-}
-
-fn why_left(twin: Int) -> Text {
-  if session.decided.excludes(twin) {
-    "line {twin} is excluded, so this may be the last fix at that time."
-  } else {
-    "line {twin} has a high DOP, so this may be the better fix at that time."
-  }
 }
