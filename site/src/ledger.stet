@@ -5,7 +5,7 @@ import ./rules/decisions { Decisions }
 import ./rules/deployment { Deployment, Side }
 import ./rules/fates { Fate, fate_of }
 import ./rules/marks { Limits, Marked, mark }
-import ./wording { as_reason, doubt_name, finding, notice_name, outside_reason }
+import ./wording { doubt_name, finding, notice_name, outside_reason }
 
 pub data Entry {
   line: Int,
@@ -32,7 +32,7 @@ spec fn is_reason_of(reason: Str, row: Row, decisions: Decisions, deployment: De
     (_, some(it)) if not it.reason.is_blank() => reason == it.reason
     (_, some(it)) if it.verdict == :keep => reason == "Checked and kept."
     (_, some(it)) if it.finding == "" => reason == "Excluded by hand."
-    (_, some(it)) => reason == as_reason(it.finding)
+    (_, some(it)) => reason == it.finding
   }
 }
 
@@ -146,10 +146,6 @@ fn reason_for(row: Row, decisions: Decisions, side: Side) -> Text {
   if not decision.reason.is_blank() { return decision.reason }
   match decision.verdict {
     :keep => "Checked and kept."
-    :exclude => if decision.finding.is_empty() {
-      "Excluded by hand."
-    } else {
-      as_reason(decision.finding)
-    }
+    :exclude => if decision.finding.is_empty() { "Excluded by hand." } else { decision.finding }
   }
 }

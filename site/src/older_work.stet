@@ -6,6 +6,11 @@ import ./reading/guess { guess_layout }
 import ./reading/sheet { Layout, has_fix, read_sheet }
 import ./reading/trials { badness, excerpt_of }
 import ./reading/values { is_degrees }
+import ./rules/decisions { Decisions }
+
+// What came before a twin's line in an older finding.
+const cited_line = " as line "
+const digits = ascii_set("0123456789")
 
 // `is_glued` says that the saved columns were counted as `split_glued` counts them.
 pub fn repaired_layout(text: Str, saved: Layout, is_glued: Bool) -> Layout {
@@ -69,4 +74,21 @@ fn split_glued(line: Str) -> List<Text> {
   }
 
   cells
+}
+
+// An older version saved a repeat's finding with its twin's line, which may since have moved.
+pub fn repaired_decisions(take saved: Decisions) -> Decisions {
+  for _, edit decision in saved.by_line {
+    if decision.finding.contains(cited_line) { decision.finding = without_line(decision.finding) }
+  }
+
+  saved
+}
+
+// These are that version's words, so they don't follow any change to wording.stet.
+fn without_line(finding: Str) -> Text {
+  claim result.is_empty() == finding.is_empty()
+
+  (before, some(after)) = finding.cut_text(cited_line) else return finding
+  "{before} as another fix{after[after.bytes.skip(0, digits)..]}"
 }

@@ -42,3 +42,20 @@ test "saved columns stay as they are if just some rows had a letter glued on" {
   saved = Layout { separator: :spaces, heading_line: 1, latitude: 3, longitude: 4 }
   expect with_unglued_columns(text, saved) == saved
 }
+
+test "a saved finding loses its twin's line, and nothing else changes" {
+  (cited, lasting) = each(
+    ("same time and place as line 7.", "same time and place as another fix."),
+    ("same time as line 15, but 2.8 km away.", "same time as another fix, but 2.8 km away."),
+    ("the collar reported 9.5.", "the collar reported 9.5."),
+    ("", ""),
+  )
+  [saved, repaired] = [cited, lasting].map(finding => {
+    var decisions = Decisions {}
+    decisions.decide(3, :exclude, finding)
+    decisions.explain(3, "The same as line 2")
+    decisions
+  }) else panic("there are two")
+
+  expect repaired_decisions(saved) == repaired
+}

@@ -6,7 +6,7 @@ import ./rules/carrying { carried_decisions }
 import ./rules/decisions { Decisions }
 import ./rules/deployment { unbounded }
 import ./rules/marks { Limits, mark }
-import ./wording { finding }
+import ./wording { lasting_finding }
 
 fn written(text: Str, layout: Layout) -> Text {
   sheet = read_sheet(text, layout)
@@ -64,7 +64,7 @@ type Stops = List<(Day, Valley)> where it.size <= 10
 fn excluding_all(sheet: Sheet) -> Decisions {
   var decisions = Decisions {}
   for marked in mark(sheet.track(), Limits {}) {
-    decisions.decide(marked.fix.line, :exclude, finding(marked))
+    decisions.decide(marked.fix.line, :exclude, lasting_finding(marked))
   }
 
   decisions

@@ -4,7 +4,7 @@ import json { Json }
 import page
 import storage
 import ./ledger { ledger_of }
-import ./older_work { repaired_layout }
+import ./older_work { repaired_decisions, repaired_layout }
 import ./reading/guess { guess_layout }
 import ./reading/heading { with_heading }
 import ./reading/sheet { Layout, read_sheet }
@@ -18,7 +18,7 @@ import ./rules/projection { flatten, flatten_beside }
 import ./rules/survey { outlines_of, rank }
 import ./rules/undecided { open_doubts, proposal_of }
 import ./sample
-import ./wording { finding }
+import ./wording { lasting_finding }
 
 pub data Source { text: Text, layout: Layout }
 pub Source is Json
@@ -74,7 +74,7 @@ live work = if @held_back is some(held) and held.source_id == @source_id {
   SavedDecisions {}
 }
 
-pub live decided = @work.decisions
+pub live decided = repaired_decisions(@work.decisions)
 pub live deployment = @work.deployment
 
 pub live is_sample = @source.text == sample.text
@@ -123,7 +123,7 @@ pub fn decide(lines: [Int], verdict: Verdict) {
   var next = @decided
   for line in lines {
     position = @positions.get(line) else continue
-    next.decide(line, verdict, finding(@track[position]))
+    next.decide(line, verdict, lasting_finding(@track[position]))
   }
 
   save(next, @deployment)

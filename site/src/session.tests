@@ -1,7 +1,7 @@
 import test_tabs { BrowserTab, css, open_blank_tab, open_tab }
 import ./views/steps {
-  bounds, change_to, deploy, end_at, five_under, limit_dop, open_with, season, square, start_at,
-  tally,
+  bounds, change_to, deploy, end_at, five_under, left_out, limit_dop, open_with, season, square,
+  start_at, tally,
 }
 
 with test_tabs
@@ -128,6 +128,19 @@ test "work that was saved before there were deployments opens with none" {
   tab.visit("/")
   expect bounds(tab) == ["", ""]
   expect tab.value("Reason for line 74") == "In the lake"
+}
+
+test "a reason that was saved with its twin's line cites none, and isn't shown beside its mark" {
+  tab = open_blank_tab()
+  tab.store(
+    :local,
+    "decisions",
+    `{"source_id":"sample","decisions":{"by_line":[[16,{"verdict":"exclude","finding":"Repeated time: same time as line 15, but 2.8 km away.","reason":""}]]}}`,
+  )
+  tab.visit("/")
+  expect left_out(tab)[0] == "16 Repeated time: same time as another fix, but 2.8 km away."
+  expect tab.texts(css("tbody tr:nth-child(15) small"))
+    == ["Repeated time: same time as line 15, but 2.8 km away."]
 }
 
 test "limits that were saved before there was a highest DOP open with none" {

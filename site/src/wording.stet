@@ -4,8 +4,6 @@ import ./rules/deployment { Side }
 import ./rules/marks { Doubt, Marked, Notice }
 import ./rules/undecided { WhyLeft }
 
-const digits = ascii_set("0123456789")
-
 pub table doubt_name(doubt: Doubt) -> Str {
   :leap(_)      => "Impossible leap"
   :repeat(_, _) => "Repeated time"
@@ -18,11 +16,19 @@ pub table notice_name(notice: Notice) -> Str {
   :fast_step(_)    => "Fast step"
 }
 
-pub fn doubt_detail(doubt: Doubt) -> Text {
+// Saved decisions hold these words, and the notices', as they were when she decided. Rewording them
+// doesn't change those, so the table would show an earlier decision's old words beside the new.
+pub fn doubt_detail(doubt: Doubt, cites_line: Bool = true) -> Text {
   match doubt {
     :leap(step) => "{distance(step.meters)} off the track, at {speed(step.speed)}"
-    :repeat(line, meters) if meters == 0.0 => "same time and place as line {line}"
-    :repeat(line, meters) => "same time as line {line}, but {distance(meters)} away"
+    :repeat(line, meters) => {
+      twin: Text = if cites_line { "line {line}" } else { "another fix" }
+      if meters == 0.0 {
+        "same time and place as {twin}"
+      } else {
+        "same time as {twin}, but {distance(meters)} away"
+      }
+    }
     :high_dop(dop) => "the collar reported {dop}"
   }
 }
@@ -36,10 +42,10 @@ pub fn notice_detail(notice: Notice) -> Text {
 }
 
 // All of a fix's marks, as sentences. It's empty if there are none.
-pub fn finding(marked: Marked) -> Text {
+pub fn finding(marked: Marked, cites_line: Bool = true) -> Text {
   var sentences = List<Text>()
   if marked.doubt is some(doubt) {
-    sentences.push("{doubt_name(doubt)}: {doubt_detail(doubt)}.")
+    sentences.push("{doubt_name(doubt)}: {doubt_detail(doubt, cites_line: cites_line)}.")
   }
 
   for notice in marked.notices {
@@ -49,13 +55,9 @@ pub fn finding(marked: Marked) -> Text {
   sentences.join(" ")
 }
 
-// A finding as the reason for a decision. That may be carried to other text, so it cites no line.
-pub fn as_reason(found: Str) -> Text {
-  claim result.is_empty() == found.is_empty()
-
-  (before, some(after)) = found.cut_text(" as line ") else return found
-  "{before} as another fix{after[after.bytes.skip(0, digits)..]}"
-}
+// The finding that a decision keeps, as its reason if she gives none. That may be carried to other
+// text, so it cites no line.
+pub fn lasting_finding(marked: Marked) -> Text { finding(marked, cites_line: false) }
 
 pub fn left_detail(why: WhyLeft) -> Text {
   match why {

@@ -5,8 +5,8 @@ import json { Json }
 pub type Verdict = keep | exclude
 pub Verdict is Json
 
-// `finding` is how the fix was marked when she decided, which a new top speed may later change.
-// `reason` is in her own words.
+// `finding` is how the fix was marked when she decided, which a new top speed may later change. It
+// cites no line, since the lines may change too. `reason` is in her own words.
 pub data Decision { verdict: Verdict, finding: Text = "", reason: Text = "" }
 pub Decision is Json
 

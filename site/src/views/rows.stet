@@ -5,7 +5,7 @@ import ../rules/decisions { Verdict }
 import ../session
 import ../spotlight
 import ../undo
-import ../wording { as_reason }
+import ../wording { lasting_finding }
 import ./spelled { SpelledRow }
 import ./verdict { VerdictButtons }
 
@@ -82,9 +82,15 @@ view Pasted(entry: Entry) {
   if not entry.finding.is_empty() {
     <small class="finding" class.doubtful={entry.is_doubtful}>{entry.finding}</small>
   }
-  if not entry.reason.is_empty() and entry.reason != as_reason(entry.finding) {
+  if not entry.reason.is_empty() and not reason_repeats_marks(entry) {
     <small>{entry.reason}</small>
   }
+}
+
+fn reason_repeats_marks(entry: Entry) -> Bool {
+  not entry.finding.is_empty()
+    and session.positions.get(entry.line) is some(position)
+    and entry.reason == lasting_finding(session.track[position])
 }
 
 // Decides about the rows that she has ticked.
