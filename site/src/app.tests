@@ -1,5 +1,5 @@
 import test_tabs { css, open_tab }
-import ./views/steps { limit_dop, open_with, square, start_at }
+import ./views/steps { limit_dop, open_with, square, start_at, tally }
 
 with test_tabs
 
@@ -60,11 +60,11 @@ test "two years of hourly fixes can be checked and cleaned" {
   // This is the time of the 501st fix, and one of those before it was already excluded.
   tab.click("Close")
   start_at(tab, "2023-12-05 18:13:20")
-  expect tab.texts(css(".tally")) == ["16,966 kept, 534 excluded, 0 unreadable"]
+  expect tally(tab) == "16,966 kept, 534 excluded, 0 unreadable"
 
   // A tenth of the 17,000 that are inside have a DOP of 10. At this speed, 34 of those are the
   // neighbors of a leap.
   limit_dop(tab, "9")
   tab.click("Exclude 1666 undecided")
-  expect tab.texts(css(".tally")) == ["15,300 kept, 2,200 excluded, 0 unreadable"]
+  expect tally(tab) == "15,300 kept, 2,200 excluded, 0 unreadable"
 }

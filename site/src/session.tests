@@ -1,8 +1,5 @@
 import test_tabs { BrowserTab, css, open_blank_tab, open_tab }
-import ./views/steps {
-  bounds, change_to, deploy, end_at, five_under, left_out, limit_dop, open_with, season, square,
-  start_at, tally,
-}
+import ./views/steps { bounds, change_to, copy_text, deploy, end_at, five_under, left_out, limit_dop, open_with, season, square, start_at, tally }
 
 with test_tabs
 
@@ -54,9 +51,9 @@ test "a download that's too long to save doesn't cost her the decisions that wer
   // There was no room for the text, but there is for the decisions.
   tab.set_storage_full(false)
   tab.click("Exclude line 8")
-  expect tab.texts(css(".tally")) == ["4 kept, 2 excluded, 1 unreadable"]
+  expect tally(tab) == "4 kept, 2 excluded, 1 unreadable"
   tab.reload()
-  expect tab.texts(css(".tally")) == ["4 kept, 1 excluded, 1 unreadable"]
+  expect tally(tab) == "4 kept, 1 excluded, 1 unreadable"
 }
 
 test "whichever saves fail, another tab finds all that was there at the last one with no warning" {
@@ -75,7 +72,7 @@ test "whichever saves fail, another tab finds all that was there at the last one
     if not tab.has_text(css(".headline"), "couldn’t save") { saved = tab.texts(css("tbody tr")) }
   }
 
-  expect tab.texts(css(".tally")) == ["2 kept, 3 excluded, 3 unreadable"]
+  expect tally(tab) == "2 kept, 3 excluded, 3 unreadable"
   expect open_tab("/").texts(css("tbody tr")) == saved
 }
 
@@ -87,7 +84,7 @@ test "two tabs add to each other's bounds and decisions" {
   second.click("Exclude line 12")
   for tab in [first, second] {
     expect bounds(tab) == ["2026-05-02 16:00", "2026-05-03"]
-    expect tab.texts(css(".tally")) == ["5 kept, 7 excluded, 1 unreadable"]
+    expect tally(tab) == "5 kept, 7 excluded, 1 unreadable"
   }
 }
 
@@ -99,10 +96,10 @@ test "the deployment of text that wasn't saved isn't applied to the text that wa
   tab.click("Drop and continue")
   tab.set_storage_full(false)
   start_at(tab, "2026-03-04 02:00")
-  expect tab.texts(css(".tally")) == ["4 kept, 1 excluded, 1 unreadable"]
+  expect tally(tab) == "4 kept, 1 excluded, 1 unreadable"
   tab.reload()
   expect bounds(tab) == ["2026-05-02 16:00", "2026-05-03"]
-  expect tab.texts(css(".tally")) == ["7 kept, 5 excluded, 1 unreadable"]
+  expect tally(tab) == "7 kept, 5 excluded, 1 unreadable"
 }
 
 test "if new text was saved and nothing else was, the old deployment isn't applied to it" {
@@ -115,7 +112,7 @@ test "if new text was saved and nothing else was, the old deployment isn't appli
   tab.reload()
   expect bounds(tab) == ["", ""]
   tab.click("Exclude 1 undecided")
-  expect tab.texts(css(".tally")) == ["4 kept, 1 excluded, 1 unreadable"]
+  expect tally(tab) == "4 kept, 1 excluded, 1 unreadable"
 }
 
 test "work that was saved before there were deployments opens with none" {
@@ -175,10 +172,8 @@ test "saved text with tabs is read by its tabs, and keeps her decisions" {
     2026-05-04 04:00,61.430,11.070,6,5
     """
   tab = open_saved(text, Layout { heading_line: 1 })
-  expect tab.texts(css(".rows .tally")) == ["1 kept, 1 excluded, 1 unreadable"]
-  tab.click("Copy out")
-  expect tab.value("Text to copy").contains("02:00\t\t\t0\t3\t3\tunreadable")
-  tab.click("Close")
+  expect tally(tab) == "1 kept, 1 excluded, 1 unreadable"
+  expect copy_text(tab).contains("02:00\t\t\t0\t3\t3\tunreadable")
   tab.click("Change data")
   expect tab.has_text(css(".preview"), "at 61.42000° N, 11.05000° E.")
 }
@@ -194,7 +189,7 @@ test "saved text with tabs keeps the columns and the order of dates that she cho
 
 test "saved text whose lines mix tabs and spaces still opens, and is split at its tabs" {
   tab = open_saved("2026-05-04 00:00,61.420 11.050\n".repeat(3), Layout {})
-  expect tab.texts(css(".rows .tally")) == ["0 kept, 0 excluded, 3 unreadable"]
+  expect tally(tab) == "0 kept, 0 excluded, 3 unreadable"
 }
 
 // The work is saved as an older version of the page wrote it, with line 3 excluded.

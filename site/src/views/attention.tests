@@ -1,6 +1,5 @@
-import csv
 import test_tabs { BrowserTab, css, open_tab }
-import ./steps { open_with }
+import ./steps { open_with, outcomes }
 
 with test_tabs
 
@@ -37,13 +36,11 @@ fn lying(count: Int, hours_apart: Int, strays: [Int]) -> Text {
 }
 
 // The lines that have each mark in her copy, such as "Stillness: 2 3 4".
-fn marked_lines(tab: BrowserTab) -> List<Text> {
-  tab.click("Copy out")
-  rows = csv.rows(tab.value("Text to copy"), ',')
-  tab.click("Close")
+fn lines_by_mark(tab: BrowserTab) -> List<Text> {
+  rows = outcomes(tab)
   var found = List<Text>()
   for name in ["Impossible leap", "Repeated time", "Long silence", "Fast step", "Stillness"] {
-    lines = rows.filter(cells => cells[5].contains(name)).map(cells => cells[3])
+    lines = rows.filter(cells => cells[2].contains(name)).map(cells => cells[0])
     if not lines.is_empty() { found.push("{name}: {lines.join(" ")}") }
   }
 
@@ -56,7 +53,7 @@ test "a spell lasts through single strays, which get no mark" {
   tab = open_with(lying(19, 4, [5, 11, 17]))
   expect listed(tab) == ["Stillness at lines 2 to 20"]
   expect tab.texts(css(".caption .title")) == ["Still for 3 days"]
-  expect marked_lines(tab) == ["Stillness: 2 3 4 6 7 8 9 10 12 13 14 15 16 18 19 20"]
+  expect lines_by_mark(tab) == ["Stillness: 2 3 4 6 7 8 9 10 12 13 14 15 16 18 19 20"]
 }
 
 test "two strays in a row end a spell" {
@@ -64,7 +61,7 @@ test "two strays in a row end a spell" {
   expect listed(tab) == ["Stillness at lines 2 to 9", "Stillness at lines 12 to 20"]
   expect tab.has_text(css(".attention"), "4 May: hardly moved for 28 hours.")
   expect tab.has_text(css(".attention"), "5 May: hardly moved for 32 hours.")
-  expect marked_lines(tab) == ["Stillness: 2 3 4 6 7 8 9 12 13 14 15 16 18 19 20"]
+  expect lines_by_mark(tab) == ["Stillness: 2 3 4 6 7 8 9 12 13 14 15 16 18 19 20"]
 }
 
 test "a spell lasts through silences, which are still marked" {
@@ -72,7 +69,7 @@ test "a spell lasts through silences, which are still marked" {
   expect listed(tab).filter(it => it.starts_with("Still")) == ["Stillness at lines 2 to 6"]
   expect tab.has_text(css(".attention"), "4 May: hardly moved for 8 days.")
   expect tab.texts(css(".caption .title")) == ["Silent for 48 hours", "Still for 8 days"]
-  expect marked_lines(tab) == ["Long silence: 3 4 5 6", "Stillness: 2 3 4 5 6"]
+  expect lines_by_mark(tab) == ["Long silence: 3 4 5 6", "Stillness: 2 3 4 5 6"]
 }
 
 // The last three fixes lie still for a day, 197 km from the one before.
@@ -91,7 +88,7 @@ const carried_off = """
 
 test "a collar that was carried off is flagged as still, and isn't offered for excluding" {
   tab = open_with(carried_off)
-  expect marked_lines(tab) == ["Fast step: 8", "Stillness: 8 9 10"]
+  expect lines_by_mark(tab) == ["Fast step: 8", "Stillness: 8 9 10"]
   expect listed(tab) == ["Fast step at line 8", "Stillness at lines 8 to 10"]
   expect tab.has_text(css(".attention"), "5 May: hardly moved for 24 hours.")
   expect tab.texts(css("h1")) == ["This range covers 54.3 km²"]
@@ -103,12 +100,12 @@ test "it's a leap if it lay there for less than the hours of stillness" {
   tab = open_with(carried_off.replace("06 08:00", last_time))
   tab.type("Hours of stillness", hours)
   tab.press("enter")
-  expect marked_lines(tab) == ["Impossible leap: 8 9 10"]
+  expect lines_by_mark(tab) == ["Impossible leap: 8 9 10"]
 }
 
 test "a collar that was carried off and brought back has a fast step each way" {
   tab = open_with(
     "{carried_off}\n2026-05-06 20:00,61.4300,11.0000\n2026-05-07 00:00,61.4350,11.0100"
   )
-  expect marked_lines(tab) == ["Fast step: 8 11", "Stillness: 8 9 10"]
+  expect lines_by_mark(tab) == ["Fast step: 8 11", "Stillness: 8 9 10"]
 }

@@ -1,6 +1,6 @@
 import test_tabs { BrowserTab, css, open_tab, role }
 import ../reading/sheet { read_sheet }
-import ./steps { expect_usual_answer, kept_lines, limit_dop, marks, tally }
+import ./steps { copy_text, expect_usual_answer, limit_dop, marks, tally }
 
 with test_tabs
 
@@ -103,5 +103,6 @@ test "a time of day that's far from its date can be chosen, and is still chosen 
   limit_dop(tab, "5")
   tab.reload()
   expect_usual_answer(tab)
-  expect kept_lines(tab)[1] == "2026-05-02,61.4000,11.0000,1.2,00:00,2,kept,,"
+  expect copy_text(tab, part: "Kept only").lines()[1]
+    == "2026-05-02,61.4000,11.0000,1.2,00:00,2,kept,,"
 }

@@ -1,6 +1,6 @@
 import csv
 import test_tabs { css }
-import ./steps { change_to, copied, five_fixes, open_screened, open_with, square }
+import ./steps { change_to, copy_text, five_fixes, open_screened, open_with, outcomes, square }
 
 with test_tabs
 
@@ -53,8 +53,7 @@ test "a reason doesn't cite a line that has since moved" {
   tab = open_with(text)
   tab.click("Exclude 2 undecided")
   change_to(tab, text.replace("note\n", "note\n2026-03-04 00:00,0.01,30.01,\n"))
-  tab.click("Copy out")
-  expect csv.rows(tab.value("Text to copy"), ',')[8][6..] == [
+  expect outcomes(tab)[7][2..] == [
     "Repeated time: same time and place as line 8.",
     "Repeated time: same time and place as another fix.",
   ]
@@ -66,7 +65,7 @@ test "under a new title, a repeat's mark cites its twin's new line, and its reas
   tab.click(css(".ranking [aria-label='Exclude line 7']"))
   change_to(tab, "Lynx Nora\n{text}")
   expect tab.count(css("dialog")) == 0
-  expect copied(tab, "Every row")[6] == [
+  expect outcomes(tab)[6] == [
     "8",
     "excluded",
     "Repeated time: same time as line 5, but 1.1 km away.",
@@ -107,16 +106,10 @@ fn with_notes(last: Str, mark: csv.Separator) -> Text {
   text.replace(",", "{Char(mark)}")
 }
 
-// The rows of her copy, without its heading.
-fn copy_of(text: Str, mark: csv.Separator) -> List<List<Text>> {
-  tab = open_with(text)
-  tab.click("Copy out")
-  csv.rows(tab.value("Text to copy"), mark)[1..]
-}
-
 test "a quotation mark inside a note is copied out as it was written, and its fix is kept" {
   mark: csv.Separator = each(',', '\t', ';', '|')
-  expect copy_of(with_notes(`the "big" rock`, mark), mark) == [
+  tab = open_with(with_notes(`the "big" rock`, mark))
+  expect csv.rows(copy_text(tab), mark)[1..] == [
     ["2026-05-04 00:00", "61.400", "11.000", "", "2", "kept", "", ""],
     ["2026-05-04 04:00", "61.410", "11.000", `5" of snow`, "3", "kept", "", ""],
     ["2026-05-04 08:00", "61.400", "11.020", `the "big" rock`, "4", "kept", "", ""],
@@ -125,7 +118,8 @@ test "a quotation mark inside a note is copied out as it was written, and its fi
 
 test "a note that opens a quotation and never closes it spoils just its own row" {
   mark: csv.Separator = each(',', '\t', ';', '|')
-  expect copy_of(with_notes(`"big rock`, mark), mark).map(cells => cells[5])
+  tab = open_with(with_notes(`"big rock`, mark))
+  expect csv.rows(copy_text(tab), mark)[1..].map(cells => cells[5])
     == ["kept", "kept", "unreadable"]
 }
 
@@ -144,8 +138,7 @@ test "AM or PM in a cell of its own belongs to the time before it, and is copied
     expect tab.texts(css(".inspector .when")) == ["4 May 2026, {clock}"]
   }
 
-  tab.click("Copy out")
-  copied = tab.value("Text to copy")
+  copied = copy_text(tab)
   for i in 1..=5 {
     expect copied.lines()[i] == "{text.lines()[i]},{i + 1},kept,,"
   }

@@ -4,7 +4,9 @@ import csv
 import random
 import test_tabs { BrowserTab, css, wait }
 import ../rules/decisions { Verdict }
-import ./steps { change_to, end_at, limit_dop, open_with, square, start_at }
+import ./steps {
+  change_to, copy_text, deploy, end_at, limit_dop, open_with, square, start_at, tally,
+}
 
 with test_tabs
 
@@ -128,8 +130,7 @@ fn place_of(rows: [Plain], kind: Kind) -> Int {
 }
 
 fn expect_copy(tab: BrowserTab, rows: [Plain], settings: Settings) {
-  tab.click("Copy out")
-  copied = csv.rows(tab.value("Text to copy"), ',')
+  copied = csv.rows(copy_text(tab), ',')
   expect copied.size == rows.size + 1
   for at, row in rows {
     [time, latitude, longitude, dop, line, status, marks, reason] =
@@ -149,8 +150,6 @@ fn expect_copy(tab: BrowserTab, rows: [Plain], settings: Settings) {
     expect line == "{at + 2}" and status == fate and marks.cut(':').0 == mark_of(settings, row.kind)
     expect reason.cut(':').0 == if hers.is_empty() { fallback } else { hers }
   }
-
-  tab.click("Close")
 }
 
 fn expect_agreement(moves: [Move]) {
@@ -219,7 +218,7 @@ test "whichever button she presses, her reason stays or Undo brings it back" {
   tab.click("Exclude 1 undecided")
   tab.type("Reason for line 4", "In the lake")
   if press != :undo_excluding_all { wait(1m) }
-  rows = tab.texts(css("tbody tr, .tally"))
+  (rows, counts) = (tab.texts(css("tbody tr")), tally(tab))
   match press {
     :own => tab.click(css(".ranking [aria-label='{label_of(verdict)} line 4']"))
     :ticked(reason) => {
@@ -232,7 +231,7 @@ test "whichever button she presses, her reason stays or Undo brings it back" {
 
   if not tab.has_text(css("tbody"), "In the lake") {
     tab.click("Undo")
-    expect tab.texts(css("tbody tr, .tally")) == rows
+    expect tab.texts(css("tbody tr")) == rows and tally(tab) == counts
   }
 
   expect tab.value("Reason for line 4") == "In the lake"

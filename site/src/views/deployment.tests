@@ -1,8 +1,6 @@
 import test_tabs { BrowserTab, css }
 import ../sample
-import ./steps {
-  bounds, copied, deploy, end_at, left_out, marks, open_with, season, start_at, tally,
-}
+import ./steps { bounds, deploy, end_at, left_out, marks, open_with, outcomes, season, start_at, tally }
 
 with test_tabs
 
@@ -120,7 +118,7 @@ test "her decisions and reasons wait outside the deployment, and come back with 
   tab.click("Exclude 1 ticked")
   start_at(tab, "")
   end_at(tab, "")
-  rows = copied(tab, "Every row")
+  rows = outcomes(tab)
   expect rows.filter(it => it[1] == "excluded").map(it => it[0]) == ["2", "3", "8"]
   expect [0, 2, 12].map(i => "{rows[i][0]} {rows[i][1]} {rows[i][3]}")
     == ["2 excluded bench test", "4 kept ", "14 kept seen by the warden"]
@@ -166,7 +164,7 @@ test "a deployment can be one instant long" {
   tab = open_with(season)
   start_at(tab, "2026-05-03 04:00")
   end_at(tab, "2026-05-03 04:00")
-  expect copied(tab, "Kept only") == [["10", "kept", "", ""]]
+  expect outcomes(tab, part: "Kept only") == [["10", "kept", "", ""]]
 }
 
 test "with no fix inside, the headline says so, and she can still copy out and change the bounds" {
@@ -178,7 +176,7 @@ test "with no fix inside, the headline says so, and she can still copy out and c
   expect tab.has_text(css(".headline p"), "11 fixes fall before the deployment, and 1 after.")
   expect tab.texts(css("figcaption span")) == ["As pasted 393.2 km²"]
   expect tally(tab) == "0 kept, 12 excluded, 1 unreadable"
-  expect copied(tab, "Kept only").is_empty()
+  expect outcomes(tab, part: "Kept only").is_empty()
   deploy(tab)
   expect tally(tab) == "7 kept, 5 excluded, 1 unreadable"
 }

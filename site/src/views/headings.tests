@@ -1,6 +1,6 @@
 // Which line is taken for the heading, and what follows from that.
 import test_tabs { css }
-import ./steps { expect_usual_answer, five_under, kept_lines, open_screened, tally }
+import ./steps { copy_text, expect_usual_answer, five_under, open_screened, tally }
 
 with test_tabs
 
@@ -15,7 +15,7 @@ test "a heading in her own words has its DOP column, and is copied out" {
   tab = open_screened(five_under(heading, gap, ending))
   expect_usual_answer(tab)
   expect tab.is_visible("in the column “HDOP”")
-  expect kept_lines(tab)[0].starts_with("{heading}{gap}")
+  expect copy_text(tab, part: "Kept only").lines()[0].starts_with("{heading}{gap}")
 }
 
 test "a title above the heading is the only unreadable row" {

@@ -1,7 +1,5 @@
 import test_tabs { BrowserTab, css, open_tab }
-import ./steps {
-  change_to, copied, left_out, limit_dop, marks, open_screened, open_with, start_at, tally,
-}
+import ./steps { change_to, left_out, limit_dop, marks, open_screened, open_with, outcomes, start_at, tally }
 
 with test_tabs
 
@@ -80,7 +78,7 @@ test "her decisions and their reasons outlast the limit" {
 
   limit_dop(tab, "")
   expect marks(tab) == ["7 Impossible leap"]
-  expect copied(tab, "Every row")[2] == ["4", "kept", "", "Checked and kept."]
+  expect outcomes(tab)[2] == ["4", "kept", "", "Checked and kept."]
   expect left_out(tab) == reasons
 }
 

@@ -1,8 +1,5 @@
 import test_tabs { css, open_tab, role }
-import ./steps {
-  bounds, change_to, deploy, expect_usual_answer, five_fixes, open_screened, open_with, season,
-  square, start_at,
-}
+import ./steps { bounds, change_to, deploy, expect_usual_answer, five_fixes, open_screened, open_with, season, square, start_at, tally }
 
 with test_tabs
 
@@ -118,7 +115,7 @@ test "what she decides in another tab, while she's being asked, is carried too" 
   change_to(tab, square.replace("30.22", "30.02"))
   open_tab("/").click("Exclude line 7")
   tab.click("Drop and continue")
-  expect tab.texts(css(".tally")) == ["4 kept, 1 excluded, 1 unreadable"]
+  expect tally(tab) == "4 kept, 1 excluded, 1 unreadable"
 }
 
 test "she's asked again if another tab has meanwhile given her more to lose" {
@@ -130,7 +127,7 @@ test "she's asked again if another tab has meanwhile given her more to lose" {
   expect tab.is_visible("Drop 2 decisions?")
   tab.click("Go back")
   tab.click("Cancel")
-  expect tab.texts(css(".tally")) == ["3 kept, 2 excluded, 1 unreadable"]
+  expect tally(tab) == "3 kept, 2 excluded, 1 unreadable"
 }
 
 const other_animal = "time,lat,lon\n2026-06-01 00:00,60.0000,10.0000"
@@ -147,11 +144,11 @@ test "the deployment follows a longer download, and she's asked before other tex
   expect tab.is_visible("Drop the deployment?")
   tab.click("Go back")
   expect bounds(tab) == ["2026-05-02 16:00", "2026-05-03"]
-  expect tab.texts(css(".tally")) == ["7 kept, 6 excluded, 1 unreadable"]
+  expect tally(tab) == "7 kept, 6 excluded, 1 unreadable"
   tab.click("Check this track")
   tab.click("Drop and continue")
   expect bounds(tab) == ["", ""]
-  expect tab.texts(css(".tally")) == ["1 kept, 0 excluded, 0 unreadable"]
+  expect tally(tab) == "1 kept, 0 excluded, 0 unreadable"
 }
 
 test "one question covers the deployment and a waiting decision, and a shared failed fix doesn't count" {
@@ -161,7 +158,7 @@ test "one question covers the deployment and a waiting decision, and a shared fa
   change_to(tab, "{other_animal}\n2026-05-02 06:00,,")
   expect tab.is_visible("Drop 1 decision and the deployment?")
   tab.click("Drop and continue")
-  expect tab.texts(css(".tally")) == ["1 kept, 0 excluded, 1 unreadable"]
+  expect tally(tab) == "1 kept, 0 excluded, 1 unreadable"
 }
 
 test "a waiting decision follows its row" {
@@ -171,7 +168,7 @@ test "a waiting decision follows its row" {
   change_to(tab, season.replace("lon\n", "lon\n2026-04-30 00:00,61.1000,11.4500\n"))
   start_at(tab, "")
   expect tab.attribute("Exclude line 3", "aria-pressed") == "true"
-  expect tab.texts(css(".tally")) == ["11 kept, 2 excluded, 1 unreadable"]
+  expect tally(tab) == "11 kept, 2 excluded, 1 unreadable"
 }
 
 test "the sample's deployment is cleared with no question" {
@@ -181,7 +178,7 @@ test "the sample's deployment is cleared with no question" {
   tab.paste("Pasted text", season)
   tab.click("Check this track")
   expect bounds(tab) == ["", ""]
-  expect tab.texts(css(".tally")) == ["12 kept, 0 excluded, 1 unreadable"]
+  expect tally(tab) == "12 kept, 0 excluded, 1 unreadable"
 }
 
 test "she's asked again if another tab has meanwhile set a deployment" {

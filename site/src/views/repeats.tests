@@ -1,12 +1,14 @@
 // What "Exclude undecided" does with two fixes at one time.
 import test_tabs { BrowserTab, css }
-import ./steps { change_to, copied, five_fixes, limit_dop, marks, open_screened, open_with }
+import ./steps { change_to, five_fixes, limit_dop, marks, open_screened, open_with, outcomes }
 
 with test_tabs
 
 const good_repeat = "{five_fixes}\n2026-05-02 08:00,61.4900,11.0200,1.0"
 
-fn excluded_lines(tab: BrowserTab) -> List<Text> { copied(tab, "Left out").map(it => it[0]) }
+fn excluded_lines(tab: BrowserTab) -> List<Text> {
+  outcomes(tab, part: "Left out").map(it => it[0])
+}
 
 fn has_button(tab: BrowserTab) -> Bool { tab.count(css(".ranking header button")) > 0 }
 

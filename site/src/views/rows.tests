@@ -1,5 +1,5 @@
 import test_tabs { css, open_tab, wait }
-import ./steps { open_with, square }
+import ./steps { open_with, square, tally }
 
 with test_tabs
 
@@ -8,7 +8,7 @@ test "every row comes back as pasted, and only the wild one and the unreadable o
   expect tab.texts(css("samp")).join("\n") == square.lines()[1..].join("\n")
   expect tab.texts(css("tbody small"))
     == ["Impossible leap: 22.3 km off the track, at 22.3 km/h.", "No readable date and time."]
-  expect tab.texts(css(".tally")) == ["5 kept, 0 excluded, 1 unreadable"]
+  expect tally(tab) == "5 kept, 0 excluded, 1 unreadable"
   expect tab.has_text(css(".headline"), "1 row couldn’t be read.")
 }
 
@@ -17,7 +17,7 @@ test "ticked rows get one verdict and one reason, even if that leaves no fixes" 
   tab.click("Select all rows shown")
   tab.type("Reason for the ticked rows", "Before release")
   tab.click("Exclude 5 ticked")
-  expect tab.texts(css(".tally")) == ["0 kept, 5 excluded, 1 unreadable"]
+  expect tally(tab) == "0 kept, 5 excluded, 1 unreadable"
   expect tab.count(css("tbody small", text: "Before release")) == 5
   expect tab.texts(css("h1")) == ["This range covers 0 km², down from 29.7 as pasted"]
 }

@@ -1,7 +1,7 @@
 // Between spaces, a compass letter or a time of day is part of the cell before it, or a cell
 // itself.
 import test_tabs { css }
-import ./steps { expect_usual_answer, five_under, kept_lines, open_screened }
+import ./steps { copy_text, expect_usual_answer, five_under, open_screened }
 
 with test_tabs
 
@@ -9,9 +9,9 @@ test "a letter or a duration after the DOP is a cell of its own" {
   last = each("N", "0:45")
   tab = open_screened(five_under("time lat lon HDOP mortality", " ", " {last}"))
   expect_usual_answer(tab)
-  lines = kept_lines(tab)
-  expect lines[0].starts_with("time,lat,lon,HDOP,mortality,")
-  expect lines[3].starts_with("2026-05-02 08:00,61.4800,11.0200,9.5,{last},4,kept,")
+  kept = copy_text(tab, part: "Kept only")
+  expect kept.lines()[0].starts_with("time,lat,lon,HDOP,mortality,")
+  expect kept.lines()[3].starts_with("2026-05-02 08:00,61.4800,11.0200,9.5,{last},4,kept,")
 }
 
 test "an N just after the longitude is a cell of its own" {
@@ -22,7 +22,9 @@ test "an N just after the longitude is a cell of its own" {
       .replace(" 9.5", " N 9.5")
   )
   expect_usual_answer(tab)
-  expect kept_lines(tab)[3].starts_with("2026-05-02 08:00,61.4800,11.0200,N,9.5,4,kept,")
+  expect copy_text(tab, part: "Kept only")
+    .lines()[3]
+    .starts_with("2026-05-02 08:00,61.4800,11.0200,N,9.5,4,kept,")
 }
 
 test "the coordinates keep their own letters" {
@@ -35,7 +37,9 @@ test "the coordinates keep their own letters" {
     2026-05-02 16:00 61.4000 S 11.0400 W 1.1 N
     """)
   expect_usual_answer(tab)
-  expect kept_lines(tab)[3].starts_with("2026-05-02 08:00,61.4800 S,11.0200 W,9.5,N,4,kept,")
+  expect copy_text(tab, part: "Kept only")
+    .lines()[3]
+    .starts_with("2026-05-02 08:00,61.4800 S,11.0200 W,9.5,N,4,kept,")
   tab.click("Change data")
   expect tab.has_text(css(".preview"), "at 61.40000° S, 11.00000° W.")
 }

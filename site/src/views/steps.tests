@@ -73,17 +73,35 @@ pub fn limit_dop(tab: BrowserTab, text: Str) {
   tab.press("enter")
 }
 
-// The line, status, marks and reason of each row in one of the copies.
-pub fn copied(tab: BrowserTab, part: Str) -> List<List<Text>> {
+// One of the copies, as she gets it.
+pub fn copy_text(tab: BrowserTab, part: Str = "Every row") -> Text {
   tab.click("Copy out")
   tab.click(css("[role='tab']", showing: part))
-  rows = csv.rows(tab.value("Text to copy"), ',')
+  text = tab.value("Text to copy")
+  tab.click("Copy")
+  expect tab.copied() == text
   tab.click("Close")
-  rows[1..].map(cells => cells[cells.size - 4..])
+  text
 }
 
+// The line, status, marks and reason of each row in a copy that has commas.
+pub fn outcomes(tab: BrowserTab, part: Str = "Every row") -> List<List<Text>> {
+  csv.rows(copy_text(tab, part: part), ',')[1..].map(cells => cells[cells.size - 4..])
+}
+
+// Each marked row's line and its first mark, such as "4 High DOP".
 pub fn marks(tab: BrowserTab) -> List<Text> {
-  copied(tab, "Every row").filter(it => it[2] != "").map(it => "{it[0]} {it[2].cut(':').0}")
+  outcomes(tab).filter(it => it[2] != "").map(it => "{it[0]} {it[2].cut(':').0}")
+}
+
+// The line and the reason of each row that's left out.
+pub fn left_out(tab: BrowserTab) -> List<Text> {
+  outcomes(tab, part: "Left out").map(it => "{it[0]} {it[3]}")
+}
+
+pub fn tally(tab: BrowserTab) -> Text {
+  [only] = tab.texts(css(".rows .tally")) else panic("the page has one tally")
+  copy only
 }
 
 // What `five_fixes` give, however they're laid out. `line` has the High DOP.
@@ -93,20 +111,6 @@ pub fn expect_usual_answer(tab: BrowserTab, line: Int = 4, unreadable: Int = 0) 
   expect tab.texts(css("tbody .finding")) == ["High DOP: the collar reported 9.5."]
   expect tally(tab) == "5 kept, 0 excluded, {unreadable} unreadable"
 }
-
-pub fn kept_lines(tab: BrowserTab) -> List<Text> {
-  tab.click("Copy out")
-  tab.click(css("[role='tab']", showing: "Kept only"))
-  text = tab.value("Text to copy")
-  tab.click("Close")
-  text.lines().map(line => "{line}")
-}
-
-pub fn left_out(tab: BrowserTab) -> List<Text> {
-  copied(tab, "Left out").map(it => "{it[0]} {it[3]}")
-}
-
-pub fn tally(tab: BrowserTab) -> Text { tab.texts(css(".tally"))[0] }
 
 pub fn open_with(text: Str, browser: Str = "tab") -> BrowserTab {
   tab = open_tab("/", browser: browser)
