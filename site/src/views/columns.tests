@@ -1,6 +1,6 @@
-import test_tabs { BrowserTab, css, open_tab, role }
+import test_tabs { BrowserTab, css, role }
 import ../reading/sheet { read_sheet }
-import ./steps { copy_text, expect_usual_answer, limit_dop, marks, tally }
+import ./steps { copy_text, expect_usual_answer, limit_dop, marks, open_paste_box, tally }
 
 with test_tabs
 
@@ -15,13 +15,6 @@ fn dop_first(middle: Str) -> Text {
     """
 }
 
-fn open_box(text: Str) -> BrowserTab {
-  tab = open_tab("/")
-  tab.click("Paste your data")
-  tab.paste("Pasted text", text)
-  tab
-}
-
 // The lists are the date's, the time of day's, the latitude's and the longitude's.
 fn offered(tab: BrowserTab, list: Int) -> List<Text> {
   tab.texts(css(".choices label:nth-child({list}) option")).filter(it => it != "With the date")
@@ -29,7 +22,7 @@ fn offered(tab: BrowserTab, list: Int) -> List<Text> {
 
 test "a failed fix in the middle doesn't stop her from correcting the columns" {
   set_time_limit(120s)
-  tab = open_box(dop_first("2026-05-02 08:00{each(",No fix", ",,,", "", `,"No fix`)}"))
+  tab = open_paste_box(dop_first("2026-05-02 08:00{each(",No fix", ",,,", "", `,"No fix`)}"))
   for list in 1..=4 {
     expect offered(tab, list) == ["2026-05-02 12:00", "1.4", "61.4200", "11.0400"]
   }
@@ -76,7 +69,7 @@ test "with no heading, every column is offered by a value of its own, wherever f
 }
 
 test "between spaces, a column that she chooses stays chosen though letters come and go" {
-  tab = open_box("1.2 {each("N", "E", "7")} 61.4000 S 11.0000 W N 2026-05-02 00:00")
+  tab = open_paste_box("1.2 {each("N", "E", "7")} 61.4000 S 11.0000 W N 2026-05-02 00:00")
   choices = [("Latitude", "61.4000"), ("Longitude", "11.0000")]
   for (field, value) in if each(false, true) { choices.reversed() } else { choices[..] } {
     listed = offered(tab, 3).first_where(it => it.starts_with(value)) else panic("it isn't offered")
@@ -87,7 +80,7 @@ test "between spaces, a column that she chooses stays chosen though letters come
 }
 
 test "a time of day that's far from its date can be chosen, and is still chosen after a reload" {
-  tab = open_box("""
+  tab = open_paste_box("""
     date,lat,lon,HDOP,clock
     2026-05-02,61.4000,11.0000,1.2,00:00
     2026-05-02,61.4200,11.0000,2.0,04:00

@@ -1,6 +1,8 @@
 import csv
 import test_tabs { css }
-import ./steps { change_to, copy_text, five_fixes, open_screened, open_with, outcomes, square }
+import ./steps {
+  change_to, choose_line, copy_text, five_fixes, open_with, open_with_dop_limit, outcomes, square,
+}
 
 with test_tabs
 
@@ -61,7 +63,7 @@ test "a reason doesn't cite a line that has since moved" {
 
 test "under a new title, a repeat's mark cites its twin's new line, and its reason cites none" {
   text = "{five_fixes}\n2026-05-02 08:00,61.4900,11.0200,1.0"
-  tab = open_screened(text)
+  tab = open_with_dop_limit(text)
   tab.click(css(".ranking [aria-label='Exclude line 7']"))
   change_to(tab, "Lynx Nora\n{text}")
   expect tab.count(css("dialog")) == 0
@@ -79,7 +81,7 @@ test "under a new title, a repeat's mark cites its twin's new line, and its reas
 
 test "a download keeps her tabs and is named for them, and has commas in place of spaces" {
   (gap, name, mark) = each(("\t", "collar-checked.tsv", "\t"), (" ", "collar-checked.csv", ","))
-  tab = open_screened(five_fixes.replace(",", gap))
+  tab = open_with_dop_limit(five_fixes.replace(",", gap))
   tab.click("Copy out")
   tab.click("Download")
   expect tab.downloads().map(file => file.name) == [name]
@@ -134,7 +136,7 @@ test "AM or PM in a cell of its own belongs to the time before it, and is copied
     """
   tab = open_with(text)
   for i, clock in ["00:00", "07:00", "12:00", "19:00", "23:00"] {
-    tab.click(css("tbody tr:nth-child({i + 1}) .subject"))
+    choose_line(tab, i + 2)
     expect tab.texts(css(".inspector .when")) == ["4 May 2026, {clock}"]
   }
 

@@ -5,7 +5,7 @@ import random
 import test_tabs { BrowserTab, css, wait }
 import ../rules/decisions { Verdict }
 import ./steps {
-  change_to, copy_text, deploy, end_at, limit_dop, open_with, square, start_at, tally,
+  change_to, choose_line, copy_text, deploy, end_at, limit_dop, open_with, square, start_at, tally,
 }
 
 with test_tabs
@@ -68,7 +68,7 @@ fn make_move(tab: BrowserTab, edit rows: List<Plain>, edit settings: Settings, m
     :press(:failed, _) => return
     :press(kind, _) | :explain(kind) if outside_as(settings.span, kind) is not none => {
       at = place_of(rows, kind)
-      tab.click(css("tbody tr:nth-child({at + 1}) .subject"))
+      choose_line(tab, at + 2)
       expect tab.count(css("[aria-label$=' line {at + 2}']")) == 0
     }
     :press(kind, verdict) => {
@@ -84,7 +84,7 @@ fn make_move(tab: BrowserTab, edit rows: List<Plain>, edit settings: Settings, m
       at = place_of(rows, kind)
       if rows[at].verdict is none { return }
       rows[at].reason = "Seen, \"{kind.name}\""
-      tab.click(css("tbody tr:nth-child({at + 1}) .subject"))
+      choose_line(tab, at + 2)
       tab.type(css(".inspector .reason"), rows[at].reason)
     }
     :exclude_undecided => {

@@ -1,6 +1,9 @@
 import test_tabs { BrowserTab, css }
 import ../sample
-import ./steps { bounds, deploy, end_at, left_out, marks, open_with, outcomes, season, start_at, tally }
+import ./steps {
+  bounds, choose_line, deploy, end_at, left_out, marks, open_with, outcomes, season, start_at,
+  tally,
+}
 
 with test_tabs
 
@@ -51,18 +54,16 @@ test "a fix on the start is inside, and one a second before it isn't" {
   expect marks(tab) == ["7 Fast step", "10 Impossible leap", "14 Long silence"]
 }
 
-fn choose(tab: BrowserTab, line: Int) { tab.click(css("tbody tr:nth-child({line - 1}) .subject")) }
-
 test "she can start and end at a chosen fix, even one that's outside" {
   tab = open_with(season)
-  choose(tab, 7)
+  choose_line(tab, 7)
   tab.click("Start here")
-  choose(tab, 12)
+  choose_line(tab, 12)
   tab.click("End here")
   expect tally(tab) == "6 kept, 6 excluded, 1 unreadable"
   expect tab.texts(css("h1")) == ["1 doubtful fix stretches this range from 4.7 to 26.0 km²"]
 
-  choose(tab, 13)
+  choose_line(tab, 13)
   expect tab.texts(css(".about"))
     == ["After the deployment. It’s excluded, and isn’t checked or drawn."]
   expect tab.count(css(".inspector .verdict, .spotlight")) == 0
@@ -70,7 +71,7 @@ test "she can start and end at a chosen fix, even one that's outside" {
   expect tab.count(css(".inspector .verdict, .spotlight")) == 2
   expect tab.texts(css("h1")) == ["1 doubtful fix stretches this range from 5.9 to 37.2 km²"]
 
-  choose(tab, 14)
+  choose_line(tab, 14)
   tab.click("Start here")
   expect tab.has_text(css(".inspector [role='alert']"), "later than its end")
   expect bounds(tab) == ["2026-05-02 16:00", "2026-05-03 23:59:30"]
@@ -85,7 +86,7 @@ test "a fix that she starts and ends at is inside, whatever its offset and fract
   tab = open_with(
     "time,lat,lon\n2026-05-02T18:00:00.000250+02:00,61.4,11.0\n2026-05-02T16:00:00Z,61.4,11.1"
   )
-  choose(tab, 2)
+  choose_line(tab, 2)
   for button in ["Start here", "End here"] { tab.click(button) }
   tab.reload()
   expect bounds(tab) == ["2026-05-02 16:00:00.00025", "2026-05-02 16:00:00.00025"]
@@ -93,7 +94,7 @@ test "a fix that she starts and ends at is inside, whatever its offset and fract
 }
 
 fn decide(tab: BrowserTab, verb: Str, line: Int, reason: Str) {
-  choose(tab, line)
+  choose_line(tab, line)
   tab.click(css(".inspector [aria-label='{verb} line {line}']"))
   tab.type(css(".inspector .reason"), reason)
 }

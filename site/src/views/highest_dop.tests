@@ -1,5 +1,7 @@
 import test_tabs { BrowserTab, css, open_tab }
-import ./steps { change_to, left_out, limit_dop, marks, open_screened, open_with, outcomes, start_at, tally }
+import ./steps {
+  change_to, left_out, limit_dop, marks, open_with, open_with_dop_limit, outcomes, start_at, tally,
+}
 
 with test_tabs
 
@@ -17,12 +19,6 @@ const download = """
   2026-05-03 08:00,,,25.0
   2026-05-03 12:00,61.4100,11.0200,7.1
   """
-
-fn open_limited(limit: Str) -> BrowserTab {
-  tab = open_with(download)
-  limit_dop(tab, limit)
-  tab
-}
 
 fn ranked(tab: BrowserTab) -> List<Text> { tab.texts(css(".ranking .subject > span, .added")) }
 
@@ -55,7 +51,7 @@ test "fixes over the limit are ranked, drawn and counted, and the leap keeps its
 }
 
 test "a DOP that's exactly on the limit isn't over it" {
-  tab = open_limited(each("4.9", " 4,9 "))
+  tab = open_with_dop_limit(download, limit: each("4.9", " 4,9 "))
   expect marks(tab) == ["3 High DOP", "4 High DOP", "7 Impossible leap", "11 High DOP"]
   expect ranked(tab)[2..6] == ["High DOP on line 4", "+8.3 km²", "High DOP on line 3", "+2.4 km²"]
   limit_dop(tab, "7.1")
@@ -65,7 +61,7 @@ test "a DOP that's exactly on the limit isn't over it" {
 }
 
 test "her decisions and their reasons outlast the limit" {
-  tab = open_limited("5")
+  tab = open_with_dop_limit(download)
   tab.click(css(".ranking [aria-label='Keep line 4']"))
   tab.click("Exclude 2 undecided")
   expect tab.texts(css("h1")) == ["This range covers 13.0 km², down from 107.7 as pasted"]
@@ -83,7 +79,7 @@ test "her decisions and their reasons outlast the limit" {
 }
 
 test "a fix outside the deployment isn't marked for its DOP" {
-  tab = open_limited("5")
+  tab = open_with_dop_limit(download)
   start_at(tab, "2026-05-02 12:00")
   expect left_out(tab)[..3] == [2, 3, 4].map(line => "{line} Before the deployment.")
   expect marks(tab) == ["7 Impossible leap", "11 High DOP"]
@@ -92,7 +88,7 @@ test "a fix outside the deployment isn't marked for its DOP" {
 }
 
 test "the limit follows the column into new text, and waits while there is none" {
-  tab = open_limited("5")
+  tab = open_with_dop_limit(download)
   change_to(tab, download.replace(",", ";").replace(".", ",").replace("HDOP", "gps:hdop"))
   expect tab.is_visible("in the column “gps:hdop”")
   expect_limit_of_five(tab)
@@ -107,7 +103,7 @@ test "the limit follows the column into new text, and waits while there is none"
 }
 
 test "what isn't a number above 0 is refused, and the limit is saved as it was" {
-  tab = open_limited("5")
+  tab = open_with_dop_limit(download)
   for entry in ["0", "-1", "high", "inf"] {
     limit_dop(tab, entry)
     expect tab.has_text(css(".dop [role='alert']"), "“{entry}” isn’t a number above 0.")
@@ -121,14 +117,14 @@ test "what isn't a number above 0 is refused, and the limit is saved as it was" 
 }
 
 test "she's told of a leap's neighbor that's over the limit, but isn't doubted" {
-  tab = open_limited("1.9")
+  tab = open_with_dop_limit(download, limit: "1.9")
   expect marks(tab) == ["3 High DOP", "4 High DOP", "7 Impossible leap", "11 High DOP"]
   tab.click(css("summary", text: "1 fix is over the limit, but not doubted"))
   expect tab.texts(css(".spared .lines")) == ["Line 6"]
 }
 
 test "a leap's neighbors are spared though one of them is repeated, and its repeat isn't" {
-  tab = open_screened("""
+  tab = open_with_dop_limit("""
     time,lat,lon,HDOP
     2026-05-02 00:00,61.4000,11.0000,1.2
     2026-05-02 04:00,61.4200,11.0000,7.0
@@ -161,7 +157,7 @@ test "a den with high DOPs stays flagged, and survives excluding every doubt" {
 }
 
 test "two tabs add to each other's limits and decisions, and a new limit clears a refusal" {
-  (first, second) = (open_limited("high"), open_tab("/"))
+  (first, second) = (open_with_dop_limit(download, limit: "high"), open_tab("/"))
   limit_dop(second, "5")
   expect first.count(css(".dop [role='alert']")) == 0
   first.click(css(".ranking [aria-label='Exclude line 4']"))

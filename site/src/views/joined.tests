@@ -1,6 +1,6 @@
 // Text that has one download after another.
-import test_tabs { BrowserTab, css, open_tab, role }
-import ./steps { expect_usual_answer, five_fixes, five_under, open_screened }
+import test_tabs { BrowserTab, css, role }
+import ./steps { expect_usual_answer, five_fixes, five_under, open_paste_box, open_with_dop_limit }
 
 with test_tabs
 
@@ -23,7 +23,7 @@ test "a second download with other columns is refused, and her earlier work is a
     (0, "time,lon,lat,HDOP", "1.1"),
     (500, "time,lat,lon,temp,HDOP", "12.0,1.1"),
   )
-  tab = open_screened(five_fixes)
+  tab = open_with_dop_limit(five_fixes)
   tab.click("Change data")
   tab.click("Clear")
   fixes = "{later_fix},1.1\n".repeat(more)
@@ -36,7 +36,7 @@ test "a second download with other columns is refused, and her earlier work is a
 
 test "a repeat of the same heading is an unreadable row" {
   heading = each("time,lat,lon,HDOP", " Time, LAT,lon ,hdop\u{a0}")
-  tab = open_screened("{five_fixes}\n{heading}\n{later_fix},1.1")
+  tab = open_with_dop_limit("{five_fixes}\n{heading}\n{later_fix},1.1")
   expect tab.texts(css("h1")) == ["1 doubtful fix stretches this range from 4.7 to 11.8 km²"]
   expect tab.texts(css(".ranking .subject > span")) == ["High DOP on line 4"]
   expect tab.has_text(css("tbody tr:nth-child(6)"), "No readable date and time.")
@@ -45,9 +45,7 @@ test "a repeat of the same heading is an unreadable row" {
 test "the refusal stands whichever columns she chooses, and goes when the headings agree" {
   set_time_limit(120s)
   text = "{five_under("Zeit,Breite,Länge,HDOP")}\nZeit,Länge,Breite,HDOP\n{later_fix},1.1"
-  tab = open_tab("/")
-  tab.click("Paste your data")
-  tab.paste("Pasted text", text)
+  tab = open_paste_box(text)
   tab.type(role(:field, "Longitude"), "HDOP")
   expect tab.is_disabled("Check this track") and refusal(tab) == refusal_of(1, 7)
   tab.type("Pasted text", text.replace("Länge,Breite", "Breite,Länge"))

@@ -1,5 +1,8 @@
 import test_tabs { css, open_tab, role }
-import ./steps { bounds, change_to, deploy, expect_usual_answer, five_fixes, open_screened, open_with, season, square, start_at, tally }
+import ./steps {
+  bounds, change_to, deploy, expect_usual_answer, five_fixes, open_paste_box, open_with,
+  open_with_dop_limit, season, square, start_at, tally,
+}
 
 with test_tabs
 
@@ -25,8 +28,7 @@ test "text with no fixes is explained, and canceling changes nothing" {
 }
 
 test "she can correct the columns and the order of dates, and go on editing" {
-  tab = open_tab("/")
-  tab.click("Paste your data")
+  tab = open_paste_box("")
   tab.type("Pasted text", "3/4/2026 8:00,-10.5,61.5")
   tab.type(role(:field, "Latitude"), "61.5")
   tab.type(role(:field, "Longitude"), "-10.5")
@@ -94,7 +96,7 @@ test "she's asked before other text drops her decisions" {
 }
 
 test "going back to the sample drops her decisions for good, but not her highest DOP" {
-  tab = open_screened(five_fixes)
+  tab = open_with_dop_limit(five_fixes)
   tab.click(css(".ranking [aria-label='Exclude line 4']"))
   for button in ["Change data", "Use the sample", "Check this track"] { tab.click(button) }
   expect tab.is_visible("Drop 1 decision?")
@@ -193,8 +195,7 @@ test "she's asked again if another tab has meanwhile set a deployment" {
 }
 
 test "a dropped file is read, with a warning if it mixes animals or isn't text" {
-  tab = open_tab("/")
-  tab.click("Paste your data")
+  tab = open_paste_box("")
   tab.add_file("a.xlsx", "application/zip", [80, 75, 0, 3])
   tab.drop_files(css(".drop-zone"), ["a.xlsx"])
   expect tab.has_text(css("dialog"), "That file isn’t plain text.")
@@ -214,8 +215,7 @@ test "a file from Excel on Windows keeps its quotes and dashes" {
 }
 
 test "a file that Excel saved for a Macintosh has its rows" {
-  tab = open_tab("/")
-  tab.click("Paste your data")
+  tab = open_paste_box("")
   tab.add_file("a.csv", "text/csv", square.replace("\n", "\r").bytes)
   tab.drop_files(css(".drop-zone"), ["a.csv"])
   expect tab.has_text(css(".preview"), "5 of 6 rows can be read.")

@@ -1,5 +1,5 @@
 import test_tabs { css, open_tab }
-import ./steps { five_fixes, open_screened, tally }
+import ./steps { five_fixes, open_with_dop_limit, tally }
 
 with test_tabs
 
@@ -31,7 +31,7 @@ test "excluding the undecided fixes spares one that she kept" {
 }
 
 test "ten doubtful fixes are listed at first, but excluding the undecided takes the rest too" {
-  tab = open_screened(five_fixes + "\n{five_fixes.lines()[1]}".repeat(12))
+  tab = open_with_dop_limit(five_fixes + "\n{five_fixes.lines()[1]}".repeat(12))
   listed = tab.texts(css(".ranking .subject > span"))
   expect listed.size == 10 and listed[0] == "High DOP on line 4"
   more = "Show more of the 13 doubtful fixes"

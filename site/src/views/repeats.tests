@@ -1,6 +1,6 @@
 // What "Exclude undecided" does with two fixes at one time.
 import test_tabs { BrowserTab, css }
-import ./steps { change_to, five_fixes, limit_dop, marks, open_screened, open_with, outcomes }
+import ./steps { change_to, five_fixes, limit_dop, marks, open_with, open_with_dop_limit, outcomes }
 
 with test_tabs
 
@@ -13,7 +13,7 @@ fn excluded_lines(tab: BrowserTab) -> List<Text> {
 fn has_button(tab: BrowserTab) -> Bool { tab.count(css(".ranking header button")) > 0 }
 
 test "the repeat of a High DOP is left for her, and its own button works" {
-  tab = open_screened(good_repeat)
+  tab = open_with_dop_limit(good_repeat)
   expect tab.texts(css(".ranking .left")) == [
     "Left for you to decide: line 4 has a high DOP, so this may be the better fix at that time.",
   ]
@@ -30,7 +30,7 @@ test "the repeat of a High DOP is left for her, and its own button works" {
 }
 
 test "the repeat of a High DOP that she kept is left for her, until the limit clears that mark" {
-  tab = open_screened(good_repeat)
+  tab = open_with_dop_limit(good_repeat)
   tab.click(css(".ranking [aria-label='Keep line 4']"))
   expect tab.texts(css("h1")) == ["1 doubtful fix stretches this range from 11.8 to 13.0 km²"]
   expect not has_button(tab)
@@ -44,7 +44,7 @@ test "the repeat of a High DOP that she kept is left for her, until the limit cl
 }
 
 test "with no limit, the repeat is taken" {
-  tab = open_screened(good_repeat)
+  tab = open_with_dop_limit(good_repeat)
   limit_dop(tab, "")
   expect tab.count(css(".ranking .left")) == 0
   tab.click("Exclude 1 undecided")
@@ -53,7 +53,7 @@ test "with no limit, the repeat is taken" {
 
 test "a repeat that's over the limit is taken, and so is a leap's" {
   leap = "2026-05-02 08:00,61.4100,11.4000,1.0"
-  tab = open_screened(
+  tab = open_with_dop_limit(
     each(
       "{five_fixes}\n2026-05-02 08:00,61.4900,11.0200,8.0",
       "{five_fixes.replace("2026-05-02 08:00,61.4800,11.0200,9.5", leap)}\n{leap}",

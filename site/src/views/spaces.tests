@@ -1,13 +1,13 @@
 // Between spaces, a compass letter or a time of day is part of the cell before it, or a cell
 // itself.
 import test_tabs { css }
-import ./steps { copy_text, expect_usual_answer, five_under, open_screened }
+import ./steps { copy_text, expect_usual_answer, five_under, open_with_dop_limit }
 
 with test_tabs
 
 test "a letter or a duration after the DOP is a cell of its own" {
   last = each("N", "0:45")
-  tab = open_screened(five_under("time lat lon HDOP mortality", " ", " {last}"))
+  tab = open_with_dop_limit(five_under("time lat lon HDOP mortality", " ", " {last}"))
   expect_usual_answer(tab)
   kept = copy_text(tab, part: "Kept only")
   expect kept.lines()[0].starts_with("time,lat,lon,HDOP,mortality,")
@@ -15,7 +15,7 @@ test "a letter or a duration after the DOP is a cell of its own" {
 }
 
 test "an N just after the longitude is a cell of its own" {
-  tab = open_screened(
+  tab = open_with_dop_limit(
     five_under("time lat lon mortality HDOP", " ")
       .replace("00 1.", "00 N 1.")
       .replace(" 2.0", " N 2.0")
@@ -28,7 +28,7 @@ test "an N just after the longitude is a cell of its own" {
 }
 
 test "the coordinates keep their own letters" {
-  tab = open_screened("""
+  tab = open_with_dop_limit("""
     time lat lon HDOP mortality
     2026-05-02 00:00 61.4000 S 11.0000 W 1.2 N
     2026-05-02 04:00 61.4200 S 11.0000 W 2.0 N

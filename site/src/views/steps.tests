@@ -112,27 +112,34 @@ pub fn expect_usual_answer(tab: BrowserTab, line: Int = 4, unreadable: Int = 0) 
   expect tally(tab) == "5 kept, 0 excluded, {unreadable} unreadable"
 }
 
-pub fn open_with(text: Str, browser: Str = "tab") -> BrowserTab {
+// Chooses a fix in the table, where line 1 is the heading.
+pub fn choose_line(tab: BrowserTab, line: Int) {
+  tab.click(css("tbody tr:nth-child({line - 1}) .subject"))
+}
+
+// Opens the page, and leaves the text in its paste box.
+pub fn open_paste_box(text: Str, browser: Str = "tab") -> BrowserTab {
   tab = open_tab("/", browser: browser)
   tab.click("Paste your data")
-  check(tab, text)
+  tab.paste("Pasted text", text)
   tab
 }
 
-// This sets a highest DOP of 5 first, since the text may have no field for it.
-pub fn open_screened(text: Str) -> BrowserTab {
-  tab = open_with(five_fixes)
-  limit_dop(tab, "5")
-  change_to(tab, text)
+pub fn open_with(text: Str, browser: Str = "tab") -> BrowserTab {
+  tab = open_paste_box(text, browser: browser)
+  tab.click("Check this track")
+  tab
+}
+
+// The text needs a DOP column, or the page has no field for the limit.
+pub fn open_with_dop_limit(text: Str, limit: Str = "5") -> BrowserTab {
+  tab = open_with(text)
+  limit_dop(tab, limit)
   tab
 }
 
 pub fn change_to(tab: BrowserTab, text: Str) {
   tab.click("Change data")
-  check(tab, text)
-}
-
-fn check(tab: BrowserTab, text: Str) {
   tab.click("Clear")
   tab.paste("Pasted text", text)
   tab.click("Check this track")
