@@ -1,6 +1,9 @@
+// How she corrects the guess at the columns, and how long her corrections last.
 import test_tabs { BrowserTab, css, role }
 import ../reading/sheet { read_sheet }
-import ./steps { copy_text, expect_usual_answer, limit_dop, marks, open_paste_box, tally }
+import ./steps {
+  change_to, copy_text, expect_usual_answer, limit_dop, marks, open_paste_box, open_with, tally,
+}
 
 with test_tabs
 
@@ -98,4 +101,51 @@ test "a time of day that's far from its date can be chosen, and is still chosen 
   expect_usual_answer(tab)
   expect copy_text(tab, part: "Kept only").lines()[1]
     == "2026-05-02,61.4000,11.0000,1.2,00:00,2,kept,,"
+}
+
+test "she can correct the columns and the order of dates, and go on editing" {
+  tab = open_paste_box("")
+  tab.type("Pasted text", "3/4/2026 8:00,-10.5,61.5")
+  tab.type(role(:field, "Latitude"), "61.5")
+  tab.type(role(:field, "Longitude"), "-10.5")
+  tab.type("Date order", "Month, day, year")
+  expect tab.has_text(css(".preview"), "4 Mar 2026, 08:00 UTC, at 61.50000° N, 10.50000° W.")
+  tab.type("Pasted text", "3/4/2026 9:00,-10.5,61.5")
+  expect tab.has_text(css(".preview"), "4 Mar 2026, 09:00 UTC, at 61.50000° N, 10.50000° W.")
+}
+
+test "her corrections to the columns follow a longer download" {
+  tab = open_with("2026-03-04 8:00,-10.5,61.5")
+  tab.click("Change data")
+  tab.type(role(:field, "Latitude"), "61.5")
+  tab.type(role(:field, "Longitude"), "-10.5")
+  tab.click("Check this track")
+  change_to(tab, "2026-03-04 8:00,-10.5,61.5\n2026-03-04 9:00,-10.5,61.5")
+  tab.click("Change data")
+  expect tab.has_text(css(".preview"), "at 61.50000° N, 10.50000° W.")
+}
+
+test "whatever she corrected, and however more rows arrive, her first row is read as it was" {
+  set_time_limit(120s)
+  first = "3/4/2026 8:00,-10.5,61.5,1.5,7/4/2026 8:00"
+  tab = open_with(first)
+  tab.click("Change data")
+  (field, choice) = each(
+    ("Date", "7/4/2026 8:00"),
+    ("Latitude", "1.5"),
+    ("Longitude", "1.5"),
+    ("Date order", "Month, day, year"),
+  )
+  tab.type(role(:field, field), choice)
+  preview = tab.texts(css(".preview"))[0]
+  tab.click("Check this track")
+  tab.click("Change data")
+  if each(false, true) { tab.click("Clear") }
+  tab.type("Pasted text", "{first}\n{first.replace("8:00", "9:00")}")
+  expect tab.texts(css(".preview")) == [preview.replace("1 of 1 row", "2 of 2 rows")]
+
+  // Another collar's text is guessed afresh.
+  tab.click("Clear")
+  tab.type("Pasted text", first.replace("8:00", "6:00"))
+  expect tab.has_text(css(".preview"), "3 Apr 2026, 06:00 UTC, at 10.50000° S, 61.50000° E.")
 }

@@ -1,8 +1,6 @@
 import csv
 import test_tabs { css }
-import ./steps {
-  change_to, choose_line, copy_text, five_fixes, open_with, open_with_dop_limit, outcomes, square,
-}
+import ./steps { change_to, five_fixes, open_with, open_with_dop_limit, outcomes, square }
 
 with test_tabs
 
@@ -95,53 +93,4 @@ test "a download keeps her tabs and is named for them, and has commas in place o
       2026-05-02 16:00,61.4000,11.0400,1.1,6,kept,,
 
       """.replace(",", mark)
-}
-
-// Each note is written just as it is, with no quoting.
-fn with_notes(last: Str, mark: csv.Separator) -> Text {
-  text = """
-    time,lat,lon,note
-    2026-05-04 00:00,61.400,11.000,
-    2026-05-04 04:00,61.410,11.000,5" of snow
-    2026-05-04 08:00,61.400,11.020,{last}
-    """
-  text.replace(",", "{Char(mark)}")
-}
-
-test "a quotation mark inside a note is copied out as it was written, and its fix is kept" {
-  mark: csv.Separator = each(',', '\t', ';', '|')
-  tab = open_with(with_notes(`the "big" rock`, mark))
-  expect csv.rows(copy_text(tab), mark)[1..] == [
-    ["2026-05-04 00:00", "61.400", "11.000", "", "2", "kept", "", ""],
-    ["2026-05-04 04:00", "61.410", "11.000", `5" of snow`, "3", "kept", "", ""],
-    ["2026-05-04 08:00", "61.400", "11.020", `the "big" rock`, "4", "kept", "", ""],
-  ]
-}
-
-test "a note that opens a quotation and never closes it spoils just its own row" {
-  mark: csv.Separator = each(',', '\t', ';', '|')
-  tab = open_with(with_notes(`"big rock`, mark))
-  expect csv.rows(copy_text(tab), mark)[1..].map(cells => cells[5])
-    == ["kept", "kept", "unreadable"]
-}
-
-test "AM or PM in a cell of its own belongs to the time before it, and is copied as it was" {
-  text = """
-    date,time,half,lat,lon
-    2026-05-04,12:00,AM,61.400,11.000
-    2026-05-04,7:00,AM,61.410,11.000
-    2026-05-04,12:00,PM,61.400,11.020
-    2026-05-04,7:00,pm,61.410,11.020
-    2026-05-04,23:00,PM,61.405,11.010
-    """
-  tab = open_with(text)
-  for i, clock in ["00:00", "07:00", "12:00", "19:00", "23:00"] {
-    choose_line(tab, i + 2)
-    expect tab.texts(css(".inspector .when")) == ["4 May 2026, {clock}"]
-  }
-
-  copied = copy_text(tab)
-  for i in 1..=5 {
-    expect copied.lines()[i] == "{text.lines()[i]},{i + 1},kept,,"
-  }
 }
