@@ -1,4 +1,4 @@
-import test_tabs { css, open_tab }
+import test_tabs { BrowserTab, css, open_tab }
 import ./views/steps { limit_dop, open_with, square, start_at, tally }
 
 with test_tabs
@@ -8,6 +8,31 @@ test "the page opens on the sample, and says what its doubtful fixes do" {
   tab = open_tab("/")
   expect tab.texts(css("h1")) == ["5 doubtful fixes stretch this range from 73.7 to 246.4 km²"]
   expect tab.has_text(css(".headline"), "262 fixes from 4 May 2026 to 28 May 2026")
+}
+
+const readme_bytes: [u8] = embed "../../README.md"
+
+// The text of README.md's fenced block with this number, counting from 0.
+fn readme_block(number: Int) -> Text {
+  block = readme_bytes.utf8_lossy().split_text("```").list()[2 * number + 1].replace("\n   ", "\n")
+  "{block.trim()}\n"
+}
+
+fn expect_readme_headline(tab: BrowserTab, headline: Str) {
+  expect tab.texts(css("h1")) == [headline]
+  expect readme_bytes.contains("headline says \"{headline}\"")
+}
+
+test "the example in README.md runs as it's shown" {
+  tab = open_with(readme_block(0))
+  expect_readme_headline(tab, "This range covers 11.8 km²")
+  limit_dop(tab, "5")
+  expect_readme_headline(tab, "1 doubtful fix stretches this range from 4.7 to 11.8 km²")
+  tab.click("Exclude 1 undecided")
+  expect_readme_headline(tab, "This range covers 4.7 km², down from 11.8 as pasted")
+  tab.click("Copy out")
+  tab.click("Copy")
+  expect tab.copied() == readme_block(1)
 }
 
 test "the page fits a phone" {
